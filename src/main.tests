@@ -1,0 +1,56 @@
+// These tests run the real main on a fake terminal. Time is simulated, so waiting takes no time.
+import sockets { FakeSignals }
+import system { FakeDisk, FakeEnv, FakeLog, FakeStdin, FakeStdout }
+import unix { FakeTerminal }
+
+fn disk_with_files() -> FakeDisk {
+  var disk = FakeDisk.new()
+  totals = "variable,group,population\nvillage,Porto,9\nage,18+,9\nsex,female,9\n"
+  disk.files["population.csv"] = copy totals.bytes
+  disk
+}
+
+with Env = FakeEnv { vars: Map(), arguments: ["population.csv"] },
+  Fs, Disk = disk_with_files(),
+  Log = FakeLog.new(),
+  Signals = FakeSignals.new(),
+  Stdin = FakeStdin { input: [], stays_open: true },
+  Stdout, Console = FakeStdout.new(),
+  Terminal = FakeTerminal.new()
+
+test "q quits, and the terminal is put back" {
+  // If the q were lost, the program would rightly keep running.
+  run_as_written()
+  Stdin.after(2s, "q")
+  expect main() == 0 and Terminal.mode is :normal
+  expect Stdout.out.contains("Porto")
+}
+
+test "Ctrl-C isn't a success" {
+  run_as_written()
+  Stdin.after(1s, "\x03")
+  expect main() == 130
+}
+
+test "the terminal is put back after SIGTERM" {
+  run_as_written()  // If the signal were lost, the program would rightly keep running.
+  Signals.after(1s, :term)
+  _ = main()
+  expect Terminal.mode is :normal and Signals.exit_signal == :term
+}
+
+test "it says so if there's no terminal" {
+  Terminal.attached = false
+  expect main() == 1 and Log.lines.any(line => line.contains("can't use the terminal"))
+}
+
+test "a file that's refused is named, with the line and the reason" {
+  Fs.files["population.csv"] = copy "variable,group,population\nriver,Purus,9".bytes
+  expect main() == 1
+  expect Log.lines == ["survey: population.csv, line 2: “river” isn't village, age or sex"]
+}
+
+test "a missing file is named" {
+  Fs.files.clear()
+  expect main() == 1 and Log.lines == ["survey: population.csv: no such file or folder"]
+}

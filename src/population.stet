@@ -1,0 +1,73 @@
+// The known population totals: how many people there are in each village, age group and sex.
+import unicode
+import ./sheet { Problem, Sheet }
+import ./variable { ByVariable, Variable, for_each_variable }
+
+// This is more than there are on Earth.
+const max_people = 10_000_000_000
+
+pub type People = Int where 0 <= it <= max_people
+pub data Group { name: Text, people: People }
+
+pub type Population {
+  pub readonly groups: ByVariable<List<Group>>,
+  pub readonly total: Int,
+  // Each group's position in `groups`, by the key of its name.
+  positions: ByVariable<Map<Text, Size>>,
+}
+
+// Reads a sheet that has the columns variable, group and population.
+pub fn Population.read(text: Str) -> Population {
+  var rows = Sheet.new(text)
+  variable_column = rows.column("variable")
+  name_column = rows.column("group")
+  people_column = rows.column("population")
+
+  var groups = for_each_variable(_ => List<Group>())
+  var positions = for_each_variable(_ => Map<Text, Size>())
+  while rows.next() {
+    variable = Variable.from_name(unicode.name_key(rows.cell(variable_column)))
+      else fail rows.problem("“{rows.cell(variable_column)}” isn't village, age or sex")
+    name = rows.cell(name_column)
+    if name.is_empty() { fail rows.problem("the group has no name") }
+
+    key = unicode.name_key(name)
+    if positions.of(variable).has(key) {
+      fail rows.problem("{variable.name} “{name}” is listed twice")
+    }
+
+    people = parse_people(rows.cell(people_column))
+      else fail rows.problem("the population must be plain digits, from 0 to {max_people}")
+    positions.of(variable).put(key, groups.of(variable).size)
+    groups.of(variable).push(Group { name, people })
+  }
+
+  total = common_total(groups)
+  Population { groups, total, positions }
+}
+
+// Separators are refused, since 1.200 is a different number in Portuguese and in English.
+fn parse_people(text: Str) -> People? { People.of(try text.parse_digits(10)) }
+
+// Each variable divides up the same people. Totals that differ mean a slip or a group that was left
+// out, which could then never be reported as unrepresented.
+fn common_total(groups: ByVariable<List<Group>>) -> Int {
+  totals = for_each_variable(variable => groups.of(variable).sum(group => group.people))
+  for variable in Variable.all {
+    if totals.of(variable) == 0 {
+      fail Problem { message: "nobody is listed by {variable.name}" }
+    }
+  }
+
+  if totals.age != totals.village or totals.sex != totals.village {
+    sums = Variable.all.map(variable => "{totals.of(variable)} by {variable.name}").join(", ")
+    fail Problem { message: "the totals must agree, but there are {sums}" }
+  }
+
+  totals.village
+}
+
+// Returns the position of the group that has this name.
+pub fn Population.find(self, variable: Variable, name: Str) -> Size? {
+  @positions.of(variable).get(unicode.name_key(name))
+}

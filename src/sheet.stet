@@ -1,0 +1,51 @@
+// Reads a CSV file as a spreadsheet saves it. In Brazil that's usually with semicolons.
+import csv
+import unicode
+
+// Why a file was refused. `line` is none if the fault isn't on any one line.
+pub data Problem { line: Size? = none, message: Text }
+
+pub type Sheet { reader: csv.Reader, pub readonly headings: List<Text> }
+
+pub fn Sheet.new(text: Str) -> Sheet {
+  reader = csv.named_reader(text, csv.guess_separator(text)) catch e { fail malformed(e) }
+  var headings = List<Text>(), seen = Set<Text>()
+  for at, name in reader.names {
+    heading = unicode.trim(name)
+    if heading.is_empty() { fail Problem { message: "column {at + 1} has no heading" } }
+    if not seen.add(unicode.name_key(heading)) {
+      fail Problem { message: "two columns are called “{heading}”" }
+    }
+
+    headings.push(heading)
+  }
+
+  Sheet { reader, headings }
+}
+
+fn malformed(error: csv.ParseError) -> Problem {
+  Problem { line: error.line, message: "{error.kind.message()}" }
+}
+
+// `name` is in lower case.
+pub fn Sheet.find_column(self, name: Str) -> Size? {
+  @headings.find_where(heading => unicode.name_key(heading) == name)
+}
+
+pub fn Sheet.column(self, name: Str) -> Size {
+  @find_column(name) else fail Problem { message: "there's no column called “{name}”" }
+}
+
+// Moves to the next row that has anything in it, or returns false at the end.
+pub fn Sheet.next(edit self) -> Bool {
+  while @reader.next() catch e { fail malformed(e) } {
+    if @reader.row.any(cell => not unicode.trim(cell).is_empty()) { return true }
+  }
+
+  false
+}
+
+pub fn Sheet.cell(self, column: Size) -> Str { unicode.trim(@reader.row[column]) }
+
+// A problem with the current row.
+pub fn Sheet.problem(self, message: Str) -> Problem { Problem { line: @reader.line, message } }
