@@ -67,7 +67,26 @@ fn common_total(groups: ByVariable<List<Group>>) -> Int {
   totals.village
 }
 
-// Returns the position of the group that has this name.
+// Returns the position of the group that has this name. An age may also be a number of years, if
+// just one group's name covers it.
 pub fn Population.find(self, variable: Variable, name: Str) -> Size? {
-  @positions.of(variable).get(unicode.name_key(name))
+  if @positions.of(variable).get(unicode.name_key(name)) is some(position) { return position }
+  if variable is not :age { return none }
+
+  years = try name.parse_digits(10)
+  if @groups.age.count(group => covers(group.name, years)) > 1 { return none }
+  @groups.age.find_where(group => covers(group.name, years))
+}
+
+// Whether a name such as 18-34 or 60+ includes this age.
+fn covers(name: Str, years: Int) -> Bool {
+  if name.strip_suffix("+") is some(low) {
+    return low.trim().parse_digits(10) is some(from) and from <= years
+  }
+
+  range = name.replace("–", "-")
+  (low, some(high)) = range.cut('-') else return false
+  low.trim().parse_digits(10) is some(from)
+    and high.trim().parse_digits(10) is some(to)
+    and from <= years <= to
 }

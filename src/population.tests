@@ -21,6 +21,14 @@ test "a name is found whatever its case, and however its accents were typed" {
   expect population.find(:sex, "Lago") is none
 }
 
+test "an age in years belongs to the one group that covers it" {
+  ages = "age,18-34,1\nage,35 – 59,1\nage,60+,1\nage,90-99,1\n"
+  population = Population.read(heading + ages + "village,1-99,4\nsex,female,4")
+  expect ["17", "18", "34", "35", "59", "60", "95", "x"].map(age => population.find(:age, age))
+    == [none, 0, 0, 1, 1, 2, none, none]
+  expect population.find(:village, "20") is none
+}
+
 test "a spreadsheet's semicolons, byte-order mark, spaces and empty rows are accepted" {
   text = "\u{feff}Group; Variable ;Population\r\nA;Village; 5\r\n;;\r\n18+;age;5\r\nf;sex;5\r\n"
   expect Population.read(text).total == 5

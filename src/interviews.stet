@@ -1,0 +1,94 @@
+// The interviews: who was asked, and what they replied to each question.
+import unicode
+import ./population { Population }
+import ./sheet { Problem, Sheet }
+import ./variable { ByVariable, Variable, for_each_variable }
+
+// The position of someone's group for each variable, or none where that was refused or left blank.
+pub type Profile = ByVariable<Size?>
+
+// An answer is a position in its question's `answers`.
+pub type Reply = answer(Size) | refused | blank
+
+// `replies` has one reply for each interview.
+pub data Question { title: Text, answers: List<Text>, replies: List<Reply> }
+
+pub data Interviews { profiles: List<Profile>, questions: List<Question> }
+
+const usual_refusals: List<Text> = ["refused", "recusa", "recusou"]
+
+// Reads a sheet with a row for each interview. Every column is a question, apart from village, age,
+// sex and id. `other_refusals` are the survey's own codes for a refusal.
+pub fn Interviews.read(text: Str, population: Population, other_refusals: [Text]) -> Interviews {
+  refusals = Set.of(usual_refusals + other_refusals.map(word => unicode.name_key(word)))
+  var rows = Sheet.new(text)
+  columns = for_each_variable(variable => rows.column(variable.name))
+  var coders = List<Coder>(), profiles = List<Profile>()
+  for column, title in rows.headings {
+    if is_question(title) { coders.push(Coder.new(column, title)) }
+  }
+
+  if coders.is_empty() { fail Problem { message: "there's no column for a question" } }
+
+  while rows.next() {
+    profiles.push(for_each_variable(variable => {
+      read_group(rows, columns.of(variable), variable, population, refusals)
+    }))
+
+    for edit coder in coders { coder.add(rows.cell(coder.column), refusals) }
+  }
+
+  if profiles.is_empty() { fail Problem { message: "there are no interviews" } }
+  for variable in Variable.all {
+    if profiles.all(profile => profile.of(variable) is none) {
+      fail Problem { message: "no interview gives its {variable.name}" }
+    }
+  }
+
+  Interviews { profiles, questions: coders.map(coder => coder.question) }
+}
+
+fn is_question(heading: Str) -> Bool {
+  key = unicode.name_key(heading)
+  key != "id" and Variable.from_name(key) is none
+}
+
+fn read_group(
+  rows: Sheet,
+  column: Size,
+  variable: Variable,
+  population: Population,
+  refusals: Set<Text>,
+) -> Size? {
+  cell = rows.cell(column)
+  if cell.is_empty() or refusals.has(unicode.name_key(cell)) { return none }
+  group = population.find(variable, cell)
+    else fail rows.problem("{variable.name} “{cell}” isn't in the population totals")
+  if population.groups.of(variable)[group].people == 0 {
+    fail rows.problem("{variable.name} “{cell}” has a population of 0")
+  }
+
+  group
+}
+
+// Builds one question from its column. `positions` finds an answer by the key of its name.
+type Coder { column: Size, question: Question, positions: Map<Text, Size> = Map() }
+
+fn Coder.new(column: Size, title: Str) -> Coder {
+  Coder { column, question: Question { title, answers: [], replies: [] } }
+}
+
+fn Coder.add(edit self, cell: Str, refusals: Set<Text>) {
+  key = unicode.name_key(cell)
+  reply: Reply = if key.is_empty() {
+    :blank
+  } else if refusals.has(key) {
+    :refused
+  } else {
+    position = @positions.get_or_insert(key, @question.answers.size)
+    if position == @question.answers.size { @question.answers.push(cell) }
+    :answer(position)
+  }
+
+  @question.replies.push(reply)
+}

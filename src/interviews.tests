@@ -1,0 +1,54 @@
+const totals = """
+  variable,group,population
+  village,Porto,70
+  village,Lago,30
+  village,Tapera,0
+  age,18-39,60
+  age,40+,40
+  sex,female,50
+  sex,male,50
+  """
+
+const heading = "village,age,sex,Water?\n"
+
+fn read_text(text: Str) -> Interviews { Interviews.read(text, Population.read(totals), ["NR"]) }
+
+// Returns the line and the message with which `text` is refused.
+fn refusal(text: Str) -> (Size?, Text) {
+  _ = read_text(text) catch e { return (e.line, e.message) }
+  (none, "accepted")
+}
+
+test "every column is a question but the id and the variables, wherever they are" {
+  read = read_text("ID,Fish?,Sex,Village,Age,Water?\n7,Yes,male,lago,18-39,No")
+  expect read.questions.map(question => question.title) == ["Fish?", "Water?"]
+  expect read.profiles == [Profile { village: 1, age: 0, sex: 1 }]
+}
+
+test "refusals and blanks aren't answers, and case doesn't make a new answer" {
+  cells = ["Não", "Sim", " NÃO ", "Refused", "recusou", "nr", " "]
+  read = read_text(heading + cells.map(cell => "Porto,40+,male,{cell}").join("\n"))
+  expect read.questions[0].answers == ["Não", "Sim"]
+  expect read.questions[0].replies
+    == [:answer(0), :answer(1), :answer(0), :refused, :refused, :refused, :blank]
+}
+
+test "someone who didn't give their age or sex is kept" {
+  read = read_text(heading + "Porto,40+,male,Yes\nLago,refused,,No")
+  expect read.profiles[1] == Profile { village: 1, age: none, sex: none }
+}
+
+test "an interview has to come from somewhere that people live" {
+  expect refusal(heading + "Porto,40+,male,Yes\nPrto,40+,male,Yes")
+    == (3, "village “Prto” isn't in the population totals")
+  expect refusal(heading + "Tapera,40+,male,Yes") == (2, "village “Tapera” has a population of 0")
+}
+
+test "a file with nothing to weight or to show is refused" {
+  expect refusal(heading).1 == "there are no interviews"
+  expect refusal(heading + "Porto,,male,Yes").1 == "no interview gives its age"
+  expect refusal("village,age,Water?").1 == "there's no column called “sex”"
+  expect refusal("id,village,age,sex").1 == "there's no column for a question"
+}
+
+test "no text makes the reader panic" (text: Text) { _ = refusal(heading + text) }
