@@ -1,0 +1,78 @@
+// Two villages, two ages and two sexes, with 100 people in all.
+fn population_of(first_village: Int, first_age: Int, first_sex: Int) -> Population {
+  Population.read("""
+    variable,group,population
+    village,a,{first_village}
+    village,b,{100 - first_village}
+    age,a,{first_age}
+    age,b,{100 - first_age}
+    sex,a,{first_sex}
+    sex,b,{100 - first_sex}
+    """)
+}
+
+fn profile(village: Size?, age: Size?, sex: Size?) -> Profile { Profile { village, age, sex } }
+
+fn weights(raking: Raking, profiles: [Profile]) -> List<Text> {
+  profiles.map(each_profile => raking.weight(each_profile).to_fixed(3))
+}
+
+test "a sample that already matches is left alone" {
+  profiles = [profile(0, 0, 0), profile(1, 1, 1)]
+  raking = Raking.new(population_of(50, 50, 50), profiles)
+  expect raking.rounds == 0 and raking.miss is none
+  expect weights(raking, profiles) == ["1.000", "1.000"]
+}
+
+test "a hard-to-reach village is weighted up, and a group with no interviews gets nothing" {
+  profiles = [profile(0, 0, 0), profile(0, 0, 0), profile(0, 0, 0), profile(1, 0, 0)]
+  raking = Raking.new(population_of(25, 50, 50), profiles)
+  expect raking.rounds == 1 and raking.miss is none
+  expect weights(raking, profiles) == ["0.333", "0.333", "0.333", "3.000"]
+}
+
+// Only 30, 40 and 30 people give 70 in the first village and 30 of the first sex.
+test "adjustments that undo each other are repeated until they agree" {
+  profiles = [profile(0, 0, 0), profile(0, 0, 1), profile(1, 0, 1)]
+  raking = Raking.new(population_of(70, 50, 30), profiles)
+  expect raking.rounds > 1 and raking.miss is none
+  expect weights(raking, profiles) == ["0.900", "1.200", "0.900"]
+}
+
+test "an interview that gave no age isn't adjusted for age" {
+  profiles = [profile(0, 0, 0), profile(0, 1, 0), profile(0, none, 0)]
+  raking = Raking.new(population_of(50, 75, 50), profiles)
+  expect weights(raking, profiles) == ["1.500", "0.500", "1.000"]
+}
+
+test "totals that can't all be met are reported" {
+  raking = Raking.new(population_of(80, 50, 50), [profile(0, 0, 0), profile(1, 0, 1)])
+  miss = raking.miss else panic("it claims to have settled")
+  expect miss.variable is :village and miss.group == 1 and miss.ratio.to_fixed(3) == "2.500"
+}
+
+type Count = Int where 1 <= it <= 99
+type Pick = Int where 0 <= it <= 1
+
+test "the weights meet every total unless a miss is reported" (
+  totals: (Count, Count, Count),
+  picks: List<(Pick?, Pick?, Pick?)>,
+) {
+  population = population_of(totals.0, totals.1, totals.2)
+  profiles = picks.map(((village, age, sex)) => profile(village, age, sex))
+  raking = Raking.new(population, profiles)
+  expect profiles.all(one => 0.0 < raking.weight(one) < F64.infinity())
+
+  is_met = Variable.all.all(variable => {
+    var sums = [0.0, 0.0]
+    for one in profiles {
+      if one.of(variable) is some(group) { sums[group] += raking.weight(one) }
+    }
+
+    target = F64(population.groups.of(variable)[0].people) / 100.0
+    allowed = 1e-6 * min(target, 1.0 - target)
+    sums[0] == 0.0 or sums[1] == 0.0 or (sums[0] / (sums[0] + sums[1]) - target).abs() <= allowed
+  })
+
+  expect is_met == (raking.miss is none)
+}
