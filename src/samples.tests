@@ -1,0 +1,37 @@
+// Small surveys for the tests, whose weights can be worked out by hand.
+import ./interviews { Interviews }
+import ./population { Population }
+import ./survey { Survey }
+
+pub fn survey_of(totals: Str, rows: Str) -> Survey {
+  population = Population.read(totals) catch e { panic("{e.message}") }
+  interviews = Interviews.read(rows, population, []) catch e { panic("{e.message}") }
+  Survey.new(population, interviews)
+}
+
+// Nobody reached Foz, and nobody lives in Tapera.
+pub const river_totals = """
+  variable,group,population
+  village,Porto,200
+  village,Lago,600
+  village,Foz,200
+  village,Tapera,0
+  age,18+,1000
+  sex,female,500
+  sex,male,500
+  """
+
+// Porto's 20 interviews speak for 10 people each, and Lago's 4 for 150 each.
+pub fn river_rows() -> Text {
+  "village,age,sex,Safe water?,Owns a boat?\n"
+    + "Porto,30,female,Yes,Yes\n".repeat(9)
+    + "Porto,30,female,refused,No\n"
+    + "Porto,30,male,Yes,No\n".repeat(7)
+    + "Porto,30,male,No,No\n".repeat(2)
+    + "Porto,30,male,,No\n"
+    + "Lago,30,female,Yes,refused\n"
+    + "Lago,30,female,No,refused\n"
+    + "Lago,30,male,No,refused\n".repeat(2)
+}
+
+pub fn river() -> Survey { survey_of(river_totals, river_rows()) }

@@ -1,0 +1,101 @@
+// The weighted survey. It's weighted once, as it's made, and nothing can change it afterward.
+import ./interviews { Interviews, Profile, Question }
+import ./population { Group, Population }
+import ./raking { Raking }
+import ./variable { ByVariable, Variable, for_each_variable }
+
+// Weights are whole numbers, so that sums of them are exact. They add up to about this.
+const whole_survey = 1_000_000_000_000_000
+
+pub type Weight = Int where 1 <= it <= 2 * whole_survey
+
+pub type Survey {
+  pub readonly population: Population,
+  pub readonly questions: List<Question>,
+  pub readonly raking: Raking,
+  // These two have an entry for each interview.
+  pub readonly profiles: List<Profile>,
+  pub readonly weights: List<Weight>,
+  // The positions of the groups that have people but no interviews.
+  pub readonly unrepresented: ByVariable<List<Size>>,
+}
+  claim every variable: Variable {
+    lists_the_unreached(
+      @unrepresented.of(variable),
+      @population.groups.of(variable),
+      @profiles,
+      variable,
+    )
+  }
+
+spec fn lists_the_unreached(
+  listed: [Size],
+  groups: [Group],
+  profiles: [Profile],
+  variable: Variable,
+) -> Bool {
+  every at in 0..groups.size {
+    listed.has(at)
+      == (groups[at].people > 0 and every profile in profiles { profile.of(variable) != at })
+  }
+}
+
+pub fn Survey.new(take population: Population, take interviews: Interviews) -> Survey {
+  Interviews { profiles, questions } = take interviews
+  raking = Raking.new(population, profiles)
+  average = F64(whole_survey) / F64(profiles.size)
+  weights = profiles.map(profile => to_weight(raking.weight(profile) * average))
+  unrepresented = for_each_variable(variable => {
+    unreached(population.groups.of(variable), profiles, variable)
+  })
+
+  Survey { population, questions, raking, profiles, weights, unrepresented }
+}
+
+// This rounds up, so that every interview counts for something.
+fn to_weight(exact: F64) -> Weight {
+  exact.ceil().to_int(1, 2 * whole_survey) else panic("raking keeps the total, and no weight is 0")
+}
+
+fn unreached(groups: [Group], profiles: [Profile], variable: Variable) -> List<Size> {
+  claim lists_the_unreached(result, groups, profiles, variable)
+
+  reached = Set.of(profiles.filter_map(profile => profile.of(variable)))
+  var missed = List<Size>()
+  for at, group in groups {
+    if group.people > 0 and not reached.has(at) { missed.push(at) }
+  }
+
+  missed
+}
+
+// How many people the survey speaks for at most. Groups that were missed by different variables may
+// be the same people, so only the largest loss is certain.
+pub fn Survey.people_covered(self) -> Int {
+  missed = for_each_variable(variable => {
+    @unrepresented.of(variable).sum(at => @population.groups.of(variable)[at].people)
+  })
+
+  @population.total - max(missed.village, max(missed.age, missed.sex))
+}
+
+// One population group, beside the interviews that speak for it. `weighted` is in people.
+pub data Coverage { variable: Variable, position: Size, interviews: Size, weighted: F64 }
+
+pub fn Survey.coverage(self) -> List<Coverage> {
+  people_per_weight = F64(@people_covered()) / F64(whole_survey)
+  Variable.all.flat_map(variable => {
+    var rows = List.filled_by(@population.groups.of(variable).size, position => {
+      Coverage { variable, position, interviews: 0, weighted: 0.0 }
+    })
+
+    for interview, profile in @profiles {
+      if profile.of(variable) is some(group) {
+        rows[group].interviews += 1
+        rows[group].weighted += F64(@weights[interview]) * people_per_weight
+      }
+    }
+
+    rows
+  })
+}
