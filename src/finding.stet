@@ -1,0 +1,105 @@
+// What one group of interviews says about one question. The weights are private to this module, so
+// the only way to a percentage is through the minimum.
+import ./interviews { Question }
+import ./survey { Survey, Weight }
+import ./tally { Tally, nearest }
+
+// The fewest answers from which a percentage may be shown.
+pub type Minimum = Int where it >= 1
+
+// `worth` is what the answers are worth, in tenths of an equally weighted interview.
+pub data Counts { answered: Size, refused: Size, blank: Size, worth: Int }
+
+pub fn Counts.interviews(self) -> Int { @answered + @refused + @blank }
+
+// A group is thin if it has enough answers for percentages, but isn't worth that many.
+pub type Footing = no_interviews | too_few | thin | enough
+
+pub fn Counts.footing(self, minimum: Minimum) -> Footing {
+  if @interviews() == 0 { return :no_interviews }
+  if @answered < minimum { return :too_few }
+  if @worth / 10 < minimum { :thin } else { :enough }
+}
+
+// In tenths of a percent.
+pub data Percentages { raw: Int, weighted: Int }
+
+type Response { answer: Size, weight: Weight }
+
+pub type Finding { pub readonly counts: Counts, responses: List<Response> }
+  claim @counts.answered == @responses.size
+  claim @counts.worth <= 10 * @counts.answered
+
+// `members` are the positions of the group's interviews in the survey.
+pub fn Finding.new(survey: Survey, question: Question, members: [Size]) -> Finding {
+  claim result.counts.interviews() == members.size
+  claim result.counts.refused == members.count(at => question.replies[at] is :refused)
+  claim result.counts.blank == members.count(at => question.replies[at] is :blank)
+
+  // The answers and nothing else go into percentages, each with the weight that the survey gave it.
+  claim result.responses == members.filter_map(at => match question.replies[at] {
+    :answer(answer) => Response { answer, weight: survey.weights[at] }
+    else => none
+  })
+
+  var responses = List<Response>(), answered = Tally.new(), refused = 0, blank = 0
+  for interview in members {
+    match question.replies[interview] {
+      :answer(answer) => {
+        weight = survey.weights[interview]
+        responses.push(Response { answer, weight })
+        answered.add(weight)
+      }
+      :refused => refused += 1
+      :blank => blank += 1
+    }
+  }
+
+  counts = Counts { answered: answered.count, refused, blank, worth: answered.worth() }
+  Finding { counts, responses }
+}
+
+pub fn Finding.count(self, answer: Size) -> Size {
+  @responses.count(response => response.answer == answer)
+}
+
+spec fn is_rounded_share(tenths: Int, part: Int, whole: Int) -> Bool {
+  -whole <= 2 * (tenths * whole - 1000 * part) <= whole
+}
+
+pub fn Finding.percentages(self, answer: Size, minimum: Minimum) -> Percentages? {
+  claim (result is none) == (@responses.size < minimum)
+  claim if result is some(shown) {
+    is_rounded_share(shown.raw, @responses.count(one => one.answer == answer), @responses.size)
+  }
+
+  claim if result is some(shown) {
+    is_rounded_share(
+      shown.weighted,
+      @responses.sum(one => if one.answer == answer { one.weight } else { 0 }),
+      @responses.sum(one => one.weight),
+    )
+  }
+
+  if @counts.answered < minimum { return none }
+  part = @responses.sum(one => if one.answer == answer { one.weight } else { 0 })
+  whole = @responses.sum(one => one.weight)
+  Percentages {
+    raw: nearest(1000 * i128(@count(answer)), @counts.answered),
+    weighted: nearest(1000 * i128(part), whole),
+  }
+}
+
+// The fewest interviews that carry half of an answer's weight.
+pub fn Finding.handful(self, answer: Size) -> Size {
+  var weights = @responses.filter(one => one.answer == answer).map(one => one.weight)
+  weights.sort()
+  total = weights.sum()
+  var carried = 0, count = 0
+  while 2 * carried < total {
+    count += 1
+    carried += weights[weights.size - count]
+  }
+
+  count
+}

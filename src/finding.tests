@@ -1,0 +1,44 @@
+import ./samples { river }
+
+const yes = 0
+const no = 1
+
+fn everyone_on(question: Size) -> Finding {
+  survey = river()
+  Finding.new(survey, survey.questions[question], List.filled_by(24, at => at))
+}
+
+// The 22 answers weigh 780 and their squares add up to 91,800, so they're worth 780² / 91,800.
+test "refusals and blanks are counted apart from answers" {
+  expect everyone_on(0).counts == Counts { answered: 22, refused: 1, blank: 1, worth: 66 }
+}
+
+// Yes is 17 answers of 22, and 16 × 10 + 150 people of 780.
+test "raw and weighted percentages leave refusals out" {
+  expect everyone_on(0).percentages(yes, 1) == Percentages { raw: 773, weighted: 397 }
+  expect everyone_on(0).percentages(no, 1) == Percentages { raw: 227, weighted: 603 }
+}
+
+test "the minimum counts answers, and is met by exactly that many" {
+  boats = everyone_on(1)
+  expect boats.counts.interviews() == 24
+  expect boats.percentages(yes, 20) == Percentages { raw: 450, weighted: 450 }
+  expect boats.percentages(yes, 21) is none
+}
+
+test "a group is thin if it has the minimum but isn't worth it" {
+  counts = everyone_on(0).counts
+  expect [6, 7, 22, 23].map(minimum => counts.footing(minimum)) == [:enough, :thin, :thin, :too_few]
+}
+
+test "a group that only refused isn't the same as one with no interviews" {
+  survey = river()
+  expect Finding.new(survey, survey.questions[1], [20, 21]).counts.footing(1) is :too_few
+  expect Finding.new(survey, survey.questions[1], []).counts.footing(1) is :no_interviews
+}
+
+test "a few heavy interviews can carry half of an answer" {
+  expect everyone_on(0).handful(yes) == 2
+  expect everyone_on(1).handful(yes) == 5
+  expect everyone_on(0).handful(99) == 0
+}

@@ -1,0 +1,52 @@
+// Adds up weights, and says how many equally weighted interviews they're worth.
+import ./survey { Weight }
+
+pub type Tally { pub readonly count: Size = 0, pub readonly weight: Int = 0, squares: i128 = 0 }
+  claim @count <= @weight <= @squares
+  claim if @count == 0 { @squares == 0 }
+  // These two keep the worth between one interview and all of them.
+  claim @squares <= @weight * @weight
+  claim @weight * @weight <= @count * @squares
+
+pub fn Tally.new() -> Tally { Tally {} }
+
+pub fn Tally.add(edit self, weight: Weight) {
+  claim @count == old @count + 1 and @weight == old @weight + weight
+  claim @squares == old @squares + weight * weight
+
+  proof one_more_weight(@count, @weight, @squares, weight)
+  @count += 1
+  @weight += weight
+  @squares += i128(weight) * i128(weight)
+}
+
+// The Cauchy-Schwarz inequality, one weight at a time.
+proof fn one_more_weight(count: Int, sum: Int, squares: Int, weight: Int) {
+  require count >= 0, squares >= 0, sum * sum <= count * squares
+
+  claim (sum + weight) * (sum + weight) <= (count + 1) * (squares + weight * weight)
+
+  prove (sum - count * weight) * (sum - count * weight) >= 0
+  prove count * (2 * sum * weight) <= count * (squares + count * weight * weight)
+  prove 2 * sum * weight <= squares + count * weight * weight
+}
+
+// Kish's effective sample size, in tenths of an interview: the square of the sum over the sum of
+// the squares.
+pub fn Tally.worth(self) -> Int {
+  claim result <= 10 * @count
+  claim if @count == 0 { result == 0 } else { result >= 10 }
+
+  if @count == 0 { return 0 }
+  nearest(10 * i128(@weight) * i128(@weight), @squares)
+}
+
+// Divides, and rounds a half up.
+pub fn nearest(numerator: i128, denominator: i128) -> Int {
+  require numerator >= 0, denominator > 0
+
+  claim 2 * (result * denominator - numerator) <= denominator
+  claim 2 * (numerator - result * denominator) < denominator
+
+  Int((2 * numerator + denominator) / (2 * denominator))
+}
