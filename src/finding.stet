@@ -1,8 +1,10 @@
 // What one group of interviews says about one question. The weights are private to this module, so
 // the only way to a percentage is through the minimum.
 import ./interviews { Question }
+import ./shifts { Shift }
 import ./survey { Survey, Weight }
 import ./tally { Tally, nearest }
+import ./variable { ByVariable, Variable }
 
 // The fewest answers from which a percentage may be shown.
 pub type Minimum = Int where it >= 1
@@ -24,7 +26,7 @@ pub fn Counts.footing(self, minimum: Minimum) -> Footing {
 // In tenths of a percent.
 pub data Percentages { raw: Int, weighted: Int }
 
-type Response { answer: Size, weight: Weight }
+type Response { answer: Size, weight: Weight, factors: ByVariable<F64> }
 
 pub type Finding { pub readonly counts: Counts, responses: List<Response> }
   claim @counts.answered == @responses.size
@@ -37,9 +39,8 @@ pub fn Finding.new(survey: Survey, question: Question, members: [Size]) -> Findi
   claim result.counts.blank == members.count(at => question.replies[at] is :blank)
 
   // The answers and nothing else go into percentages, each with the weight that the survey gave it.
-  claim result.responses == members.filter_map(at => match question.replies[at] {
-    :answer(answer) => Response { answer, weight: survey.weights[at] }
-    else => none
+  claim result.responses.map(one => (one.answer, one.weight)) == members.filter_map(at => {
+    if question.replies[at] is :answer(answer) { (answer, survey.weights[at]) } else { none }
   })
 
   var responses = List<Response>(), answered = Tally.new(), refused = 0, blank = 0
@@ -47,7 +48,8 @@ pub fn Finding.new(survey: Survey, question: Question, members: [Size]) -> Findi
     match question.replies[interview] {
       :answer(answer) => {
         weight = survey.weights[interview]
-        responses.push(Response { answer, weight })
+        factors = survey.raking.factors_for(survey.profiles[interview])
+        responses.push(Response { answer, weight, factors })
         answered.add(weight)
       }
       :refused => refused += 1
@@ -88,6 +90,45 @@ pub fn Finding.percentages(self, answer: Size, minimum: Minimum) -> Percentages?
     raw: nearest(1000 * i128(@count(answer)), @counts.answered),
     weighted: nearest(1000 * i128(part), whole),
   }
+}
+
+// `points` is none below the minimum, since the shifts would give a percentage away.
+pub data Movement { most: Variable?, points: ByVariable<Shift>? }
+
+// What the adjustments did to one answer.
+pub fn Finding.movement(self, answer: Size, minimum: Minimum) -> Movement {
+  claim (result.points is none) == (@responses.size < minimum)
+  claim if result.points is some(points) { result.most == shifts.largest(points) }
+
+  if @responses.is_empty() { return Movement { most: none, points: none } }
+  points = shifts.measure(applied => @share_with(answer, applied))
+  Movement {
+    most: shifts.largest(points),
+    points: if @counts.answered < minimum { none } else { points },
+  }
+}
+
+fn Finding.share_with(self, answer: Size, applied: ByVariable<Bool>) -> F64 {
+  var part = 0.0, whole = 0.0
+  for response in @responses {
+    weight = response.weight_with(applied)
+    whole += weight
+    if response.answer == answer { part += weight }
+  }
+
+  part / whole
+}
+
+fn Response.weight_with(self, applied: ByVariable<Bool>) -> F64 {
+  // Ending on the rounded weight makes the shifts add up to the percentage that's shown.
+  if applied.village and applied.age and applied.sex { return F64(@weight) }
+
+  var weight = 1.0
+  for variable in Variable.all {
+    if applied.of(variable) { weight *= @factors.of(variable) }
+  }
+
+  weight
 }
 
 // The fewest interviews that carry half of an answer's weight.

@@ -42,3 +42,16 @@ test "a few heavy interviews can carry half of an answer" {
   expect everyone_on(1).handful(yes) == 5
   expect everyone_on(0).handful(99) == 0
 }
+
+test "the village adjustment accounts for all of the gap when only villages are out of balance" {
+  expect everyone_on(0).movement(yes, 22)
+    == Movement { most: :village, points: ByVariable { village: -375_291, age: 0, sex: 0 } }
+}
+
+test "below the minimum the adjustment is named, but not measured" {
+  expect everyone_on(0).movement(yes, 23) == Movement { most: :village, points: none }
+}
+
+test "inside one village, the village adjustment moves nothing" {
+  expect everyone_on(1).movement(yes, 1).most is none
+}

@@ -1,0 +1,20 @@
+fn if_applied(is_applied: Bool, change: F64) -> F64 {
+  if is_applied { change } else { 0.0 }
+}
+
+test "adjustments that don't affect each other each get their own change" {
+  shifts = measure(on => 0.5 + if_applied(on.village, 0.1) + if_applied(on.sex, -0.25))
+  expect shifts == ByVariable { village: 100_000, age: 0, sex: -250_000 }
+  expect largest(shifts) == :sex
+}
+
+test "a change that takes two adjustments is shared equally, whichever is raked first" {
+  shifts = measure(on => if_applied(on.village and on.age, 0.4))
+  expect shifts == ByVariable { village: 200_000, age: 200_000, sex: 0 }
+  expect largest(shifts) == :village
+}
+
+test "nothing is named if nothing visibly moved" {
+  expect largest(ByVariable { village: 499, age: -499, sex: 0 }) is none
+  expect largest(ByVariable { village: 499, age: -500, sex: 0 }) == :age
+}
