@@ -5,16 +5,24 @@ import screen_io { ScreenIo }
 import system
 import terminal
 import extra/term_ui as ui
+import ./app { App }
+import ./interviews { Interviews }
 import ./population { Population }
 import ./sheet { Problem }
+import ./survey { Survey }
 import ./view
 
 // Weights a survey by village, age and sex, and shows what each percentage rests on.
 data Options {
+  // a CSV file with the columns village, age and sex, and one for each question
+  interviews: cli.File,
   population: cli.File,  // a CSV file with the columns variable, group and population
+  refusals: List<Text>,  // a reply that means a refusal, besides refused, recusa and recusou
 }
 
-Options is cli.Cli { population as "POPULATION" }
+Options is cli.Cli {
+  interviews as "INTERVIEWS", population as "POPULATION", refusals as "--refusal WORD"
+}
 
 // How long the program has to finish after a signal such as SIGTERM.
 const time_to_stop = 5s
@@ -31,10 +39,10 @@ fn load<T: Owned>(file: cli.File, parse: fn(Str) -> T fails Problem) -> T {
 }
 
 // Takes over the terminal, runs the view until it ends, and then puts the terminal back.
-fn run_on_screen(edit population: Population) -> ui.Ending {
+fn run_on_screen(survey: Survey, edit app: App) -> ui.Ending {
   (ending, received) = terminal.full_screen(time_to_stop, screen => with ScreenIo = screen.io() {
-    ui.run(edit population, (edit draft, edit provider) => with ui.View = edit provider {
-      view.show(draft)
+    ui.run(edit app, (edit draft, edit provider) => with ui.View = edit provider {
+      view.show(survey, edit draft)
     })
   }) catch e {
     fail Failure { message: "can't use the terminal: {e}" }
@@ -46,8 +54,11 @@ fn run_on_screen(edit population: Population) -> ui.Ending {
 }
 
 fn run(options: Options) -> ui.Ending {
-  var population = load(options.population, text => Population.read(text))
-  run_on_screen(edit population)
+  population = load(options.population, text => Population.read(text))
+  interviews = load(options.interviews, text => Interviews.read(text, population, options.refusals))
+  survey = Survey.new(population, interviews)
+  var app = App.new(survey)
+  run_on_screen(survey, edit app)
 }
 
 fn main() -> u8 {

@@ -2,15 +2,16 @@
 import sockets { FakeSignals }
 import system { FakeDisk, FakeEnv, FakeLog, FakeStdin, FakeStdout }
 import unix { FakeTerminal }
+import ./samples { river_rows, river_totals }
 
 fn disk_with_files() -> FakeDisk {
   var disk = FakeDisk.new()
-  totals = "variable,group,population\nvillage,Porto,9\nage,18+,9\nsex,female,9\n"
-  disk.files["population.csv"] = copy totals.bytes
+  disk.files["population.csv"] = copy river_totals.bytes
+  disk.files["interviews.csv"] = river_rows().into_bytes()
   disk
 }
 
-with Env = FakeEnv { vars: Map(), arguments: ["population.csv"] },
+with Env = FakeEnv { vars: Map(), arguments: ["interviews.csv", "population.csv"] },
   Fs, Disk = disk_with_files(),
   Log = FakeLog.new(),
   Signals = FakeSignals.new(),
@@ -23,7 +24,7 @@ test "q quits, and the terminal is put back" {
   run_as_written()
   Stdin.after(2s, "q")
   expect main() == 0 and Terminal.mode is :normal
-  expect Stdout.out.contains("Porto")
+  expect Stdout.out.contains("Unrepresented")
 }
 
 test "Ctrl-C isn't a success" {
@@ -53,4 +54,9 @@ test "a file that's refused is named, with the line and the reason" {
 test "a missing file is named" {
   Fs.files.clear()
   expect main() == 1 and Log.lines == ["survey: population.csv: no such file or folder"]
+}
+
+test "a file in another encoding is refused, and not misread" {
+  Fs.files["interviews.csv"] = [0x4e, 0xe3, 0x6f]
+  expect main() == 1 and Log.lines == ["survey: interviews.csv: it isn't UTF-8 text"]
 }

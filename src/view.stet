@@ -1,18 +1,44 @@
-// What the screen shows, and what each key does.
+// The frame around every screen, which keeps saying whom the survey leaves out.
 import extra/term_ui as ui
-import ./population { Population }
+import ./app { App }
+import ./survey { Survey }
 import ./variable { Variable }
+import ./weights_view
+import ./wording { alarm, caution, group_name, interviews, people, strong }
 
-pub fn show(population: Population) {
-  ui.scroll(
-    "groups",
-    () => for variable in Variable.all {
-      for group in population.groups.of(variable) {
-        ui.label("{variable.title} {group.name}: {group.people.with_commas()}")
-      }
-    },
-  )
+pub fn show(survey: Survey, edit app: App) {
+  ui.label(reach(survey), style: strong)
+  warnings(survey)
+  ui.separator()
+  weights_view.show(survey, edit app)
 
   if ui.is_pressed(:char('q'), help: "quit") { ui.quit() }
   ui.key_help()
+}
+
+fn reach(survey: Survey) -> Text {
+  covered = survey.people_covered()
+  part = if covered < survey.population.total { "at most {covered.with_commas()} of " } else { "" }
+  "{interviews(survey.profiles.size)} for {part}{people(survey.population.total)}"
+}
+
+fn warnings(survey: Survey) {
+  missed = Variable.all.flat_map(variable => survey.unrepresented.of(variable).map(at => {
+    group = survey.population.groups.of(variable)[at]
+    "{variable.name} {group.name} ({people(group.people)})"
+  }))
+
+  if not missed.is_empty() {
+    // The count comes first, since a long list is cut off.
+    count = if missed.size > 1 { ", {missed.size.with_commas()} groups" } else { "" }
+    ui.label("Unrepresented{count}: {missed.join(", ")}", style: caution)
+  }
+
+  if survey.raking.miss is some(miss) {
+    name = "{miss.variable.name} {group_name(survey, miss.variable, miss.group)}"
+    ui.text(
+      "Weights didn't settle: {name} has {miss.ratio.to_fixed(6).without_trailing_zeros()} times its share",
+      style: alarm,
+    )
+  }
 }

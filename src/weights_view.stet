@@ -1,0 +1,51 @@
+// The screen that sets each population group beside its interviews.
+import extra/term_ui as ui
+import extra/tui { Style }
+import ./app { App }
+import ./survey { Coverage, Survey }
+import ./wording { caution, counted, strong }
+
+const columns = [
+  ui.TableColumn { title: "", width: :fixed(7) },
+  ui.TableColumn { title: "Group" },
+  ui.TableColumn { title: "Population", width: :fit, align: :right },
+  ui.TableColumn { title: "Interviews", width: :fit, align: :right },
+  ui.TableColumn { title: "Weighted", width: :fit, align: :right },
+  ui.TableColumn { title: "Each counts as", width: :fit, align: :right },
+]
+
+pub fn show(survey: Survey, edit app: App) {
+  rounds = counted(survey.raking.rounds, "round", "rounds")
+  ui.label("Weights, after {rounds} of adjusting for village, age and sex", style: strong)
+  rows = app.coverage
+  app.weights_row = ui.table_list(
+    "weights",
+    columns,
+    rows.value.size,
+    app.weights_row,
+    (at, column) => {
+      row = rows.value[at]
+      is_unrepresented = survey.unrepresented.of(row.variable).has(row.position)
+      style = if is_unrepresented { caution } else { Style {} }
+      ui.label(
+        cell(survey, row, is_unrepresented, column),
+        style: style,
+        align: columns[column].align,
+      )
+    },
+  )
+}
+
+fn cell(survey: Survey, row: Coverage, is_unrepresented: Bool, column: Size) -> Text {
+  group = survey.population.groups.of(row.variable)[row.position]
+  match column {
+    0 => row.variable.title
+    1 => group.name
+    2 => group.people.with_commas()
+    3 => row.interviews.with_commas()
+    4 => row.weighted.to_fixed(0).with_commas()
+    _ if is_unrepresented => "unrepresented"
+    _ if row.interviews == 0 => ""
+    else => "{(row.weighted / F64(row.interviews)).to_fixed(1).with_commas()} people"
+  }
+}

@@ -1,0 +1,21 @@
+// How the screens word numbers and groups.
+import extra/tui { Style }
+import ./survey { Survey }
+import ./variable { Variable }
+
+pub const strong = Style { bold: true }
+pub const muted = Style { dim: true }
+pub const caution = Style { color: :yellow }
+pub const alarm = Style { color: :red, bold: true }
+
+pub fn counted(count: Int, one: Str, many: Str) -> Text {
+  "{count.with_commas()} {if count == 1 { one } else { many }}"
+}
+
+pub fn people(count: Int) -> Text { counted(count, "person", "people") }
+
+pub fn interviews(count: Int) -> Text { counted(count, "interview", "interviews") }
+
+pub fn group_name(survey: Survey, variable: Variable, group: Size) -> Text {
+  survey.population.groups.of(variable)[group].name
+}
