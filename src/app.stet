@@ -1,10 +1,30 @@
 // Where the analyst is looking. The survey isn't part of this state, so no key can change it.
+import ./finding { Counts, Finding, Minimum }
 import ./survey { Coverage, Survey }
 
+pub type Screen = questions | weights
+
+// What depends only on the survey, and so is worked out once.
+pub data Overview { coverage: List<Coverage>, questions: List<Counts> }
+
 pub type App {
-  // This depends only on the survey, so it's worked out once.
-  pub readonly coverage: Frozen<List<Coverage>>,
+  pub readonly overview: Frozen<Overview>,
+  pub readonly minimum: Minimum,
+  pub screen: Screen = :questions,
+  pub question: Size = 0,
   pub weights_row: Size = 0,
 }
 
-pub fn App.new(survey: Survey) -> App { App { coverage: Frozen.of(survey.coverage()) } }
+pub fn App.new(survey: Survey, minimum: Minimum) -> App {
+  everyone: List<Size> = List.filled_by(survey.profiles.size, at => at)
+  questions = survey.questions.map(question => Finding.new(survey, question, everyone).counts)
+  App { overview: Frozen.of(Overview { coverage: survey.coverage(), questions }), minimum }
+}
+
+pub fn App.raise_minimum(edit self) {
+  if @minimum < Int.max_value() { @minimum += 1 }
+}
+
+pub fn App.lower_minimum(edit self) {
+  if @minimum > 1 { @minimum -= 1 }
+}

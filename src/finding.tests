@@ -2,6 +2,7 @@ import ./samples { river }
 
 const yes = 0
 const no = 1
+const owns_boat = 1
 
 fn everyone_on(question: Size) -> Finding {
   survey = river()
@@ -22,8 +23,8 @@ test "raw and weighted percentages leave refusals out" {
 test "the minimum counts answers, and is met by exactly that many" {
   boats = everyone_on(1)
   expect boats.counts.interviews() == 24
-  expect boats.percentages(yes, 20) == Percentages { raw: 450, weighted: 450 }
-  expect boats.percentages(yes, 21) is none
+  expect boats.percentages(owns_boat, 20) == Percentages { raw: 450, weighted: 450 }
+  expect boats.percentages(owns_boat, 21) is none
 }
 
 test "a group is thin if it has the minimum but isn't worth it" {
@@ -39,7 +40,7 @@ test "a group that only refused isn't the same as one with no interviews" {
 
 test "a few heavy interviews can carry half of an answer" {
   expect everyone_on(0).handful(yes) == 2
-  expect everyone_on(1).handful(yes) == 5
+  expect everyone_on(1).handful(owns_boat) == 5
   expect everyone_on(0).handful(99) == 0
 }
 
@@ -53,5 +54,5 @@ test "below the minimum the adjustment is named, but not measured" {
 }
 
 test "inside one village, the village adjustment moves nothing" {
-  expect everyone_on(1).movement(yes, 1).most is none
+  expect everyone_on(1).movement(owns_boat, 1).most is none
 }

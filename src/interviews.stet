@@ -10,7 +10,7 @@ pub type Profile = ByVariable<Size?>
 // An answer is a position in its question's `answers`.
 pub type Reply = answer(Size) | refused | blank
 
-// `replies` has one reply for each interview.
+// The commonest answer comes first. `replies` has one reply for each interview.
 pub data Question { title: Text, answers: List<Text>, replies: List<Reply> }
 
 pub data Interviews { profiles: List<Profile>, questions: List<Question> }
@@ -45,7 +45,7 @@ pub fn Interviews.read(text: Str, population: Population, other_refusals: [Text]
     }
   }
 
-  Interviews { profiles, questions: coders.map(coder => coder.question) }
+  Interviews { profiles, questions: coders.map(coder => commonest_first(coder.question)) }
 }
 
 fn is_question(heading: Str) -> Bool {
@@ -91,4 +91,24 @@ fn Coder.add(edit self, cell: Str, refusals: Set<Text>) {
   }
 
   @question.replies.push(reply)
+}
+
+fn commonest_first(question: Question) -> Question {
+  var counts = List.filled(question.answers.size, 0)
+  for reply in question.replies {
+    if reply is :answer(at) { counts[at] += 1 }
+  }
+
+  order = List.filled_by(counts.size, at => at).sorted_by(at => -counts[at])
+  var ranks = List<Size>.filled(order.size, 0)
+  for rank, at in order { ranks[at] = rank }
+  Question {
+    title: question.title,
+    answers: order.map(at => question.answers[at]),
+    replies: question.replies.map(reply => if reply is :answer(at) {
+      :answer(ranks[at])
+    } else {
+      reply
+    }),
+  }
 }

@@ -33,6 +33,12 @@ test "refusals and blanks aren't answers, and case doesn't make a new answer" {
     == [:answer(0), :answer(1), :answer(0), :refused, :refused, :refused, :blank]
 }
 
+test "the commonest answer comes first, and ties keep the file's order" {
+  read = read_text(heading + ["a", "b", "c", "c"].map(cell => "Porto,40+,male,{cell}").join("\n"))
+  expect read.questions[0].answers == ["c", "a", "b"]
+  expect read.questions[0].replies == [:answer(1), :answer(2), :answer(0), :answer(0)]
+}
+
 test "someone who didn't give their age or sex is kept" {
   read = read_text(heading + "Porto,40+,male,Yes\nLago,refused,,No")
   expect read.profiles[1] == Profile { village: 1, age: none, sex: none }

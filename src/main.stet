@@ -6,6 +6,7 @@ import system
 import terminal
 import extra/term_ui as ui
 import ./app { App }
+import ./finding { Minimum }
 import ./interviews { Interviews }
 import ./population { Population }
 import ./sheet { Problem }
@@ -16,8 +17,9 @@ import ./view
 data Options {
   // a CSV file with the columns village, age and sex, and one for each question
   interviews: cli.File,
-  population: cli.File,  // a CSV file with the columns variable, group and population
-  refusals: List<Text>,  // a reply that means a refusal, besides refused, recusa and recusou
+  population: cli.File,   // a CSV file with the columns variable, group and population
+  minimum: Minimum = 20,  // show no percentages for a group with fewer answers than this
+  refusals: List<Text>,   // a reply that means a refusal, besides refused, recusa and recusou
 }
 
 Options is cli.Cli {
@@ -57,7 +59,7 @@ fn run(options: Options) -> ui.Ending {
   population = load(options.population, text => Population.read(text))
   interviews = load(options.interviews, text => Interviews.read(text, population, options.refusals))
   survey = Survey.new(population, interviews)
-  var app = App.new(survey)
+  var app = App.new(survey, options.minimum)
   run_on_screen(survey, edit app)
 }
 

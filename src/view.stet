@@ -1,17 +1,27 @@
 // The frame around every screen, which keeps saying whom the survey leaves out.
 import extra/term_ui as ui
 import ./app { App }
+import ./questions_view
 import ./survey { Survey }
 import ./variable { Variable }
 import ./weights_view
 import ./wording { alarm, caution, group_name, interviews, people, strong }
 
 pub fn show(survey: Survey, edit app: App) {
-  ui.label(reach(survey), style: strong)
+  ui.row(gap: 2, () => {
+    ui.label(reach(survey), style: strong, width: :fill)
+    ui.label("Minimum: {app.minimum.with_commas()}")
+  })
+
   warnings(survey)
   ui.separator()
-  weights_view.show(survey, edit app)
+  match app.screen {
+    :questions => questions_view.show(survey, edit app)
+    :weights => weights_view.show(survey, edit app)
+  }
 
+  if ui.is_pressed(:char('+'), help: "minimum") or ui.is_pressed(:char('=')) { app.raise_minimum() }
+  if ui.is_pressed(:char('-')) { app.lower_minimum() }
   if ui.is_pressed(:char('q'), help: "quit") { ui.quit() }
   ui.key_help()
 }

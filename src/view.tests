@@ -3,16 +3,18 @@ import ./samples { river, river_totals, survey_of }
 
 // Returns the screen's lines after these keys, with each run of spaces cut to one.
 fn screen_after(survey: Survey, keys: Str) -> List<Text> {
-  var app = App.new(survey), session = ui.Session.new((80, 24))
+  var app = App.new(survey, 5), session = ui.Session.new((80, 24))
   session.send_keys(keys, uses_alt: false)
   frame = session.render((edit provider) => with ui.View = edit provider { show(survey, edit app) })
   frame.text().lines().map(line => line.words().list().join(" "))
 }
 
 test "the weights screen sets each group beside its interviews" {
-  screen = screen_after(river(), "")
-  expect screen[..2]
-    == ["24 interviews for at most 800 of 1,000 people", "Unrepresented: village Foz (200 people)"]
+  screen = screen_after(river(), "w")
+  expect screen[..2] == [
+    "24 interviews for at most 800 of 1,000 people Minimum: 5",
+    "Unrepresented: village Foz (200 people)",
+  ]
   expect screen[5..9] == [
     "Village Porto 200 20 200 10.0 people",
     "Village Lago 600 4 600 150.0 people",
@@ -24,10 +26,24 @@ test "the weights screen sets each group beside its interviews" {
 test "a survey that reached everyone has no warnings" {
   rows = "village,age,sex,Q\nPorto,30,male,\nPorto,30,female,\nLago,30,male,\nLago,30,female,"
   screen = screen_after(survey_of(river_totals, rows + "\nFoz,30,male,"), "")
-  expect screen[0] == "5 interviews for 1,000 people" and screen[1].starts_with("─")
+  expect screen[0] == "5 interviews for 1,000 people Minimum: 5" and screen[1].starts_with("─")
 }
 
 test "weights that didn't settle are reported" {
   survey = survey_of(river_totals, "village,age,sex,Q\nPorto,30,male,Yes\nLago,30,female,No")
   expect screen_after(survey, "")[2] == "Weights didn't settle: village Porto has 2 times its share"
+}
+
+test "the list of questions says what each is worth" {
+  expect screen_after(river(), "")[4..6] == ["Safe water? 22 1 6.6", "Owns a boat? 20 4 20.0"]
+  expect screen_after(river(), "w\x1b") == screen_after(river(), "")
+}
+
+test "raising the minimum marks the questions that fall short" {
+  expect screen_after(river(), "+".repeat(16))[4..6]
+    == ["Safe water? 22 1 6.6 thin", "Owns a boat? 20 4 20.0 too few"]
+}
+
+test "the minimum stops at 1" {
+  expect screen_after(river(), "-------+")[0].ends_with("Minimum: 2")
 }

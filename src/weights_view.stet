@@ -17,23 +17,19 @@ const columns = [
 pub fn show(survey: Survey, edit app: App) {
   rounds = counted(survey.raking.rounds, "round", "rounds")
   ui.label("Weights, after {rounds} of adjusting for village, age and sex", style: strong)
-  rows = app.coverage
-  app.weights_row = ui.table_list(
-    "weights",
-    columns,
-    rows.value.size,
-    app.weights_row,
-    (at, column) => {
-      row = rows.value[at]
-      is_unrepresented = survey.unrepresented.of(row.variable).has(row.position)
-      style = if is_unrepresented { caution } else { Style {} }
-      ui.label(
-        cell(survey, row, is_unrepresented, column),
-        style: style,
-        align: columns[column].align,
-      )
-    },
-  )
+  rows = app.overview.coverage
+  app.weights_row = ui.table_list("weights", columns, rows.size, app.weights_row, (at, column) => {
+    row = rows[at]
+    is_unrepresented = survey.unrepresented.of(row.variable).has(row.position)
+    style = if is_unrepresented { caution } else { Style {} }
+    ui.label(
+      cell(survey, row, is_unrepresented, column),
+      style: style,
+      align: columns[column].align,
+    )
+  })
+
+  if ui.is_pressed(:escape, help: "back") or ui.is_pressed(:char('w')) { app.screen = :questions }
 }
 
 fn cell(survey: Survey, row: Coverage, is_unrepresented: Bool, column: Size) -> Text {

@@ -1,5 +1,6 @@
 // How the screens word numbers and groups.
 import extra/tui { Style }
+import ./finding { Footing }
 import ./survey { Survey }
 import ./variable { Variable }
 
@@ -18,4 +19,13 @@ pub fn interviews(count: Int) -> Text { counted(count, "interview", "interviews"
 
 pub fn group_name(survey: Survey, variable: Variable, group: Size) -> Text {
   survey.population.groups.of(variable)[group].name
+}
+
+// `amount` isn't negative.
+pub fn tenths(amount: Int) -> Text { "{(amount / 10).with_commas()}.{amount % 10}" }
+
+pub table footing_style(footing: Footing) -> Style {
+  :no_interviews or :thin => caution
+  :too_few                => muted
+  :enough                 => Style {}
 }
