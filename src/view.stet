@@ -1,11 +1,12 @@
 // The frame around every screen, which keeps saying whom the survey leaves out.
 import extra/term_ui as ui
 import ./app { App }
+import ./question_view
 import ./questions_view
 import ./survey { Survey }
 import ./variable { Variable }
 import ./weights_view
-import ./wording { alarm, caution, group_name, interviews, people, strong }
+import ./wording { alarm, caution, group_name, interview_count, people, strong }
 
 pub fn show(survey: Survey, edit app: App) {
   ui.row(gap: 2, () => {
@@ -17,6 +18,7 @@ pub fn show(survey: Survey, edit app: App) {
   ui.separator()
   match app.screen {
     :questions => questions_view.show(survey, edit app)
+    :question => question_view.show(survey, edit app)
     :weights => weights_view.show(survey, edit app)
   }
 
@@ -29,7 +31,7 @@ pub fn show(survey: Survey, edit app: App) {
 fn reach(survey: Survey) -> Text {
   covered = survey.people_covered()
   part = if covered < survey.population.total { "at most {covered.with_commas()} of " } else { "" }
-  "{interviews(survey.profiles.size)} for {part}{people(survey.population.total)}"
+  "{interview_count(survey.profiles.size)} for {part}{people(survey.population.total)}"
 }
 
 fn warnings(survey: Survey) {

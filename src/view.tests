@@ -47,3 +47,50 @@ test "raising the minimum marks the questions that fall short" {
 test "the minimum stops at 1" {
   expect screen_after(river(), "-------+")[0].ends_with("Minimum: 2")
 }
+
+const left = "\x1b[D"
+const right = "\x1b[C"
+
+test "an open question shows raw and weighted results, and what they rest on" {
+  expect screen_after(river(), "\r")[3..11] == [
+    "Safe water?",
+    "24 interviews: 22 answered, 1 refused, 1 blank",
+    "Worth 6.6 equally weighted interviews.",
+    "Answer Count Raw Weighted",
+    "› Yes 17 77.3% █████████▎ 39.7% ████▊",
+    "No 5 22.7% ██▋ 60.3% ███████▏",
+    "Village moved “Yes” most: -37.5 points (age 0.0, sex 0.0)",
+    "Half of that answer's weight is in 2 of its 17 interviews.",
+  ]
+}
+
+test "left and right choose the answer that's explained" {
+  screen = screen_after(river(), "\r" + each(left, right))
+  expect screen.has("Village moved “No” most: +37.5 points (age 0.0, sex 0.0)")
+}
+
+test "another question starts at its commonest answer" {
+  screen = screen_after(river(), "\r{right}" + each("n", "p"))
+  expect screen[3] == "Owns a boat?" and screen.has("No adjustment moved “No”.")
+}
+
+test "a result that's worth less than the minimum is called thin" {
+  expect screen_after(river(), "\r++")
+    .has("Worth 6.6 equally weighted interviews. Thin: that's less than your minimum.")
+}
+
+test "below the minimum there are counts, but no percentages, bars or points" {
+  screen = screen_after(river(), "\r" + "+".repeat(18))
+  expect screen[5..10] == [
+    "Worth 6.6 equally weighted interviews. No percentages under 23 answers.",
+    "Answer Count Raw Weighted",
+    "› Yes 17 – –",
+    "No 5 – –",
+    "Village moved “Yes” most.",
+  ]
+}
+
+test "a question that nobody answered can be opened" {
+  survey = survey_of(river_totals, "village,age,sex,Q\nPorto,30,male,refused")
+  expect screen_after(survey, "\r{right}").has("1 interview: 0 answered, 1 refused, 0 blank")
+}

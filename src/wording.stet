@@ -1,6 +1,7 @@
 // How the screens word numbers and groups.
 import extra/tui { Style }
 import ./finding { Footing }
+import ./shifts { Shift }
 import ./survey { Survey }
 import ./variable { Variable }
 
@@ -15,7 +16,7 @@ pub fn counted(count: Int, one: Str, many: Str) -> Text {
 
 pub fn people(count: Int) -> Text { counted(count, "person", "people") }
 
-pub fn interviews(count: Int) -> Text { counted(count, "interview", "interviews") }
+pub fn interview_count(count: Int) -> Text { counted(count, "interview", "interviews") }
 
 pub fn group_name(survey: Survey, variable: Variable, group: Size) -> Text {
   survey.population.groups.of(variable)[group].name
@@ -23,6 +24,16 @@ pub fn group_name(survey: Survey, variable: Variable, group: Size) -> Text {
 
 // `amount` isn't negative.
 pub fn tenths(amount: Int) -> Text { "{(amount / 10).with_commas()}.{amount % 10}" }
+
+// `share` is in tenths of a percent.
+pub fn percent(share: Int) -> Text { "{tenths(share)}%" }
+
+// In percentage points, with a sign.
+pub fn points(shift: Shift) -> Text {
+  size = (shift.abs() + 500) / 1000
+  sign = if size == 0 { "" } else if shift < 0 { "-" } else { "+" }
+  "{sign}{tenths(size)}"
+}
 
 pub table footing_style(footing: Footing) -> Style {
   :no_interviews or :thin => caution

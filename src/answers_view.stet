@@ -1,0 +1,104 @@
+// One group's answers to the open question, raw and weighted, and what they rest on.
+import unicode
+import extra/term_ui as ui
+import ./app { App }
+import ./finding { Counts, Finding, Minimum, Movement }
+import ./interviews { Question }
+import ./variable { Variable }
+import ./wording { caution, counted, footing_style, interview_count, percent, points, tenths }
+
+const bar_width = 12
+
+// The rest of a long list of answers scrolls.
+const max_answer_rows = 5
+
+const columns = [
+  ui.TableColumn { title: "  Answer" },
+  ui.TableColumn { title: "Count", width: :fit, align: :right },
+  ui.TableColumn { title: "Raw", width: :fixed(8), align: :right },
+  ui.TableColumn { title: "", width: :fixed(bar_width) },
+  ui.TableColumn { title: "Weighted", width: :fixed(8), align: :right },
+  ui.TableColumn { title: "", width: :fixed(bar_width) },
+]
+
+pub fn show(question: Question, finding: Finding, edit app: App) {
+  counts = finding.counts
+  footing = counts.footing(app.minimum)
+  ui.label(
+    "{interview_count(counts.interviews())}: {counts.answered.with_commas()} answered, "
+      + "{counts.refused.with_commas()} refused, {counts.blank.with_commas()} blank"
+  )
+  ui.text(
+    worth_line(counts, app.minimum),
+    style: if footing is :enough { wording.strong } else { caution },
+  )
+  if counts.answered == 0 { return }
+
+  answer_table(question, finding, edit app)
+  answer = question.answers[app.answer]
+  ui.label(movement_line(answer, finding.movement(app.answer, app.minimum)))
+  if footing is not :too_few and finding.count(app.answer) > 0 {
+    ui.label(
+      "Half of that answer's weight is in {finding.handful(app.answer).with_commas()} "
+        + "of its {interview_count(finding.count(app.answer))}.",
+      style: footing_style(footing),
+    )
+  }
+}
+
+fn worth_line(counts: Counts, minimum: Minimum) -> Text {
+  worth = "Worth {tenths(counts.worth)} equally weighted interviews."
+  match counts.footing(minimum) {
+    :no_interviews => "Nobody in this group was interviewed, so the survey doesn't speak for it."
+    :too_few => "{worth} No percentages under {counted(minimum, "answer", "answers")}."
+    :thin => "{worth} Thin: that's less than your minimum."
+    :enough => worth
+  }
+}
+
+fn answer_table(question: Question, finding: Finding, edit app: App) {
+  height: ui.Length = :fixed(1 + min(question.answers.size, max_answer_rows))
+  app.answer = ui.table_list(
+    "answers",
+    columns,
+    question.answers.size,
+    app.answer,
+    takes_focus: false,
+    height: height,
+    cell: (answer, column) => {
+      text = match column {
+        0 => "{if answer == app.answer { "›" } else { " " }} {question.answers[answer]}"
+        1 => finding.count(answer).with_commas()
+        else => share_cell(finding, answer, app.minimum, column)
+      }
+
+      ui.label(text, align: columns[column].align)
+    },
+  )
+}
+
+fn share_cell(finding: Finding, answer: Size, minimum: Minimum, column: Size) -> Text {
+  shown = finding.percentages(answer, minimum) else return if column is 2 | 4 { "–" } else { "" }
+  match column {
+    2 => percent(shown.raw)
+    3 => bar(shown.raw)
+    4 => percent(shown.weighted)
+    else => bar(shown.weighted)
+  }
+}
+
+// `share` is in tenths of a percent.
+fn bar(share: Int) -> Text {
+  eighths = share * bar_width * 8 / 1000
+  "█".repeat(eighths / 8) + ["", "▏", "▎", "▍", "▌", "▋", "▊", "▉"][eighths % 8]
+}
+
+fn movement_line(answer: Str, movement: Movement) -> Text {
+  name = "“{unicode.truncate(answer, 18)}”"
+  most = movement.most else return "No adjustment moved {name}."
+  shifts = movement.points else return "{most.title} moved {name} most."
+  others = Variable.all
+    .filter(other => other != most)
+    .map(other => "{other.name} {points(shifts.of(other))}")
+  "{most.title} moved {name} most: {points(shifts.of(most))} points ({others.join(", ")})"
+}
