@@ -8,7 +8,7 @@
 ## Rules that must always hold
 1. Narrowing, widening or changing the minimum never changes an interview's weight.
 2. I never see a percentage for a group in which fewer people answered than my minimum.
-3. A population group with no interviews is named as unrepresented, and no other group is.
+3. A population group with no interviews is named as unrepresented, and a group that has one never is.
 4. Every interview in a view is counted once, as an answer, a refusal or a blank, and only answers go into percentages.
 5. The weighted interviews match my population totals, or the screen tells me that they don't.
 6. A view is never said to be worth more interviews than it has.

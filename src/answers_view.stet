@@ -49,7 +49,7 @@ pub fn show(question: Question, finding: Finding, edit app: App) {
 fn worth_line(counts: Counts, minimum: Minimum) -> Text {
   worth = "Worth {tenths(counts.worth)} equally weighted interviews."
   match counts.footing(minimum) {
-    :no_interviews => "Nobody in this group was interviewed, so the survey doesn't speak for it."
+    :no_interviews => "Unrepresented: nobody in this group was interviewed."
     :too_few => "{worth} No percentages under {counted(minimum, "answer", "answers")}."
     :thin => "{worth} Thin: that's less than your minimum."
     :enough => worth

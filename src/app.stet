@@ -1,6 +1,8 @@
 // Where the analyst is looking. The survey isn't part of this state, so no key can change it.
 import ./finding { Counts, Finding, Minimum }
+import ./subgroup { Condition, Subgroup }
 import ./survey { Coverage, Survey }
+import ./variable { Variable }
 
 pub type Screen = questions | question | weights
 
@@ -14,6 +16,10 @@ pub type App {
   pub question: Size = 0,
   // The answer that's being followed, as a position in the open question's answers.
   pub answer: Size = 0,
+  pub readonly subgroup: Subgroup = Subgroup.everyone(),
+  // The variable whose groups are listed, and the selected one.
+  pub readonly breakdown: Variable = :village,
+  pub row: Size = 0,
   pub weights_row: Size = 0,
 }
 
@@ -37,6 +43,31 @@ pub fn App.step_question(edit self, survey: Survey, step: Int) {
 pub fn App.step_answer(edit self, survey: Survey, step: Int) {
   count = survey.questions[@question].answers.size
   if count > 0 { @answer = (@answer + step).floor_mod(count) }
+}
+
+// Selects the group that the view is narrowed to, if there is one.
+pub fn App.break_down_by(edit self, variable: Variable) {
+  @breakdown = variable
+  @row = @subgroup.condition_on(variable)?.group else 0
+}
+
+// Moves on to a variable that can narrow the view further, while there is one.
+pub fn App.narrow(edit self, condition: Condition) {
+  @subgroup = @subgroup.narrowed(condition)
+  if Variable.all.first_where(variable => @subgroup.condition_on(variable) is none) is some(next) {
+    @break_down_by(next)
+  }
+}
+
+// Undoes the last narrowing, or closes the question if there was none.
+pub fn App.go_back(edit self) {
+  last = @subgroup.conditions.last() else {
+    @screen = :questions
+    return
+  }
+
+  @break_down_by(last.variable)
+  @subgroup = @subgroup.without(last.variable)
 }
 
 pub fn App.raise_minimum(edit self) {

@@ -1,22 +1,30 @@
 // The screen for an open question.
 import extra/term_ui as ui
+import extra/tui { Style }
 import ./answers_view
 import ./app { App }
+import ./breakdown_view
 import ./finding { Finding }
-import ./subgroup { Subgroup }
 import ./survey { Survey }
-import ./wording { strong }
+import ./wording { strong, subgroup_name }
 
 pub fn show(survey: Survey, edit app: App) {
   question = survey.questions[app.question]
   ui.label(question.title, style: strong)
-  members = Subgroup.everyone().members(survey.profiles)
-  answers_view.show(question, Finding.new(survey, question, members), edit app)
-  ui.spacer()
+  ui.label(subgroup_name(survey, app.subgroup), style: Style { color: :cyan, bold: true })
+  members = app.subgroup.members(survey.profiles)
+  if app.subgroup.may_have_people(survey.population) {
+    answers_view.show(question, Finding.new(survey, question, members), edit app)
+  } else {
+    ui.label("The population totals have nobody in this group.")
+  }
+
+  ui.separator()
+  breakdown_view.show(survey, edit app)
 
   if ui.is_pressed(:right, help: "answer") { app.step_answer(survey, 1) }
   if ui.is_pressed(:left) { app.step_answer(survey, -1) }
   if ui.is_pressed(:char('n'), help: "next question") { app.step_question(survey, 1) }
   if ui.is_pressed(:char('p')) { app.step_question(survey, -1) }
-  if ui.is_pressed(:escape, help: "back") { app.screen = :questions }
+  if ui.is_pressed(:escape, help: "back") or ui.is_pressed(:backspace) { app.go_back() }
 }

@@ -1,5 +1,6 @@
 // Narrows the survey to some of its interviews. This only chooses them, and never sees a weight.
 import ./interviews { Profile }
+import ./population { Population }
 import ./variable { Variable }
 
 // `group` is none for the interviews that didn't give this variable.
@@ -21,6 +22,13 @@ pub fn Subgroup.without(self, variable: Variable) -> Subgroup {
 // Nobody is in two villages, so this replaces any earlier condition on the same variable.
 pub fn Subgroup.narrowed(self, condition: Condition) -> Subgroup {
   Subgroup { conditions: @without(condition.variable).conditions + [condition] }
+}
+
+// The totals don't say who lives where, so only a group of 0 people rules a subgroup out.
+pub fn Subgroup.may_have_people(self, population: Population) -> Bool {
+  not @conditions.any(one => {
+    one.group is some(group) and population.groups.of(one.variable)[group].people == 0
+  })
 }
 
 // Returns the positions of the subgroup's interviews.

@@ -52,8 +52,9 @@ const left = "\x1b[D"
 const right = "\x1b[C"
 
 test "an open question shows raw and weighted results, and what they rest on" {
-  expect screen_after(river(), "\r")[3..11] == [
+  expect screen_after(river(), "\r")[3..12] == [
     "Safe water?",
+    "Everyone",
     "24 interviews: 22 answered, 1 refused, 1 blank",
     "Worth 6.6 equally weighted interviews.",
     "Answer Count Raw Weighted",
@@ -81,7 +82,7 @@ test "a result that's worth less than the minimum is called thin" {
 
 test "below the minimum there are counts, but no percentages, bars or points" {
   screen = screen_after(river(), "\r" + "+".repeat(18))
-  expect screen[5..10] == [
+  expect screen[6..11] == [
     "Worth 6.6 equally weighted interviews. No percentages under 23 answers.",
     "Answer Count Raw Weighted",
     "› Yes 17 – –",
@@ -93,4 +94,69 @@ test "below the minimum there are counts, but no percentages, bars or points" {
 test "a question that nobody answered can be opened" {
   survey = survey_of(river_totals, "village,age,sex,Q\nPorto,30,male,refused")
   expect screen_after(survey, "\r{right}").has("1 interview: 0 answered, 1 refused, 0 blank")
+}
+
+const down = "\x1b[B"
+const escape = "\x1b"
+
+test "the breakdown tells apart too few, unrepresented and empty villages" {
+  expect screen_after(river(), "\r")[13..19] == [
+    "“Yes” by village",
+    "Village Answered Refused Worth Raw Weighted Moved most by",
+    "Porto 18 1 18.0 88.9% 88.9% none",
+    "Lago 4 0 4.0 – – (too few)",
+    "Foz 0 0 0.0 – – unrepresented",
+    "Tapera 0 0 0.0 – – no population",
+  ]
+}
+
+// Weighting the women afresh would give Porto a quarter of their weight, and Yes 62.5%. With the
+// survey's weights, it has 9 × 10 + 150 people of 390.
+test "narrowing keeps the survey's weights" {
+  screen = screen_after(river(), "\rs\r")
+  expect screen[4..6] == ["female", "12 interviews: 11 answered, 1 refused, 0 blank"]
+  expect screen[8].starts_with("› Yes 10 90.9%") and screen[8].contains("61.5%")
+  expect screen.has("“Yes” by village, within female")
+}
+
+test "narrowing again adds a condition, and Escape takes them off in turn" {
+  expect screen_after(river(), "\r{down}\rs{down}\r")[4] == "Lago › male"
+  expect screen_after(river(), "\r{down}\rs{down}\r{escape}")[4] == "Lago"
+  expect screen_after(river(), "\r{down}\r{escape}") == screen_after(river(), "\r")
+  expect screen_after(river(), "\r\r\x7f\x7f") == screen_after(river(), "")
+}
+
+test "the subgroup stays when the question changes" {
+  expect screen_after(river(), "\r{down}\rn")[3..6]
+    == ["Owns a boat?", "Lago", "4 interviews: 0 answered, 4 refused, 0 blank"]
+}
+
+test "an unrepresented village can be opened, and says so" {
+  expect screen_after(river(), "\r{down}{down}\r")
+    .has("Unrepresented: nobody in this group was interviewed.")
+  expect screen_after(river(), "\r{down}{down}{down}\r")
+    .has("The population totals have nobody in this group.")
+}
+
+test "those who didn't give their age are a subgroup too" {
+  survey = survey_of(river_totals, "village,age,sex,Q\nPorto,30,male,Yes\nPorto,,male,No")
+  expect screen_after(survey, "\ra{down}\r")[4..6]
+    == ["(age not given)", "1 interview: 1 answered, 0 refused, 0 blank"]
+}
+
+test "no keys or clicks, at any size, show a percentage when every group is too small" (
+  choices: List<u8>,
+  columns: u8,
+  rows: u8,
+) {
+  survey = river()
+  var app = App.new(survey, 23 + choices.size), session = ui.Session.new((Int(columns), Int(rows)))
+  session.send_keys("\r")
+  for choice in choices {
+    frame =
+      session.render((edit provider) => with ui.View = edit provider { show(survey, edit app) })
+    expect not frame.text().contains("%") and not frame.text().contains("points")
+    events = session.active_events()
+    session.send_event(events[choice % events.size])
+  }
 }

@@ -2,6 +2,7 @@
 import extra/tui { Style }
 import ./finding { Footing }
 import ./shifts { Shift }
+import ./subgroup { Condition, Subgroup }
 import ./survey { Survey }
 import ./variable { Variable }
 
@@ -20,6 +21,16 @@ pub fn interview_count(count: Int) -> Text { counted(count, "interview", "interv
 
 pub fn group_name(survey: Survey, variable: Variable, group: Size) -> Text {
   survey.population.groups.of(variable)[group].name
+}
+
+pub fn condition_name(survey: Survey, condition: Condition) -> Text {
+  group = condition.group else return "({condition.variable.name} not given)"
+  group_name(survey, condition.variable, group)
+}
+
+pub fn subgroup_name(survey: Survey, subgroup: Subgroup) -> Text {
+  if subgroup.conditions.is_empty() { return "Everyone" }
+  subgroup.conditions.map(condition => condition_name(survey, condition)).join(" › ")
 }
 
 // `amount` isn't negative.
