@@ -31,7 +31,7 @@ pub fn show(survey: Survey, edit app: App) {
     ui.TableColumn { title: "Worth", width: :fit, align: :right },
     ui.TableColumn { title: "Raw", width: :fixed(6), align: :right },
     ui.TableColumn { title: "Weighted", width: :fit, align: :right },
-    ui.TableColumn { title: "Moved most by", width: :fixed(14) },
+    ui.TableColumn { title: "Moved most by", width: :fixed(17) },
   ]
   app.row = ui.table_list("breakdown", columns, rows.size, app.row, (at, column) => {
     row = rows[at]
@@ -44,11 +44,9 @@ pub fn show(survey: Survey, edit app: App) {
     ui.label(cell(row, app.answer, app.minimum, column), style: style, align: columns[column].align)
   })
 
-  if ui.is_pressed(:enter, help: "narrow") { app.narrow(parts[app.row].condition) }
+  if ui.is_pressed(:enter) { app.narrow(parts[app.row].condition) }
   for variable in Variable.all {
-    if ui.is_pressed(:char(Char(variable.name[0])), help: variable.name) {
-      app.break_down_by(variable)
-    }
+    if ui.is_pressed(:char(Char(variable.name[0]))) { app.break_down_by(variable) }
   }
 }
 
@@ -77,7 +75,7 @@ fn verdict(row: Row, answer: Size, minimum: Minimum) -> Text {
   most = row.finding.movement(answer, minimum).most.map(variable => variable.name) else "none"
   match row.finding.counts.footing(minimum) {
     :no_interviews => if row.is_inhabited { "unrepresented" } else { "no population" }
-    :too_few => "(too few)"
+    :too_few => "{most} (too few)"
     :thin => "{most} (thin)"
     :enough => most
   }

@@ -22,9 +22,9 @@ pub fn show(survey: Survey, edit app: App) {
   ui.separator()
   breakdown_view.show(survey, edit app)
 
-  if ui.is_pressed(:right, help: "answer") { app.step_answer(survey, 1) }
+  if ui.is_pressed(:right) { app.step_answer(survey, 1) }
   if ui.is_pressed(:left) { app.step_answer(survey, -1) }
-  if ui.is_pressed(:char('n'), help: "next question") { app.step_question(survey, 1) }
+  if ui.is_pressed(:char('n')) { app.step_question(survey, 1) }
   if ui.is_pressed(:char('p')) { app.step_question(survey, -1) }
-  if ui.is_pressed(:escape, help: "back") or ui.is_pressed(:backspace) { app.go_back() }
+  if ui.is_pressed(:escape) or ui.is_pressed(:backspace) { app.go_back() }
 }

@@ -32,8 +32,8 @@ pub fn show(survey: Survey, edit app: App) {
       + "A thin result has the minimum number of answers, but is worth fewer.",
     style: wording.muted,
   )
-  if ui.is_pressed(:enter, help: "open") { app.open_question() }
-  if ui.is_pressed(:char('w'), help: "weights") { app.screen = :weights }
+  if ui.is_pressed(:enter) { app.open_question() }
+  if ui.is_pressed(:char('w')) { app.screen = :weights }
 }
 
 fn cell(title: Str, counts: Counts, footing: Footing, column: Size) -> Text {

@@ -1,12 +1,12 @@
 // The frame around every screen, which keeps saying whom the survey leaves out.
 import extra/term_ui as ui
-import ./app { App }
+import ./app { App, Screen }
 import ./question_view
 import ./questions_view
 import ./survey { Survey }
 import ./variable { Variable }
 import ./weights_view
-import ./wording { alarm, caution, group_name, interview_count, people, strong }
+import ./wording { alarm, caution, group_name, interview_count, muted, people, strong }
 
 pub fn show(survey: Survey, edit app: App) {
   ui.row(gap: 2, () => {
@@ -22,10 +22,17 @@ pub fn show(survey: Survey, edit app: App) {
     :weights => weights_view.show(survey, edit app)
   }
 
-  if ui.is_pressed(:char('+'), help: "minimum") or ui.is_pressed(:char('=')) { app.raise_minimum() }
+  if ui.is_pressed(:char('+')) or ui.is_pressed(:char('=')) { app.raise_minimum() }
   if ui.is_pressed(:char('-')) { app.lower_minimum() }
-  if ui.is_pressed(:char('q'), help: "quit") { ui.quit() }
-  ui.key_help()
+  if ui.is_pressed(:char('q')) { ui.quit() }
+  ui.text(key_help(app.screen), style: muted)
+}
+
+// The library's own list of keys takes two rows, and leaves out the arrows.
+table key_help(screen: Screen) -> Str {
+  :questions => "↑↓ question  Enter open  w weights  +- minimum  q quit"
+  :question  => "↑↓ Enter narrow  Esc back  v a s split  ←→ answer  n p question  +- min  q quit"
+  :weights   => "↑↓ scroll  Esc back  q quit"
 }
 
 fn reach(survey: Survey) -> Text {

@@ -104,7 +104,7 @@ test "the breakdown tells apart too few, unrepresented and empty villages" {
     "“Yes” by village",
     "Village Answered Refused Worth Raw Weighted Moved most by",
     "Porto 18 1 18.0 88.9% 88.9% none",
-    "Lago 4 0 4.0 – – (too few)",
+    "Lago 4 0 4.0 – – none (too few)",
     "Foz 0 0 0.0 – – unrepresented",
     "Tapera 0 0 0.0 – – no population",
   ]
@@ -159,4 +159,9 @@ test "no keys or clicks, at any size, show a percentage when every group is too 
     events = session.active_events()
     session.send_event(events[choice % events.size])
   }
+}
+
+test "each screen's keys fit on its last row" {
+  last = screen_after(river(), each("", "w", "\r"))[23]
+  expect last.starts_with("↑↓") and last.ends_with("q quit")
 }

@@ -29,7 +29,7 @@ pub fn show(survey: Survey, edit app: App) {
     )
   })
 
-  if ui.is_pressed(:escape, help: "back") or ui.is_pressed(:char('w')) { app.screen = :questions }
+  if ui.is_pressed(:escape) or ui.is_pressed(:char('w')) { app.screen = :questions }
 }
 
 fn cell(survey: Survey, row: Coverage, is_unrepresented: Bool, column: Size) -> Text {
