@@ -76,3 +76,12 @@ test "the weights meet every total unless a miss is reported" (
 
   expect is_met == (raking.miss is none)
 }
+
+test "raking settles whenever every combination was interviewed" (
+  totals: (Count, Count, Count),
+  counts: [Count; 8],
+) {
+  var profiles = List<Profile>()
+  for at, count in counts { profiles.grow_by(count, profile(at % 2, at / 2 % 2, at / 4)) }
+  expect Raking.new(population_of(totals.0, totals.1, totals.2), profiles).miss is none
+}
