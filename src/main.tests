@@ -60,3 +60,17 @@ test "a file in another encoding is refused, and not misread" {
   Fs.files["interviews.csv"] = [0x4e, 0xe3, 0x6f]
   expect main() == 1 and Log.lines == ["survey: interviews.csv: it isn't UTF-8 text"]
 }
+
+test "the command line sets the minimum and other words for a refusal" {
+  run_as_written()
+  Env.arguments.append(["--minimum", "18", "--refusal", "no"])
+  Stdin.after(1s, "\r")
+  Stdin.after(2s, "q")
+  expect main() == 0
+  expect Stdout.out.contains("17 answered, 6 refused") and not Stdout.out.contains("%")
+}
+
+test "a minimum of 0 is refused" {
+  Env.arguments.append(["--minimum", "0"])
+  expect main() == 2 and Log.lines.any(line => line.contains("at least 1"))
+}

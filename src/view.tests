@@ -149,6 +149,7 @@ test "no keys or clicks, at any size, show a percentage when every group is too 
   columns: u8,
   rows: u8,
 ) {
+  set_time_limit(120s)
   survey = river()
   var app = App.new(survey, 23 + choices.size), session = ui.Session.new((Int(columns), Int(rows)))
   session.send_keys("\r")

@@ -1,0 +1,63 @@
+// Runs the built program, PROGRAM, on a terminal of its own, with a survey far larger than a boat
+// could collect: 200,000 interviews in 1,000 villages.
+import exec
+import io
+import net
+import settings
+import tasks
+import extra/tui
+
+// Even villages have 300 interviews that say yes, and odd ones have 100 that say no. All of them
+// have the same population, so the raw 75% is really 50%.
+fn write_survey() {
+  var totals = "variable,group,population\n", rows = "village,age,sex,Safe water?\n"
+  for village in 0..1000 {
+    totals.add("village,V{village},1000\n")
+    (count, reply) = if village % 2 == 0 { (300, "Yes") } else { (100, "No") }
+    for at in 0..count {
+      rows.add("V{village},{20 + at % 4 / 2 * 40},{if at % 2 == 0 { "f" } else { "m" }},{reply}\n")
+    }
+  }
+
+  totals.add("age,18-49,500000\nage,50+,500000\nsex,f,500000\nsex,m,500000\n")
+  io.save("population.csv", totals)
+  io.save("interviews.csv", rows)
+}
+
+// Plays the program's output on `screen`, which is a terminal emulator, until that shows `text`.
+fn wait_for(terminal: net.Conn, edit screen: tui.Pane, text: Str) {
+  while not screen.frame(0).text().contains(text) {
+    output = tasks.limit_waits(30s, () => terminal.next()) catch _ { none }
+    _ = screen.push(output else panic("it didn't show {text}, but {screen.frame(0).text()}"))
+  }
+}
+
+fn main() {
+  write_survey()
+  program = settings.program("PROGRAM") else panic("PROGRAM isn't set")
+  options = exec.Start {
+    input: :terminal,
+    output: :terminal,
+    rows: 24,
+    columns: 80,
+    input_permit: exec.any_input(),
+  }
+
+  :started(child) =
+    exec.start("{program} interviews.csv population.csv", options) else panic("it didn't start")
+  terminal = Exec.stream(child, :input) else panic("it has no terminal")
+  var screen = tui.Pane.new(80, 24, 0)
+  wait_for(terminal, edit screen, "200,000 interviews for 1,000,000 people")
+  terminal.add("\r".bytes)
+  wait_for(terminal, edit screen, "Worth 150,000.0 equally weighted interviews.")
+  wait_for(terminal, edit screen, "Village moved “Yes” most: -25.0 points")
+  terminal.add("\r".bytes)
+  wait_for(terminal, edit screen, "300 interviews: 300 answered")
+  terminal.add("+".bytes)
+  wait_for(terminal, edit screen, "Minimum: 21")
+  terminal.add("q".bytes)
+
+  // Read to the end, since it can't end while the terminal's buffer is full.
+  while tasks.limit_waits(30s, () => terminal.next()) is not none {}
+  if not exec.wait_for_end(child) is :exited(0) { panic("it didn't end cleanly") }
+}
