@@ -21,7 +21,7 @@ const usual_refusals: List<Text> = ["refused", "recusa", "recusou"]
 // sex and id. `other_refusals` are the survey's own codes for a refusal.
 pub fn Interviews.read(text: Str, population: Population, other_refusals: [Text]) -> Interviews {
   refusals = Set.of(usual_refusals + other_refusals.map(word => unicode.name_key(word)))
-  var rows = Sheet.new(text)
+  var rows = Sheet.new(text, "village")
   columns = for_each_variable(variable => rows.column(variable.name))
   var coders = List<Coder>(), profiles = List<Profile>()
   for column, title in rows.headings {
@@ -61,7 +61,10 @@ fn read_group(
   refusals: Set<Text>,
 ) -> Size? {
   cell = rows.cell(column)
-  if cell.is_empty() or refusals.has(unicode.name_key(cell)) { return none }
+
+  // A survey's code for a refusal, such as 9, may also be the number of a village.
+  is_refusal = refusals.has(unicode.name_key(cell)) and population.named(variable, cell) is none
+  if cell.is_empty() or is_refusal { return none }
   group = population.find(variable, cell)
     else fail rows.problem("{variable.name} “{cell}” isn't in the population totals")
   if population.groups.of(variable)[group].people == 0 {

@@ -44,6 +44,18 @@ test "someone who didn't give their age or sex is kept" {
   expect read.profiles[1] == Profile { village: 1, age: none, sex: none }
 }
 
+test "a refusal code doesn't hide a group of the same name, but does hide an age in years" {
+  population = Population.read(totals + "\nvillage,99,1\nage,0-17,1\nsex,other,1")
+  read = Interviews.read(heading + "Porto,40,male,Yes\n99,99,male,99", population, ["99"])
+  expect read.profiles[1] == Profile { village: 3, age: none, sex: 1 }
+  expect read.questions[0].replies[1] is :refused
+}
+
+test "commas in a question or an answer don't disturb a file with semicolons" {
+  read = read_text("village;age;sex;Rain, river, well, tap, or bottle?\nPorto;40;male;Rain, mostly")
+  expect read.questions[0].answers == ["Rain, mostly"]
+}
+
 test "an interview has to come from somewhere that people live" {
   expect refusal(heading + "Porto,40+,male,Yes\nPrto,40+,male,Yes")
     == (3, "village “Prto” isn't in the population totals")

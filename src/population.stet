@@ -18,7 +18,7 @@ pub type Population {
 
 // Reads a sheet that has the columns variable, group and population.
 pub fn Population.read(text: Str) -> Population {
-  var rows = Sheet.new(text)
+  var rows = Sheet.new(text, "variable")
   variable_column = rows.column("variable")
   name_column = rows.column("group")
   people_column = rows.column("population")
@@ -67,10 +67,14 @@ fn common_total(groups: ByVariable<List<Group>>) -> Int {
   totals.village
 }
 
-// Returns the position of the group that has this name. An age may also be a number of years, if
-// just one group's name covers it.
+// Returns the position of the group that has this name.
+pub fn Population.named(self, variable: Variable, name: Str) -> Size? {
+  @positions.of(variable).get(unicode.name_key(name))
+}
+
+// Like `named`, but an age may also be a number of years, if just one group's name covers it.
 pub fn Population.find(self, variable: Variable, name: Str) -> Size? {
-  if @positions.of(variable).get(unicode.name_key(name)) is some(position) { return position }
+  if @named(variable, name) is some(position) { return position }
   if variable is not :age { return none }
 
   years = try name.parse_digits(10)

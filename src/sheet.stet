@@ -7,8 +7,9 @@ pub data Problem { line: Size? = none, message: Text }
 
 pub type Sheet { reader: csv.Reader, pub readonly headings: List<Text> }
 
-pub fn Sheet.new(text: Str) -> Sheet {
-  reader = csv.named_reader(text, csv.guess_separator(text)) catch e { fail malformed(e) }
+// `known_heading` is one that the file should have, in lower case.
+pub fn Sheet.new(text: Str, known_heading: Str) -> Sheet {
+  reader = csv.named_reader(text, separator_of(text, known_heading)) catch e { fail malformed(e) }
   var headings = List<Text>(), seen = Set<Text>()
   for at, name in reader.names {
     heading = unicode.trim(name)
@@ -21,6 +22,18 @@ pub fn Sheet.new(text: Str) -> Sheet {
   }
 
   Sheet { reader, headings }
+}
+
+// Counting separators would be misled by questions that have commas in them.
+fn separator_of(text: Str, known_heading: Str) -> csv.Separator {
+  separators: List<csv.Separator> = [',', ';', '\t']
+  for separator in separators {
+    reader = csv.named_reader(text, separator) catch _ { continue }
+    if reader.names.any(name => unicode.name_key(name) == known_heading) { return separator }
+  }
+
+  // The file will be refused, and the likeliest separator gives the most useful reason.
+  csv.guess_separator(text)
 }
 
 fn malformed(error: csv.ParseError) -> Problem {
