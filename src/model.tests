@@ -1,6 +1,5 @@
 // Compares the program's numbers, from the files onward, with a slow model that shares no code with
 // it. The model rakes each interview by itself, and works in floats.
-import arrays
 import ./finding { Finding }
 import ./samples { survey_of }
 import ./subgroup { Condition, Subgroup }
@@ -23,7 +22,7 @@ fn with_every_combination(extra: [Person]) -> List<Person> {
   people
 }
 
-fn totals_file(totals: [[Int; 3]; 3]) -> Text {
+fn totals_file(totals: [[Int; 3]]) -> Text {
   var text = "variable,group,population\n"
   for axis, name in ["village", "age", "sex"] {
     for group in 0..3 { text.add("{name},g{group},{totals[axis][group]}\n") }
@@ -49,7 +48,7 @@ fn add_up(count: Size, term: fn(Size) -> F64) -> F64 {
 }
 
 // Returns each interview's three factors.
-fn model_factors(people: [Person], totals: [[Int; 3]; 3], rounds: Size) -> List<[F64; 3]> {
+fn model_factors(people: [Person], totals: [[Int; 3]], rounds: Size) -> List<[F64; 3]> {
   var factors = people.map(_ => [1.0, 1.0, 1.0])
   for _ in 0..rounds {
     for axis in 0..3 {
@@ -86,7 +85,7 @@ test "counts, percentages, worth and shifts agree with the model" (
   filter: [Pick?; 3],
 ) {
   people = with_every_combination(extra.first_items(30))
-  totals = arrays.map(counts, ((first, third)) => [Int(first), 100 - first - third, Int(third)])
+  totals = counts.map(((first, third)) => [Int(first), 100 - first - third, Int(third)])
   survey = survey_of(totals_file(totals), interviews_file(people))
   var subgroup = Subgroup.everyone()
   for axis, variable in Variable.all {
