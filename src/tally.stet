@@ -27,8 +27,6 @@ proof fn one_more_weight(count: Int, sum: Int, squares: Int, weight: Int) {
   claim (sum + weight) * (sum + weight) <= (count + 1) * (squares + weight * weight)
 
   prove (sum - count * weight) * (sum - count * weight) >= 0
-  prove count * (2 * sum * weight) <= count * (squares + count * weight * weight)
-  prove 2 * sum * weight <= squares + count * weight * weight
 }
 
 // Kish's effective sample size, in tenths of an interview: the square of the sum over the sum of
