@@ -38,11 +38,7 @@ pub fn show(question: Question, finding: Finding, edit app: App) {
   answer = question.answers[app.answer]
   ui.label(movement_line(answer, finding.movement(app.answer, app.minimum)))
   if footing is not :too_few and finding.count(app.answer) > 0 {
-    ui.label(
-      "Half of that answer's weight is in {finding.handful(app.answer).with_commas()} "
-        + "of its {interview_count(finding.count(app.answer))}.",
-      style: footing_style(footing),
-    )
+    ui.label(handful_line(finding, app.answer), style: footing_style(footing))
   }
 }
 
@@ -101,4 +97,11 @@ fn movement_line(answer: Str, movement: Movement) -> Text {
     .filter(other => other != most)
     .map(other => "{other.name} {points(shifts.of(other))}")
   "{most.title} moved {name} most: {points(shifts.of(most))} points ({others.join(", ")})"
+}
+
+fn handful_line(finding: Finding, answer: Size) -> Text {
+  count = finding.count(answer)
+  if count == 1 { return "That answer rests on a single interview." }
+  handful = finding.handful(answer).with_commas()
+  "Half of that answer's weight is in {handful} of its {interview_count(count)}."
 }

@@ -10,7 +10,7 @@ import ./wording { strong, subgroup_name }
 
 pub fn show(survey: Survey, edit app: App) {
   question = survey.questions[app.question]
-  ui.label(question.title, style: strong)
+  ui.text(question.title, style: strong)
   ui.label(subgroup_name(survey, app.subgroup), style: Style { color: :cyan, bold: true })
   members = app.subgroup.members(survey.profiles)
   if app.subgroup.may_have_people(survey.population) {

@@ -1,4 +1,5 @@
 // A Session runs the view with no terminal.
+import ./finding { Minimum }
 import ./samples { river, river_totals, survey_of }
 
 // Returns the screen's lines after these keys, with each run of spaces cut to one.
@@ -144,25 +145,49 @@ test "those who didn't give their age are a subgroup too" {
     == ["(age not given)", "1 interview: 1 answered, 0 refused, 0 blank"]
 }
 
+// Opens a question, and returns the screen before each of the chosen keys and clicks but q.
+fn explore(minimum: Minimum, size: (Int, Int), choices: [u8]) -> List<Text> {
+  survey = river()
+  var app = App.new(survey, minimum), session = ui.Session.new(size), screens = List<Text>()
+  session.send_keys("\r")
+  for choice in choices {
+    frame =
+      session.render((edit provider) => with ui.View = edit provider { show(survey, edit app) })
+    screens.push(frame.text())
+    events = session.active_events().filter(event => event is not :key(:char('q'), _))
+    session.send_event(events[choice % events.size])
+  }
+
+  screens
+}
+
 test "no keys or clicks, at any size, show a percentage when every group is too small" (
   choices: List<u8>,
   columns: u8,
   rows: u8,
 ) {
   set_time_limit(120s)
-  survey = river()
-  var app = App.new(survey, 23 + choices.size), session = ui.Session.new((Int(columns), Int(rows)))
-  session.send_keys("\r")
-  for choice in choices {
-    frame =
-      session.render((edit provider) => with ui.View = edit provider { show(survey, edit app) })
-    expect not frame.text().contains("%") and not frame.text().contains("points")
-    events = session.active_events()
-    session.send_event(events[choice % events.size])
+  for screen in explore(23 + choices.size, (Int(columns), Int(rows)), choices) {
+    expect not screen.contains("%") and not screen.contains("points")
   }
+}
+
+test "the unrepresented village is named on every screen" (choices: List<u8>) {
+  set_time_limit(120s)
+  expect explore(2, (80, 24), choices).all(screen => screen.contains("Unrepresented: village Foz"))
+}
+
+test "a long question is shown whole once it's opened" {
+  title = "Has the river changed? ".repeat(4) + "Say how."
+  survey = survey_of(river_totals, "village,age,sex,{title}\nPorto,30,male,Yes")
+  expect screen_after(survey, "\r")[3..5].join(" ") == title
 }
 
 test "each screen's keys fit on its last row" {
   last = screen_after(river(), each("", "w", "\r"))[23]
   expect last.starts_with("↑↓") and last.ends_with("q quit")
+}
+
+test "an answer that one person gave is said to rest on them" {
+  expect screen_after(river(), "-\r{down}\r").has("That answer rests on a single interview.")
 }
