@@ -10,6 +10,17 @@
 2. I never see a percentage for a group in which fewer people answered than my minimum.
 3. A population group with no interviews is named as unrepresented, and a group that has one never is.
 4. Every interview in a view is counted once, as an answer, a refusal or a blank, and only answers go into percentages.
-5. The weighted interviews match my population totals, or the screen tells me that they don't.
+5. The weighted interviews match the shares in my population totals, or the screen tells me that they don't.
 6. A view is never said to be worth more interviews than it has.
 7. The adjustment that's named is the one that moved the answer most.
+
+## Other rules
+- Raking stops when every group that has interviews is within a millionth of its share. It gives up after 1,000 rounds, or once a factor is above 10¹² or below 10⁻¹². Results are then still shown, under a warning that names the group that's furthest off. Weights are never trimmed.
+- An interview whose village, age or sex is refused or blank is kept, isn't adjusted for that variable, and is listed under "not given". A group's exact name wins over a refusal code.
+- The interviews are refused if one names a group that isn't in the totals or has a population of 0, or if none gives some variable. The program then prints the file, any line and the reason, and exits with 1.
+- A population is plain digits, up to ten billion. `1.200` is refused as ambiguous.
+- A group with a population of 0 isn't unrepresented. A combination with no interviews is, unless one of its groups has a population of 0, since the totals can't show that it's empty.
+- Below the minimum, counts, the worth and the name of the adjustment that moved the answer most are still shown. So the minimum doesn't protect anyone's privacy.
+- If two adjustments moved an answer equally, the first of village, age and sex is named. If two variables divide the interviews in just the same way, the first gets the whole effect.
+- Names and answers match whatever their case and surrounding spaces, but accents count. Answers are listed with the commonest first.
+- Narrowing to a second village, age or sex replaces the first. The `id` column is ignored.
