@@ -35,3 +35,26 @@ pub fn river_rows() -> Text {
 }
 
 pub fn river() -> Survey { survey_of(river_totals, river_rows()) }
+
+// Lago's interviews are all young, and it has more people than there are young people. So raking
+// can't settle, and drives the weights of Porto's young toward zero.
+const unsettled_totals = """
+  variable,group,population
+  village,Porto,500
+  village,Lago,500
+  age,18-34,200
+  age,35+,800
+  sex,female,500
+  sex,male,500
+  """
+
+// Each interview is repeated `times` times. Only Porto's young go by canoe.
+pub fn unsettled(times: Size) -> Survey {
+  rows = "Porto,18-34,female,Yes,Canoe\n"
+    + "Porto,18-34,male,No,Canoe\n"
+    + "Porto,35+,female,Yes,Motor\n".repeat(3)
+    + "Porto,35+,male,No,Motor\n"
+    + "Lago,18-34,female,Yes,Motor\n"
+    + "Lago,18-34,male,No,Motor\n"
+  survey_of(unsettled_totals, "village,age,sex,Safe water?,Which boat?\n" + rows.repeat(times))
+}

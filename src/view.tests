@@ -1,10 +1,10 @@
 // A Session runs the view with no terminal.
 import ./finding { Minimum }
-import ./samples { river, river_totals, survey_of }
+import ./samples { river, river_totals, survey_of, unsettled }
 
 // Returns the screen's lines after these keys, with each run of spaces cut to one.
-fn screen_after(survey: Survey, keys: Str) -> List<Text> {
-  var app = App.new(survey, 5), session = ui.Session.new((80, 24))
+fn screen_after(survey: Survey, keys: Str, minimum: Minimum = 5) -> List<Text> {
+  var app = App.new(survey, minimum), session = ui.Session.new((80, 24))
   session.send_keys(keys, uses_alt: false)
   frame = session.render((edit provider) => with ui.View = edit provider { show(survey, edit app) })
   frame.text().lines().map(line => line.words().list().join(" "))
@@ -190,4 +190,74 @@ test "each screen's keys fit on its last row" {
 
 test "an answer that one person gave is said to rest on them" {
   expect screen_after(river(), "-\r{down}\r").has("That answer rests on a single interview.")
+}
+
+test "a subgroup with almost no weight has the same figures as one that's weighted alike" {
+  (keys, name) = each(("\r\r\r", "Porto › 18-34"), ("\r{down}\r", "Lago"))
+  screen = screen_after(unsettled(1), keys, minimum: 1)
+  expect screen[1].starts_with("Weights didn't settle")
+  expect screen[4..11] == [
+    name,
+    "2 interviews: 2 answered, 0 refused, 0 blank",
+    "Worth 1.7 equally weighted interviews.",
+    "Answer Count Raw Weighted",
+    "› Yes 1 50.0% ██████ 29.1% ███▍",
+    "No 1 50.0% ██████ 70.9% ████████▌",
+    "Sex moved “Yes” most: -20.9 points (village 0.0, age 0.0)",
+  ]
+}
+
+test "a subgroup with almost no weight has the right row in the table of groups" {
+  (minimum, verdict) = each((1, "sex"), (2, "sex (thin)"))
+  screen = screen_after(unsettled(1), "\r\r", minimum)
+  expect screen[1].starts_with("Weights didn't settle")
+  expect screen[15..17] == ["18-34 2 0 1.7 50.0% 29.1% {verdict}", "35+ 4 0 3.3 75.0% 55.2% sex"]
+}
+
+test "a subgroup with almost no weight can be thin" {
+  screen = screen_after(unsettled(10), "\r\r\r", minimum: 20)
+  expect screen[1].starts_with("Weights didn't settle")
+  expect screen[5..9] == [
+    "20 interviews: 20 answered, 0 refused, 0 blank",
+    "Worth 17.0 equally weighted interviews. Thin: that's less than your minimum.",
+    "Answer Count Raw Weighted",
+    "› Yes 10 50.0% ██████ 29.1% ███▍",
+  ]
+}
+
+test "a subgroup with almost no weight keeps its worth below the minimum" {
+  screen = screen_after(unsettled(1), "\r\r\r", minimum: 3)
+  expect screen[1].starts_with("Weights didn't settle")
+  expect screen[6..11] == [
+    "Worth 1.7 equally weighted interviews. No percentages under 3 answers.",
+    "Answer Count Raw Weighted",
+    "› Yes 1 – –",
+    "No 1 – –",
+    "Sex moved “Yes” most.",
+  ]
+}
+
+// Each of the ten men has 7.09% of the answer's weight, so seven of them fall just short.
+test "an answer with almost no weight still rests on its heaviest interviews" {
+  expect screen_after(unsettled(10), "\rn{right}")
+    .has("Half of that answer's weight is in 8 of its 20 interviews.")
+}
+
+const sample_totals: [u8] = embed "../sample/population.csv"
+const sample_rows: [u8] = embed "../sample/interviews.csv"
+
+test "the sample survey has the view that's in README.md" {
+  survey = survey_of(sample_totals.utf8_lossy(), sample_rows.utf8_lossy())
+  expect screen_after(survey, "{down}\r{left}", minimum: 20)[3..13] == [
+    "How long to the nearest health post?",
+    "Everyone",
+    "296 interviews: 294 answered, 2 refused, 0 blank",
+    "Worth 68.4 equally weighted interviews.",
+    "Answer Count Raw Weighted",
+    "Under an hour 201 68.4% ████████▏ 36.3% ████▎",
+    "Up to a day 80 27.2% ███▎ 35.6% ████▎",
+    "› More than a day 13 4.4% ▌ 28.1% ███▎",
+    "Village moved “More than a day” most: +24.5 points (age +1.2, sex -2.1)",
+    "Half of that answer's weight is in 3 of its 13 interviews.",
+  ]
 }
