@@ -3,11 +3,14 @@
 import ./finding { Finding }
 import ./samples { survey_of }
 import ./subgroup { Condition, Subgroup }
+import ./survey { Survey }
 import ./variable { Variable }
 
 type Pick = Int where 0 <= it <= 2
 type Said = yes | no | refused | blank
-type Person { groups: [Pick; 3], said: Said }
+
+// A group is none if it wasn't given.
+type Person { groups: [Pick?; 3], said: Said }
 type Count = Int where 1 <= it <= 33
 
 // Every combination of two groups of each variable is interviewed, so that the totals can usually
@@ -31,12 +34,14 @@ fn totals_file(totals: [[Int; 3]]) -> Text {
   text
 }
 
+// Without an id, someone who gave nothing would be an empty row, which is skipped.
 fn interviews_file(people: [Person]) -> Text {
-  "village,age,sex,Q\n"
+  "id,village,age,sex,Q\n"
     + people
       .map(one => {
         reply = if one.said is :blank { "" } else { one.said.name }
-        "g{one.groups[0]},g{one.groups[1]},g{one.groups[2]},{reply}\n"
+        groups = one.groups.map(given => if given is some(group) { "g{group}" } else { "" })
+        "x,{groups.join(",")},{reply}\n"
       })
       .join("")
 }
@@ -53,14 +58,15 @@ fn model_factors(people: [Person], totals: [[Int; 3]], rounds: Size) -> List<[F6
   for _ in 0..rounds {
     for axis in 0..3 {
       reached = [0, 1, 2].filter(group => people.any(one => one.groups[axis] == group))
+      sums = List.filled_by(3, group => add_up(people.size, at => {
+        if people[at].groups[axis] == group { product(factors[at], 7) } else { 0.0 }
+      }))
+
       for group in reached {
         share = F64(totals[axis][group]) / F64(reached.sum(other => totals[axis][other]))
-        has = add_up(people.size, at => {
-          if people[at].groups[axis] == group { product(factors[at], 7) } else { 0.0 }
-        })
-
+        has = sums[group] / (sums[0] + sums[1] + sums[2])
         for at, one in people {
-          if one.groups[axis] == group { factors[at][axis] *= share * F64(people.size) / has }
+          if one.groups[axis] == group { factors[at][axis] *= share / has }
         }
       }
     }
@@ -79,61 +85,107 @@ fn product(factors: [F64; 3], applied: Int) -> F64 {
   weight
 }
 
-test "counts, percentages, worth and shifts agree with the model" (
+test "every subgroup agrees with the model when the totals can usually be met" (
   extra: List<Person>,
   counts: [(Count, Count); 3],
-  filter: [Pick?; 3],
 ) {
-  people = with_every_combination(extra.first_items(30))
+  set_time_limit(120s)
   totals = counts.map(((first, third)) => [Int(first), 100 - first - third, Int(third)])
-  survey = survey_of(totals_file(totals), interviews_file(people))
-  var subgroup = Subgroup.everyone()
-  for axis, variable in Variable.all {
-    if filter[axis] is some(group) { subgroup = subgroup.narrowed(Condition { variable, group }) }
-  }
+  check_survey(with_every_combination(extra.first_items(30)), totals)
+}
 
-  question = survey.questions[0]
-  finding = Finding.new(survey, question, subgroup.members(survey.profiles))
-  yes = question.answers.find_where(answer => answer == "yes") else panic("three people said yes")
+type Digits = Int where 0 <= it <= 9
 
-  inside = List.filled_by(people.size, at => at).filter(at => {
-    [0, 1, 2].all(axis => filter[axis] is none or filter[axis] == people[at].groups[axis])
+// Few interviews seldom settle, and groups of 1 to ten billion people spread the weights very
+// widely even if they do.
+test "every subgroup agrees with the model, however far apart the weights are" (
+  extra: List<Person>,
+  digits: [(Digits, Digits); 3],
+) {
+  set_time_limit(120s)
+  totals = digits.map(((first, third)) => {
+    [10.pow(first), 10.pow(10) - 10.pow(first) - 10.pow(third), 10.pow(third)]
   })
 
-  answered = inside.filter(at => people[at].said is :yes | :no)
+  // A survey is refused unless someone gives each variable.
+  check_survey([Person { groups: [0, 0, 0], said: :yes }] + extra.first_items(30), totals)
+}
+
+type Member { person: Person, factors: [F64; 3] }
+
+// Checks every subgroup that the keys can narrow to, whether or not the weights settled.
+fn check_survey(people: [Person], totals: [[Int; 3]]) {
+  survey = survey_of(totals_file(totals), interviews_file(people))
+  factors = model_factors(people, totals, survey.raking.rounds)
+  members = List.filled_by(people.size, at => Member { person: people[at], factors: factors[at] })
+  check_within(survey, Subgroup.everyone(), members, 0)
+}
+
+// Checks a subgroup, and each way of narrowing it by the variables from `first_axis` on.
+fn check_within(survey: Survey, subgroup: Subgroup, members: [Member], first_axis: Size) {
+  check_subgroup(survey, subgroup, members)
+  groups: List<Pick?> = [0, 1, 2, none]
+  for axis in first_axis..3 {
+    for group in groups {
+      narrower = subgroup.narrowed(Condition { variable: Variable.all[axis], group })
+      inside = members.filter(one => one.person.groups[axis] == group)
+      check_within(survey, narrower, inside, axis + 1)
+    }
+  }
+}
+
+fn check_subgroup(survey: Survey, subgroup: Subgroup, members: [Member]) {
+  question = survey.questions[0]
+  finding = Finding.new(survey, question, subgroup.members(survey.profiles))
+  yes = question.answers.find_where(answer => answer == "yes") else panic("someone said yes")
+
+  answered = members.filter(one => one.person.said is :yes | :no)
   expect finding.counts.answered == answered.size
-  expect finding.counts.refused == inside.count(at => people[at].said is :refused)
-  expect finding.counts.blank == inside.count(at => people[at].said is :blank)
+  expect finding.counts.refused == members.count(one => one.person.said is :refused)
+  expect finding.counts.blank == members.count(one => one.person.said is :blank)
   shown = finding.percentages(yes, 1) else {
     expect answered.is_empty()
     return
   }
 
-  // Totals that can't be met have no right answer. raking.tests checks that they're reported.
-  if survey.raking.miss is not none { return }
-
-  factors = model_factors(people, totals, survey.raking.rounds)
   shares = List.filled_by(8, applied => {
     add_up(answered.size, i => {
-      if people[answered[i]].said is :yes { product(factors[answered[i]], applied) } else { 0.0 }
-    }) / add_up(answered.size, i => product(factors[answered[i]], applied))
+      if answered[i].person.said is :yes { product(answered[i].factors, applied) } else { 0.0 }
+    }) / add_up(answered.size, i => product(answered[i].factors, applied))
   })
 
   expect is_rounded(shown.raw, 1000.0 * shares[0])
   expect is_rounded(shown.weighted, 1000.0 * shares[7])
 
-  sum = add_up(answered.size, i => product(factors[answered[i]], 7))
-  squares = add_up(answered.size, i => product(factors[answered[i]], 7).powi(2))
+  sum = add_up(answered.size, i => product(answered[i].factors, 7))
+  squares = add_up(answered.size, i => product(answered[i].factors, 7).powi(2))
   expect is_rounded(finding.counts.worth, 10.0 * sum * sum / squares)
 
   // The textbook formula for a Shapley value among three.
-  points = finding.movement(yes, 1).points else panic("the group has percentages")
+  movement = finding.movement(yes, 1)
+  points = movement.points else panic("the group has percentages")
   for axis, variable in Variable.all {
     (me, a, b) = (1 << axis, 1 << ((axis + 1) % 3), 1 << ((axis + 2) % 3))
     shift = (shares[me] - shares[0] + shares[7] - shares[a + b]) / 3.0
       + (shares[me + a] - shares[a] + shares[me + b] - shares[b]) / 6.0
     expect is_rounded(points.of(variable), 1e6 * shift)
+
+    // An adjustment that's the same for everyone moves nothing, and isn't named.
+    if answered.all(one => one.factors[axis] == answered[0].factors[axis]) {
+      expect points.of(variable) == 0 and movement.most != variable
+    }
   }
+
+  weights = answered.filter(one => one.person.said is :yes).map(one => product(one.factors, 7))
+  expect is_handful(finding.handful(yes), weights.sorted_by(weight => -weight))
 }
 
 fn is_rounded(shown: Int, exact: F64) -> Bool { (F64(shown) - exact).abs() <= 0.501 }
+
+// Whether it takes just `count` of the weights to reach half. Floats can't settle an exact tie.
+fn is_handful(count: Size, heaviest_first: [F64]) -> Bool {
+  if heaviest_first.is_empty() { return count == 0 }
+  whole = add_up(heaviest_first.size, at => heaviest_first[at])
+  carried = add_up(count, at => heaviest_first[at])
+  carried / whole > 0.5 - 1e-9 and (carried - heaviest_first[count - 1]) / whole < 0.5 + 1e-9
+}
