@@ -2,9 +2,10 @@
 // the only way to a percentage is through the minimum.
 import ./interviews { Question }
 import ./shifts { Shift }
-import ./survey { Survey, Weight }
+import ./survey { Survey }
 import ./tally { Tally, nearest }
 import ./variable { ByVariable, Variable }
+import ./weight { Scale, Units, Weight }
 
 // The fewest answers from which a percentage may be shown.
 pub type Minimum = Int where it >= 1
@@ -26,9 +27,18 @@ pub fn Counts.footing(self, minimum: Minimum) -> Footing {
 // In tenths of a percent.
 pub data Percentages { raw: Int, weighted: Int }
 
-type Response { answer: Size, weight: Weight, factors: ByVariable<F64> }
+type Response { answer: Size, weight: Weight, units: Units, factors: ByVariable<F64> }
 
-pub type Finding { pub readonly counts: Counts, responses: List<Response> }
+pub type Finding {
+  pub readonly counts: Counts,
+  responses: List<Response>,
+  scale: Scale,
+  total_units: Int,
+}
+  // However little weight a group has, rounding to units mustn't blur it.
+  where responses.is_empty() or total_units >= 1_000_000_000_000
+  claim every one in @responses { one.units == @scale.units(one.weight) }
+  claim @total_units == @responses.sum(one => one.units)
   claim @counts.answered == @responses.size
   claim @counts.worth <= 10 * @counts.answered
 
@@ -43,14 +53,19 @@ pub fn Finding.new(survey: Survey, question: Question, members: [Size]) -> Findi
     if question.replies[at] is :answer(answer) { (answer, survey.weights[at]) } else { none }
   })
 
+  scale = Scale.new(members.sum(at => {
+    if question.replies[at] is :answer(_) { survey.weights[at] } else { 0.0 }
+  }))
+
   var responses = List<Response>(), answered = Tally.new(), refused = 0, blank = 0
   for interview in members {
     match question.replies[interview] {
       :answer(answer) => {
         weight = survey.weights[interview]
+        units = scale.units(weight)
         factors = survey.raking.factors_for(survey.profiles[interview])
-        responses.push(Response { answer, weight, factors })
-        answered.add(weight)
+        responses.push(Response { answer, weight, units, factors })
+        answered.add(units)
       }
       :refused => refused += 1
       :blank => blank += 1
@@ -58,7 +73,8 @@ pub fn Finding.new(survey: Survey, question: Question, members: [Size]) -> Findi
   }
 
   counts = Counts { answered: answered.count, refused, blank, worth: answered.worth() }
-  Finding { counts, responses }
+
+  Finding { counts, responses, scale, total_units: answered.weight }
 }
 
 pub fn Finding.count(self, answer: Size) -> Size {
@@ -78,17 +94,16 @@ pub fn Finding.percentages(self, answer: Size, minimum: Minimum) -> Percentages?
   claim if result is some(shown) {
     is_rounded_share(
       shown.weighted,
-      @responses.sum(one => if one.answer == answer { one.weight } else { 0 }),
-      @responses.sum(one => one.weight),
+      @responses.sum(one => if one.answer == answer { one.units } else { 0 }),
+      @responses.sum(one => one.units),
     )
   }
 
   if @counts.answered < minimum { return none }
-  part = @responses.sum(one => if one.answer == answer { one.weight } else { 0 })
-  whole = @responses.sum(one => one.weight)
+  part = @responses.sum(one => if one.answer == answer { one.units } else { 0 })
   Percentages {
     raw: nearest(1000 * i128(@count(answer)), @counts.answered),
-    weighted: nearest(1000 * i128(part), whole),
+    weighted: nearest(1000 * i128(part), @total_units),
   }
 }
 
@@ -120,9 +135,6 @@ fn Finding.share_with(self, answer: Size, applied: ByVariable<Bool>) -> F64 {
 }
 
 fn Response.weight_with(self, applied: ByVariable<Bool>) -> F64 {
-  // Ending on the rounded weight makes the shifts add up to the percentage that's shown.
-  if applied.village and applied.age and applied.sex { return F64(@weight) }
-
   var weight = 1.0
   for variable in Variable.all {
     if applied.of(variable) { weight *= @factors.of(variable) }
@@ -133,13 +145,16 @@ fn Response.weight_with(self, applied: ByVariable<Bool>) -> F64 {
 
 // The fewest interviews that carry half of an answer's weight.
 pub fn Finding.handful(self, answer: Size) -> Size {
-  var weights = @responses.filter(one => one.answer == answer).map(one => one.weight)
-  weights.sort()
-  total = weights.sum()
+  // The answer may have almost none of the group's weight, so it needs a scale of its own.
+  weights = @responses.filter(one => one.answer == answer).map(one => one.weight)
+  scale = Scale.new(weights.sum())
+  var units = weights.map(weight => scale.units(weight))
+  units.sort()
+  total = units.sum()
   var carried = 0, count = 0
   while 2 * carried < total {
     count += 1
-    carried += weights[weights.size - count]
+    carried += units[units.size - count]
   }
 
   count

@@ -111,6 +111,21 @@ test "every subgroup agrees with the model, however far apart the weights are" (
   check_survey([Person { groups: [0, 0, 0], said: :yes }] + extra.first_items(30), totals)
 }
 
+test "weights that run off toward zero agree with the model" {
+  no_sex = Person { groups: [0, 2, none], said: :yes }
+  check_survey(with_every_combination([no_sex]), [[1, 98, 1], [1, 97, 2], [1, 98, 1]])
+
+  people = [
+    Person { groups: [0, 0, 0], said: :yes },
+    Person { groups: [none, none, 0], said: :yes },
+    Person { groups: [0, none, none], said: :blank },
+    Person { groups: [none, 0, 0], said: :yes },
+    Person { groups: [none, 0, none], said: :yes },
+    Person { groups: [1, 1, 1], said: :blank },
+  ]
+  check_survey(people, [[1, 9_999_999_998, 1]; 3])
+}
+
 type Member { person: Person, factors: [F64; 3] }
 
 // Checks every subgroup that the keys can narrow to, whether or not the weights settled.

@@ -3,11 +3,7 @@ import ./interviews { Interviews, Profile, Question }
 import ./population { Group, Population }
 import ./raking { Raking }
 import ./variable { ByVariable, Variable, for_each_variable }
-
-// Weights are whole numbers, so that sums of them are exact. They add up to about this.
-const whole_survey = 1_000_000_000_000_000
-
-pub type Weight = Int where 1 <= it <= 2 * whole_survey
+import ./weight { Weight, whole_survey }
 
 pub type Survey {
   pub readonly population: Population,
@@ -43,18 +39,13 @@ spec fn lists_the_unreached(
 pub fn Survey.new(take population: Population, take interviews: Interviews) -> Survey {
   Interviews { profiles, questions } = take interviews
   raking = Raking.new(population, profiles)
-  average = F64(whole_survey) / F64(profiles.size)
-  weights = profiles.map(profile => to_weight(raking.weight(profile) * average))
+  average = whole_survey / F64(profiles.size)
+  weights = profiles.map(profile => Weight(raking.weight(profile) * average))
   unrepresented = for_each_variable(variable => {
     unreached(population.groups.of(variable), profiles, variable)
   })
 
   Survey { population, questions, raking, profiles, weights, unrepresented }
-}
-
-// This rounds up, so that every interview counts for something.
-fn to_weight(exact: F64) -> Weight {
-  exact.ceil().to_int(1, 2 * whole_survey) else panic("raking keeps the total, and no weight is 0")
 }
 
 fn unreached(groups: [Group], profiles: [Profile], variable: Variable) -> List<Size> {
@@ -83,7 +74,7 @@ pub fn Survey.people_covered(self) -> Int {
 pub data Coverage { variable: Variable, position: Size, interviews: Size, weighted: F64 }
 
 pub fn Survey.coverage(self) -> List<Coverage> {
-  people_per_weight = F64(@people_covered()) / F64(whole_survey)
+  people_per_weight = F64(@people_covered()) / whole_survey
   Variable.all.flat_map(variable => {
     var rows = List.filled_by(@population.groups.of(variable).size, position => {
       Coverage { variable, position, interviews: 0, weighted: 0.0 }
@@ -92,7 +83,9 @@ pub fn Survey.coverage(self) -> List<Coverage> {
     for interview, profile in @profiles {
       if profile.of(variable) is some(group) {
         rows[group].interviews += 1
-        rows[group].weighted += F64(@weights[interview]) * people_per_weight
+
+        // Rounding up keeps float error from showing an exact 31.25 people as 31.2.
+        rows[group].weighted += @weights[interview].ceil() * people_per_weight
       }
     }
 

@@ -34,5 +34,14 @@ test "the most lopsided totals leave every interview a weight" {
     if ((chosen >> bit) & 1) == 1 { rows.add("{group},Yes\n") }
   }
 
-  expect (survey_of(totals, rows).weights.sum() - whole_survey).abs() < 100
+  expect (survey_of(totals, rows).weights.sum() - whole_survey).abs() < 100.0
+}
+
+// Sixteen women speak for 500 people.
+test "a weight of exactly 31.25 people rounds up" {
+  in_foz = each(1..=14)
+  pairs = ["Porto", "Lago", "Foz"].map(village => "{village},30,female,\n{village},30,male,\n")
+  rows = "village,age,sex,Q\n" + pairs[0] + pairs[1].repeat(15 - in_foz) + pairs[2].repeat(in_foz)
+  women = survey_of(river_totals, rows).coverage()[5]
+  expect (women.weighted / F64(women.interviews)).to_fixed(1) == "31.3"
 }

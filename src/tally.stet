@@ -1,5 +1,5 @@
 // Adds up weights, and says how many equally weighted interviews they're worth.
-import ./survey { Weight }
+import ./weight { Units }
 
 pub type Tally { pub readonly count: Size = 0, pub readonly weight: Int = 0, squares: i128 = 0 }
   claim @count <= @weight <= @squares
@@ -10,7 +10,7 @@ pub type Tally { pub readonly count: Size = 0, pub readonly weight: Int = 0, squ
 
 pub fn Tally.new() -> Tally { Tally {} }
 
-pub fn Tally.add(edit self, weight: Weight) {
+pub fn Tally.add(edit self, weight: Units) {
   claim @count == old @count + 1 and @weight == old @weight + weight
   claim @squares == old @squares + weight * weight
 

@@ -1,4 +1,4 @@
-fn worth_of(weights: [Weight]) -> Int {
+fn worth_of(weights: [Units]) -> Int {
   var tally = Tally.new()
   for weight in weights { tally.add(weight) }
   tally.worth()

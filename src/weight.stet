@@ -1,0 +1,31 @@
+// Weights, and the whole units that they're counted in so that sums of them are exact.
+//
+// One weight can be 10³⁰ times another, so no one unit suits them all. Weights that are compared
+// with each other are counted on a scale that suits their own total.
+
+// A survey's weights add up to about this.
+pub const whole_survey = 1e15
+
+const max_units = 2_000_000_000_000_000
+
+// Rounding adds less than a unit to each weight, which is next to nothing in a total of this many.
+const enough_units = 1e13
+
+pub type Weight = F64 where it > 0.0
+pub type Units = Int where 1 <= it <= max_units
+pub type Scale { units_per_weight: F64 }
+
+// The scale for weights that add up to `total`. Doubling is exact, so it changes no ratio.
+pub fn Scale.new(total: F64) -> Scale {
+  var units_per_weight = 1.0
+  while 0.0 < total * units_per_weight < enough_units { units_per_weight *= 2.0 }
+  Scale { units_per_weight }
+}
+
+// This rounds up, so that every interview counts for something.
+pub fn Scale.units(self, weight: Weight) -> Units {
+  claim F64(result) == (weight * @units_per_weight).ceil()
+
+  (weight * @units_per_weight).ceil().to_int(1, max_units)
+    else panic("a weight is no more than the total that its scale is for")
+}
