@@ -1,9 +1,7 @@
 # Notes
 
 ## Open questions about the spec
-- **Does "the chosen number of interviews" count refusals?** Here it counts only the interviews that answered the open question. Otherwise 40 interviews with 38 refusals would show a percentage of two people.
-- **What happens to the people of an unrepresented group?** Here nobody stands in for them. The weights add up to the population without them, and the totals of the other two variables shrink in proportion, since the file doesn't say how old a missed village is. If several variables have such groups, their overlap is unknown, so the survey is said to speak for "at most" the smallest remainder.
-- **What is "the adjustment that moved the answer most"?** A weight is a village factor times an age factor times a sex factor. Here each gets the change that it makes to the chosen answer, averaged over the six orders in which the three can be applied. So the three add up to the gap between raw and weighted.
+None.
 
 ## Rules that must always hold
 1. Narrowing, widening or changing the minimum never changes an interview's weight.
@@ -13,8 +11,13 @@
 5. The weighted interviews match the shares in my population totals, or the screen tells me that they don't.
 6. A view is never said to be worth more interviews than it has.
 7. The adjustment that's named is the one that moved the answer most.
+8. In any subgroup, the worth, the weighted percentages and the points follow from the survey's one set of weights, each a village factor times an age factor times a sex factor. That holds whether or not the weights settled.
+9. An adjustment that's the same for everyone who answered in a group moves its answers by 0.0 points, and is never the one named.
 
 ## Other rules
+- The minimum counts only the interviews that answered the open question, and not refusals or blanks.
+- Nobody stands in for the people of an unrepresented group. The weights add up to the population without them, and the totals of the other two variables shrink in proportion. If several variables have such groups, their overlap is unknown, so the survey is said to speak for "at most" the smallest remainder.
+- An adjustment's points are the change that its factor makes to the chosen answer, averaged over the six orders in which the three can be applied. So the three add up to the gap between raw and weighted.
 - Raking stops when every group that has interviews is within a millionth of its share. It gives up after 1,000 rounds, or once a factor is above 10¹² or below 10⁻¹². Results are then still shown, under a warning that names the group that's furthest off. Weights are never trimmed.
 - An interview whose village, age or sex is refused or blank is kept, isn't adjusted for that variable, and is listed under "not given". A group's exact name wins over a refusal code.
 - The interviews are refused if one names a group that isn't in the totals or has a population of 0, or if none gives some variable. The program then prints the file, any line and the reason, and exits with 1.

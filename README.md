@@ -63,14 +63,17 @@ The compiler enforces that no key changes a weight: the screens can only read th
 Proved, of the numbers that the screens are given:
 - A group gets percentages, and the sizes of the adjustments, exactly when at least the minimum number of its interviews answered.
 - The group that you narrow to has exactly the interviews that meet your conditions. Each is counted once, as an answer, a refusal or a blank.
-- Raw and weighted percentages are the correctly rounded shares of the answers alone, with the weights that the whole survey was given.
+- Raw and weighted percentages are the correctly rounded shares of the answers alone, with the weights that the whole survey was given. To be added up, a group's weights are all multiplied by one number, and each is rounded up to a whole unit.
 - A village, an age group or a sex is listed as unrepresented exactly when it has people and no interviews.
 - A group is never worth more interviews than answered in it.
 - Of the three adjustments' measured effects, the one that's named is the largest. None is named exactly when all are under 0.05 points.
 
 Only tested:
-- The weights, the value of the worth and the measuring of each adjustment's effect, by hand-worked cases and against a separate model on generated surveys.
-- Reading the files, sorting interviews into the rows of the table of groups, marking an empty combination such as a village's women as unrepresented, and counting the interviews that carry half of an answer.
+- The weights, the value of the worth, the measuring of each adjustment's effect and the counting of the interviews that carry half of an answer. These are tested by hand-worked cases, and against a separate model in every subgroup of generated surveys, whether or not their weights settle.
+- That an adjustment that's the same for everyone who answered moves nothing and isn't named, in the same subgroups.
+- Reading the files, sorting interviews into the rows of the table of groups, and marking an empty combination such as a village's women as unrepresented.
 - What the screens draw, including under random keys, and the built program on 200,000 interviews.
 
-Checked on every run: that the weights match the population's shares. If they don't, as with just the two interviews above, every screen says so.
+Checked on every run:
+- That the weights match the population's shares. If they don't, as with just the two interviews above, every screen says so.
+- That the answers of each group that's shown add up to at least a trillion units, however little weight it has, so the rounding is far finer than the figures.
