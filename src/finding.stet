@@ -3,7 +3,7 @@
 import ./interviews { Question }
 import ./shifts { Shift }
 import ./survey { Survey }
-import ./tally { Tally, nearest }
+import ./tally { Tally, is_kish, nearest }
 import ./variable { ByVariable, Variable }
 import ./weight { Scale, Units, Weight }
 
@@ -19,6 +19,10 @@ pub fn Counts.interviews(self) -> Int { @answered + @refused + @blank }
 pub type Footing = no_interviews | too_few | thin | enough
 
 pub fn Counts.footing(self, minimum: Minimum) -> Footing {
+  claim (result is :no_interviews) == (@answered == 0 and @refused == 0 and @blank == 0)
+  claim (result is :thin | :enough) == (@answered >= minimum)
+  claim (result is :enough) == (@answered >= minimum and @worth >= 10 * minimum)
+
   if @interviews() == 0 { return :no_interviews }
   if @answered < minimum { return :too_few }
   if @worth / 10 < minimum { :thin } else { :enough }
@@ -41,6 +45,12 @@ pub type Finding {
   claim @total_units == @responses.sum(one => one.units)
   claim @counts.answered == @responses.size
   claim @counts.worth <= 10 * @counts.answered
+  // The worth is Kish's figure for this group's own answers.
+  claim is_kish(
+    @counts.worth,
+    @responses.sum(one => one.units),
+    @responses.sum(one => one.units * one.units),
+  )
 
 // `members` are the positions of the group's interviews in the survey.
 pub fn Finding.new(survey: Survey, question: Question, members: [Size]) -> Finding {
@@ -59,6 +69,9 @@ pub fn Finding.new(survey: Survey, question: Question, members: [Size]) -> Findi
 
   var responses = List<Response>(), answered = Tally.new(), refused = 0, blank = 0
   for interview in members {
+    invariant answered.weight == responses.sum(one => one.units)
+    invariant answered.squares == responses.sum(one => one.units * one.units)
+
     match question.replies[interview] {
       :answer(answer) => {
         weight = survey.weights[interview]

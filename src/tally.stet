@@ -1,7 +1,11 @@
 // Adds up weights, and says how many equally weighted interviews they're worth.
 import ./weight { Units }
 
-pub type Tally { pub readonly count: Size = 0, pub readonly weight: Int = 0, squares: i128 = 0 }
+pub type Tally {
+  pub readonly count: Size = 0,
+  pub readonly weight: Int = 0,
+  pub readonly squares: i128 = 0,
+}
   claim @count <= @weight <= @squares
   claim if @count == 0 { @squares == 0 }
   // These two keep the worth between one interview and all of them.
@@ -29,9 +33,16 @@ proof fn one_more_weight(count: Int, sum: Int, squares: Int, weight: Int) {
   prove (sum - count * weight) * (sum - count * weight) >= 0
 }
 
-// Kish's effective sample size, in tenths of an interview: the square of the sum over the sum of
-// the squares.
+// Kish's effective sample size is the square of the weights' sum over the sum of their squares.
+// This says that `tenths` is the nearest tenth to it.
+pub spec fn is_kish(tenths: Int, sum: Int, squares: Int) -> Bool {
+  if squares == 0 { return tenths == 0 }
+  -squares < 2 * (tenths * squares - 10 * sum * sum) <= squares
+}
+
+// In tenths of an interview.
 pub fn Tally.worth(self) -> Int {
+  claim is_kish(result, @weight, @squares)
   claim result <= 10 * @count
   claim if @count == 0 { result == 0 } else { result >= 10 }
 
