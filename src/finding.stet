@@ -126,14 +126,21 @@ pub data Movement { most: Variable?, points: ByVariable<Shift>? }
 // What the adjustments did to one answer.
 pub fn Finding.movement(self, answer: Size, minimum: Minimum) -> Movement {
   claim (result.points is none) == (@responses.size < minimum)
-  claim if result.points is some(points) { result.most == shifts.largest(points) }
+  claim if result.points is some(points) { points == @measure(answer) }
+
+  // The minimum has no say in which adjustment is named.
+  claim result.most == if @responses.is_empty() { none } else { shifts.largest(@measure(answer)) }
 
   if @responses.is_empty() { return Movement { most: none, points: none } }
-  points = shifts.measure(applied => @share_with(answer, applied))
+  points = @measure(answer)
   Movement {
     most: shifts.largest(points),
     points: if @counts.answered < minimum { none } else { points },
   }
+}
+
+fn Finding.measure(self, answer: Size) -> ByVariable<Shift> {
+  shifts.measure(applied => @share_with(answer, applied))
 }
 
 fn Finding.share_with(self, answer: Size, applied: ByVariable<Bool>) -> F64 {

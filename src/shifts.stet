@@ -46,6 +46,13 @@ pub fn largest(shifts: ByVariable<Shift>) -> Variable? {
 
   claim (result is none) == every variable: Variable { shifts.of(variable).abs() < 500 }
 
+  // A tie goes to the first of village, age and sex.
+  claim if result is :age | :sex {
+    shifts.village.abs() < max(shifts.age.abs(), shifts.sex.abs())
+  }
+
+  claim if result is :sex { shifts.age.abs() < shifts.sex.abs() }
+
   var most = Variable.village
   if shifts.age.abs() > shifts.of(most).abs() { most = :age }
   if shifts.sex.abs() > shifts.of(most).abs() { most = :sex }
