@@ -2,9 +2,9 @@
 // the only way to a percentage is through the minimum.
 import ./interviews { Question }
 import ./shifts { Shift }
-import ./survey { Survey }
+import ./survey { Survey, is_product }
 import ./tally { Tally, is_kish, nearest }
-import ./variable { ByVariable, Variable }
+import ./variable { ByVariable, Variable, for_each_variable }
 import ./weight { Scale, Units, Weight }
 
 // The fewest answers from which a percentage may be shown.
@@ -62,6 +62,15 @@ pub fn Finding.new(survey: Survey, question: Question, members: [Size]) -> Findi
   claim result.responses.map(one => (one.answer, one.weight)) == members.filter_map(at => {
     if question.replies[at] is :answer(answer) { (answer, survey.weights[at]) } else { none }
   })
+
+  // The points are measured with the factors that make up those weights.
+  claim every one in result.responses { is_product(one.weight, one.factors, survey.profiles.size) }
+  claim identical(
+    result.responses.map(one => one.factors),
+    members
+      .filter(at => question.replies[at] is :answer(_))
+      .map(at => survey.raking.factors_for(survey.profiles[at])),
+  )
 
   scale = Scale.new(members.sum(at => {
     if question.replies[at] is :answer(_) { survey.weights[at] } else { 0.0 }
@@ -143,9 +152,22 @@ fn Finding.measure(self, answer: Size) -> ByVariable<Shift> {
   shifts.measure(applied => @share_with(answer, applied))
 }
 
+// An answer's share of the weight, if only the adjustments that are marked true were applied.
 fn Finding.share_with(self, answer: Size, applied: ByVariable<Bool>) -> F64 {
+  claim identical(
+    result,
+    @responses.filter(one => one.answer == answer).sum(one => one.weight_with(applied))
+      / @responses.sum(one => one.weight_with(applied)),
+  )
+
   var part = 0.0, whole = 0.0
-  for response in @responses {
+  for at, response in @responses {
+    invariant identical(whole, @responses[..at].sum(one => one.weight_with(applied)))
+    invariant identical(
+      part,
+      @responses[..at].filter(one => one.answer == answer).sum(one => one.weight_with(applied)),
+    )
+
     weight = response.weight_with(applied)
     whole += weight
     if response.answer == answer { part += weight }
@@ -155,12 +177,16 @@ fn Finding.share_with(self, answer: Size, applied: ByVariable<Bool>) -> F64 {
 }
 
 fn Response.weight_with(self, applied: ByVariable<Bool>) -> F64 {
-  var weight = 1.0
-  for variable in Variable.all {
-    if applied.of(variable) { weight *= @factors.of(variable) }
-  }
+  claim identical(
+    result,
+    (if applied.village { @factors.village } else { 1.0 })
+      * (if applied.age { @factors.age } else { 1.0 })
+      * (if applied.sex { @factors.sex } else { 1.0 }),
+  )
 
-  weight
+  factors =
+    for_each_variable(variable => if applied.of(variable) { @factors.of(variable) } else { 1.0 })
+  factors.village * factors.age * factors.sex
 }
 
 // The fewest interviews that carry half of an answer's weight.

@@ -94,8 +94,16 @@ fn has_run_off(factors: ByVariable<List<F64>>) -> Bool {
   })
 }
 
+spec fn factor_of(factors: [F64], group: Size?) -> F64 {
+  if group is some(at) { factors.get(at) else 1.0 } else { 1.0 }
+}
+
 // The three adjustments to an interview. One that gave no age, say, isn't adjusted for age.
 pub fn Raking.factors_for(self, profile: Profile) -> ByVariable<F64> {
+  claim identical(result.village, factor_of(@factors.village, profile.village))
+  claim identical(result.age, factor_of(@factors.age, profile.age))
+  claim identical(result.sex, factor_of(@factors.sex, profile.sex))
+
   for_each_variable(variable => match profile.of(variable) {
     some(group) => @factors.of(variable)[group]
     none => 1.0

@@ -15,6 +15,11 @@ pub type Survey {
   // The positions of the groups that have people but no interviews.
   pub readonly unrepresented: ByVariable<List<Size>>,
 }
+  claim @weights.size == @profiles.size
+  // Each weight is its interview's three factors, times a number that's the same for everyone.
+  claim every at, profile in @profiles {
+    is_product(@weights[at], @raking.factors_for(profile), @profiles.size)
+  }
   claim every variable: Variable {
     lists_the_unreached(
       @unrepresented.of(variable),
@@ -23,6 +28,10 @@ pub type Survey {
       variable,
     )
   }
+
+pub spec fn is_product(weight: F64, factors: ByVariable<F64>, interviews: Size) -> Bool {
+  weight == factors.village * factors.age * factors.sex * (whole_survey / F64(interviews))
+}
 
 spec fn lists_the_unreached(
   listed: [Size],
