@@ -1,7 +1,7 @@
 // What one group of interviews says about one question. The weights are private to this module, so
 // the only way to a percentage is through the minimum.
 import ./interviews { Question }
-import ./shifts { Shift }
+import ./shifts { Shares, Shift }
 import ./survey { Survey, is_product }
 import ./tally { Tally, is_kish, nearest }
 import ./variable { ByVariable, Variable, for_each_variable }
@@ -135,21 +135,26 @@ pub data Movement { most: Variable?, points: ByVariable<Shift>? }
 // What the adjustments did to one answer.
 pub fn Finding.movement(self, answer: Size, minimum: Minimum) -> Movement {
   claim (result.points is none) == (@responses.size < minimum)
-  claim if result.points is some(points) { points == @measure(answer) }
+  claim if result.points is some(points) { points == shifts.measure(@shares(answer)) }
 
   // The minimum has no say in which adjustment is named.
-  claim result.most == if @responses.is_empty() { none } else { shifts.largest(@measure(answer)) }
+  claim result.most
+    == if @responses.is_empty() { none } else { shifts.largest(shifts.measure(@shares(answer))) }
 
   if @responses.is_empty() { return Movement { most: none, points: none } }
-  points = @measure(answer)
+  points = shifts.measure(@shares(answer))
   Movement {
     most: shifts.largest(points),
     points: if @counts.answered < minimum { none } else { points },
   }
 }
 
-fn Finding.measure(self, answer: Size) -> ByVariable<Shift> {
-  shifts.measure(applied => @share_with(answer, applied))
+fn Finding.shares(self, answer: Size) -> Shares {
+  claim every applied: ByVariable<Bool> {
+    result.with_only(applied.village, applied.age, applied.sex) == @share_with(answer, applied)
+  }
+
+  Shares.new(applied => @share_with(answer, applied))
 }
 
 // An answer's share of the weight, if only the adjustments that are marked true were applied.

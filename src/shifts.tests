@@ -3,15 +3,22 @@ fn if_applied(is_applied: Bool, change: F64) -> F64 {
 }
 
 test "adjustments that don't affect each other each get their own change" {
-  shifts = measure(on => 0.5 + if_applied(on.village, 0.1) + if_applied(on.sex, -0.25))
+  shifts = measure(Shares.new(on => 0.5 + if_applied(on.village, 0.1) + if_applied(on.sex, -0.25)))
   expect shifts == ByVariable { village: 100_000, age: 0, sex: -250_000 }
   expect largest(shifts) == :sex
 }
 
 test "a change that takes two adjustments is shared equally, whichever is raked first" {
-  shifts = measure(on => if_applied(on.village and on.age, 0.4))
+  shifts = measure(Shares.new(on => if_applied(on.village and on.age, 0.4)))
   expect shifts == ByVariable { village: 200_000, age: 200_000, sex: 0 }
   expect largest(shifts) == :village
+}
+
+// Each of the three is rounded by up to half a millionth.
+test "the three shifts add up to the gap between raw and weighted" (shares: Shares) {
+  shifts = measure(shares)
+  gap = 1e6 * (shares.weighted - shares.raw)
+  expect (F64(shifts.village + shifts.age + shifts.sex) - gap).abs() <= 1.501
 }
 
 test "nothing is named if nothing visibly moved" {
