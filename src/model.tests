@@ -1,5 +1,6 @@
 // Compares the program's numbers, from the files onward, with a slow model that shares no code with
 // it. The model rakes each interview by itself, and works in floats.
+import arrays
 import ./finding { Finding }
 import ./samples { survey_of }
 import ./subgroup { Condition, Subgroup }
@@ -52,27 +53,62 @@ fn add_up(count: Size, term: fn(Size) -> F64) -> F64 {
   sum
 }
 
-// Returns each interview's three factors.
-fn model_factors(people: [Person], totals: [[Int; 3]], rounds: Size) -> List<[F64; 3]> {
-  var factors = people.map(_ => [1.0, 1.0, 1.0])
-  for _ in 0..rounds {
-    for axis in 0..3 {
-      reached = [0, 1, 2].filter(group => people.any(one => one.groups[axis] == group))
-      sums = List.filled_by(3, group => add_up(people.size, at => {
-        if people[at].groups[axis] == group { product(factors[at], 7) } else { 0.0 }
-      }))
+// Each interview's three factors.
+type Factors = List<[F64; 3]>
 
-      for group in reached {
-        share = F64(totals[axis][group]) / F64(reached.sum(other => totals[axis][other]))
-        has = sums[group] / (sums[0] + sums[1] + sums[2])
-        for at, one in people {
-          if one.groups[axis] == group { factors[at][axis] *= share / has }
+// Each group's share of the weight over its share of the people, or none if it has no interviews.
+fn model_ratios(people: [Person], totals: [[Int; 3]], factors: Factors, axis: Size) -> [F64?; 3] {
+  var sums = [0.0; 3], reached = [0; 3]
+  for at, one in people {
+    if one.groups[axis] is some(group) {
+      sums[group] += product(factors[at], 7)
+      reached[group] = totals[axis][group]
+    }
+  }
+
+  arrays.map([0, 1, 2], group => {
+    if reached[group] == 0 { return none }
+    (sums[group] / sums.sum()) / (F64(reached[group]) / F64(reached.sum()))
+  })
+}
+
+// How far the group that's furthest from its share is from it.
+fn furthest_off(people: [Person], totals: [[Int; 3]], factors: Factors) -> F64 {
+  var furthest = 0.0
+  for axis in 0..3 {
+    for ratio in model_ratios(people, totals, factors, axis) {
+      if ratio is some(known) { furthest = max(furthest, (known - 1.0).abs()) }
+    }
+  }
+
+  furthest
+}
+
+// Floats can't settle an exact tie with a limit, so within this fraction of one, either side is
+// right.
+const tie = 1e-8
+
+// Rakes until NOTES.md says to stop, and returns the factors and the number of rounds. Only at a
+// tie with a limit does it go by `rounds_taken`, which is the program's.
+fn model_raking(people: [Person], totals: [[Int; 3]], rounds_taken: Size) -> (Factors, Size) {
+  var factors = people.map(_ => [1.0, 1.0, 1.0])
+  for round in 0..1000 {
+    leeway = if round == rounds_taken { 1.0 + tie } else { 1.0 - tie }
+    has_settled = furthest_off(people, totals, factors) <= 1e-6 * leeway
+    has_run_off = factors.any(three => three.any(one => max(one, 1.0 / one) * leeway > 1e12))
+    if has_settled or has_run_off { return (factors, round) }
+
+    for axis in 0..3 {
+      ratios = model_ratios(people, totals, factors, axis)
+      for at, one in people {
+        if one.groups[axis] is some(group) and ratios[group] is some(ratio) {
+          factors[at][axis] /= ratio
         }
       }
     }
   }
 
-  factors
+  (factors, 1000)
 }
 
 // Multiplies the factors whose bits are set in `applied`.
@@ -131,9 +167,26 @@ type Member { person: Person, factors: [F64; 3] }
 // Checks every subgroup that the keys can narrow to, whether or not the weights settled.
 fn check_survey(people: [Person], totals: [[Int; 3]]) {
   survey = survey_of(totals_file(totals), interviews_file(people))
-  factors = model_factors(people, totals, survey.raking.rounds)
+  (factors, rounds) = model_raking(people, totals, survey.raking.rounds)
+  expect survey.raking.rounds == rounds
+  check_warning(survey, people, totals, factors)
   members = List.filled_by(people.size, at => Member { person: people[at], factors: factors[at] })
   check_within(survey, Subgroup.everyone(), members, 0)
+}
+
+// There's a warning just when some group is off, and it names the one that's furthest off.
+fn check_warning(survey: Survey, people: [Person], totals: [[Int; 3]], factors: Factors) {
+  furthest = furthest_off(people, totals, factors)
+  miss = survey.raking.miss else {
+    expect furthest <= 1e-6 * (1.0 + tie)
+    return
+  }
+
+  ratio = model_ratios(people, totals, factors, Int(miss.variable))[miss.group]
+    else panic("the warning names a group with no interviews")
+  expect furthest > 1e-6 * (1.0 - tie)
+  expect (ratio - 1.0).abs() >= furthest * (1.0 - tie)
+  expect (miss.ratio / ratio - 1.0).abs() <= tie
 }
 
 // Checks a subgroup, and each way of narrowing it by the variables from `first_axis` on.

@@ -51,6 +51,27 @@ test "totals that can't all be met are reported" {
   expect miss.variable is :village and miss.group == 1 and miss.ratio.to_fixed(3) == "2.500"
 }
 
+// The second village's factor is 0.02 after one round, and each of the others divides it by 9. No
+// other factor changes by more than 3 times in a round.
+test "raking gives up in the round in which a factor falls below a trillionth" {
+  raking = Raking.new(population_of(99, 97, 91), [profile(0, 0, 0), profile(1, 1, 1)])
+  expect raking.rounds == 12 and raking.miss is not none
+}
+
+// Here it's 0.18 after one round, and each of the others multiplies it by 9.
+test "raking gives up in the round in which a factor passes a trillion" {
+  raking = Raking.new(population_of(91, 97, 99), [profile(0, 0, 0), profile(1, 1, 1)])
+  expect raking.rounds == 15 and raking.miss is not none
+}
+
+// These totals are only met as the second interview's weight reaches 0, which it nears ever more
+// slowly.
+test "raking gives up after 1,000 rounds" {
+  profiles = [profile(0, 0, 0), profile(0, 0, 1), profile(1, 0, 1)]
+  raking = Raking.new(population_of(50, 50, 50), profiles)
+  expect raking.rounds == 1000 and raking.miss is not none
+}
+
 type Count = Int where 1 <= it <= 99
 type Pick = Int where 0 <= it <= 1
 
