@@ -1,8 +1,9 @@
 // What one group of interviews says about one question. The weights are private to this module, so
 // the only way to a percentage is through the minimum.
 import ./interviews { Question }
+import ./raking { is_product }
 import ./shifts { Shares, Shift }
-import ./survey { Survey, is_product }
+import ./survey { Survey }
 import ./tally { Tally, is_kish, nearest }
 import ./variable { ByVariable, Variable, for_each_variable }
 import ./weight { Scale, Units, Weight }
@@ -60,7 +61,7 @@ pub fn Finding.new(survey: Survey, question: Question, members: [Size]) -> Findi
 
   // The answers and nothing else go into percentages, each with the weight that the survey gave it.
   claim result.responses.map(one => (one.answer, one.weight)) == members.filter_map(at => {
-    if question.replies[at] is :answer(answer) { (answer, survey.weights[at]) } else { none }
+    if question.replies[at] is :answer(answer) { (answer, survey.raking.weights[at]) } else { none }
   })
 
   // The points are measured with the factors that make up those weights.
@@ -73,17 +74,23 @@ pub fn Finding.new(survey: Survey, question: Question, members: [Size]) -> Findi
   )
 
   scale = Scale.new(members.sum(at => {
-    if question.replies[at] is :answer(_) { survey.weights[at] } else { 0.0 }
+    if question.replies[at] is :answer(_) { survey.raking.weights[at] } else { 0.0 }
   }))
 
   var responses = List<Response>(), answered = Tally.new(), refused = 0, blank = 0
-  for interview in members {
+  for done, interview in members {
     invariant answered.weight == responses.sum(one => one.units)
     invariant answered.squares == responses.sum(one => one.units * one.units)
+    invariant identical(
+      responses.map(one => one.factors),
+      members[..done]
+        .filter(at => question.replies[at] is :answer(_))
+        .map(at => survey.raking.factors_for(survey.profiles[at])),
+    )
 
     match question.replies[interview] {
       :answer(answer) => {
-        weight = survey.weights[interview]
+        weight = survey.raking.weights[interview]
         units = scale.units(weight)
         factors = survey.raking.factors_for(survey.profiles[interview])
         responses.push(Response { answer, weight, units, factors })

@@ -1,39 +1,59 @@
 // Raking: scale the interviews to match the villages' totals, then the ages', then the sexes', and
 // repeat until no step undoes the others.
+import ./balance { Cell, Miss, is_true_report, ratios_to_target, worst_miss }
 import ./interviews { Profile }
 import ./population { Population }
 import ./variable { ByVariable, Variable, for_each_variable }
+import ./weight { Weight, whole_survey }
 
 const max_rounds = 1000
-
-// A group matches when it's within this fraction of its target.
-const tolerance = 1e-6
 
 // If the totals can't all be met, some factors run off toward zero and infinity. Raking gives up at
 // this size, long before a product of them could overflow.
 const max_factor = 1e12
 
-// A group whose weight is `ratio` times what its population calls for.
-pub data Miss { variable: Variable, group: Size, ratio: F64 }
+// What each group's interviews are multiplied by. A group with none keeps a factor of 1.
+type Factors = ByVariable<List<F64>>
 
 pub type Raking {
-  // What each group's interviews are multiplied by. A group with none keeps a factor of 1.
-  factors: ByVariable<List<F64>>,
+  factors: Factors,
   pub readonly rounds: Size,
+  // This has an entry for each interview.
+  pub readonly weights: List<Weight>,
   // The group that's furthest from its target, or none if they all match.
   pub readonly miss: Miss?,
 }
+  claim @rounds <= 1000
+  // It only gives up after 1,000 rounds, or once a factor has run off.
+  claim if @miss is not none { @rounds == 1000 or has_run_off(@factors) }
 
-// Interviews with the same profile always have the same weight, so they're raked as one cell.
-data Cell { profile: Profile, weight: F64 }
+pub spec fn is_product(weight: F64, factors: ByVariable<F64>, interviews: Size) -> Bool {
+  weight == factors.village * factors.age * factors.sex * (whole_survey / F64(interviews))
+}
 
 pub fn Raking.new(population: Population, profiles: [Profile]) -> Raking {
+  claim result.weights.size == profiles.size
+  claim every at, profile in profiles {
+    is_product(result.weights[at], result.factors_for(profile), profiles.size)
+  }
+
+  claim is_true_report(result.miss, population, one_cell_each(profiles, result.weights))
+
   var cells = cells_of(profiles)
   var factors = for_each_variable(variable => population.groups.of(variable).map(_ => 1.0))
-  var rounds = 0, miss = worst_miss(population, cells)
-  while miss is not none and rounds < max_rounds and not has_run_off(factors) {
+  var rounds = 0
+  loop {
+    must_stop = rounds == max_rounds or has_run_off(factors)
+    if must_stop or worst_miss(population, cells) is none {
+      // The cells are only a shortcut, so the weights that the percentages will use have the last
+      // word.
+      weights = weights_of(factors, profiles)
+      miss = worst_miss(population, one_cell_each(profiles, weights))
+      if must_stop or miss is none { return Raking { factors, rounds, weights, miss } }
+    }
+
     for variable in Variable.all {
-      ratios = ratios_to_target(population, cells, variable)
+      ratios = ratios_to_target(population.groups.of(variable), cells, variable)
       for group, ratio in ratios { factors.of(variable)[group] /= ratio }
       for edit cell in cells {
         if cell.profile.of(variable) is some(group) { cell.weight /= ratios[group] }
@@ -41,56 +61,50 @@ pub fn Raking.new(population: Population, profiles: [Profile]) -> Raking {
     }
 
     rounds += 1
-    miss = worst_miss(population, cells)
   }
-
-  Raking { factors, rounds, miss }
 }
 
+// Interviews with the same profile always have the same weight, so they're raked as one cell.
 fn cells_of(profiles: [Profile]) -> List<Cell> {
   var counts = Map<Profile, Int>()
   for profile in profiles { counts.increment(profile) }
   counts.map((profile, count) => Cell { profile, weight: F64(count) })
 }
 
-// Returns each group's share of the weight over its share of the people, or 1 if it has no
-// interviews. Such a group is left out of both shares, and so are interviews that gave no group.
-fn ratios_to_target(population: Population, cells: [Cell], variable: Variable) -> List<F64> {
-  groups = population.groups.of(variable)
-  var weights = List.filled(groups.size, 0.0)
-  for cell in cells {
-    if cell.profile.of(variable) is some(group) { weights[group] += cell.weight }
+pub fn one_cell_each(profiles: [Profile], weights: [Weight]) -> List<Cell> {
+  claim result.size == profiles.size
+  claim every at, cell in result { cell.profile == profiles[at] and cell.weight == weights[at] }
+
+  List.filled_by(profiles.size, at => Cell { profile: profiles[at], weight: weights[at] })
+}
+
+fn has_run_off(factors: Factors) -> Bool {
+  claim result == any variable: Variable {
+    any factor in factors.of(variable) { factor > 1e12 or factor < 1e-12 }
   }
 
-  var total_weight = 0.0, total_people = 0.0
-  for at, weight in weights {
-    total_weight += weight
-    if weight > 0.0 { total_people += F64(groups[at].people) }
-  }
-
-  List.filled_by(groups.size, at => {
-    if weights[at] == 0.0 { return 1.0 }
-    (weights[at] / total_weight) / (F64(groups[at].people) / total_people)
+  Variable.all.any(variable => {
+    factors.of(variable).any(factor => factor > max_factor or factor < 1.0 / max_factor)
   })
 }
 
-fn worst_miss(population: Population, cells: [Cell]) -> Miss? {
-  var worst: Miss? = none, largest = tolerance
-  for variable in Variable.all {
-    for group, ratio in ratios_to_target(population, cells, variable) {
-      if (ratio - 1.0).abs() > largest {
-        largest = (ratio - 1.0).abs()
-        worst = Miss { variable, group, ratio }
-      }
-    }
-  }
-
-  worst
+fn weights_of(factors: Factors, profiles: [Profile]) -> List<Weight> {
+  average = whole_survey / F64(profiles.size)
+  profiles.map(profile => {
+    own = factors_of(factors, profile)
+    Weight(own.village * own.age * own.sex * average)
+  })
 }
 
-fn has_run_off(factors: ByVariable<List<F64>>) -> Bool {
-  Variable.all.any(variable => {
-    factors.of(variable).any(factor => factor > max_factor or factor < 1.0 / max_factor)
+// The three adjustments to an interview. One that gave no age, say, isn't adjusted for age.
+fn factors_of(factors: Factors, profile: Profile) -> ByVariable<F64> {
+  claim identical(result.village, factor_of(factors.village, profile.village))
+  claim identical(result.age, factor_of(factors.age, profile.age))
+  claim identical(result.sex, factor_of(factors.sex, profile.sex))
+
+  for_each_variable(variable => match profile.of(variable) {
+    some(group) => factors.of(variable)[group]
+    none => 1.0
   })
 }
 
@@ -98,20 +112,6 @@ spec fn factor_of(factors: [F64], group: Size?) -> F64 {
   if group is some(at) { factors.get(at) else 1.0 } else { 1.0 }
 }
 
-// The three adjustments to an interview. One that gave no age, say, isn't adjusted for age.
 pub fn Raking.factors_for(self, profile: Profile) -> ByVariable<F64> {
-  claim identical(result.village, factor_of(@factors.village, profile.village))
-  claim identical(result.age, factor_of(@factors.age, profile.age))
-  claim identical(result.sex, factor_of(@factors.sex, profile.sex))
-
-  for_each_variable(variable => match profile.of(variable) {
-    some(group) => @factors.of(variable)[group]
-    none => 1.0
-  })
-}
-
-// An interview's weight, where the survey's average is 1.
-pub fn Raking.weight(self, profile: Profile) -> F64 {
-  factors = @factors_for(profile)
-  factors.village * factors.age * factors.sex
+  factors_of(@factors, profile)
 }

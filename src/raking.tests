@@ -13,22 +13,23 @@ fn population_of(first_village: Int, first_age: Int, first_sex: Int) -> Populati
 
 fn profile(village: Size?, age: Size?, sex: Size?) -> Profile { Profile { village, age, sex } }
 
-fn weights(raking: Raking, profiles: [Profile]) -> List<Text> {
-  profiles.map(each_profile => raking.weight(each_profile).to_fixed(3))
+// The weights, where the survey's average is 1.
+fn weights(raking: Raking) -> List<Text> {
+  raking.weights.map(weight => (weight / whole_survey * F64(raking.weights.size)).to_fixed(3))
 }
 
 test "a sample that already matches is left alone" {
   profiles = [profile(0, 0, 0), profile(1, 1, 1)]
   raking = Raking.new(population_of(50, 50, 50), profiles)
   expect raking.rounds == 0 and raking.miss is none
-  expect weights(raking, profiles) == ["1.000", "1.000"]
+  expect weights(raking) == ["1.000", "1.000"]
 }
 
 test "a hard-to-reach village is weighted up, and a group with no interviews gets nothing" {
   profiles = [profile(0, 0, 0), profile(0, 0, 0), profile(0, 0, 0), profile(1, 0, 0)]
   raking = Raking.new(population_of(25, 50, 50), profiles)
   expect raking.rounds == 1 and raking.miss is none
-  expect weights(raking, profiles) == ["0.333", "0.333", "0.333", "3.000"]
+  expect weights(raking) == ["0.333", "0.333", "0.333", "3.000"]
 }
 
 // Only 30, 40 and 30 people give 70 in the first village and 30 of the first sex.
@@ -36,13 +37,13 @@ test "adjustments that undo each other are repeated until they agree" {
   profiles = [profile(0, 0, 0), profile(0, 0, 1), profile(1, 0, 1)]
   raking = Raking.new(population_of(70, 50, 30), profiles)
   expect raking.rounds > 1 and raking.miss is none
-  expect weights(raking, profiles) == ["0.900", "1.200", "0.900"]
+  expect weights(raking) == ["0.900", "1.200", "0.900"]
 }
 
 test "an interview that gave no age isn't adjusted for age" {
   profiles = [profile(0, 0, 0), profile(0, 1, 0), profile(0, none, 0)]
   raking = Raking.new(population_of(50, 75, 50), profiles)
-  expect weights(raking, profiles) == ["1.500", "0.500", "1.000"]
+  expect weights(raking) == ["1.500", "0.500", "1.000"]
 }
 
 test "totals that can't all be met are reported" {
@@ -82,12 +83,12 @@ test "the weights meet every total unless a miss is reported" (
   population = population_of(totals.0, totals.1, totals.2)
   profiles = picks.map(((village, age, sex)) => profile(village, age, sex))
   raking = Raking.new(population, profiles)
-  expect profiles.all(one => 0.0 < raking.weight(one) < F64.infinity())
+  expect raking.weights.all(weight => 0.0 < weight < F64.infinity())
 
   is_met = Variable.all.all(variable => {
     var sums = [0.0, 0.0]
-    for one in profiles {
-      if one.of(variable) is some(group) { sums[group] += raking.weight(one) }
+    for at, one in profiles {
+      if one.of(variable) is some(group) { sums[group] += raking.weights[at] }
     }
 
     target = F64(population.groups.of(variable)[0].people) / 100.0

@@ -1,25 +1,26 @@
 // The weighted survey. It's weighted once, as it's made, and nothing can change it afterward.
+import ./balance { is_true_report }
 import ./interviews { Interviews, Profile, Question }
 import ./population { Group, Population }
-import ./raking { Raking }
+import ./raking { Raking, is_product, one_cell_each }
 import ./variable { ByVariable, Variable, for_each_variable }
-import ./weight { Weight, whole_survey }
+import ./weight { whole_survey }
 
 pub type Survey {
   pub readonly population: Population,
   pub readonly questions: List<Question>,
   pub readonly raking: Raking,
-  // These two have an entry for each interview.
   pub readonly profiles: List<Profile>,
-  pub readonly weights: List<Weight>,
   // The positions of the groups that have people but no interviews.
   pub readonly unrepresented: ByVariable<List<Size>>,
 }
-  claim @weights.size == @profiles.size
+  claim @raking.weights.size == @profiles.size
   // Each weight is its interview's three factors, times a number that's the same for everyone.
   claim every at, profile in @profiles {
-    is_product(@weights[at], @raking.factors_for(profile), @profiles.size)
+    is_product(@raking.weights[at], @raking.factors_for(profile), @profiles.size)
   }
+  // Those very weights match the totals, or else a group that's off is named.
+  claim is_true_report(@raking.miss, @population, one_cell_each(@profiles, @raking.weights))
   claim every variable: Variable {
     lists_the_unreached(
       @unrepresented.of(variable),
@@ -28,10 +29,6 @@ pub type Survey {
       variable,
     )
   }
-
-pub spec fn is_product(weight: F64, factors: ByVariable<F64>, interviews: Size) -> Bool {
-  weight == factors.village * factors.age * factors.sex * (whole_survey / F64(interviews))
-}
 
 spec fn lists_the_unreached(
   listed: [Size],
@@ -48,13 +45,11 @@ spec fn lists_the_unreached(
 pub fn Survey.new(take population: Population, take interviews: Interviews) -> Survey {
   Interviews { profiles, questions } = take interviews
   raking = Raking.new(population, profiles)
-  average = whole_survey / F64(profiles.size)
-  weights = profiles.map(profile => Weight(raking.weight(profile) * average))
   unrepresented = for_each_variable(variable => {
     unreached(population.groups.of(variable), profiles, variable)
   })
 
-  Survey { population, questions, raking, profiles, weights, unrepresented }
+  Survey { population, questions, raking, profiles, unrepresented }
 }
 
 fn unreached(groups: [Group], profiles: [Profile], variable: Variable) -> List<Size> {
@@ -94,7 +89,7 @@ pub fn Survey.coverage(self) -> List<Coverage> {
         rows[group].interviews += 1
 
         // Rounding up keeps float error from showing an exact 31.25 people as 31.2.
-        rows[group].weighted += @weights[interview].ceil() * people_per_weight
+        rows[group].weighted += @raking.weights[interview].ceil() * people_per_weight
       }
     }
 

@@ -34,7 +34,7 @@ test "the most lopsided totals leave every interview a weight" {
     if ((chosen >> bit) & 1) == 1 { rows.add("{group},Yes\n") }
   }
 
-  expect (survey_of(totals, rows).weights.sum() - whole_survey).abs() < 100.0
+  expect (survey_of(totals, rows).raking.weights.sum() - whole_survey).abs() < 100.0
 }
 
 // Sixteen women speak for 500 people.
