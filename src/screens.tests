@@ -1,0 +1,202 @@
+// Presses keys at random, and checks each screen against the interviews. It goes by what the screen
+// says that it's showing, and never looks at the app's state.
+import extra/term_ui as ui
+import ./app { App }
+import ./samples { survey_of }
+import ./view
+
+const totals = """
+  variable,group,population
+  village,Porto,300
+  village,Lago,500
+  village,Foz,200
+  age,young,400
+  age,old,600
+  sex,female,500
+  sex,male,500
+  """
+
+const variables = ["village", "age", "sex"]
+
+const groups: [List<Text>; 3] = [
+  ["Porto", "Lago", "Foz"],
+  ["young", "old", "(age not given)"],
+  ["female", "male"],
+]
+
+const questions = ["Water?", "Boat?"]
+
+// `groups` has a group's name for each variable, and `replies` a reply to each question.
+type Person { groups: [Text; 3], replies: [Text; 2], weight: F64 = 0.0 }
+
+// The groups are of many sizes, so that most minimums fall between two rows of some table.
+fn interviewed() -> List<Person> {
+  List.filled_by(40, n => Person {
+    groups: [
+      if n % 4 == 0 { "Lago" } else { "Porto" },
+      if n % 13 == 5 { "(age not given)" } else if n % 3 == 0 { "old" } else { "young" },
+      if n % 5 < 2 { "male" } else { "female" },
+    ],
+    replies: [
+      ["Yes", "No", "Yes", "refused", "Yes", "", "No"][n % 7],
+      ["No", "refused", "Yes", "No", "No", "refused", "Yes", "No", "", "No", "refused"][n % 11],
+    ],
+  })
+}
+
+fn interviews_file(people: [Person]) -> Text {
+  rows = people.map(one => "{one.groups.join(",")},{one.replies.join(",")}\n")
+  "village,age,sex,{questions.join(",")}\n" + rows.join("").replace("(age not given)", "")
+}
+
+type Minimum = Int where 1 <= it <= 24
+type Choices = List<u8> where it.size <= 24
+
+test "under any keys, just the groups that meet the minimum have percentages, and the right ones" (
+  minimum: Minimum,
+  choices: Choices,
+) {
+  set_time_limit(120s)
+  _ = explore(minimum, "\r", choices)
+}
+
+test "each table is seen with rows on both sides of the minimum" {
+  keys = each("\r", "\ra", "\rs", "\r\r", "\r\x1b[B\r", "\r\r\r", "\r\r\rv", "\rn\x1b[C")
+  expect List.filled_by(24, at => explore(at + 1, keys, [])).has(true)
+}
+
+// Types `keys`, and then takes the chosen keys and clicks but q. Returns whether any table had rows
+// both with and without percentages.
+fn explore(first_minimum: Int, keys: Str, choices: [u8]) -> Bool {
+  var people = interviewed()
+  survey = survey_of(totals, interviews_file(people))
+
+  // These are taken before any key is pressed. The model's tests check them.
+  for at, edit one in people { one.weight = survey.raking.weights[at] }
+
+  var app = App.new(survey, first_minimum), session = ui.Session.new((80, 24))
+  var minimum = first_minimum, was_mixed = false
+  session.send_keys(keys, uses_alt: false)
+  for step in 0..=choices.size {
+    frame = session.render((edit provider) => with ui.View = edit provider {
+      view.show(survey, edit app)
+    })
+
+    screen = frame.text().lines().map(line => line.words().list().join(" "))
+    if check_screen(screen, people, minimum) { was_mixed = true }
+
+    choice = choices.get(step) else break
+    events = session.active_events().filter(event => event is not :key(:char('q'), _))
+    event = events[choice % events.size]
+    if event is :key(:char('+' | '='), _) { minimum += 1 }
+    if event is :key(:char('-'), _) { minimum = max(minimum - 1, 1) }
+    session.send_event(event)
+  }
+
+  was_mixed
+}
+
+// Returns whether the screen has rows both with and without percentages.
+fn check_screen(screen: [Text], people: [Person], minimum: Int) -> Bool {
+  expect screen[0].ends_with("Minimum: {minimum}")
+  question = questions.find_where(title => title == screen[3]) else {
+    expect screen.all(line => not line.contains("%"))
+    return false
+  }
+
+  names = if screen[4] == "Everyone" { [] } else { screen[4].split_text(" › ").list() }
+  heading = screen.find_where(line => line.starts_with("“")) else panic("there's no table")
+  check_answers(screen[5..heading], Replies.of(people, names, question), minimum)
+
+  // The heading is as in “Yes” by age, within Porto.
+  (quoted, some(rest)) = screen[heading].cut_text("” by ") else panic("it names no variable")
+  axis = variables.find_where(name => rest.starts_with(name)) else panic("it names no variable")
+  others = names.filter(name => not groups[axis].any(group => group == name))
+  expect rest.cut_text(", within ").1
+    == if others.is_empty() { none } else { others.join(" › ")[..] }
+
+  var rows = screen[heading + 2..screen.size - 1].filter(line => not line.is_empty())
+  is_mixed = rows.any(row => row.contains("%")) and rows.any(row => row.contains("too few"))
+  for group in groups[axis] {
+    replies = Replies.of(people, others + [group[..]], question)
+    if replies.all.is_empty() and group.contains("not given") { continue }
+    cells = rows.remove(0).strip_prefix("{group} ") else panic("{group} has no row")
+    check_row(cells.words().list(), replies, quoted.trim_prefix("“"), minimum)
+  }
+
+  expect rows.is_empty()
+  is_mixed
+}
+
+// One group's replies to one question, each with its weight.
+type Replies { all: List<(Text, F64)> }
+
+fn Replies.of(people: [Person], names: [Str], question: Size) -> Replies {
+  inside = people.filter(one => names.all(name => one.groups.any(group => group == name)))
+  Replies { all: inside.map(one => (one.replies[question], one.weight)) }
+}
+
+fn Replies.count(self, reply: Str) -> Int { @all.count(one => one.0 == reply) }
+
+fn Replies.answered(self) -> Int { @count("Yes") + @count("No") }
+
+fn Replies.weight(self, answer: Str, power: Int = 1) -> F64 {
+  @all.filter(one => one.0 == answer).sum(one => one.1.powi(power))
+}
+
+fn Replies.worth(self) -> F64 {
+  if @answered() == 0 { return 0.0 }
+  (@weight("Yes") + @weight("No")).powi(2) / (@weight("Yes", 2) + @weight("No", 2))
+}
+
+// Checks the upper half of the screen, which is about the group that the view is narrowed to.
+fn check_answers(lines: [Text], replies: Replies, minimum: Int) {
+  (refused, blank) = (replies.count("refused"), replies.count(""))
+  expect lines[0].ends_with(": {replies.answered()} answered, {refused} refused, {blank} blank")
+  expect lines[1].starts_with("Unrepresented") == replies.all.is_empty()
+  if not replies.all.is_empty() {
+    expect is_tenths(lines[1].words().list()[1], replies.worth())
+  }
+
+  if replies.answered() < minimum {
+    expect lines.all(line => not ["%", "█", " points", "Half of"].any(sign => line.contains(sign)))
+  }
+
+  if replies.answered() == 0 { return }
+  for line in lines[3..5] {
+    cells = line.words().filter(word => word[0] < 128 or word == "–")  // without › or the bars
+    [answer, count, raw, weighted] = cells else panic("{line} isn't an answer's row")
+    expect count == "{replies.count(answer)}"
+    check_percentages(raw, weighted, replies, answer, minimum)
+  }
+}
+
+// Checks one row of the table of groups, after its name.
+fn check_row(cells: [Str], replies: Replies, answer: Str, minimum: Int) {
+  expect cells[0] == "{replies.answered()}" and cells[1] == "{replies.count("refused")}"
+  expect is_tenths(cells[2], replies.worth())
+  check_percentages(cells[3], cells[4], replies, answer, minimum)
+  expect cells.has("unrepresented") == replies.all.is_empty()
+  expect cells.has("few)") == (not replies.all.is_empty() and replies.answered() < minimum)
+}
+
+fn check_percentages(raw: Str, weighted: Str, replies: Replies, answer: Str, minimum: Int) {
+  if replies.answered() < minimum {
+    expect raw == "–" and weighted == "–"
+    return
+  }
+
+  expect is_percentage(raw, F64(replies.count(answer)) / F64(replies.answered()))
+  expect is_percentage(
+    weighted,
+    replies.weight(answer) / (replies.weight("Yes") + replies.weight("No")),
+  )
+}
+
+fn is_percentage(shown: Str, share: F64) -> Bool {
+  shown.strip_suffix("%") is some(number) and is_tenths(number, 100.0 * share)
+}
+
+fn is_tenths(shown: Str, exact: F64) -> Bool {
+  shown.to_float() is some(number) and (number - exact).abs() <= 0.0501
+}
