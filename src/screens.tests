@@ -2,8 +2,11 @@
 // says that it's showing, and never looks at the app's state.
 import extra/term_ui as ui
 import ./app { App }
+import ./finding { Finding, Movement }
 import ./samples { survey_of }
+import ./survey { Survey }
 import ./view
+import ./wording
 
 const totals = """
   variable,group,population
@@ -83,7 +86,7 @@ fn explore(first_minimum: Int, keys: Str, choices: [u8]) -> Bool {
     })
 
     screen = frame.text().lines().map(line => line.words().list().join(" "))
-    if check_screen(screen, people, minimum) { was_mixed = true }
+    if check_screen(screen, survey, people, minimum) { was_mixed = true }
 
     choice = choices.get(step) else break
     events = session.active_events().filter(event => event is not :key(:char('q'), _))
@@ -97,7 +100,7 @@ fn explore(first_minimum: Int, keys: Str, choices: [u8]) -> Bool {
 }
 
 // Returns whether the screen has rows both with and without percentages.
-fn check_screen(screen: [Text], people: [Person], minimum: Int) -> Bool {
+fn check_screen(screen: [Text], survey: Survey, people: [Person], minimum: Int) -> Bool {
   expect screen[0].ends_with("Minimum: {minimum}")
   question = questions.find_where(title => title == screen[3]) else {
     expect screen.all(line => not line.contains("%"))
@@ -106,11 +109,13 @@ fn check_screen(screen: [Text], people: [Person], minimum: Int) -> Bool {
 
   names = if screen[4] == "Everyone" { [] } else { screen[4].split_text(" › ").list() }
   heading = screen.find_where(line => line.starts_with("“")) else panic("there's no table")
-  check_answers(screen[5..heading], Replies.of(people, names, question), minimum)
 
   // The heading is as in “Yes” by age, within Porto.
   (quoted, some(rest)) = screen[heading].cut_text("” by ") else panic("it names no variable")
   axis = variables.find_where(name => rest.starts_with(name)) else panic("it names no variable")
+  answer = quoted.trim_prefix("“")
+  check_answers(screen[5..heading], Replies.of(survey, people, names, question), answer, minimum)
+
   others = names.filter(name => not groups[axis].any(group => group == name))
   expect rest.cut_text(", within ").1
     == if others.is_empty() { none } else { others.join(" › ")[..] }
@@ -118,22 +123,31 @@ fn check_screen(screen: [Text], people: [Person], minimum: Int) -> Bool {
   var rows = screen[heading + 2..screen.size - 1].filter(line => not line.is_empty())
   is_mixed = rows.any(row => row.contains("%")) and rows.any(row => row.contains("too few"))
   for group in groups[axis] {
-    replies = Replies.of(people, others + [group[..]], question)
+    replies = Replies.of(survey, people, others + [group[..]], question)
     if replies.all.is_empty() and group.contains("not given") { continue }
     cells = rows.remove(0).strip_prefix("{group} ") else panic("{group} has no row")
-    check_row(cells.words().list(), replies, quoted.trim_prefix("“"), minimum)
+    check_row(cells.words().list(), replies, answer, minimum)
   }
 
   expect rows.is_empty()
   is_mixed
 }
 
-// One group's replies to one question, each with its weight.
-type Replies { all: List<(Text, F64)> }
+// One group's replies to one question, each with its weight, and what moved each answer.
+type Replies { all: List<(Text, F64)>, movements: Map<Text, Movement> }
 
-fn Replies.of(people: [Person], names: [Str], question: Size) -> Replies {
-  inside = people.filter(one => names.all(name => one.groups.any(group => group == name)))
-  Replies { all: inside.map(one => (one.replies[question], one.weight)) }
+fn Replies.of(survey: Survey, people: [Person], names: [Str], question: Size) -> Replies {
+  everyone: List<Size> = List.filled_by(people.size, at => at)
+  inside = everyone.filter(at => names.all(name => people[at].groups.any(group => group == name)))
+
+  // The model's tests check a finding's movements, so this only checks that the right one is shown.
+  finding = Finding.new(survey, survey.questions[question], inside)
+  var movements = Map<Text, Movement>()
+  for at, answer in survey.questions[question].answers {
+    movements.put(answer, finding.movement(at, 1))
+  }
+
+  Replies { all: inside.map(at => (people[at].replies[question], people[at].weight)), movements }
 }
 
 fn Replies.count(self, reply: Str) -> Int { @all.count(one => one.0 == reply) }
@@ -150,7 +164,7 @@ fn Replies.worth(self) -> F64 {
 }
 
 // Checks the upper half of the screen, which is about the group that the view is narrowed to.
-fn check_answers(lines: [Text], replies: Replies, minimum: Int) {
+fn check_answers(lines: [Text], replies: Replies, chosen: Str, minimum: Int) {
   (refused, blank) = (replies.count("refused"), replies.count(""))
   expect lines[0].ends_with(": {replies.answered()} answered, {refused} refused, {blank} blank")
   expect lines[1].starts_with("Unrepresented") == replies.all.is_empty()
@@ -167,7 +181,21 @@ fn check_answers(lines: [Text], replies: Replies, minimum: Int) {
     cells = line.words().filter(word => word[0] < 128 or word == "–")  // without › or the bars
     [answer, count, raw, weighted] = cells else panic("{line} isn't an answer's row")
     expect count == "{replies.count(answer)}"
+    expect line.starts_with("›") == (answer == chosen)
     check_percentages(raw, weighted, replies, answer, minimum)
+  }
+
+  match replies.movements[chosen] {
+    Movement { most: some(most), points: some(points) } => {
+      ending = if replies.answered() < minimum {
+        "."
+      } else {
+        ": {wording.points(points.of(most))} points"
+      }
+
+      expect lines[5].starts_with("{most.title} moved “{chosen}” most{ending}")
+    }
+    else => expect lines[5] == "No adjustment moved “{chosen}”."
   }
 }
 
@@ -176,7 +204,8 @@ fn check_row(cells: [Str], replies: Replies, answer: Str, minimum: Int) {
   expect cells[0] == "{replies.answered()}" and cells[1] == "{replies.count("refused")}"
   expect is_tenths(cells[2], replies.worth())
   check_percentages(cells[3], cells[4], replies, answer, minimum)
-  expect cells.has("unrepresented") == replies.all.is_empty()
+  most = replies.movements[answer].most.map(variable => variable.name) else "none"
+  expect cells[5] == if replies.all.is_empty() { "unrepresented" } else { most }
   expect cells.has("few)") == (not replies.all.is_empty() and replies.answered() < minimum)
 }
 

@@ -35,6 +35,59 @@ test "weights that didn't settle are reported" {
   expect screen_after(survey, "")[2] == "Weights didn't settle: village Porto has 2 times its share"
 }
 
+const mostly_old = """
+  variable,group,population
+  village,Porto,1000
+  age,young,200
+  age,old,800
+  sex,female,500
+  sex,male,500
+  """
+
+test "a warning about any variable stays on every screen" {
+  survey = survey_of(mostly_old, "village,age,sex,Q\nPorto,young,male,Yes\nPorto,old,female,No")
+  expect screen_after(survey, each("", "w", "\r", "\r\r"))[1]
+    == "Weights didn't settle: age young has 2.5 times its share"
+}
+
+// Nobody has the sex "other", so it isn't unrepresented.
+fn one_missed_of_each() -> Survey {
+  totals = """
+    variable,group,population
+    village,Porto,90
+    village,Foz,10
+    age,old,70
+    age,young,30
+    sex,other,0
+    sex,f,80
+    sex,m,20
+    """
+  survey_of(totals, "village,age,sex,Q\nPorto,old,f,Yes")
+}
+
+test "an age group or a sex with no interviews is named, as a village is" {
+  screen = screen_after(one_missed_of_each(), "w")
+  expect screen[0] == "1 interview for at most 70 of 100 people Minimum: 5"
+  expect screen[1].starts_with(
+    "Unrepresented, 3 groups: village Foz (10 people), age young (30 people), sex m"
+  )
+  expect screen[5..12] == [
+    "Village Porto 90 1 70 70.0 people",
+    "Village Foz 10 0 0 unrepresented",
+    "Age old 70 1 70 70.0 people",
+    "Age young 30 0 0 unrepresented",
+    "Sex other 0 0 0",
+    "Sex f 80 1 70 70.0 people",
+    "Sex m 20 0 0 unrepresented",
+  ]
+}
+
+test "a combination is unrepresented unless one of its groups has no population" {
+  screen = screen_after(one_missed_of_each(), "\r\rs")
+  expect screen.has("“Yes” by sex, within Porto")
+  expect screen.has("other 0 0 0.0 – – no population") and screen.has("m 0 0 0.0 – – unrepresented")
+}
+
 test "the list of questions says what each is worth" {
   expect screen_after(river(), "")[4..6] == ["Safe water? 22 1 6.6", "Owns a boat? 20 4 20.0"]
   expect screen_after(river(), "w\x1b") == screen_after(river(), "")
@@ -130,6 +183,17 @@ test "narrowing again adds a condition, and Escape takes them off in turn" {
 test "the subgroup stays when the question changes" {
   expect screen_after(river(), "\r{down}\rn")[3..6]
     == ["Owns a boat?", "Lago", "4 interviews: 0 answered, 4 refused, 0 blank"]
+}
+
+// Half of each age says Yes, and only the young say No.
+test "the table of groups names what moved the chosen answer, and not the first" {
+  rows = "village,age,sex,Q\n"
+    + "Porto,young,male,Yes\nPorto,young,female,Yes\nPorto,old,male,Yes\nPorto,old,female,Yes\n"
+    + "Porto,young,male,No\nPorto,young,female,No\nPorto,old,male,Maybe\nPorto,old,female,Maybe"
+  survey = survey_of(mostly_old, rows)
+  expect screen_after(survey, "\r").has("Porto 8 0 5.9 50.0% 50.0% none")
+  expect screen_after(survey, "\r{right}").has("Porto 8 0 5.9 25.0% 10.0% age")
+  expect screen_after(survey, "\r{right}", minimum: 9).has("Porto 8 0 5.9 – – age (too few)")
 }
 
 test "an unrepresented village can be opened, and says so" {
