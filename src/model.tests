@@ -170,6 +170,7 @@ fn check_survey(people: [Person], totals: [[Int; 3]]) {
   (factors, rounds) = model_raking(people, totals, survey.raking.rounds)
   expect survey.raking.rounds == rounds
   check_warning(survey, people, totals, factors)
+  check_coverage(survey, people, totals, factors)
   members = List.filled_by(people.size, at => Member { person: people[at], factors: factors[at] })
   check_within(survey, Subgroup.everyone(), members, 0)
 }
@@ -187,6 +188,30 @@ fn check_warning(survey: Survey, people: [Person], totals: [[Int; 3]], factors: 
   expect furthest > 1e-6 * (1.0 - tie)
   expect (ratio - 1.0).abs() >= furthest * (1.0 - tie)
   expect (miss.ratio / ratio - 1.0).abs() <= tie
+}
+
+// The survey speaks for the fewest people that any variable reached, and its weights add up to
+// them.
+fn check_coverage(survey: Survey, people: [Person], totals: [[Int; 3]], factors: Factors) {
+  reached = [0, 1, 2].map(axis => [0, 1, 2].sum(group => {
+    if people.any(one => one.groups[axis] == group) { totals[axis][group] } else { 0 }
+  }))
+
+  covered = min(reached[0], min(reached[1], reached[2]))
+  expect survey.people_covered() == covered
+
+  rows = survey.coverage()
+  expect rows.size == 9
+  for at, row in rows {
+    (axis, group) = (at / 3, at % 3)
+    expect row.variable == Variable.all[axis] and row.position == group
+    expect row.interviews == people.count(one => one.groups[axis] == group)
+    share = add_up(people.size, i => {
+      if people[i].groups[axis] == group { product(factors[i], 7) } else { 0.0 }
+    }) / add_up(people.size, i => product(factors[i], 7))
+
+    expect (row.weighted - share * F64(covered)).abs() <= 0.01
+  }
 }
 
 // Checks a subgroup, and each way of narrowing it by the variables from `first_axis` on.
