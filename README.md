@@ -61,19 +61,28 @@ The population has a row for each group, including those that nobody reached. Ea
 The compiler enforces that no key changes a weight: the screens can only read the survey.
 
 Proved, of the numbers that the screens are given:
-- A group gets percentages, and the sizes of the adjustments, exactly when at least the minimum number of its interviews answered.
+- A group gets percentages, and the sizes of the adjustments, exactly when at least the minimum number of its interviews answered. It's thin exactly when it has that many and its worth, to a tenth, is less.
 - The group that you narrow to has exactly the interviews that meet your conditions. Each is counted once, as an answer, a refusal or a blank.
+- The table of groups has a row for every group, and one for those who gave none if there are any. Each row has exactly the interviews that narrowing to it would leave, and none is lost or is in two rows.
+- An interview's weight is its village's factor times its age's times its sex's, times one number for the whole survey.
+- Raking only gives up after 1,000 rounds, or once a factor is above 10¹² or below 10⁻¹².
 - Raw and weighted percentages are the correctly rounded shares of the answers alone, with the weights that the whole survey was given. To be added up, a group's weights are all multiplied by one number, and each is rounded up to a whole unit.
+- A group's worth is Kish's figure for those same units, to the nearest tenth. It's never more than the number who answered.
+- An adjustment's points are the change that it makes to the answer's share, averaged over the six orders. The shares are worked out in floating point, from the same factors that make up the weights.
+- The adjustment that's named has the most points either way, even below the minimum, and a tie goes to the first of village, age and sex. None is named exactly when all are under 0.05 points, or nobody answered.
 - A village, an age group or a sex is listed as unrepresented exactly when it has people and no interviews.
-- A group is never worth more interviews than answered in it.
-- Of the three adjustments' measured effects, the one that's named is the largest. None is named exactly when all are under 0.05 points.
 
-Only tested:
-- The weights, the value of the worth, the measuring of each adjustment's effect and the counting of the interviews that carry half of an answer. These are tested by hand-worked cases, and against a separate model in every subgroup of generated surveys, whether or not their weights settle.
-- That an adjustment that's the same for everyone who answered moves nothing and isn't named, in the same subgroups.
-- Reading the files, sorting interviews into the rows of the table of groups, and marking an empty combination such as a village's women as unrepresented.
-- What the screens draw, including under random keys, and the built program on 200,000 interviews.
+The proofs start after the files are read, and stop before the screens are drawn. They don't show that the program never crashes.
 
 Checked on every run:
-- That the weights match the population's shares. If they don't, as with just the two interviews above, every screen says so.
+- That the weights which the percentages use match the population's shares. If they don't, as with just the two interviews above, every screen says so. The check itself is proved: it passes exactly when every group that has interviews is within a millionth of its share, as worked out in floating point, and otherwise it names a group that isn't.
 - That the answers of each group that's shown add up to at least a trillion units, however little weight it has, so the rounding is far finer than the figures.
+
+Only tested:
+- The values of the factors, that raking stops as soon as it should, and that the warning names the group that's furthest off. These are tested by hand-worked cases, and on generated surveys against a separate model, which decides for itself when to stop.
+- The figures on the weights screen, and how many people the survey speaks for, in the same ways.
+- The counting of the interviews that carry half of an answer, and that an adjustment that's the same for everyone who answered moves nothing and isn't named. These are tested in every subgroup of those surveys, whether or not their weights settle.
+- That the three adjustments' points add up to the gap between raw and weighted.
+- Reading the files, and marking an empty combination such as a village's women as unrepresented.
+- That the screens ask for the right group, answer and minimum, and draw what they're given. Under random keys, each row of one survey is checked against its interviews, with rows on both sides of the minimum.
+- The built program, on 200,000 interviews.
