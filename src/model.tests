@@ -1,6 +1,5 @@
 // Compares the program's numbers, from the files onward, with a slow model that shares no code with
 // it. The model rakes each interview by itself, and works in floats.
-import arrays
 import ./finding { Finding }
 import ./samples { survey_of }
 import ./subgroup { Condition, Subgroup }
@@ -57,7 +56,7 @@ fn add_up(count: Size, term: fn(Size) -> F64) -> F64 {
 type Factors = List<[F64; 3]>
 
 // Each group's share of the weight over its share of the people, or none if it has no interviews.
-fn model_ratios(people: [Person], totals: [[Int; 3]], factors: Factors, axis: Size) -> [F64?; 3] {
+fn model_ratios(people: [Person], totals: [[Int; 3]], factors: Factors, axis: Size) -> List<F64?> {
   var sums = [0.0; 3], reached = [0; 3]
   for at, one in people {
     if one.groups[axis] is some(group) {
@@ -66,7 +65,7 @@ fn model_ratios(people: [Person], totals: [[Int; 3]], factors: Factors, axis: Si
     }
   }
 
-  arrays.map([0, 1, 2], group => {
+  List.filled_by(3, group => {
     if reached[group] == 0 { return none }
     (sums[group] / sums.sum()) / (F64(reached[group]) / F64(reached.sum()))
   })
