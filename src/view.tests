@@ -247,6 +247,13 @@ test "a long question is shown whole once it's opened" {
   expect screen_after(survey, "\r")[3..5].join(" ") == title
 }
 
+test "a question that's too long for the screen leaves room for the table of groups" {
+  title = "In the last year, did anyone here go without care for want of a boat? ".repeat(7)
+  rows = ["Always", "Often", "Sometimes", "Seldom", "Never"].map(reply => "Porto,30,male,{reply}\n")
+  survey = survey_of(river_totals, "village,age,sex,\"{title}\"\n" + rows.join(""))
+  expect screen_after(survey, "\r").any(line => line.starts_with("Porto 5 0 5.0 20.0% 20.0% none"))
+}
+
 test "each screen's keys fit on its last row" {
   last = screen_after(river(), each("", "w", "\r"))[23]
   expect last.starts_with("↑↓") and last.ends_with("q quit")
