@@ -3,8 +3,8 @@ import ./finding { Minimum }
 import ./samples { river, river_totals, survey_of, unsettled }
 
 // Returns the screen's lines after these keys, with each run of spaces cut to one.
-fn screen_after(survey: Survey, keys: Str, minimum: Minimum = 5) -> List<Text> {
-  var app = App.new(survey, minimum), session = ui.Session.new((80, 24))
+fn screen_after(survey: Survey, keys: Str, minimum: Minimum = 5, rows: Int = 24) -> List<Text> {
+  var app = App.new(survey, minimum), session = ui.Session.new((80, rows))
   session.send_keys(keys, uses_alt: false)
   frame = session.render((edit provider) => with ui.View = edit provider { show(survey, edit app) })
   frame.text().lines().map(line => line.words().list().join(" "))
@@ -252,6 +252,53 @@ test "a question that's too long for the screen leaves room for the table of gro
   rows = ["Always", "Often", "Sometimes", "Seldom", "Never"].map(reply => "Porto,30,male,{reply}\n")
   survey = survey_of(river_totals, "village,age,sex,\"{title}\"\n" + rows.join(""))
   expect screen_after(survey, "\r").any(line => line.starts_with("Porto 5 0 5.0 20.0% 20.0% none"))
+}
+
+// What competes for the rows of the question's screen.
+type Crowding {
+  title_lines: Few,
+  words_per_line: Few,
+  answers: Few,
+  has_unreached_village: Bool,
+  has_long_warning: Bool,
+  extra_rows: Few,
+}
+
+type Few = Int where 1 <= it <= 16
+
+// Lago's interviews are all men, and it has more people than there are men. So raking can't settle.
+fn crowded_survey(crowding: Crowding) -> Survey {
+  lago = "Lago"
+    + if crowding.has_long_warning { " de Nossa Senhora do Perpétuo Socorro" } else { "" }
+  foz = if crowding.has_unreached_village { 100 } else { 0 }
+  totals = "variable,group,population\nvillage,Porto,100\nvillage,{lago},{900 - foz}\n"
+    + "village,Foz,{foz}\nage,18+,1000\nsex,female,500\nsex,male,500"
+  title = "{"Question ".repeat(crowding.words_per_line)}\n".repeat(crowding.title_lines)
+  rows = List.filled_by(crowding.answers, at => "Porto,30,female,A{at}\n{lago},30,male,A{at}\n")
+  survey_of(totals, "village,age,sex,\"{title}\"\n" + rows.join(""))
+}
+
+test "however crowded the screen is, only the question's wording is cut short" (
+  crowding: Crowding,
+) {
+  survey = crowded_survey(crowding)
+  screen = screen_after(survey, "\r", minimum: 1, rows: 23 + crowding.extra_rows)
+  expect screen.join(" ").contains("times its share")
+  expect screen.any(line => line.starts_with("Unrepresented")) == crowding.has_unreached_village
+
+  answers = List.filled_by(min(crowding.answers, 5) - 1, at => "A{at + 1} 2 ")
+  starts = ["Question", "Everyone", "{2 * crowding.answers} interviews:", "Worth", "› A0 2 "]
+    + answers
+    + [
+      "No adjustment moved",
+      "Half of",
+      "“A0” by village",
+      "Village Answered",
+      "Porto",
+      "Lago",
+      "↑↓",
+    ]
+  for start in starts { expect screen.any(line => line.starts_with(start)) }
 }
 
 test "each screen's keys fit on its last row" {
