@@ -26,4 +26,5 @@ None.
 - Below the minimum, counts, the worth and the name of the adjustment that moved the answer most are still shown. So the minimum doesn't protect anyone's privacy.
 - If two adjustments moved an answer equally, the first of village, age and sex is named. If two variables divide the interviews in just the same way, the first gets the whole effect.
 - Names and answers match whatever their case and surrounding spaces, but accents count. Answers are listed with the commonest first.
+- If the screen is too short for a long question, the question's wording is cut off with `…`, so that its results and two rows of the table of groups stay in view.
 - Narrowing to a second village, age or sex replaces the first. The `id` column is ignored.

@@ -8,7 +8,24 @@ import ./finding { Finding }
 import ./survey { Survey }
 import ./wording { strong, subgroup_name }
 
+// However long the question is, this leaves room for a line, two headings and two groups.
+const min_breakdown_rows = 5
+
 pub fn show(survey: Survey, edit app: App) {
+  ui.with_size((_, rows) => {
+    ui.column(height: :at_most(max(rows - min_breakdown_rows, 0)), () => results(survey, edit app))
+    ui.separator()
+    breakdown_view.show(survey, edit app)
+  })
+
+  if ui.is_pressed(:right) { app.step_answer(survey, 1) }
+  if ui.is_pressed(:left) { app.step_answer(survey, -1) }
+  if ui.is_pressed(:char('n')) { app.step_question(survey, 1) }
+  if ui.is_pressed(:char('p')) { app.step_question(survey, -1) }
+  if ui.is_pressed(:escape) or ui.is_pressed(:backspace) { app.go_back() }
+}
+
+fn results(survey: Survey, edit app: App) {
   question = survey.questions[app.question]
   ui.text(question.title, style: strong)
   ui.label(subgroup_name(survey, app.subgroup), style: Style { color: :cyan, bold: true })
@@ -18,13 +35,4 @@ pub fn show(survey: Survey, edit app: App) {
   } else {
     ui.label("The population totals have nobody in this group.")
   }
-
-  ui.separator()
-  breakdown_view.show(survey, edit app)
-
-  if ui.is_pressed(:right) { app.step_answer(survey, 1) }
-  if ui.is_pressed(:left) { app.step_answer(survey, -1) }
-  if ui.is_pressed(:char('n')) { app.step_question(survey, 1) }
-  if ui.is_pressed(:char('p')) { app.step_question(survey, -1) }
-  if ui.is_pressed(:escape) or ui.is_pressed(:backspace) { app.go_back() }
 }
