@@ -24,6 +24,16 @@ test "the weights screen sets each group beside its interviews" {
   ]
 }
 
+// The two who gave no village are the only men, so they stand for half of the people.
+test "the weights screen lists the interviews that gave no group" {
+  rows = "village,age,sex,Q\nPorto,young,female,\nPorto,old,female,\n,young,male,\n,old,male,"
+  expect screen_after(survey_of(mostly_old, rows), "w")[4..7] == [
+    "Village Porto 1,000 2 500 250.0 people",
+    "Village (village not given) – 2 500 250.0 people",
+    "Age young 200 2 200 100.0 people",
+  ]
+}
+
 test "a survey that reached everyone has no warnings" {
   rows = "village,age,sex,Q\nPorto,30,male,\nPorto,30,female,\nLago,30,male,\nLago,30,female,"
   screen = screen_after(survey_of(river_totals, rows + "\nFoz,30,male,"), "")
