@@ -200,6 +200,14 @@ fn check_coverage(survey: Survey, people: [Person], totals: [[Int; 3]], factors:
   expect survey.people_covered() == covered
 
   rows = survey.coverage()
+
+  // Each variable's rows account for every interview, and for all the people they speak for.
+  for variable in Variable.all {
+    own = rows.filter(row => row.variable == variable)
+    expect own.sum(row => row.interviews) == people.size
+    expect (own.sum(row => row.weighted) - F64(covered)).abs() <= 0.01
+  }
+
   expect rows.size == 9
   for at, row in rows {
     (axis, group) = (at / 3, at % 3)
