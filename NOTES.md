@@ -19,7 +19,7 @@ None.
 - Nobody stands in for the people of an unrepresented group. The weights add up to the population without them, and the totals of the other two variables shrink in proportion. If several variables have such groups, their overlap is unknown, so the survey is said to speak for "at most" the smallest remainder.
 - An adjustment's points are the change that its factor makes to the chosen answer, averaged over the six orders in which the three can be applied. So the three add up to the gap between raw and weighted.
 - Raking stops when every group that has interviews is within a millionth of its share. It gives up after 1,000 rounds, or once a factor is above 10¹² or below 10⁻¹². Results are then still shown, under a warning that names the group that's furthest off, or either one in a tie. Weights are never trimmed.
-- An interview whose village, age or sex is refused or blank is kept, isn't adjusted for that variable, and is listed under "not given". A group's exact name wins over a refusal code.
+- An interview whose village, age or sex is refused or blank is kept, isn't adjusted for that variable, and is listed under "not given", on the weights screen too. It keeps its share of the weight, so that variable's groups are weighted to fewer people than they have, and it's their shares among the rest that match the totals. A group's exact name wins over a refusal code.
 - The interviews are refused if one names a group that isn't in the totals or has a population of 0, or if none gives some variable. The program then prints the file, any line and the reason, and exits with 1.
 - A population is plain digits, up to ten billion. `1.200` is refused as ambiguous.
 - A group with a population of 0 isn't unrepresented. A combination with no interviews is, unless one of its groups has a population of 0, since the totals can't show that it's empty.

@@ -203,15 +203,21 @@ fn check_coverage(survey: Survey, people: [Person], totals: [[Int; 3]], factors:
 
   // Each variable's rows account for every interview, and for all the people they speak for.
   for variable in Variable.all {
-    own = rows.filter(row => row.variable == variable)
+    own = rows.filter(row => row.condition.variable == variable)
     expect own.sum(row => row.interviews) == people.size
     expect (own.sum(row => row.weighted) - F64(covered)).abs() <= 0.01
   }
 
-  expect rows.size == 9
+  var listed = List<(Size, Size?)>()
+  for axis in 0..3 {
+    for group in 0..3 { listed.push((axis, group)) }
+    if people.any(one => one.groups[axis] is none) { listed.push((axis, none)) }
+  }
+
+  expect rows.size == listed.size
   for at, row in rows {
-    (axis, group) = (at / 3, at % 3)
-    expect row.variable == Variable.all[axis] and row.position == group
+    (axis, group) = listed[at]
+    expect row.condition == Condition { variable: Variable.all[axis], group }
     expect row.interviews == people.count(one => one.groups[axis] == group)
     share = add_up(people.size, i => {
       if people[i].groups[axis] == group { product(factors[i], 7) } else { 0.0 }

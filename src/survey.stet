@@ -3,6 +3,7 @@ import ./balance { is_true_report }
 import ./interviews { Interviews, Profile, Question }
 import ./population { Group, Population }
 import ./raking { Raking, is_product, one_cell_each }
+import ./subgroup { Condition, Subgroup }
 import ./variable { ByVariable, Variable, for_each_variable }
 import ./weight { whole_survey }
 
@@ -74,25 +75,18 @@ pub fn Survey.people_covered(self) -> Int {
   @population.total - max(missed.village, max(missed.age, missed.sex))
 }
 
-// One population group, beside the interviews that speak for it. `weighted` is in people.
-pub data Coverage { variable: Variable, position: Size, interviews: Size, weighted: F64 }
+// One group, or those who gave none, beside its interviews. `weighted` is in people.
+pub data Coverage { condition: Condition, interviews: Size, weighted: F64 }
 
 pub fn Survey.coverage(self) -> List<Coverage> {
   people_per_weight = F64(@people_covered()) / whole_survey
   Variable.all.flat_map(variable => {
-    var rows = List.filled_by(@population.groups.of(variable).size, position => {
-      Coverage { variable, position, interviews: 0, weighted: 0.0 }
+    parts = Subgroup.everyone().split(@profiles, variable, @population.groups.of(variable).size)
+    parts.map(part => Coverage {
+      condition: part.condition,
+      interviews: part.members.size,
+      // Rounding up keeps float error from showing an exact 31.25 people as 31.2.
+      weighted: part.members.sum(at => @raking.weights[at].ceil() * people_per_weight),
     })
-
-    for interview, profile in @profiles {
-      if profile.of(variable) is some(group) {
-        rows[group].interviews += 1
-
-        // Rounding up keeps float error from showing an exact 31.25 people as 31.2.
-        rows[group].weighted += @raking.weights[interview].ceil() * people_per_weight
-      }
-    }
-
-    rows
   })
 }

@@ -3,7 +3,7 @@ import extra/term_ui as ui
 import extra/tui { Style }
 import ./app { App }
 import ./survey { Coverage, Survey }
-import ./wording { caution, counted, strong }
+import ./wording { caution, condition_name, counted, strong }
 
 const columns = [
   ui.TableColumn { title: "", width: :fixed(7) },
@@ -20,7 +20,8 @@ pub fn show(survey: Survey, edit app: App) {
   rows = app.overview.coverage
   app.weights_row = ui.table_list("weights", columns, rows.size, app.weights_row, (at, column) => {
     row = rows[at]
-    is_unrepresented = survey.unrepresented.of(row.variable).has(row.position)
+    is_unrepresented = row.condition.group is some(group)
+      and survey.unrepresented.of(row.condition.variable).has(group)
     style = if is_unrepresented { caution } else { Style {} }
     ui.label(
       cell(survey, row, is_unrepresented, column),
@@ -33,11 +34,11 @@ pub fn show(survey: Survey, edit app: App) {
 }
 
 fn cell(survey: Survey, row: Coverage, is_unrepresented: Bool, column: Size) -> Text {
-  group = survey.population.groups.of(row.variable)[row.position]
+  groups = survey.population.groups.of(row.condition.variable)
   match column {
-    0 => row.variable.title
-    1 => group.name
-    2 => group.people.with_commas()
+    0 => row.condition.variable.title
+    1 => condition_name(survey, row.condition)
+    2 => row.condition.group.map(at => groups[at].people.with_commas()) else "–"
     3 => row.interviews.with_commas()
     4 => row.weighted.to_fixed(0).with_commas()
     _ if is_unrepresented => "unrepresented"
