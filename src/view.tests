@@ -1,6 +1,6 @@
 // A Session runs the view with no terminal.
 import ./finding { Minimum }
-import ./samples { river, river_totals, survey_of, unsettled }
+import ./samples { river, river_rows, river_totals, survey_of, unsettled }
 
 // Returns the screen's lines after these keys, with each run of spaces cut to one.
 fn screen_after(survey: Survey, keys: Str, minimum: Minimum = 5, rows: Int = 24) -> List<Text> {
@@ -217,6 +217,16 @@ test "those who didn't give their age are a subgroup too" {
   survey = survey_of(river_totals, "village,age,sex,Q\nPorto,30,male,Yes\nPorto,,male,No")
   expect screen_after(survey, "\ra{down}\r")[4..6]
     == ["(age not given)", "1 interview: 1 answered, 0 refused, 0 blank"]
+}
+
+test "a village where everyone gave their age isn't unrepresented among those who didn't" {
+  survey = survey_of(river_totals, river_rows() + "Porto,,male,No,No")
+  expect screen_after(survey, "\ra{down}\r").has("Lago 0 0 0.0 – – no interviews")
+  expect screen_after(survey, "\ra{down}\r{down}\r")[4..7] == [
+    "(age not given) › Lago",
+    "0 interviews: 0 answered, 0 refused, 0 blank",
+    "No interview is in this group.",
+  ]
 }
 
 // Opens a question, and returns the screen before each of the chosen keys and clicks but q.
