@@ -68,6 +68,19 @@ test "each table is seen with rows on both sides of the minimum" {
   expect List.filled_by(24, at => explore(at + 1, keys, [])).has(true)
 }
 
+const down = "\x1b[B"
+
+// Lists the groups by a variable, and narrows to the one in that row.
+fn narrowing(letter: Str, row: Size) -> Text { "{letter}\x1b[H{down.repeat(row)}\r" }
+
+test "every table in every subgroup is right, and calls only missed people unrepresented" {
+  set_time_limit(120s)
+  age = each("", narrowing("a", 0), narrowing("a", 1), narrowing("a", 2))
+  village = each("", narrowing("v", 0), narrowing("v", 1), narrowing("v", 2))
+  sex = each("", narrowing("s", 0), narrowing("s", 1))
+  _ = explore(3, "\r{age}{village}{sex}{each("v", "a", "s")}", [])
+}
+
 // Types `keys`, and then takes the chosen keys and clicks but q. Returns whether any table had rows
 // both with and without percentages.
 fn explore(first_minimum: Int, keys: Str, choices: [u8]) -> Bool {
@@ -133,8 +146,9 @@ fn check_screen(screen: [Text], survey: Survey, people: [Person], minimum: Int) 
   is_mixed
 }
 
-// One group's replies to one question, each with its weight, and what moved each answer.
-type Replies { all: List<(Text, F64)>, movements: Map<Text, Movement> }
+// One group's replies to one question, each with its weight, and what moved each answer. It's
+// unrepresented if it has none, and is a group of the population.
+type Replies { all: List<(Text, F64)>, movements: Map<Text, Movement>, is_unrepresented: Bool }
 
 fn Replies.of(survey: Survey, people: [Person], names: [Str], question: Size) -> Replies {
   everyone: List<Size> = List.filled_by(people.size, at => at)
@@ -147,7 +161,11 @@ fn Replies.of(survey: Survey, people: [Person], names: [Str], question: Size) ->
     movements.put(answer, finding.movement(at, 1))
   }
 
-  Replies { all: inside.map(at => (people[at].replies[question], people[at].weight)), movements }
+  Replies {
+    all: inside.map(at => (people[at].replies[question], people[at].weight)),
+    movements,
+    is_unrepresented: inside.is_empty() and names.all(name => totals.contains(",{name},")),
+  }
 }
 
 fn Replies.count(self, reply: Str) -> Int { @all.count(one => one.0 == reply) }
@@ -167,7 +185,7 @@ fn Replies.worth(self) -> F64 {
 fn check_answers(lines: [Text], replies: Replies, chosen: Str, minimum: Int) {
   (refused, blank) = (replies.count("refused"), replies.count(""))
   expect lines[0].ends_with(": {replies.answered()} answered, {refused} refused, {blank} blank")
-  expect lines[1].starts_with("Unrepresented") == replies.all.is_empty()
+  expect lines[1].starts_with("Unrepresented") == replies.is_unrepresented
   if not replies.all.is_empty() {
     expect is_tenths(lines[1].words().list()[1], replies.worth())
   }
@@ -205,7 +223,13 @@ fn check_row(cells: [Str], replies: Replies, answer: Str, minimum: Int) {
   expect is_tenths(cells[2], replies.worth())
   check_percentages(cells[3], cells[4], replies, answer, minimum)
   most = replies.movements[answer].most.map(variable => variable.name) else "none"
-  expect cells[5] == if replies.all.is_empty() { "unrepresented" } else { most }
+  if replies.all.is_empty() {
+    expect cells[5..].join(" ")
+      == if replies.is_unrepresented { "unrepresented" } else { "no interviews" }
+  } else {
+    expect cells[5] == most
+  }
+
   expect cells.has("few)") == (not replies.all.is_empty() and replies.answered() < minimum)
 }
 
