@@ -22,7 +22,7 @@ None.
 - An interview whose village, age or sex is refused or blank is kept, isn't adjusted for that variable, and is listed under "not given", on the weights screen too. It keeps its share of the weight, so that variable's groups are weighted to fewer people than they have, and it's their shares among the rest that match the totals. A group's exact name wins over a refusal code.
 - The interviews are refused if one names a group that isn't in the totals or has a population of 0, or if none gives some variable. The program then prints the file, any line and the reason, and exits with 1.
 - A population is plain digits, up to ten billion. `1.200` is refused as ambiguous.
-- A group with a population of 0 isn't unrepresented. A combination with no interviews is, unless one of its groups has a population of 0, since the totals can't show that it's empty.
+- A group with a population of 0 isn't unrepresented. A combination with no interviews is, unless one of its groups has a population of 0, since the totals can't show that it's empty. One that includes "not given" isn't a group of the population, so it just has "no interviews".
 - Below the minimum, counts, the worth and the name of the adjustment that moved the answer most are still shown. So the minimum doesn't protect anyone's privacy.
 - If two adjustments moved an answer equally, the first of village, age and sex is named. If two variables divide the interviews in just the same way, the first gets the whole effect.
 - Names and answers match whatever their case and surrounding spaces, but accents count. Answers are listed with the commonest first.

@@ -4,6 +4,7 @@ import extra/term_ui as ui
 import ./app { App }
 import ./finding { Counts, Finding, Minimum, Movement }
 import ./interviews { Question }
+import ./subgroup { Kind }
 import ./variable { Variable }
 import ./wording { caution, counted, footing_style, interview_count, percent, points, tenths }
 
@@ -21,7 +22,7 @@ const columns = [
   ui.TableColumn { title: "", width: :fixed(bar_width) },
 ]
 
-pub fn show(question: Question, finding: Finding, edit app: App) {
+pub fn show(question: Question, finding: Finding, kind: Kind, edit app: App) {
   counts = finding.counts
   footing = counts.footing(app.minimum)
   ui.label(
@@ -29,7 +30,7 @@ pub fn show(question: Question, finding: Finding, edit app: App) {
       + "{counts.refused.with_commas()} refused, {counts.blank.with_commas()} blank"
   )
   ui.text(
-    worth_line(counts, app.minimum),
+    worth_line(counts, kind, app.minimum),
     style: if footing is :enough { wording.strong } else { caution },
   )
   if counts.answered == 0 { return }
@@ -42,10 +43,12 @@ pub fn show(question: Question, finding: Finding, edit app: App) {
   }
 }
 
-fn worth_line(counts: Counts, minimum: Minimum) -> Text {
+fn worth_line(counts: Counts, kind: Kind, minimum: Minimum) -> Text {
   worth = "Worth {tenths(counts.worth)} equally weighted interviews."
   match counts.footing(minimum) {
-    :no_interviews => "Unrepresented: nobody in this group was interviewed."
+    :no_interviews if kind is :population_group =>
+      "Unrepresented: nobody in this group was interviewed."
+    :no_interviews => "No interview is in this group."
     :too_few => "{worth} No percentages under {counted(minimum, "answer", "answers")}."
     :thin => "{worth} Thin: that's less than your minimum."
     :enough => worth

@@ -2,12 +2,12 @@
 import extra/term_ui as ui
 import ./app { App }
 import ./finding { Finding, Minimum }
-import ./subgroup { Subgroup }
+import ./subgroup { Kind, Subgroup }
 import ./survey { Survey }
 import ./variable { Variable }
 import ./wording { condition_name, footing_style, muted, percent, tenths }
 
-type Row { name: Text, is_inhabited: Bool, finding: Finding }
+type Row { name: Text, kind: Kind, finding: Finding }
 
 pub fn show(survey: Survey, edit app: App) {
   question = survey.questions[app.question]
@@ -15,7 +15,7 @@ pub fn show(survey: Survey, edit app: App) {
   parts = app.subgroup.split(survey.profiles, app.breakdown, group_count)
   rows = parts.map(part => Row {
     name: condition_name(survey, part.condition),
-    is_inhabited: app.subgroup.narrowed(part.condition).may_have_people(survey.population),
+    kind: app.subgroup.narrowed(part.condition).kind(survey.population),
     finding: Finding.new(survey, question, part.members),
   })
 
@@ -35,10 +35,11 @@ pub fn show(survey: Survey, edit app: App) {
   ]
   app.row = ui.table_list("breakdown", columns, rows.size, app.row, (at, column) => {
     row = rows[at]
-    style = if row.is_inhabited {
-      footing_style(row.finding.counts.footing(app.minimum))
-    } else {
+    footing = row.finding.counts.footing(app.minimum)
+    style = if footing is :no_interviews and row.kind is not :population_group {
       muted
+    } else {
+      footing_style(footing)
     }
 
     ui.label(cell(row, app.answer, app.minimum, column), style: style, align: columns[column].align)
@@ -74,7 +75,11 @@ fn cell(row: Row, answer: Size, minimum: Minimum, column: Size) -> Text {
 fn verdict(row: Row, answer: Size, minimum: Minimum) -> Text {
   most = row.finding.movement(answer, minimum).most.map(variable => variable.name) else "none"
   match row.finding.counts.footing(minimum) {
-    :no_interviews => if row.is_inhabited { "unrepresented" } else { "no population" }
+    :no_interviews => match row.kind {
+      :population_group => "unrepresented"
+      :no_population => "no population"
+      :not_given => "no interviews"
+    }
     :too_few => "{most} (too few)"
     :thin => "{most} (thin)"
     :enough => most

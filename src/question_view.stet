@@ -30,9 +30,10 @@ fn results(survey: Survey, edit app: App) {
   ui.text(question.title, style: strong)
   ui.label(subgroup_name(survey, app.subgroup), style: Style { color: :cyan, bold: true })
   members = app.subgroup.members(survey.profiles)
-  if app.subgroup.may_have_people(survey.population) {
-    answers_view.show(question, Finding.new(survey, question, members), edit app)
-  } else {
+  kind = app.subgroup.kind(survey.population)
+  if kind is :no_population {
     ui.label("The population totals have nobody in this group.")
+  } else {
+    answers_view.show(question, Finding.new(survey, question, members), kind, edit app)
   }
 }

@@ -33,11 +33,18 @@ pub fn Subgroup.narrowed(self, condition: Condition) -> Subgroup {
   Subgroup { conditions: @without(condition.variable).conditions + [condition] }
 }
 
+// Only a group of the population can be unrepresented. Those who didn't give their age, say, aren't
+// one, since everybody has an age.
+pub type Kind = population_group | no_population | not_given
+
 // The totals don't say who lives where, so only a group of 0 people rules a subgroup out.
-pub fn Subgroup.may_have_people(self, population: Population) -> Bool {
-  not @conditions.any(one => {
+pub fn Subgroup.kind(self, population: Population) -> Kind {
+  is_ruled_out = @conditions.any(one => {
     one.group is some(group) and population.groups.of(one.variable)[group].people == 0
   })
+
+  if is_ruled_out { return :no_population }
+  if @conditions.any(one => one.group is none) { :not_given } else { :population_group }
 }
 
 // Returns the positions of the subgroup's interviews.
