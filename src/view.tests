@@ -219,6 +219,11 @@ test "those who didn't give their age are a subgroup too" {
     == ["(age not given)", "1 interview: 1 answered, 0 refused, 0 blank"]
 }
 
+test "Escape goes back to the row of those who didn't give their age" {
+  survey = survey_of(river_totals, "village,age,sex,Q\nPorto,30,male,Yes\nPorto,,male,No")
+  expect screen_after(survey, "\ra{down}\r{escape}\r")[4] == "(age not given)"
+}
+
 test "a village where everyone gave their age isn't unrepresented among those who didn't" {
   survey = survey_of(river_totals, river_rows() + "Porto,,male,No,No")
   expect screen_after(survey, "\ra{down}\r").has("Lago 0 0 0.0 – – no interviews")
