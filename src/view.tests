@@ -224,6 +224,14 @@ test "Escape goes back to the row of those who didn't give their age" {
   expect screen_after(survey, "\ra{down}\r{escape}\r")[4] == "(age not given)"
 }
 
+test "the group that was narrowed to is still selected when its table comes back" {
+  survey = survey_of(river_totals, river_rows() + ",,,Yes,No")
+  letter = each("v", "a", "s")
+  narrowing = "\r{letter}{down.repeat(each(0..5))}\r"
+  expect screen_after(survey, "{narrowing}{each(escape, letter)}\r")
+    == screen_after(survey, narrowing)
+}
+
 test "a village where everyone gave their age isn't unrepresented among those who didn't" {
   survey = survey_of(river_totals, river_rows() + "Porto,,male,No,No")
   expect screen_after(survey, "\ra{down}\r").has("Lago 0 0 0.0 – – no interviews")
