@@ -45,28 +45,31 @@ pub fn App.step_answer(edit self, survey: Survey, step: Int) {
   if count > 0 { @answer = (@answer + step).floor_mod(count) }
 }
 
-// Selects the group that the view is narrowed to, if there is one.
-pub fn App.break_down_by(edit self, variable: Variable) {
+// Selects the group that the view is narrowed to, if there is one. Those who gave none come last.
+pub fn App.break_down_by(edit self, survey: Survey, variable: Variable) {
   @breakdown = variable
-  @row = @subgroup.condition_on(variable)?.group else 0
+  @row = match @subgroup.condition_on(variable) {
+    some(condition) => condition.group else survey.population.groups.of(variable).size
+    none => 0
+  }
 }
 
 // Moves on to a variable that can narrow the view further, while there is one.
-pub fn App.narrow(edit self, condition: Condition) {
+pub fn App.narrow(edit self, survey: Survey, condition: Condition) {
   @subgroup = @subgroup.narrowed(condition)
   if Variable.all.first_where(variable => @subgroup.condition_on(variable) is none) is some(next) {
-    @break_down_by(next)
+    @break_down_by(survey, next)
   }
 }
 
 // Undoes the last narrowing, or closes the question if there was none.
-pub fn App.go_back(edit self) {
+pub fn App.go_back(edit self, survey: Survey) {
   last = @subgroup.conditions.last() else {
     @screen = :questions
     return
   }
 
-  @break_down_by(last.variable)
+  @break_down_by(survey, last.variable)
   @subgroup = @subgroup.without(last.variable)
 }
 

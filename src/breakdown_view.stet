@@ -45,9 +45,9 @@ pub fn show(survey: Survey, edit app: App) {
     ui.label(cell(row, app.answer, app.minimum, column), style: style, align: columns[column].align)
   })
 
-  if ui.is_pressed(:enter) { app.narrow(parts[app.row].condition) }
+  if ui.is_pressed(:enter) { app.narrow(survey, parts[app.row].condition) }
   for variable in Variable.all {
-    if ui.is_pressed(:char(Char(variable.name[0]))) { app.break_down_by(variable) }
+    if ui.is_pressed(:char(Char(variable.name[0]))) { app.break_down_by(survey, variable) }
   }
 }
 

@@ -22,7 +22,7 @@ pub fn show(survey: Survey, edit app: App) {
   if ui.is_pressed(:left) { app.step_answer(survey, -1) }
   if ui.is_pressed(:char('n')) { app.step_question(survey, 1) }
   if ui.is_pressed(:char('p')) { app.step_question(survey, -1) }
-  if ui.is_pressed(:escape) or ui.is_pressed(:backspace) { app.go_back() }
+  if ui.is_pressed(:escape) or ui.is_pressed(:backspace) { app.go_back(survey) }
 }
 
 fn results(survey: Survey, edit app: App) {
