@@ -56,6 +56,11 @@ test "commas in a question or an answer don't disturb a file with semicolons" {
   expect read.questions[0].answers == ["Rain, mostly"]
 }
 
+test "a question that lists “village” between commas doesn't disturb a file with semicolons" {
+  read = read_text("village;age;sex;Were you born in a city, village, or farm?\nPorto;40;male;Farm")
+  expect read.questions[0].title == "Were you born in a city, village, or farm?"
+}
+
 test "an interview has to come from somewhere that people live" {
   expect refusal(heading + "Porto,40+,male,Yes\nPrto,40+,male,Yes")
     == (3, "village “Prto” isn't in the population totals")
