@@ -61,6 +61,32 @@ test "a question that lists “village” between commas doesn't disturb a file 
   expect read.questions[0].title == "Were you born in a city, village, or farm?"
 }
 
+// As a spreadsheet does, this only quotes the cells that have the file's own separator in them.
+fn saved_row(cells: [Text], separator: Str) -> Text {
+  cells.map(cell => if cell.contains(separator) { "\"{cell}\"" } else { cell }).join(separator)
+    + "\n"
+}
+
+test "a file is read as it was saved, whatever headings and separators its question mentions" {
+  separator = each(",", ";", "\t")
+  mark = each(", ", "; ", "\t")
+  title = each("", "town{mark}")
+    + each("", "village{mark}")
+    + each("", "age{mark}")
+    + each("", "sex{mark}")
+    + "or what?"
+  answer = each("Both", "Both{mark}mostly")
+
+  var headings: List<Text> = ["village", "age", "sex"], cells: List<Text> = ["Lago", "40", "male"]
+  column = each(0..=3)
+  headings.insert(column, title)
+  cells.insert(column, answer)
+  expect read_text(saved_row(headings, separator) + saved_row(cells, separator)) == Interviews {
+    profiles: [Profile { village: 1, age: 1, sex: 1 }],
+    questions: [Question { title, answers: [answer], replies: [:answer(0)] }],
+  }
+}
+
 test "an interview has to come from somewhere that people live" {
   expect refusal(heading + "Porto,40+,male,Yes\nPrto,40+,male,Yes")
     == (3, "village “Prto” isn't in the population totals")
