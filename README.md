@@ -39,7 +39,7 @@ The sample is made up. For the view above, press ↓, Enter and ←. The screens
 **Worth** is Kish's effective sample size: the number of equally weighted interviews that would be as precise, going by the weights alone. It doesn't allow for neighbors answering alike. A result is **thin** if it has the minimum number of answers but is worth fewer.
 
 ## The files
-Both are CSV in UTF-8, with commas, semicolons or tabs.
+Both are CSV in UTF-8, with commas, semicolons, tabs or bars.
 
 The interviews have a row each. Every column but `village`, `age`, `sex` and an optional `id` is a question. An age is a group's name, or a number of years if the groups are named like `18-34` and `60+`. `refused`, `recusa` and `recusou` are refusals, and an empty cell is a blank.
 

@@ -21,7 +21,7 @@ const usual_refusals: List<Text> = ["refused", "recusa", "recusou"]
 // sex and id. `other_refusals` are the survey's own codes for a refusal.
 pub fn Interviews.read(text: Str, population: Population, other_refusals: [Text]) -> Interviews {
   refusals = Set.of(usual_refusals + other_refusals.map(word => unicode.name_key(word)))
-  var rows = Sheet.new(text, "village")
+  var rows = Sheet.new(text, ["village", "age", "sex"])
   columns = for_each_variable(variable => rows.column(variable.name))
   var coders = List<Coder>(), profiles = List<Profile>()
   for column, title in rows.headings {

@@ -68,8 +68,8 @@ fn saved_row(cells: [Text], separator: Str) -> Text {
 }
 
 test "a file is read as it was saved, whatever headings and separators its question mentions" {
-  separator = each(",", ";", "\t")
-  mark = each(", ", "; ", "\t")
+  separator = each(",", ";", "\t", "|")
+  mark = each(", ", "; ", "\t", " | ")
   title = each("", "town{mark}")
     + each("", "village{mark}")
     + each("", "age{mark}")
@@ -97,6 +97,8 @@ test "a file with nothing to weight or to show is refused" {
   expect refusal(heading).1 == "there are no interviews"
   expect refusal(heading + "Porto,,male,Yes").1 == "no interview gives its age"
   expect refusal("village,age,Water?").1 == "there's no column called “sex”"
+  expect refusal("village;age;City, village, or farm?").1 == "there's no column called “sex”"
+  expect refusal("\"vila\";\"idade\"\nPorto;40").1 == "there's no column called “village”"
   expect refusal("id,village,age,sex").1 == "there's no column for a question"
 }
 

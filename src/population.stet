@@ -18,7 +18,7 @@ pub type Population {
 
 // Reads a sheet that has the columns variable, group and population.
 pub fn Population.read(text: Str) -> Population {
-  var rows = Sheet.new(text, "variable")
+  var rows = Sheet.new(text, ["variable", "group", "population"])
   variable_column = rows.column("variable")
   name_column = rows.column("group")
   people_column = rows.column("population")

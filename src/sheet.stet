@@ -7,9 +7,9 @@ pub data Problem { line: Size? = none, message: Text }
 
 pub type Sheet { reader: csv.Reader, pub readonly headings: List<Text> }
 
-// `known_heading` is one that the file should have, in lower case.
-pub fn Sheet.new(text: Str, known_heading: Str) -> Sheet {
-  reader = csv.named_reader(text, separator_of(text, known_heading)) catch e { fail malformed(e) }
+// `known_headings` are those that the file should have, in lower case.
+pub fn Sheet.new(text: Str, known_headings: [Str]) -> Sheet {
+  reader = csv.named_reader(text, separator_of(text, known_headings)) catch e { fail malformed(e) }
   var headings = List<Text>(), seen = Set<Text>()
   for at, name in reader.names {
     heading = unicode.trim(name)
@@ -25,15 +25,20 @@ pub fn Sheet.new(text: Str, known_heading: Str) -> Sheet {
 }
 
 // Counting separators would be misled by questions that have commas in them.
-fn separator_of(text: Str, known_heading: Str) -> csv.Separator {
-  separators: List<csv.Separator> = [',', ';', '\t']
-  for separator in separators {
-    reader = csv.named_reader(text, separator) catch _ { continue }
-    if reader.names.any(name => unicode.name_key(name) == known_heading) { return separator }
-  }
+fn separator_of(text: Str, known_headings: [Str]) -> csv.Separator {
+  separators: List<csv.Separator> = [',', ';', '\t', '|']
+  separators.max_by(separator => fit(text, separator, known_headings))
+    else panic("there are separators")
+}
 
-  // The file will be refused, and the likeliest separator gives the most useful reason.
-  csv.guess_separator(text)
+// How many of the known headings a separator finds, and whether it gives the next row a cell for
+// each heading. That settles it when a question lists them all, as in “race, village, age, sex, …”.
+fn fit(text: Str, separator: csv.Separator, known_headings: [Str]) -> (Int, Bool) {
+  var reader = csv.reader(text, separator)
+  _ = reader.next() catch _ { return (0, false) }
+  keys = reader.row.map(name => unicode.name_key(name))
+  has_row = reader.next() catch _ { false }
+  (known_headings.count(known => keys.has(known)), has_row and reader.row.size == keys.size)
 }
 
 fn malformed(error: csv.ParseError) -> Problem {
