@@ -113,5 +113,10 @@ spec fn factor_of(factors: [F64], group: Size?) -> F64 {
 }
 
 pub fn Raking.factors_for(self, profile: Profile) -> ByVariable<F64> {
+  // A product doesn't show which factor is whose, and the adjustments are named by these.
+  claim every variable: Variable {
+    identical(result.of(variable), factor_of(@factors.of(variable), profile.of(variable)))
+  }
+
   factors_of(@factors, profile)
 }

@@ -44,6 +44,10 @@ spec fn lists_the_unreached(
 }
 
 pub fn Survey.new(take population: Population, take interviews: Interviews) -> Survey {
+  // The claims about a survey are about the very interviews and totals that were read.
+  claim result.profiles == old interviews.profiles and result.questions == old interviews.questions
+  claim result.population == old population
+
   Interviews { profiles, questions } = take interviews
   raking = Raking.new(population, profiles)
   unrepresented = for_each_variable(variable => {
