@@ -28,7 +28,7 @@ The sample is made up. For the view above, press ↓, Enter and ←. The screens
 |-|-|
 | ↑ ↓ | Selects a question or a group |
 | Enter | Opens the question, or narrows to the group |
-| Esc, Backspace | Undoes the last narrowing, or closes the question |
+| Esc, Backspace | Takes off the last condition, or closes the question |
 | v a s | Lists the groups by village, age or sex |
 | ← → | Chooses the answer that's explained and compared across groups |
 | n p | Goes to the next or the previous question, in the same subgroup |
@@ -69,13 +69,13 @@ Proved, of the numbers that the screens are given:
 - Raw and weighted percentages are the correctly rounded shares of the answers alone, with the weights that the whole survey was given. To be added up, a group's weights are all multiplied by one number, and each is rounded up to a whole unit.
 - A group's worth is Kish's figure for those same units, to the nearest tenth. It's never more than the number who answered.
 - An adjustment's points are the change that it makes to the answer's share, averaged over the six orders. The shares are worked out in floating point, from the same factors that make up the weights.
-- The adjustment that's named has the most points either way, even below the minimum, and a tie goes to the first of village, age and sex. None is named exactly when all are under 0.05 points, or nobody answered.
+- The adjustment that's named has the most points either way, even below the minimum, and a tie, to a ten-thousandth of a point, goes to the first of village, age and sex. None is named exactly when all are under 0.05 points, or nobody answered.
 - A village, an age group or a sex is listed as unrepresented exactly when it has people and no interviews.
 
 The proofs start after the files are read, and stop before the screens are drawn. They don't show that the program never crashes.
 
 Checked on every run:
-- That the weights which the percentages use match the population's shares. If they don't, as with just the two interviews above, every screen says so. The check itself is proved: it passes exactly when every group that has interviews is within a millionth of its share, as worked out in floating point, and otherwise it names a group that isn't.
+- That the weights which the percentages use match the population's shares. If they don't, as with just the two interviews above, every screen says so. The check itself is proved: it passes exactly when every group that has interviews is within a millionth of its share, as worked out in floating point, and otherwise it names a group that isn't. A share is taken among the groups that have interviews, and leaves out interviews that gave no group, however much weight those have.
 - That the answers of each group that's shown add up to at least a trillion units, however little weight it has, so the rounding is far finer than the figures.
 
 Only tested:
@@ -84,5 +84,6 @@ Only tested:
 - The counting of the interviews that carry half of an answer, and that an adjustment that's the same for everyone who answered moves nothing and isn't named. These are tested in every subgroup of those surveys, whether or not their weights settle.
 - That the three adjustments' points add up to the gap between raw and weighted.
 - Reading the files, and marking an empty combination such as a village's women as unrepresented.
-- That the screens ask for the right group, answer and minimum, and draw what they're given. Under random keys, each row of one survey is checked against its interviews, with rows on both sides of the minimum.
+- That the screens ask for the right group, answer and minimum, and draw what they're given. In every subgroup of one survey, and under random keys, each row is checked against its interviews, with rows on both sides of the minimum.
+- That a long question doesn't push its results or the table of groups off the screen.
 - The built program, on 200,000 interviews.
