@@ -2,7 +2,9 @@
 import sockets { FakeSignals }
 import system { FakeDisk, FakeEnv, FakeLog, FakeStdin, FakeStdout }
 import unix { FakeTerminal }
-import ./samples { river_rows, river_totals }
+import ./samples {
+  numbered_rows, river_rows, river_totals, sample_rows, sample_totals, two_villages,
+}
 
 fn disk_with_files() -> FakeDisk {
   var disk = FakeDisk.new()
@@ -73,4 +75,35 @@ test "the command line sets the minimum and other words for a refusal" {
 test "a minimum of 0 is refused" {
   Env.arguments.append(["--minimum", "0"])
   expect main() == 2 and Log.lines.any(line => line.contains("at least 1"))
+}
+
+// Runs main on these files, quits if they're accepted, and returns the exit code.
+fn run_on(totals: Str, rows: Str) -> u8 {
+  run_as_written()
+  Fs.files["population.csv"] = copy totals.bytes
+  Fs.files["interviews.csv"] = copy rows.bytes
+  Stdin.after(1s, "q")
+  main()
+}
+
+test "a batch that's pasted twice is refused" {
+  rows = sample_rows.utf8_lossy()
+  expect run_on(sample_totals.utf8_lossy(), rows + rows.lines()[286..293].join("\n")) == 1
+  expect Log.lines
+    == ["survey: interviews.csv, line 298: id “286” repeats line 287, with the same village"]
+}
+
+test "an id can't come twice in a village, or twice among those who gave none" {
+  (added, message) = each(
+    (" 2 ,santa luzia,25,female,No", "line 6: id “2” repeats line 5"),
+    ("9,,30,male,No\n9,refused,70,female,Yes", "line 7: id “9” repeats line 6"),
+  )
+  expect run_on(two_villages, "{numbered_rows}\n{added}") == 1
+  expect Log.lines == ["survey: interviews.csv, {message}, with the same village"]
+}
+
+test "an id in another village isn't a repeat, and nor is a blank one" {
+  blanks = each(0, 2)
+  expect run_on(two_villages, numbered_rows + "\n,Porto Novo,30,male,No".repeat(blanks)) == 0
+  expect Stdout.out.contains("{4 + blanks} interviews for 1,000 people")
 }

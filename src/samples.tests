@@ -58,3 +58,25 @@ pub fn unsettled(times: Size) -> Survey {
     + "Lago,18-34,male,No,Motor\n"
   survey_of(unsettled_totals, "village,age,sex,Safe water?,Which boat?\n" + rows.repeat(times))
 }
+
+pub const sample_totals: [u8] = embed "../sample/population.csv"
+pub const sample_rows: [u8] = embed "../sample/interviews.csv"
+
+pub const two_villages = """
+  variable,group,population
+  village,Porto Novo,600
+  village,Santa Luzia,400
+  age,18-59,700
+  age,60+,300
+  sex,female,500
+  sex,male,500
+  """
+
+// Each of the two villages numbers its interviews from 1.
+pub const numbered_rows = """
+  id,village,age,sex,Q
+  1,Porto Novo,30,female,Yes
+  2,Porto Novo,70,male,No
+  1,Santa Luzia,120,female,No
+  2,Santa Luzia,40,male,Yes
+  """

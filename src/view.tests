@@ -1,6 +1,8 @@
 // A Session runs the view with no terminal.
 import ./finding { Minimum }
-import ./samples { river, river_rows, river_totals, survey_of, unsettled }
+import ./samples {
+  river, river_rows, river_totals, sample_rows, sample_totals, survey_of, unsettled,
+}
 
 // Returns the screen's lines after these keys, with each run of spaces cut to one.
 fn screen_after(survey: Survey, keys: Str, minimum: Minimum = 5, rows: Int = 24) -> List<Text> {
@@ -393,9 +395,6 @@ test "an answer with almost no weight still rests on its heaviest interviews" {
   expect screen_after(unsettled(10), "\rn{right}")
     .has("Half of that answer's weight is in 8 of its 20 interviews.")
 }
-
-const sample_totals: [u8] = embed "../sample/population.csv"
-const sample_rows: [u8] = embed "../sample/interviews.csv"
 
 test "the sample survey has the view that's in README.md" {
   survey = survey_of(sample_totals.utf8_lossy(), sample_rows.utf8_lossy())
