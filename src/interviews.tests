@@ -103,3 +103,81 @@ test "a file with nothing to weight or to show is refused" {
 }
 
 test "no text makes the reader panic" (text: Text) { _ = refusal(heading + text) }
+
+// Ways to fill in a cell, each with whom or where it means. None is nobody, or nowhere.
+table IdCell     | text: Str   | meaning: Int? {
+  blank          | ""          | none
+  spaces         | " \u{a0}"   | none
+  seven          | "7"         | 1
+  spaced_seven   | " 7\u{a0}"  | 1
+  padded_seven   | "007"       | 2
+  lower          | "é7"        | 3
+  upper          | "E\u{301}7" | 3
+  unaccented     | "e7"        | 4
+  like_a_refusal | "NR"        | 5
+}
+
+table VillageCell | text: Str | meaning: Size? {
+  porto           | "Porto"   | 0
+  upper_porto     | " PORTO " | 0
+  lago            | "Lago"    | 1
+  blank           | ""        | none
+  refused         | "refused" | none
+  coded           | "nr"      | none
+}
+
+// The age, the sex and the reply.
+table OtherCells | text: Str {
+  man            | "40,male,Yes"
+  woman          | "18-39,female,No"
+  two_lines      | ",,\"Yes,\nmostly\""
+}
+
+type Row { id: IdCell, village: VillageCell, others: OtherCells, follows_blank_line: Bool }
+
+fn Row.text(self) -> Text { "{@village.text},{@id.text},{@others.text}" }
+
+fn Row.is_same_interview(self, other: Row) -> Bool {
+  @id.meaning is not none
+    and @id.meaning == other.id.meaning
+    and @village.meaning == other.village.meaning
+}
+
+// Expects the file to be refused at the first row that repeats, or else each row to be counted.
+fn check_rows(rows: [Row]) {
+  // The first interview gives every variable, so that the others needn't.
+  var text = "village,ID,age,sex,Water?\nPorto,,40,male,Yes\n", counted = List<(Row, Size)>()
+  var first_repeat: (Size?, Text)? = none
+  for row in rows {
+    if row.follows_blank_line { text.add("\n") }
+    line = text.count("\n") + 1
+    text.add("{row.text()}\n")
+    if first_repeat is none
+        and counted.first_where(earlier => row.is_same_interview(earlier.0)) is some(earlier) {
+      id = unicode.trim(row.id.text)
+      first_repeat = (line, "id “{id}” repeats line {earlier.1}, with the same village")
+    }
+
+    counted.push((row, line))
+  }
+
+  if first_repeat is some(problem) {
+    expect refusal(text) == problem
+  } else {
+    expect read_text(text).profiles[1..].map(profile => profile.village)
+      == counted.map(one => one.0.village.meaning)
+  }
+}
+
+test "two rows are one interview just when their id and village mean the same" {
+  check_rows([OtherCells.man, OtherCells.woman].map(others => Row {
+    id: each(IdCell.all),
+    village: each(VillageCell.all),
+    others,
+    follows_blank_line: false,
+  }))
+}
+
+test "each interview is counted once, or the first row that repeats is named" (rows: List<Row>) {
+  check_rows(rows)
+}
