@@ -1,7 +1,6 @@
 # Notes
 
 ## Open questions about the spec
-- **Should two rows with the same `id` be refused?** Here the column is ignored. So a batch that's pasted twice counts twice, with no warning, and doubles the worth. A row with nothing but an id counts as an interview. Refusing repeats would also refuse a survey that numbers each village from 1.
 - **Should there be a warning when interviews that gave no group carry much of the weight?** Here there's none, since the totals are matched among the rest. Two men who gave no village can end up standing for 600 of 1,000 people. The worth and the weights screen show it.
 - **Should the "Unrepresented" line wrap?** Here it takes one row, so with long names only the first group may be legible. It gives the count, and the weights screen names them all. Wrapping would take rows from the table of groups.
 - **Should a refusal code apply to ages?** Here `--refusal 88` also makes an 88-year-old's age "not given". Without the option, a code such as 999 is an age in `60+`.
@@ -17,6 +16,7 @@
 7. The adjustment that's named is the one that moved the answer most.
 8. In any subgroup, the worth, the weighted percentages and the points follow from the survey's one set of weights, each a village factor times an age factor times a sex factor. That holds whether or not the weights settled.
 9. An adjustment that's the same for everyone who answered in a group moves its answers by 0.0 points, and is never the one named.
+10. Two rows with the same id and village are never both counted.
 
 ## Other rules
 - The minimum counts only the interviews that answered the open question, and not refusals or blanks.
@@ -25,10 +25,11 @@
 - Raking stops when every group that has interviews is within a millionth of its share. It gives up after 1,000 rounds, or once a factor is above 10¹² or below 10⁻¹². Results are then still shown, under a warning that names the group that's furthest off, or either one in a tie. Weights are never trimmed.
 - An interview whose village, age or sex is refused or blank is kept, isn't adjusted for that variable, and is listed under "not given", on the weights screen too. It still stands for some people, so that variable's groups are weighted to fewer than they have, in the right shares. A group's exact name wins over a refusal code.
 - The interviews are refused if one names a group that isn't in the totals or has a population of 0, or if none gives some variable. The program then prints the file, any line and the reason, and exits with 1.
+- The first row that repeats an id in its village is reported as a repeat, whatever its other cells say, with its id and the earlier row's line. An id that looks like a refusal code is still an id.
 - A population is plain digits, up to ten billion. `1.200` is refused as ambiguous.
 - A group with a population of 0 isn't unrepresented. A combination with no interviews is, unless one of its groups has a population of 0, since the totals can't show that it's empty. One that includes "not given" isn't a group of the population, so it just has "no interviews".
 - Below the minimum, counts, the worth and the name of the adjustment that moved the answer most are still shown. So the minimum doesn't protect anyone's privacy.
 - If two adjustments moved an answer equally, to a ten-thousandth of a point, the first of village, age and sex is named. If two variables divide the interviews in just the same way, the first gets the whole effect.
 - Names and answers match whatever their case and surrounding spaces, but accents count. Answers are listed with the commonest first.
 - If the screen is too short for a long question, the question's wording is cut off with `…`, so that its results and two rows of the table of groups stay in view.
-- Narrowing to a second village, age or sex replaces the first. The `id` column is ignored.
+- Narrowing to a second village, age or sex replaces the first.

@@ -47,6 +47,8 @@ The interviews have a row each. Every column but `village`, `age`, `sex` and an 
     Porto Novo,41,female,Yes
     Santa Luzia,18-34,male,refused
 
+The file is refused if two rows have the same id and the same village, as when a batch is pasted twice. Ids match as names do, so `a7` is `A7`, but `7` isn't `007`. Rows that gave no village count as one village. **Repeats aren't noticed without ids,** or in rows whose id is blank.
+
 The population has a row for each group, including those that nobody reached. Each variable's groups have to add up to the same total.
 
     variable,group,population
@@ -83,6 +85,7 @@ Only tested:
 - The figures on the weights screen, and how many people the survey speaks for, in the same ways.
 - The counting of the interviews that carry half of an answer, and that an adjustment that's the same for everyone who answered moves nothing and isn't named. These are tested in every subgroup of those surveys, whether or not their weights settle.
 - That the three adjustments' points add up to the gap between raw and weighted.
+- That no two rows with the same id and village are both counted. This is tested on pairs of the ways to write each, and on generated files.
 - Reading the files, and marking an empty combination such as a village's women as unrepresented.
 - That the screens ask for the right group, answer and minimum, and draw what they're given. In every subgroup of one survey, and under random keys, each row is checked against its interviews, with rows on both sides of the minimum.
 - That a long question doesn't push its results or the table of groups off the screen.

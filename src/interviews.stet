@@ -23,7 +23,8 @@ pub fn Interviews.read(text: Str, population: Population, other_refusals: [Text]
   refusals = Set.of(usual_refusals + other_refusals.map(word => unicode.name_key(word)))
   var rows = Sheet.new(text, ["village", "age", "sex"])
   columns = for_each_variable(variable => rows.column(variable.name))
-  var coders = List<Coder>(), profiles = List<Profile>()
+  id_column = rows.find_column("id")
+  var coders = List<Coder>(), profiles = List<Profile>(), ids = SeenIds {}
   for column, title in rows.headings {
     if is_question(title) { coders.push(Coder.new(column, title)) }
   }
@@ -31,10 +32,13 @@ pub fn Interviews.read(text: Str, population: Population, other_refusals: [Text]
   if coders.is_empty() { fail Problem { message: "there's no column for a question" } }
 
   while rows.next() {
-    profiles.push(for_each_variable(variable => {
-      read_group(rows, columns.of(variable), variable, population, refusals)
-    }))
+    // A repeat is reported as one, whatever else is wrong with its row.
+    village = read_group(rows, columns.village, :village, population, refusals)
+    if id_column is some(column) { ids.add(rows, column, village) }
 
+    age = read_group(rows, columns.age, :age, population, refusals)
+    sex = read_group(rows, columns.sex, :sex, population, refusals)
+    profiles.push(Profile { village, age, sex })
     for edit coder in coders { coder.add(rows.cell(coder.column), refusals) }
   }
 
@@ -72,6 +76,21 @@ fn read_group(
   }
 
   group
+}
+
+// The line that each id is on, by its village and the key of its name. A survey may number each
+// village from 1, and those who gave no village count as one more.
+type SeenIds { lines: Map<(Size?, Text), Size> = Map() }
+
+// Fails if an earlier row had the current row's id and village.
+fn SeenIds.add(edit self, rows: Sheet, column: Size, village: Size?) {
+  id = rows.cell(column)
+  if id.is_empty() { return }
+
+  first_line = @lines.get_or_insert((village, unicode.name_key(id)), rows.line())
+  if first_line != rows.line() {
+    fail rows.problem("id “{id}” repeats line {first_line}, with the same village")
+  }
 }
 
 // Builds one question from its column. `positions` finds an answer by the key of its name.

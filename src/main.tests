@@ -96,6 +96,7 @@ test "a batch that's pasted twice is refused" {
 test "an id can't come twice in a village, or twice among those who gave none" {
   (added, message) = each(
     (" 2 ,santa luzia,25,female,No", "line 6: id “2” repeats line 5"),
+    ("2,Santa Luzia,old,woman,", "line 6: id “2” repeats line 5"),
     ("9,,30,male,No\n9,refused,70,female,Yes", "line 7: id “9” repeats line 6"),
   )
   expect run_on(two_villages, "{numbered_rows}\n{added}") == 1

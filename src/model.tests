@@ -36,14 +36,14 @@ fn totals_file(totals: [[Int; 3]]) -> Text {
 
 // Without an id, someone who gave nothing would be an empty row, which is skipped.
 fn interviews_file(people: [Person]) -> Text {
-  "id,village,age,sex,Q\n"
-    + people
-      .map(one => {
-        reply = if one.said is :blank { "" } else { one.said.name }
-        groups = one.groups.map(given => if given is some(group) { "g{group}" } else { "" })
-        "x,{groups.join(",")},{reply}\n"
-      })
-      .join("")
+  var text = "id,village,age,sex,Q\n"
+  for id, one in people {
+    reply = if one.said is :blank { "" } else { one.said.name }
+    groups = one.groups.map(given => if given is some(group) { "g{group}" } else { "" })
+    text.add("{id},{groups.join(",")},{reply}\n")
+  }
+
+  text
 }
 
 fn add_up(count: Size, term: fn(Size) -> F64) -> F64 {

@@ -65,5 +65,8 @@ pub fn Sheet.next(edit self) -> Bool {
 
 pub fn Sheet.cell(self, column: Size) -> Str { unicode.trim(@reader.row[column]) }
 
+// The line of the file on which the current row starts.
+pub fn Sheet.line(self) -> Size { @reader.line }
+
 // A problem with the current row.
-pub fn Sheet.problem(self, message: Str) -> Problem { Problem { line: @reader.line, message } }
+pub fn Sheet.problem(self, message: Str) -> Problem { Problem { line: @line(), message } }

@@ -10,12 +10,13 @@ import extra/tui
 // Even villages have 300 interviews that say yes, and odd ones have 100 that say no. All of them
 // have the same population, so the raw 75% is really 50%.
 fn write_survey() {
-  var totals = "variable,group,population\n", rows = "village,age,sex,Safe water?\n"
+  var totals = "variable,group,population\n", rows = "id,village,age,sex,Safe water?\n"
   for village in 0..1000 {
     totals.add("village,V{village},1000\n")
     (count, reply) = if village % 2 == 0 { (300, "Yes") } else { (100, "No") }
     for at in 0..count {
-      rows.add("V{village},{20 + at % 4 / 2 * 40},{if at % 2 == 0 { "f" } else { "m" }},{reply}\n")
+      sex = if at % 2 == 0 { "f" } else { "m" }
+      rows.add("{at},V{village},{20 + at % 4 / 2 * 40},{sex},{reply}\n")
     }
   }
 
