@@ -1,7 +1,8 @@
 // A Session runs the view with no terminal.
 import ./finding { Minimum }
 import ./samples {
-  river, river_rows, river_totals, sample_rows, sample_totals, survey_of, unsettled,
+  numbered_rows, river, river_rows, river_totals, sample_rows, sample_totals, survey_of,
+  two_villages, unsettled,
 }
 
 // Returns the screen's lines after these keys, with each run of spaces cut to one.
@@ -34,6 +35,13 @@ test "the weights screen lists the interviews that gave no group" {
     "Village (village not given) – 2 500 250.0 people",
     "Age young 200 2 200 100.0 people",
   ]
+}
+
+test "a row with nothing but an id isn't an interview, or a repeat" {
+  screen = screen_after(survey_of(two_villages, numbered_rows + "\n3,,,,".repeat(each(1, 2))), "w")
+  expect screen[0].starts_with("4 interviews")
+    and screen[4] == "Village Porto Novo 600 2 600 300.0 people"
+  expect screen.all(line => not line.contains("not given"))
 }
 
 test "a survey that reached everyone has no warnings" {
