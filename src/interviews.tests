@@ -95,6 +95,7 @@ test "an interview has to come from somewhere that people live" {
 
 test "a file with nothing to weight or to show is refused" {
   expect refusal(heading).1 == "there are no interviews"
+  expect refusal("id," + heading + "1,,,,\n2,,,,").1 == "there are no interviews"
   expect refusal(heading + "Porto,,male,Yes").1 == "no interview gives its age"
   expect refusal("village,age,Water?").1 == "there's no column called “sex”"
   expect refusal("village;age;City, village, or farm?").1 == "there's no column called “sex”"
@@ -130,6 +131,7 @@ table VillageCell | text: Str | meaning: Size? {
 table OtherCells | text: Str {
   man            | "40,male,Yes"
   woman          | "18-39,female,No"
+  nothing        | ", ,"
   two_lines      | ",,\"Yes,\nmostly\""
 }
 
@@ -152,6 +154,8 @@ fn check_rows(rows: [Row]) {
     if row.follows_blank_line { text.add("\n") }
     line = text.count("\n") + 1
     text.add("{row.text()}\n")
+    if row.village is :blank and row.others is :nothing { continue }
+
     if first_repeat is none
         and counted.first_where(earlier => row.is_same_interview(earlier.0)) is some(earlier) {
       id = unicode.trim(row.id.text)
@@ -180,4 +184,29 @@ test "two rows are one interview just when their id and village mean the same" {
 
 test "each interview is counted once, or the first row that repeats is named" (rows: List<Row>) {
   check_rows(rows)
+}
+
+test "a row is an interview just when a cell other than its id has anything in it" {
+  var headings: List<Text> = ["village", "age", "sex", "Water?", "Fish?"]
+  var first: List<Text> = ["Porto", "40", "male", "Yes", "No"]
+  var second: List<Text> = [
+    each("", "Lago"),
+    each("", "nr"),
+    each("", " "),
+    each("", "\u{a0}", "No"),
+    each("", "refused"),
+  ]
+  has_anything = second.any(cell => cell is not "" | " " | "\u{a0}")
+  column = each(0..=5)
+  headings.insert(column, " Id")
+  first.insert(column, "1")
+  second.insert(column, each("", "2", "refused"))
+
+  text = saved_row(headings, ",") + saved_row(first, ",")
+  read = read_text(text + saved_row(second, ","))
+  if has_anything {
+    expect read.profiles.size == 2 and read.questions.all(question => question.replies.size == 2)
+  } else {
+    expect read == read_text(text)
+  }
 }
