@@ -47,7 +47,7 @@ The interviews have a row each. Every column but `village`, `age`, `sex` and an 
     Porto Novo,41,female,Yes
     Santa Luzia,18-34,male,refused
 
-The file is refused if two rows have the same id and the same village, as when a batch is pasted twice. Ids match as names do, so `a7` is `A7`, but `7` isn't `007`. Rows that gave no village count as one village. **Repeats aren't noticed without ids,** or in rows whose id is blank.
+The file is refused if two rows have the same id and the same village, as when a batch is pasted twice. Ids match as names do, so `a7` is `A7`, but `7` isn't `007`. Rows that gave no village count as one village. **Repeats aren't noticed without ids,** or in rows whose id is blank. A row with nothing but an id is skipped, as an empty row is.
 
 The population has a row for each group, including those that nobody reached. Each variable's groups have to add up to the same total.
 

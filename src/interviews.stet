@@ -31,7 +31,8 @@ pub fn Interviews.read(text: Str, population: Population, other_refusals: [Text]
 
   if coders.is_empty() { fail Problem { message: "there's no column for a question" } }
 
-  while rows.next() {
+  // Sheets may be numbered before they're used, so an id alone isn't an interview.
+  while rows.next(ignored_column: id_column) {
     // A repeat is reported as one, whatever else is wrong with its row.
     village = read_group(rows, columns.village, :village, population, refusals)
     if id_column is some(column) { ids.add(rows, column, village) }

@@ -34,12 +34,13 @@ fn totals_file(totals: [[Int; 3]]) -> Text {
   text
 }
 
-// Without an id, someone who gave nothing would be an empty row, which is skipped.
+// Someone who gave nothing is written as refusing their sex, since an unused row is skipped.
 fn interviews_file(people: [Person]) -> Text {
   var text = "id,village,age,sex,Q\n"
   for id, one in people {
     reply = if one.said is :blank { "" } else { one.said.name }
-    groups = one.groups.map(given => if given is some(group) { "g{group}" } else { "" })
+    var groups = one.groups.map(given => if given is some(group) { "g{group}" } else { "" })
+    if reply.is_empty() and groups.all(group => group.is_empty()) { groups[2] = "refused" }
     text.add("{id},{groups.join(",")},{reply}\n")
   }
 

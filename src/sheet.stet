@@ -54,10 +54,13 @@ pub fn Sheet.column(self, name: Str) -> Size {
   @find_column(name) else fail Problem { message: "there's no column called “{name}”" }
 }
 
-// Moves to the next row that has anything in it, or returns false at the end.
-pub fn Sheet.next(edit self) -> Bool {
+// Moves to the next row that has anything in it outside `ignored_column`, or returns false at the
+// end.
+pub fn Sheet.next(edit self, ignored_column: Size? = none) -> Bool {
   while @reader.next() catch e { fail malformed(e) } {
-    if @reader.row.any(cell => not unicode.trim(cell).is_empty()) { return true }
+    for column in 0..@headings.size {
+      if column != ignored_column and not @cell(column).is_empty() { return true }
+    }
   }
 
   false
