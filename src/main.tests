@@ -2,6 +2,7 @@
 import sockets { FakeSignals }
 import system { FakeDisk, FakeEnv, FakeLog, FakeStdin, FakeStdout }
 import unix { FakeTerminal }
+import extra/tui
 import ./samples {
   numbered_rows, river_rows, river_totals, sample_rows, sample_totals, two_villages,
 }
@@ -107,4 +108,27 @@ test "an id in another village isn't a repeat, and nor is a blank one" {
   blanks = each(0, 2)
   expect run_on(two_villages, numbered_rows + "\n,Porto Novo,30,male,No".repeat(blanks)) == 0
   expect Stdout.out.contains("{4 + blanks} interviews for 1,000 people")
+}
+
+test "an age above 120 is refused" {
+  age = each("121", "999")
+  expect run_on(two_villages, numbered_rows.replace("120", age)) == 1
+  expect Log.lines == [
+    "survey: interviews.csv, line 4: age “{age}” is above 120. "
+      + "If it's a code for a missing age, add --refusal {age}",
+  ]
+}
+
+// The lines that a terminal showed just before the program gave it back.
+fn last_screen() -> List<Text> {
+  var terminal = tui.Pane.new(80, 24, 0)
+  _ = terminal.push(Stdout.out.cut_bytes("\x1b[?1049l").0)
+  terminal.frame(0).text().lines().map(line => line)
+}
+
+test "an age above 120 that's a refusal code is not given" {
+  Env.arguments.append(["--refusal", "999"])
+  Stdin.after(500ms, "\ra\x1b[F\r")
+  expect run_on(two_villages, numbered_rows.replace("120", "999")) == 0
+  expect last_screen()[3..5] == ["(age not given)", "1 interview: 1 answered, 0 refused, 0 blank"]
 }
