@@ -210,3 +210,36 @@ test "a row is an interview just when a cell other than its id has anything in i
     expect read == read_text(text)
   }
 }
+
+// Returns the group that an age is put in, or the reason why it's refused.
+fn fate_of_age(age: Str, groups: [Text], refusals: [Text] = []) -> Text {
+  ages = groups.map(name => "age,{name},1\n").join("")
+  others = "village,Porto,{groups.size}\nsex,male,{groups.size}"
+  population = Population.read("variable,group,population\n" + ages + others) catch e {
+    panic("{e.message}")
+  }
+
+  rows = heading + "Porto,{age},male,Yes\nPorto,{groups[0]},male,Yes"
+  read = Interviews.read(rows, population, refusals) catch e { return e.message }
+  read.profiles[0].age.map(group => groups[group]) else "not given"
+}
+
+test "no number above 120 is an age in years, however the oldest group is named" {
+  oldest: Text = each("60+", "60-120", "60-9999")
+  for years in 0..=1000 {
+    fate = fate_of_age("{years}", ["0-59", oldest])
+    if years <= 120 {
+      expect fate == if years < 60 { "0-59" } else { oldest }
+    } else {
+      expect fate.starts_with("age “{years}” is above 120.")
+    }
+  }
+}
+
+test "a number above 120 can only be a group's exact name, or else a refusal code" {
+  age: Text = each("121", "0999", "9".repeat(30))
+  expect fate_of_age(age, ["0-59", "60+"], ["999"]).ends_with("--refusal {age}")
+  expect fate_of_age(age, ["0-59", "60+"], [age]) == "not given"
+  expect fate_of_age(age, ["0-59", "60+", age]) == age
+  expect fate_of_age(age, ["0-59", "60+", age], [age]) == age
+}
