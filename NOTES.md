@@ -3,7 +3,6 @@
 ## Open questions about the spec
 - **Should there be a warning when interviews that gave no group carry much of the weight?** Here there's none, since the totals are matched among the rest. Two men who gave no village can end up standing for 600 of 1,000 people. The worth and the weights screen show it.
 - **Should the "Unrepresented" line wrap?** Here it takes one row, so with long names only the first group may be legible. It gives the count, and the weights screen names them all. Wrapping would take rows from the table of groups.
-- **Should a refusal code apply to ages?** Here `--refusal 88` also makes an 88-year-old's age "not given". Without the option, a code such as 999 is an age in `60+`.
 - **Should a near tie name both adjustments?** Here they're compared to a ten-thousandth of a point, which is about as precise as the weights are. So when village and age do just the same, age is now and then the one named, beside equal points. Likewise, the warning may name either of two groups that are equally far off.
 
 ## Rules that must always hold
@@ -27,6 +26,7 @@
 - The interviews are refused if one names a group that isn't in the totals or has a population of 0, or if none gives some variable. The program then prints the file, any line and the reason, and exits with 1.
 - The first row that repeats an id in its village is reported as a repeat, whatever its other cells say, with its id and the earlier row's line. An id that looks like a refusal code is still an id.
 - A row with nothing but an id is never a repeat. Like any row, it needs a cell for each column. One with anything else in it, even a refusal, is an interview.
+- A refusal code applies to ages too. A number above 120 is never an age in years, even if a group's range includes it. Its message gives the line and the age, and suggests `--refusal`.
 - A population is plain digits, up to ten billion. `1.200` is refused as ambiguous.
 - A group with a population of 0 isn't unrepresented. A combination with no interviews is, unless one of its groups has a population of 0, since the totals can't show that it's empty. One that includes "not given" isn't a group of the population, so it just has "no interviews".
 - Below the minimum, counts, the worth and the name of the adjustment that moved the answer most are still shown. So the minimum doesn't protect anyone's privacy.

@@ -22,7 +22,7 @@ Half of that answer's weight is in 3 of its 13 interviews.
 
 The sample is made up. For the view above, press ↓, Enter and ←. The screens need 80 columns and 24 rows.
 
-`--minimum 30` hides percentages for groups with fewer than 30 answers. The default is 20. `--refusal 99` adds a reply that means a refusal, and can be repeated.
+`--minimum 30` hides percentages for groups with fewer than 30 answers. The default is 20. `--refusal 99` adds a reply that means a refusal, and can be repeated. It applies to ages too, so `--refusal 88` hides the age of an 88-year-old.
 
 | Key | What it does |
 |-|-|
@@ -41,7 +41,7 @@ The sample is made up. For the view above, press ↓, Enter and ←. The screens
 ## The files
 Both are CSV in UTF-8, with commas, semicolons, tabs or bars.
 
-The interviews have a row each. Every column but `village`, `age`, `sex` and an optional `id` is a question. An age is a group's name, or a number of years if the groups are named like `18-34` and `60+`. `refused`, `recusa` and `recusou` are refusals, and an empty cell is a blank.
+The interviews have a row each. Every column but `village`, `age`, `sex` and an optional `id` is a question. An age is a group's name, or a number of years if the groups are named like `18-34` and `60+`. A number above 120 is refused, unless it's a group's exact name or a refusal code, as with `--refusal 999`. `refused`, `recusa` and `recusou` are refusals, and an empty cell is a blank.
 
     village,age,sex,Is your drinking water treated?
     Porto Novo,41,female,Yes

@@ -1,6 +1,6 @@
 // The interviews: who was asked, and what they replied to each question.
 import unicode
-import ./population { Population }
+import ./population { Population, max_age }
 import ./sheet { Problem, Sheet }
 import ./variable { ByVariable, Variable, for_each_variable }
 
@@ -70,8 +70,14 @@ fn read_group(
   // A survey's code for a refusal, such as 9, may also be the number of a village.
   is_refusal = refusals.has(unicode.name_key(cell)) and population.named(variable, cell) is none
   if cell.is_empty() or is_refusal { return none }
-  group = population.find(variable, cell)
-    else fail rows.problem("{variable.name} “{cell}” isn't in the population totals")
+  group = match population.find(variable, cell) {
+    :found(position) => position
+    :unknown => fail rows.problem("{variable.name} “{cell}” isn't in the population totals")
+    :too_old => fail rows.problem(
+      "age “{cell}” is above {max_age}. If it's a code for a missing age, add --refusal {cell}"
+    )
+  }
+
   if population.groups.of(variable)[group].people == 0 {
     fail rows.problem("{variable.name} “{cell}” has a population of 0")
   }

@@ -6,6 +6,10 @@ import ./variable { ByVariable, Variable, for_each_variable }
 // This is more than there are on Earth.
 const max_people = 10_000_000_000
 
+// A larger number is more likely a code, such as 999, than anyone's age.
+pub const max_age = 120
+
+type Years = Int where 0 <= it <= max_age
 pub type People = Int where 0 <= it <= max_people
 pub data Group { name: Text, people: People }
 
@@ -72,18 +76,23 @@ pub fn Population.named(self, variable: Variable, name: Str) -> Size? {
   @positions.of(variable).get(unicode.name_key(name))
 }
 
-// Like `named`, but an age may also be a number of years, if just one group's name covers it.
-pub fn Population.find(self, variable: Variable, name: Str) -> Size? {
-  if @named(variable, name) is some(position) { return position }
-  if variable is not :age { return none }
+// The position of the group that a name stands for, or why there's none.
+pub type Lookup = found(Size) | unknown | too_old
 
-  years = try name.parse_digits(10)
-  if @groups.age.count(group => covers(group.name, years)) > 1 { return none }
-  @groups.age.find_where(group => covers(group.name, years))
+// Like `named`, but an age may also be a number of years, if just one group's name covers it.
+pub fn Population.find(self, variable: Variable, name: Str) -> Lookup {
+  if @named(variable, name) is some(position) { return :found(position) }
+  if variable is not :age { return :unknown }
+
+  number = name.parse_size_clamped() else return :unknown
+  years = Years.of(number) else return :too_old
+  if @groups.age.count(group => covers(group.name, years)) > 1 { return :unknown }
+  position = @groups.age.find_where(group => covers(group.name, years)) else return :unknown
+  :found(position)
 }
 
 // Whether a name such as 18-34 or 60+ includes this age.
-fn covers(name: Str, years: Int) -> Bool {
+fn covers(name: Str, years: Years) -> Bool {
   if name.strip_suffix("+") is some(low) {
     return low.trim().parse_digits(10) is some(from) and from <= years
   }

@@ -16,17 +16,17 @@ test "groups keep the file's order" {
 
 test "a name is found whatever its case, and however its accents were typed" {
   population = Population.read(totals)
-  expect population.find(:village, "SA\u{303}O JOSÉ") == 0
-  expect population.find(:village, "Sao Jose") is none
-  expect population.find(:sex, "Lago") is none
+  expect population.find(:village, "SA\u{303}O JOSÉ") == :found(0)
+  expect population.find(:village, "Sao Jose") is :unknown
+  expect population.find(:sex, "Lago") is :unknown
 }
 
 test "an age in years belongs to the one group that covers it" {
   ages = "age,18-34,1\nage,35 – 59,1\nage,60+,1\nage,90-99,1\n"
   population = Population.read(heading + ages + "village,1-99,4\nsex,female,4")
   expect ["17", "18", "34", "35", "59", "60", "95", "x"].map(age => population.find(:age, age))
-    == [none, 0, 0, 1, 1, 2, none, none]
-  expect population.find(:village, "20") is none
+    == [:unknown, :found(0), :found(0), :found(1), :found(1), :found(2), :unknown, :unknown]
+  expect population.find(:village, "20") is :unknown
 }
 
 test "a spreadsheet's semicolons, byte-order mark, spaces and empty rows are accepted" {
