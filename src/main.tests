@@ -132,3 +132,9 @@ test "an age above 120 that's a refusal code is not given" {
   expect run_on(two_villages, numbered_rows.replace("120", "999")) == 0
   expect last_screen()[3..5] == ["(age not given)", "1 interview: 1 answered, 0 refused, 0 blank"]
 }
+
+test "an age that fits two groups is refused with their names" {
+  expect run_on(two_villages.replace("18-59", "18-60"), numbered_rows.replace("70", "60")) == 1
+  expect Log.lines
+    == ["survey: interviews.csv, line 3: age “60” fits more than one group: “18-60”, “60+”"]
+}
