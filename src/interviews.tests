@@ -243,3 +243,18 @@ test "a number above 120 can only be a group's exact name, or else a refusal cod
   expect fate_of_age(age, ["0-59", "60+", age]) == age
   expect fate_of_age(age, ["0-59", "60+", age], [age]) == age
 }
+
+test "an age is put in its one group, or is told that it has none, or which ones it fits" {
+  ranges = [("60+", 60, 120), ("18-60", 18, 60), ("55 – 65", 55, 65), ("0-9", 0, 9)].filter(
+    _ => each(true, false)
+  )
+  groups: List<Text> = ["unknown"] + ranges.map(range => "{range.0}")
+  for years in 0..=120 {
+    fitting = ranges.filter(range => range.1 <= years <= range.2).map(range => range.0)
+    expect fate_of_age("{years}", groups) == match fitting {
+      [] => "age “{years}” isn't in the population totals"
+      [name] => "{name}"
+      else => "age “{years}” fits more than one group: “{fitting.join("”, “")}”"
+    }
+  }
+}
