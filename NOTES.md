@@ -27,6 +27,7 @@
 - The first row that repeats an id in its village is reported as a repeat, whatever its other cells say, with its id and the earlier row's line. An id that looks like a refusal code is still an id.
 - A row with nothing but an id is never a repeat. Like any row, it needs a cell for each column. One with anything else in it, even a refusal, is an interview.
 - A refusal code applies to ages too. A number above 120 is never an age in years, even if a group's range includes it. Its message gives the line and the age, and suggests `--refusal`.
+- An age in years that fits more than one group is refused, and the message names them all.
 - A population is plain digits, up to ten billion. `1.200` is refused as ambiguous.
 - A group with a population of 0 isn't unrepresented. A combination with no interviews is, unless one of its groups has a population of 0, since the totals can't show that it's empty. One that includes "not given" isn't a group of the population, so it just has "no interviews".
 - Below the minimum, counts, the worth and the name of the adjustment that moved the answer most are still shown. So the minimum doesn't protect anyone's privacy.

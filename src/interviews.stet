@@ -73,6 +73,8 @@ fn read_group(
   group = match population.find(variable, cell) {
     :found(position) => position
     :unknown => fail rows.problem("{variable.name} “{cell}” isn't in the population totals")
+    :several(names) =>
+      fail rows.problem("age “{cell}” fits more than one group: “{names.join("”, “")}”")
     :too_old => fail rows.problem(
       "age “{cell}” is above {max_age}. If it's a code for a missing age, add --refusal {cell}"
     )

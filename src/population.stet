@@ -77,7 +77,7 @@ pub fn Population.named(self, variable: Variable, name: Str) -> Size? {
 }
 
 // The position of the group that a name stands for, or why there's none.
-pub type Lookup = found(Size) | unknown | too_old
+pub type Lookup = found(Size) | unknown | too_old | several(names: List<Text>)
 
 // Like `named`, but an age may also be a number of years, if just one group's name covers it.
 pub fn Population.find(self, variable: Variable, name: Str) -> Lookup {
@@ -86,7 +86,10 @@ pub fn Population.find(self, variable: Variable, name: Str) -> Lookup {
 
   number = name.parse_size_clamped() else return :unknown
   years = Years.of(number) else return :too_old
-  if @groups.age.count(group => covers(group.name, years)) > 1 { return :unknown }
+  if @groups.age.count(group => covers(group.name, years)) > 1 {
+    return :several(@groups.age.filter(group => covers(group.name, years)).map(group => group.name))
+  }
+
   position = @groups.age.find_where(group => covers(group.name, years)) else return :unknown
   :found(position)
 }

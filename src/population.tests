@@ -24,8 +24,16 @@ test "a name is found whatever its case, and however its accents were typed" {
 test "an age in years belongs to the one group that covers it" {
   ages = "age,18-34,1\nage,35 – 59,1\nage,60+,1\nage,90-99,1\n"
   population = Population.read(heading + ages + "village,1-99,4\nsex,female,4")
-  expect ["17", "18", "34", "35", "59", "60", "95", "x"].map(age => population.find(:age, age))
-    == [:unknown, :found(0), :found(0), :found(1), :found(1), :found(2), :unknown, :unknown]
+  expect ["17", "18", "34", "35", "59", "60", "95", "x"].map(age => population.find(:age, age)) == [
+    :unknown,
+    :found(0),
+    :found(0),
+    :found(1),
+    :found(1),
+    :found(2),
+    :several(["60+", "90-99"]),
+    :unknown,
+  ]
   expect population.find(:village, "20") is :unknown
 }
 
