@@ -419,3 +419,12 @@ test "the sample survey has the view that's in README.md" {
     "Half of that answer's weight is in 3 of its 13 interviews.",
   ]
 }
+
+test "w works from an open question, and Escape or w brings back the same screen" {
+  survey = survey_of(sample_totals.utf8_lossy(), sample_rows.utf8_lossy())
+  keys = "{down}\r{left}{down}\r{down}"
+  before = screen_after(survey, keys)
+  expect before[1] == "Unrepresented: village Foz do Tapiri (420 people)"
+  expect screen_after(survey, "{keys}w") == screen_after(survey, "w")
+  expect screen_after(survey, "{keys}w{each(escape, "w")}") == before
+}
