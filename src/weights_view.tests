@@ -1,0 +1,92 @@
+// A visit to the weights screen has to leave the view as it was, scrolling and selection included.
+import extra/tui
+import ./samples { survey_of }
+import ./view
+
+// Every table is too long for the screen.
+fn long_survey() -> Survey {
+  var totals = "variable,group,population\nage,18+,3000\nsex,f,1500\nsex,m,1500\n"
+  var rows = "village,age,sex,{List.filled_by(30, at => "Q{at}").join(",")}\n"
+  for at in 0..30 {
+    totals.add("village,V{at},100\n")
+    for sex in ["f", "m"] { rows.add("V{at},30,{sex}{",A{at % 12}".repeat(30)}\n") }
+  }
+
+  survey_of(totals, rows)
+}
+
+type Analyst { app: App, session: ui.Session }
+
+fn Analyst.new(survey: Survey) -> Analyst {
+  Analyst { app: App.new(survey, 1), session: ui.Session.new((80, 24)) }
+}
+
+// Returns the screen after these keys.
+fn Analyst.press(edit self, survey: Survey, keys: Str) -> tui.Frame {
+  @session.send_keys(keys, uses_alt: false)
+  @session.render((edit provider) => with ui.View = edit provider { view.show(survey, edit @app) })
+}
+
+// The mouse is over the answers or the groups, when a question is open.
+table Step     | keys: Str {
+  up           | "\x1b[A"
+  down         | "\x1b[B"
+  right        | "\x1b[C"
+  left         | "\x1b[D"
+  page_down    | "\x1b[6~"
+  end          | "\x1b[F"
+  enter        | "\r"
+  backspace    | "\x7f"
+  tab          | "\t"
+  back_tab     | "\x1b[Z"
+  next         | "n"
+  by_sex       | "s"
+  by_village   | "v"
+  click_answer | "\x1b[<0;5;9M\x1b[<0;5;9m"
+  click_group  | "\x1b[<0;5;20M\x1b[<0;5;20m"
+  wheel        | "\x1b[<65;5;20M"
+}
+
+type Steps = List<Step> where it.size <= 12
+
+// Compares an analyst who visits the weights screen with one who stays, and with one who goes there
+// from the first screen.
+fn check_visit(before: [Step], during: [Step], way_back: Str, after: [Step]) {
+  survey = long_survey()
+  var visiting = Analyst.new(survey), staying = Analyst.new(survey), direct = Analyst.new(survey)
+  for step in before {
+    _ = visiting.press(survey, step.keys)
+    _ = staying.press(survey, step.keys)
+  }
+
+  weights = visiting.press(survey, "w")
+  expect weights.text().contains("Weights, after")
+  expect weights.runs() == direct.press(survey, "w").runs()
+  for step in during {
+    expect visiting.press(survey, step.keys).runs() == direct.press(survey, step.keys).runs()
+  }
+
+  expect visiting.press(survey, way_back).runs() == staying.press(survey, "").runs()
+  for step in after {
+    expect visiting.press(survey, step.keys).runs() == staying.press(survey, step.keys).runs()
+  }
+}
+
+test "tables that were scrolled come back as they were, whatever is pressed meanwhile" {
+  set_time_limit(120s)
+  in_list: List<Step> = [:end, :up, :up]
+  in_question: List<Step> = [:enter, :left, :left, :end, :up]
+  check_visit(each(in_list, in_question), [each(Step.all), :enter, :down], each("\x1b", "w"), [:up])
+}
+
+test "a visit to the weights screen changes nothing else" (
+  opens_question: Bool,
+  before: Steps,
+  during: Steps,
+  uses_escape: Bool,
+  after: Steps,
+) {
+  set_time_limit(120s)
+  opening: List<Step> = if opens_question { [:enter] } else { [] }
+  check_visit(opening + before, during, if uses_escape { "\x1b" } else { "w" }, after)
+}
