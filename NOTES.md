@@ -34,4 +34,5 @@
 - If two adjustments moved an answer equally, to a ten-thousandth of a point, the first of village, age and sex is named. If two variables divide the interviews in just the same way, the first gets the whole effect.
 - Names and answers match whatever their case and surrounding spaces, but accents count. Answers are listed with the commonest first.
 - If the screen is too short for a long question, the question's wording is cut off with `…`, so that its results and two rows of the table of groups stay in view.
+- A change to the minimum on the weights screen is kept on returning. Nothing else that's pressed there changes the view that was left.
 - Narrowing to a second village, age or sex replaces the first.

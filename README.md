@@ -33,7 +33,7 @@ The sample is made up. For the view above, press ↓, Enter and ←. The screens
 | ← → | Chooses the answer that's explained and compared across groups |
 | n p | Goes to the next or the previous question, in the same subgroup |
 | + - | Changes the minimum |
-| w | From the list of questions, shows each group's population, interviews and weight |
+| w | Shows each group's population, interviews and weight. Esc or w returns to the view that you left |
 | q | Quits |
 
 **Worth** is Kish's effective sample size: the number of equally weighted interviews that would be as precise, going by the weights alone. It doesn't allow for neighbors answering alike. A result is **thin** if it has the minimum number of answers but is worth fewer.
@@ -88,5 +88,6 @@ Only tested:
 - That no two rows with the same id and village are both counted. This is tested on pairs of the ways to write each, and on generated files.
 - Reading the files, and marking an empty combination such as a village's women as unrepresented.
 - That the screens ask for the right group, answer and minimum, and draw what they're given. In every subgroup of one survey, and under random keys, each row is checked against its interviews, with rows on both sides of the minimum.
+- That a visit to the weights screen leaves the view as it was, with its selection and scrolling.
 - That a long question doesn't push its results or the table of groups off the screen.
 - The built program, on 200,000 interviews.

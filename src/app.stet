@@ -4,7 +4,7 @@ import ./subgroup { Condition, Subgroup }
 import ./survey { Coverage, Survey }
 import ./variable { Variable }
 
-pub type Screen = questions | question | weights
+pub type Screen = questions | question
 
 // What depends only on the survey, and so is worked out once.
 pub data Overview { coverage: List<Coverage>, questions: List<Counts> }
@@ -20,6 +20,8 @@ pub type App {
   // The variable whose groups are listed, and the selected one.
   pub readonly breakdown: Variable = :village,
   pub row: Size = 0,
+  // The weights screen takes the place of `screen` until it's closed.
+  pub is_showing_weights: Bool = false,
   pub weights_row: Size = 0,
 }
 

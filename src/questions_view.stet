@@ -33,7 +33,6 @@ pub fn show(survey: Survey, edit app: App) {
     style: wording.muted,
   )
   if ui.is_pressed(:enter) { app.open_question() }
-  if ui.is_pressed(:char('w')) { app.screen = :weights }
 }
 
 fn cell(title: Str, counts: Counts, footing: Footing, column: Size) -> Text {

@@ -16,23 +16,28 @@ pub fn show(survey: Survey, edit app: App) {
 
   warnings(survey)
   ui.separator()
-  match app.screen {
+
+  // A table forgets its scrolling and its widths unless it's drawn, so behind the weights this
+  // screen is still drawn, with no rows. As a component, it only takes keys while it has the focus.
+  height: ui.Length = if app.is_showing_weights { :fixed(0) } else { :fill }
+  ui.column(height: height, () => ui.component("screen", () => match app.screen {
     :questions => questions_view.show(survey, edit app)
     :question => question_view.show(survey, edit app)
-    :weights => weights_view.show(survey, edit app)
-  }
+  }))
 
+  if app.is_showing_weights { weights_view.show(survey, edit app) }
+  if ui.is_pressed(:char('w')) { app.is_showing_weights = not app.is_showing_weights }
   if ui.is_pressed(:char('+')) or ui.is_pressed(:char('=')) { app.raise_minimum() }
   if ui.is_pressed(:char('-')) { app.lower_minimum() }
   if ui.is_pressed(:char('q')) { ui.quit() }
-  ui.text(key_help(app.screen), style: muted)
+  ui.text(key_help(app.is_showing_weights, app.screen), style: muted)
 }
 
 // The library's own list of keys takes two rows, and leaves out the arrows.
-table key_help(screen: Screen) -> Str {
-  :questions => "↑↓ question  Enter open  w weights  +- minimum  q quit"
-  :question  => "↑↓ Enter narrow  Esc back  v a s split  ←→ answer  n p question  +- min  q quit"
-  :weights   => "↑↓ scroll  Esc back  q quit"
+table key_help(is_showing_weights: Bool, screen: Screen) -> Str {
+  false | :questions => "↑↓ question  Enter open  w weights  +- minimum  q quit"
+  false | :question  => "↑↓ Enter narrow  Esc back  v a s split  ←→ answer  n p question  +- min  q quit"
+  true  | _          => "↑↓ scroll  Esc back  q quit"
 }
 
 fn reach(survey: Survey) -> Text {

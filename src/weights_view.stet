@@ -30,7 +30,9 @@ pub fn show(survey: Survey, edit app: App) {
     )
   })
 
-  if ui.is_pressed(:escape) or ui.is_pressed(:char('w')) { app.screen = :questions }
+  // This is in every pass, so that Tab can't reach the screen that's hidden behind this one.
+  ui.focus("weights")
+  if ui.is_pressed(:escape) { app.is_showing_weights = false }
 }
 
 fn cell(survey: Survey, row: Coverage, is_unrepresented: Bool, column: Size) -> Text {
