@@ -6,8 +6,14 @@ import ./samples {
 }
 
 // Returns the screen's lines after these keys, with each run of spaces cut to one.
-fn screen_after(survey: Survey, keys: Str, minimum: Minimum = 5, rows: Int = 24) -> List<Text> {
-  var app = App.new(survey, minimum), session = ui.Session.new((80, rows))
+fn screen_after(
+  survey: Survey,
+  keys: Str,
+  minimum: Minimum = 5,
+  rows: Int = 24,
+  columns: Int = 80,
+) -> List<Text> {
+  var app = App.new(survey, minimum), session = ui.Session.new((columns, rows))
   session.send_keys(keys, uses_alt: false)
   frame = session.render((edit provider) => with ui.View = edit provider { show(survey, edit app) })
   frame.text().lines().map(line => line.words().list().join(" "))
@@ -100,6 +106,21 @@ test "an age group or a sex with no interviews is named, as a village is" {
     "Sex f 80 1 70 70.0 people",
     "Sex m 20 0 0 unrepresented",
   ]
+}
+
+test "unrepresented groups that don't fit on their line are counted by variable" {
+  villages =
+    "Nossa Senhora do Livramento,200\nvillage,São Sebastião do Uatumã,120\nvillage,Foz do Tapiri,80"
+  survey = survey_of(
+    two_villages.replace("Santa Luzia,400", villages),
+    "village,age,sex,Q\nPorto Novo,30,female,Yes\nPorto Novo,40,male,No",
+  )
+  keys = each("", "w", "\r", "\r\r", "\rw")
+  expect screen_after(survey, keys)[1] == "Unrepresented: 3 villages, 1 age group (w lists them)"
+  expect screen_after(survey, keys, columns: 200)[1]
+    == "Unrepresented, 4 groups: village Nossa Senhora do Livramento (200 people), "
+      + "village São Sebastião do Uatumã (120 people), village Foz do Tapiri (80 people), "
+      + "age 60+ (300 people)"
 }
 
 test "a combination is unrepresented unless one of its groups has no population" {
