@@ -449,3 +449,76 @@ test "w works from an open question, and Escape or w brings back the same screen
   expect screen_after(survey, "{keys}w") == screen_after(survey, "w")
   expect screen_after(survey, "{keys}w{each(escape, "w")}") == before
 }
+
+// Pieces of a name, each with how it's drawn and the columns that it takes.
+table Piece  | text: Str  | drawn: Str | columns: Int {
+  letter     | "a"        | "a"        | 1
+  accent     | "ã"        | "ã"        | 1
+  combining  | "a\u{303}" | "a\u{303}" | 1
+  wide       | "河"       | "河"       | 2
+  line_break | "a\na"     | "a?a"      | 3
+}
+
+type Repeats = Int where 0 <= it <= 40
+type Name { piece: Piece, repeats: Repeats }
+type Names = List<Name> where it.size <= 3
+
+// `missed` has the names of each variable's unrepresented groups. The line is checked where it just
+// fits, where it just doesn't, and at 80 columns.
+fn check_unrepresented_line(missed: [Names; 3], keys: Str) {
+  nouns = [("village", "villages"), ("age group", "age groups"), ("sex", "sexes")]
+  var totals = "variable,group,population\n", named = List<Text>(), counts = List<Text>()
+  var names_width = 0, outline = List<Text>()
+  for axis, variable in ["village", "age", "sex"] {
+    size = missed[axis].size
+    totals.add("{variable},reached,{100 - 2 * size}\n{variable},empty,0\n")
+    if size > 0 {
+      counts.push("{size} {if size == 1 { nouns[axis].0 } else { nouns[axis].1 }}")
+    }
+
+    for at, name in missed[axis] {
+      totals.add("{variable},\"g{at}{name.piece.text.repeat(name.repeats)}\",2\n")
+      named.push("{variable} g{at}{name.piece.drawn.repeat(name.repeats)} (2 people)")
+      outline.push("{variable} g{at} (2 people)")
+      names_width += name.piece.columns * name.repeats
+    }
+  }
+
+  start = if named.size > 1 { "Unrepresented, {named.size} groups: " } else { "Unrepresented: " }
+  width = (start + outline.join(", ")).size + names_width
+  survey = survey_of(totals, "village,age,sex,Q\nreached,reached,reached,Yes")
+  for columns in [80, max(width - 1, 80), max(width, 80)] {
+    screen = screen_after(survey, keys, columns: columns)
+    if named.is_empty() {
+      expect screen[1].starts_with("─")
+    } else {
+      line = if width <= columns {
+        start + named.join(", ")
+      } else {
+        "Unrepresented: {counts.join(", ")} (w lists them)"
+      }
+
+      expect screen[1] == line and screen[2].starts_with("─")
+    }
+  }
+}
+
+test "each unrepresented group is named in full if all of them fit, and is counted if not" (
+  missed: [Names; 3],
+) {
+  set_time_limit(120s)
+  for keys in ["", "w", "\r", "\r\rw"] { check_unrepresented_line(missed, keys) }
+}
+
+test "each number of unrepresented groups is worded, and names are measured as they're drawn" {
+  set_time_limit(120s)
+  name = Name { piece: each(Piece.all), repeats: 40 }
+  check_unrepresented_line(
+    [
+      List.filled(each(0..=2), name),
+      List.filled(each(0..=2), name),
+      List.filled(each(0..=2), name),
+    ],
+    "\r",
+  )
+}
