@@ -2,13 +2,12 @@
 
 ## Open questions about the spec
 - **Should there be a warning when interviews that gave no group carry much of the weight?** Here there's none, since the totals are matched among the rest. Two men who gave no village can end up standing for 600 of 1,000 people. The worth and the weights screen show it.
-- **Should the "Unrepresented" line wrap?** Here it takes one row, so with long names only the first group may be legible. It gives the count, and the weights screen names them all. Wrapping would take rows from the table of groups.
 - **Should a near tie name both adjustments?** Here they're compared to a ten-thousandth of a point, which is about as precise as the weights are. So when village and age do just the same, age is now and then the one named, beside equal points. Likewise, the warning may name either of two groups that are equally far off.
 
 ## Rules that must always hold
 1. Narrowing, widening or changing the minimum never changes an interview's weight.
 2. I never see a percentage for a group in which fewer people answered than my minimum.
-3. A population group with no interviews is named as unrepresented, and a group that has one never is.
+3. A population group with no interviews is reported as unrepresented, and a group that has one never is.
 4. Every interview in a view is counted once, as an answer, a refusal or a blank, and only answers go into percentages.
 5. The weighted interviews match the shares in my population totals, or the screen tells me that they don't.
 6. A view is never said to be worth more interviews than it has.
@@ -16,6 +15,7 @@
 8. In any subgroup, the worth, the weighted percentages and the points follow from the survey's one set of weights, each a village factor times an age factor times a sex factor. That holds whether or not the weights settled.
 9. An adjustment that's the same for everyone who answered in a group moves its answers by 0.0 points, and is never the one named.
 10. Two rows with the same id and village are never both counted.
+11. Every unrepresented group is either named in full or counted on the "Unrepresented" line, on every screen.
 
 ## Other rules
 - The minimum counts only the interviews that answered the open question, and not refusals or blanks.

@@ -38,6 +38,8 @@ The sample is made up. For the view above, press ↓, Enter and ←. The screens
 
 **Worth** is Kish's effective sample size: the number of equally weighted interviews that would be as precise, going by the weights alone. It doesn't allow for neighbors answering alike. A result is **thin** if it has the minimum number of answers but is worth fewer.
 
+The **Unrepresented** line, on every screen, names the groups that have people but no interviews. If they don't all fit on its one row, it counts them by village, age and sex, as in `Unrepresented: 3 villages, 1 age group (w lists them)`.
+
 ## The files
 Both are CSV in UTF-8, with commas, semicolons, tabs or bars.
 
@@ -88,6 +90,7 @@ Only tested:
 - That no two rows with the same id and village are both counted. This is tested on pairs of the ways to write each, and on generated files.
 - Reading the files, and marking an empty combination such as a village's women as unrepresented.
 - That the screens ask for the right group, answer and minimum, and draw what they're given. In every subgroup of one survey, and under random keys, each row is checked against its interviews, with rows on both sides of the minimum.
+- That the "Unrepresented" line names or counts every unrepresented group, at 80 columns or more.
 - That a visit to the weights screen leaves the view as it was, with its selection and scrolling.
 - That a long question doesn't push its results or the table of groups off the screen.
 - The built program, on 200,000 interviews.

@@ -1,12 +1,13 @@
 // The frame around every screen, which keeps saying whom the survey leaves out.
 import extra/term_ui as ui
+import extra/tui
 import ./app { App, Screen }
 import ./question_view
 import ./questions_view
 import ./survey { Survey }
 import ./variable { Variable }
 import ./weights_view
-import ./wording { alarm, caution, group_name, interview_count, muted, people, strong }
+import ./wording { alarm, caution, group_count, group_name, interview_count, muted, people, strong }
 
 pub fn show(survey: Survey, edit app: App) {
   ui.row(gap: 2, () => {
@@ -47,15 +48,12 @@ fn reach(survey: Survey) -> Text {
 }
 
 fn warnings(survey: Survey) {
-  missed = Variable.all.flat_map(variable => survey.unrepresented.of(variable).map(at => {
-    group = survey.population.groups.of(variable)[at]
-    "{variable.name} {group.name} ({people(group.people)})"
-  }))
-
-  if not missed.is_empty() {
-    // The count comes first, since a long list is cut off.
-    count = if missed.size > 1 { ", {missed.size.with_commas()} groups" } else { "" }
-    ui.label("Unrepresented{count}: {missed.join(", ")}", style: caution)
+  if Variable.all.any(variable => not survey.unrepresented.of(variable).is_empty()) {
+    ui.with_size(height: :fixed(1), children: (columns, _) => {
+      named = unrepresented_by_name(survey)
+      line = if tui.display_width(named) <= columns { named } else { unrepresented_counts(survey) }
+      ui.label(line, style: caution)
+    })
   }
 
   if survey.raking.miss is some(miss) {
@@ -65,4 +63,21 @@ fn warnings(survey: Survey) {
       style: alarm,
     )
   }
+}
+
+fn unrepresented_by_name(survey: Survey) -> Text {
+  missed = Variable.all.flat_map(variable => survey.unrepresented.of(variable).map(at => {
+    group = survey.population.groups.of(variable)[at]
+    "{variable.name} {group.name} ({people(group.people)})"
+  }))
+
+  count = if missed.size > 1 { ", {missed.size.with_commas()} groups" } else { "" }
+  "Unrepresented{count}: {missed.join(", ")}"
+}
+
+fn unrepresented_counts(survey: Survey) -> Text {
+  counts = Variable.all
+    .filter(variable => not survey.unrepresented.of(variable).is_empty())
+    .map(variable => group_count(variable, survey.unrepresented.of(variable).size))
+  "Unrepresented: {counts.join(", ")} (w lists them)"
 }

@@ -94,9 +94,9 @@ fn one_missed_of_each() -> Survey {
 test "an age group or a sex with no interviews is named, as a village is" {
   screen = screen_after(one_missed_of_each(), "w")
   expect screen[0] == "1 interview for at most 70 of 100 people Minimum: 5"
-  expect screen[1].starts_with(
-    "Unrepresented, 3 groups: village Foz (10 people), age young (30 people), sex m"
-  )
+  expect screen[1] == "Unrepresented: 1 village, 1 age group, 1 sex (w lists them)"
+  expect screen_after(one_missed_of_each(), "w", columns: 90)[1]
+    == "Unrepresented, 3 groups: village Foz (10 people), age young (30 people), sex m (20 people)"
   expect screen[5..12] == [
     "Village Porto 90 1 70 70.0 people",
     "Village Foz 10 0 0 unrepresented",

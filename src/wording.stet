@@ -19,6 +19,14 @@ pub fn people(count: Int) -> Text { counted(count, "person", "people") }
 
 pub fn interview_count(count: Int) -> Text { counted(count, "interview", "interviews") }
 
+pub fn group_count(variable: Variable, count: Int) -> Text {
+  match variable {
+    :village => counted(count, "village", "villages")
+    :age => counted(count, "age group", "age groups")
+    :sex => counted(count, "sex", "sexes")
+  }
+}
+
 pub fn group_name(survey: Survey, variable: Variable, group: Size) -> Text {
   survey.population.groups.of(variable)[group].name
 }
