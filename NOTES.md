@@ -1,8 +1,7 @@
 # Notes
 
 ## Open questions about the spec
-- **Should there be a warning when interviews that gave no group carry much of the weight?** Here there's none, since the totals are matched among the rest. Two men who gave no village can end up standing for 600 of 1,000 people. The worth and the weights screen show it.
-- **Should a near tie name both adjustments?** Here they're compared to a ten-thousandth of a point, which is about as precise as the weights are. So when village and age do just the same, age is now and then the one named, beside equal points. Likewise, the warning may name either of two groups that are equally far off.
+None.
 
 ## Rules that must always hold
 1. Narrowing, widening or changing the minimum never changes an interview's weight.
@@ -21,8 +20,8 @@
 - The minimum counts only the interviews that answered the open question, and not refusals or blanks.
 - Nobody stands in for the people of an unrepresented group. The weights add up to the population without them, and the totals of the other two variables shrink in proportion. If several variables have such groups, their overlap is unknown, so the survey is said to speak for "at most" the smallest remainder.
 - An adjustment's points are the change that its factor makes to the chosen answer, averaged over the six orders in which the three can be applied. So the three add up to the gap between raw and weighted.
-- Raking stops when every group that has interviews is within a millionth of its share. It gives up after 1,000 rounds, or once a factor is above 10¹² or below 10⁻¹². Results are then still shown, under a warning that names the group that's furthest off, or either one in a tie. Weights are never trimmed.
-- An interview whose village, age or sex is refused or blank is kept, isn't adjusted for that variable, and is listed under "not given", on the weights screen too. It still stands for some people, so that variable's groups are weighted to fewer than they have, in the right shares. A group's exact name wins over a refusal code.
+- Raking stops when every group that has interviews is within a millionth of its share. It gives up after 1,000 rounds, or once a factor is above 10¹² or below 10⁻¹². Results are then still shown, under a warning that names the group that's furthest off, or either one in a near tie. Weights are never trimmed.
+- An interview whose village, age or sex is refused or blank is kept, isn't adjusted for that variable, and is listed under "not given", on the weights screen too. It still stands for some people, so that variable's groups are weighted to fewer than they have, in the right shares. There's no warning when such interviews carry much of the weight. A group's exact name wins over a refusal code.
 - The interviews are refused if one names a group that isn't in the totals or has a population of 0, or if none gives some variable. The program then prints the file, any line and the reason, and exits with 1.
 - The first row that repeats an id in its village is reported as a repeat, whatever its other cells say, with its id and the earlier row's line. An id that looks like a refusal code is still an id.
 - A row with nothing but an id is never a repeat. Like any row, it needs a cell for each column. One with anything else in it, even a refusal, is an interview.
@@ -31,7 +30,7 @@
 - A population is plain digits, up to ten billion. `1.200` is refused as ambiguous.
 - A group with a population of 0 isn't unrepresented. A combination with no interviews is, unless one of its groups has a population of 0, since the totals can't show that it's empty. One that includes "not given" isn't a group of the population, so it just has "no interviews".
 - Below the minimum, counts, the worth and the name of the adjustment that moved the answer most are still shown. So the minimum doesn't protect anyone's privacy.
-- If two adjustments moved an answer equally, to a ten-thousandth of a point, the first of village, age and sex is named. If two variables divide the interviews in just the same way, the first gets the whole effect.
+- A near tie names just one adjustment. If two moved an answer equally, to a ten-thousandth of a point, it's the first of village, age and sex. The weights are only about that precise, so a later one is now and then named beside equal points. If two variables divide the interviews in just the same way, the first gets the whole effect.
 - Names and answers match whatever their case and surrounding spaces, but accents count. Answers are listed with the commonest first.
 - If the screen is too short for a long question, the question's wording is cut off with `…`, so that its results and two rows of the table of groups stay in view.
 - A change to the minimum on the weights screen is kept on returning. Nothing else that's pressed there changes the view that was left.
