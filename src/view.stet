@@ -17,21 +17,29 @@ pub fn show(survey: Survey, edit app: App) {
 
   warnings(survey)
   ui.separator()
+  if app.is_showing_weights {
+    weights_view.show(survey, edit app)
 
-  // A table forgets its scrolling and its widths unless it's drawn, so behind the weights this
-  // screen is still drawn, with no rows. As a component, it only takes keys while it has the focus.
-  height: ui.Length = if app.is_showing_weights { :fixed(0) } else { :fill }
-  ui.column(height: height, () => ui.component("screen", () => match app.screen {
-    :questions => questions_view.show(survey, edit app)
-    :question => question_view.show(survey, edit app)
-  }))
+    // A table forgets its scrolling and its widths unless it's drawn. So the screen that was left
+    // is still drawn, with no rows, and from a copy so that its keys change nothing.
+    var hidden = copy app
+    ui.column(height: :fixed(0), () => show_screen(survey, edit hidden))
+  } else {
+    ui.column(height: :fill, () => show_screen(survey, edit app))
+  }
 
-  if app.is_showing_weights { weights_view.show(survey, edit app) }
   if ui.is_pressed(:char('w')) { app.is_showing_weights = not app.is_showing_weights }
   if ui.is_pressed(:char('+')) or ui.is_pressed(:char('=')) { app.raise_minimum() }
   if ui.is_pressed(:char('-')) { app.lower_minimum() }
   if ui.is_pressed(:char('q')) { ui.quit() }
   ui.text(key_help(app.is_showing_weights, app.screen), style: muted)
+}
+
+fn show_screen(survey: Survey, edit app: App) {
+  match app.screen {
+    :questions => questions_view.show(survey, edit app)
+    :question => question_view.show(survey, edit app)
+  }
 }
 
 // The library's own list of keys takes two rows, and leaves out the arrows.
