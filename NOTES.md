@@ -1,7 +1,8 @@
 # Notes
 
 ## Open questions about the spec
-None.
+- **Should the weights screen make room for long names?** The "Unrepresented" line sends me there, but at 80 columns it cuts a name off after about 25 characters, as in "Nossa Senhora do Livrame…". A wider terminal shows it whole.
+- **Should a question's row of keys list `w`?** Here it doesn't, since that row is full at 80 columns. The list of questions does, and so does the "Unrepresented" line when it counts groups.
 
 ## Rules that must always hold
 1. Narrowing, widening or changing the minimum never changes an interview's weight.
