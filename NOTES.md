@@ -1,27 +1,34 @@
 # Notes
 
 ## Open questions about the spec
-- **Should the weights screen make room for long names?** The "Unrepresented" line sends me there, but at 80 columns it cuts a name off after about 25 characters, as in "Nossa Senhora do Livrame…". A wider terminal shows it whole.
-- **Should a question's row of keys list `w`?** Here it doesn't, since that row is full at 80 columns. The list of questions does, and so does the "Unrepresented" line when it counts groups.
+- **May the line about adjustments cut an answer's name to fit the cap's points?** With all four, the sample's line would take 82 columns, so at 80 it reads “More than a …”. The table just above has the whole answer.
 
 ## Rules that must always hold
 1. Narrowing, widening or changing the minimum never changes an interview's weight.
 2. I never see a percentage for a group in which fewer people answered than my minimum.
-3. A population group with no interviews is reported as unrepresented, and a group that has one never is.
+3. A population group with no interviews is reported as unrepresented, even in a pool, and a group that has one never is.
 4. Every interview in a view is counted once, as an answer, a refusal or a blank, and only answers go into percentages.
-5. The weighted interviews match the shares in my population totals, or the screen tells me that they don't.
+5. The weighted interviews match each group's share in my population totals, or every screen tells me that they don't. That holds for the final weights, and for each group of a pool.
 6. A view is never said to be worth more interviews than it has.
 7. The adjustment that's named is the one that moved the answer most.
-8. In any subgroup, the worth, the weighted percentages and the points follow from the survey's one set of weights, each a village factor times an age factor times a sex factor. That holds whether or not the weights settled.
+8. In any subgroup, the worth, the weighted percentages and the points follow from the survey's one set of weights, each a village factor times an age factor times a sex factor, and then capped if I asked for that. That holds whether or not the weights settled.
 9. An adjustment that's the same for everyone who answered in a group moves its answers by 0.0 points, and is never the one named.
 10. Two rows with the same id and village are never both counted.
 11. Every unrepresented group is either named in full or counted on the "Unrepresented" line, on every screen.
+12. No interview weighs more than the cap allows, the total weight is unchanged, and those under the cap keep their ratios to each other.
+13. With no pool and no cap, every figure is that of plain raking.
 
 ## Other rules
 - The minimum counts only the interviews that answered the open question, and not refusals or blanks.
 - Nobody stands in for the people of an unrepresented group. The weights add up to the population without them, and the totals of the other two variables shrink in proportion. If several variables have such groups, their overlap is unknown, so the survey is said to speak for "at most" the smallest remainder.
-- An adjustment's points are the change that its factor makes to the chosen answer, averaged over the six orders in which the three can be applied. So the three add up to the gap between raw and weighted.
-- Raking stops when every group that has interviews is within a millionth of its share. It gives up after 1,000 rounds, or once a factor is above 10¹² or below 10⁻¹². Results are then still shown, under a warning that names the group that's furthest off, or either one in a near tie. Weights are never trimmed.
+- An adjustment's points are the change that its factor makes to the chosen answer, averaged over the six orders in which the three can be applied. A cap is a fourth adjustment, whose points are the capped percentage minus the uncapped one, and it leaves the other three as they were. So the adjustments add up to the gap between raw and weighted.
+- Raking stops when every pool and unpooled group that has interviews is within a millionth of its share. It gives up after 1,000 rounds, or once a factor is above 10¹² or below 10⁻¹². Results are then still shown, under a warning that names the pool or group that's furthest off before any cap, or either one in a near tie.
+- The groups of a pool share a factor, and together match their summed population, without the people of any that's unrepresented. They're still listed, counted and narrowed to one by one.
+- Pool names match as other names do, are separate for each variable, and have nothing to do with groups' names. A pool is spelled as in its first row, and is counted even if it has one group or no interviews.
+- A cap is applied after raking, settled or not, and nothing is raked again. All weights are multiplied by the smallest number that keeps their total, once those that pass the cap are held at it. An interview that comes within a billionth of the cap is held at it too, and counted as capped.
+- A cap is written as plain digits, with at most one after a point. So `2.50`, `2,5` and `1e1` are refused.
+- With a pool or a cap, a row on every screen counts the pools and the capped interviews, and names the single group whose final weight is furthest off, if any is off by more than a millionth.
+- With a cap, an open question also gives its chosen answer's percentage and its worth without the cap. Below the minimum that's just the worth, and if nobody answered there's no such line.
 - An interview whose village, age or sex is refused or blank is kept, isn't adjusted for that variable, and is listed under "not given", on the weights screen too. It still stands for some people, so that variable's groups are weighted to fewer than they have, in the right shares. There's no warning when such interviews carry much of the weight. A group's exact name wins over a refusal code.
 - The interviews are refused if one names a group that isn't in the totals or has a population of 0, or if none gives some variable. The program then prints the file, any line and the reason, and exits with 1.
 - The first row that repeats an id in its village is reported as a repeat, whatever its other cells say, with its id and the earlier row's line. An id that looks like a refusal code is still an id.
@@ -31,8 +38,10 @@
 - A population is plain digits, up to ten billion. `1.200` is refused as ambiguous.
 - A group with a population of 0 isn't unrepresented. A combination with no interviews is, unless one of its groups has a population of 0, since the totals can't show that it's empty. One that includes "not given" isn't a group of the population, so it just has "no interviews".
 - Below the minimum, counts, the worth and the name of the adjustment that moved the answer most are still shown. So the minimum doesn't protect anyone's privacy.
-- A near tie names just one adjustment. If two moved an answer equally, to a ten-thousandth of a point, it's the first of village, age and sex. The weights are only about that precise, so a later one is now and then named beside equal points. If two variables divide the interviews in just the same way, the first gets the whole effect.
+- A near tie names just one adjustment. If two moved an answer equally, to a ten-thousandth of a point, it's the first of village, age, sex and the cap. The weights are only about that precise, so a later one is now and then named beside equal points. If two variables divide the interviews in just the same way, the first gets the whole effect.
 - Names and answers match whatever their case and surrounding spaces, but accents count. Answers are listed with the commonest first.
 - If the screen is too short for a long question, the question's wording is cut off with `…`, so that its results and two rows of the table of groups stay in view.
+- On a row that has a name and figures, the name is cut first. With a pool or a cap that goes for the warning that the weights didn't settle too, which otherwise wraps.
+- The weights screen marks pooled groups. Under its table it gives the selected group's whole name, and its pool's.
 - A change to the minimum on the weights screen is kept on returning. Nothing else that's pressed there changes the view that was left.
 - Narrowing to a second village, age or sex replaces the first.
