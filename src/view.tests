@@ -522,3 +522,23 @@ test "each number of unrepresented groups is worded, and names are measured as t
     "\r",
   )
 }
+
+const long_name = "Nossa Senhora do Livramento do Uatumã"
+
+test "the weights screen gives the selected group's whole name under its table" {
+  survey = survey_of(
+    two_villages.replace("Santa Luzia", long_name),
+    numbered_rows.replace("Santa Luzia", long_name),
+  )
+  expect screen_after(survey, "w")[22] == "Porto Novo"
+  expect screen_after(survey, "w{down}")[22] == long_name
+}
+
+test "a name that's wider than the screen wraps, and its row stays in view" {
+  name = "{long_name} ".repeat(5) + "de Cima"
+  villages = List.filled_by(30, at => "village,V{at},1\n").join("")
+  totals = "variable,group,population\n{villages}village,{name},70\nage,18+,100\nsex,f,100"
+  screen = screen_after(survey_of(totals, "village,age,sex,Q\nV0,30,f,Yes"), "w" + down.repeat(30))
+  expect screen[20..23].join(" ") == name
+  expect screen[18].starts_with("Village Nossa Senhora")
+}

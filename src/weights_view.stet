@@ -30,6 +30,9 @@ pub fn show(survey: Survey, edit app: App) {
     )
   })
 
+  ui.separator()
+  ui.text(condition_name(survey, rows[app.weights_row].condition), style: strong)
+
   // This is in every pass, so that Tab can't reach the screen that's hidden behind this one.
   ui.focus("weights")
   if ui.is_pressed(:escape) { app.is_showing_weights = false }
