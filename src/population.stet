@@ -11,7 +11,10 @@ pub const max_age = 120
 
 type Years = Int where 0 <= it <= max_age
 pub type People = Int where 0 <= it <= max_people
-pub data Group { name: Text, people: People }
+pub data Group { name: Text, people: People, pool: Pool? = none }
+
+// Groups of one variable that are adjusted as one. `first` is the position of the first of them.
+pub data Pool { name: Text, first: Size }
 
 pub type Population {
   pub readonly groups: ByVariable<List<Group>>,
@@ -20,15 +23,17 @@ pub type Population {
   positions: ByVariable<Map<Text, Size>>,
 }
 
-// Reads a sheet that has the columns variable, group and population.
+// Reads a sheet that has the columns variable, group and population, and perhaps pool.
 pub fn Population.read(text: Str) -> Population {
   var rows = Sheet.new(text, ["variable", "group", "population"])
   variable_column = rows.column("variable")
   name_column = rows.column("group")
   people_column = rows.column("population")
+  pool_column = rows.find_column("pool")
 
   var groups = for_each_variable(_ => List<Group>())
   var positions = for_each_variable(_ => Map<Text, Size>())
+  var pools = Map<(Variable, Text), Pool>()
   while rows.next() {
     variable = Variable.from_name(unicode.name_key(rows.cell(variable_column)))
       else fail rows.problem("“{rows.cell(variable_column)}” isn't village, age or sex")
@@ -42,8 +47,17 @@ pub fn Population.read(text: Str) -> Population {
 
     people = parse_people(rows.cell(people_column))
       else fail rows.problem("the population must be plain digits, from 0 to {max_people}")
-    positions.of(variable).put(key, groups.of(variable).size)
-    groups.of(variable).push(Group { name, people })
+    position = groups.of(variable).size
+    pool_name = if pool_column is some(column) { rows.cell(column) } else { "" }
+    pool_key = unicode.name_key(pool_name)
+    pool: Pool? = if pool_key.is_empty() {
+      none
+    } else {
+      pools.get_or_insert((variable, pool_key), Pool { name: pool_name, first: position })
+    }
+
+    positions.of(variable).put(key, position)
+    groups.of(variable).push(Group { name, people, pool })
   }
 
   total = common_total(groups)
@@ -69,6 +83,12 @@ fn common_total(groups: ByVariable<List<Group>>) -> Int {
   }
 
   totals.village
+}
+
+pub fn Population.pool_count(self) -> Int {
+  Variable.all.sum(variable => {
+    Set.of(@groups.of(variable).filter_map(group => group.pool?.first)).size
+  })
 }
 
 // Returns the position of the group that has this name.

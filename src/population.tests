@@ -70,3 +70,29 @@ test "headings have to be there, once each" {
 }
 
 test "no text makes the reader panic" (text: Text) { _ = refusal(heading + text) }
+
+test "pool names match as other names do, within one variable, and aren't groups' names" {
+  population = Population.read("""
+    variable,group,population, Pool
+    village,Porto,10,
+    village,Lago,10,São José
+    age,young,20,são josé
+    village,Foz,10, SA\u{303}O JOSÉ
+    village,Ilha,10,Sao Jose
+    age,old,30,young
+    village,Boca,10,Porto
+    sex,female,50," "
+    """)
+  saint = Pool { name: "São José", first: 1 }
+  expect population.groups.village.map(group => group.pool)
+    == [none, saint, saint, Pool { name: "Sao Jose", first: 3 }, Pool { name: "Porto", first: 4 }]
+  expect population.groups.age.map(group => group.pool?.first) == [0, 1]
+  expect population.groups.sex[0].pool is none
+  expect population.pool_count() == 5
+  expect population.find(:village, "São José") is :unknown
+}
+
+test "there are no pools without their column, or if it's blank" {
+  blank = totals.replace("\n", ",\n").replace("population,", "population,pool")
+  expect Population.read(each(totals, blank)).pool_count() == 0
+}
