@@ -6,7 +6,8 @@ import ./variable { Variable }
 // A group matches when it's within this fraction of its target.
 const tolerance = 1e-6
 
-// A group whose weight is `ratio` times what its population calls for.
+// A group whose weight is `ratio` times what its population calls for. If it's in a pool, both of
+// those are the whole pool's.
 pub data Miss { variable: Variable, group: Size, ratio: F64 }
 
 // An interview, or several that have the same profile and are taken together.
@@ -20,16 +21,42 @@ spec fn weight_in(cells: [Cell], variable: Variable, group: Int) -> F64 {
   cells.filter(cell => cell.profile.of(variable) == group).sum(cell => cell.weight)
 }
 
-// A group's share of the weight over its share of the people, or 1 if it has no interviews. Such a
-// group is left out of both shares, and so are interviews that gave no group.
+// A pool goes by the position of its first group. Any other group is a pool of its own.
+pub spec fn pool_of(groups: [Group], group: Int) -> Int {
+  if groups.get(group) is some(one) and one.pool is some(pool) { pool.first } else { group }
+}
+
+// Those of the first `count` groups that are in this pool and have interviews.
+spec fn reached_in(
+  groups: [Group],
+  cells: [Cell],
+  variable: Variable,
+  pool: Int,
+  count: Int,
+) -> [Int] {
+  range_list(0, count).filter(at => is_reached(cells, variable, at) and pool_of(groups, at) == pool)
+}
+
+spec fn people_in(groups: [Group], group: Int) -> F64 {
+  if groups.get(group) is some(one) { F64(one.people) } else { 0.0 }
+}
+
+// The share of the weight that a group's pool has over its share of the people, or 1 if it has no
+// interviews. A group with none is left out of both shares, and so are interviews that gave no
+// group.
 spec fn ratio_of(groups: [Group], cells: [Cell], variable: Variable, group: Int) -> F64 {
-  if not (0 <= group < groups.size and is_reached(cells, variable, group)) { return 1.0 }
+  pooled = reached_in(groups, cells, variable, pool_of(groups, group), groups.size)
+  if not 0 <= group < groups.size or pooled.size == 0 { return 1.0 }
   all_weight = range_list(0, groups.size).sum(at => weight_in(cells, variable, at))
   all_people = range_list(0, groups.size)
     .filter(at => is_reached(cells, variable, at))
     .sum(at => F64(groups[at].people))
-  (weight_in(cells, variable, group) / all_weight) / (F64(groups[group].people) / all_people)
+  (pooled.sum(at => weight_in(cells, variable, at)) / all_weight)
+    / (pooled.sum(at => people_in(groups, at)) / all_people)
 }
+
+// What a pool's groups that have interviews add up to.
+type PoolTotal { groups: Size = 0, weight: F64 = 0.0, people: F64 = 0.0 }
 
 pub fn ratios_to_target(groups: [Group], cells: [Cell], variable: Variable) -> List<F64> {
   claim result.size == groups.size
@@ -52,7 +79,7 @@ pub fn ratios_to_target(groups: [Group], cells: [Cell], variable: Variable) -> L
     }
   }
 
-  var all_weight = 0.0, all_people = 0.0
+  var all_weight = 0.0, all_people = 0.0, pools = List.filled(groups.size, PoolTotal {})
   for group, sum in sums {
     invariant identical(all_weight, range_list(0, group).sum(at => weight_in(cells, variable, at)))
     invariant identical(
@@ -63,12 +90,20 @@ pub fn ratios_to_target(groups: [Group], cells: [Cell], variable: Variable) -> L
     )
 
     all_weight += sum
-    if reached[group] { all_people += F64(groups[group].people) }
+    if reached[group] {
+      people = F64(groups[group].people)
+      all_people += people
+      edit pool = pools[groups[group].pool?.first else group]
+      pool.groups += 1
+      pool.weight += sum
+      pool.people += people
+    }
   }
 
   List.filled_by(groups.size, group => {
-    if not reached[group] { return 1.0 }
-    (sums[group] / all_weight) / (F64(groups[group].people) / all_people)
+    pool = pools[groups[group].pool?.first else group]
+    if pool.groups == 0 { return 1.0 }
+    (pool.weight / all_weight) / (pool.people / all_people)
   })
 }
 
@@ -84,14 +119,14 @@ spec fn is_real(miss: Miss, population: Population, cells: [Cell]) -> Bool {
   identical(miss.ratio, ratio) and not matches(ratio)
 }
 
-// A report is none if every group is within a millionth of its share. Otherwise it names a group
-// that isn't, with that group's ratio.
+// A report is none if every pool and unpooled group is within a millionth of its share. Otherwise
+// it names one that isn't, with its ratio.
 pub spec fn is_true_report(report: Miss?, population: Population, cells: [Cell]) -> Bool {
   if report is some(miss) { return is_real(miss, population, cells) }
   every variable: Variable { all_match(population, cells, variable) }
 }
 
-// The group that's furthest from its target, or none if they all match.
+// The pool or unpooled group that's furthest from its target, or none if they all match.
 pub fn worst_miss(population: Population, cells: [Cell]) -> Miss? {
   claim is_true_report(result, population, cells)
 

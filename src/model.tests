@@ -1,5 +1,6 @@
 // Compares the program's numbers, from the files onward, with a slow model that shares no code with
 // it. The model rakes each interview by itself, and works in floats.
+import arrays
 import ./finding { Finding }
 import ./samples { survey_of }
 import ./subgroup { Condition, Subgroup }
@@ -13,6 +14,12 @@ type Said = yes | no | refused | blank
 type Person { groups: [Pick?; 3], said: Said }
 type Count = Int where 1 <= it <= 33
 
+// Each group's population, and the pool that it's in.
+type Design { totals: [[Int; 3]; 3], pools: Pools = no_pools }
+type Pools = [[Pick?; 3]; 3]
+
+const no_pools: Pools = [[none; 3]; 3]
+
 // Every combination of two groups of each variable is interviewed, so that the totals can usually
 // be met. The third groups are left to chance.
 fn with_every_combination(extra: [Person]) -> List<Person> {
@@ -25,10 +32,14 @@ fn with_every_combination(extra: [Person]) -> List<Person> {
   people
 }
 
-fn totals_file(totals: [[Int; 3]]) -> Text {
-  var text = "variable,group,population\n"
+fn totals_file(design: Design) -> Text {
+  var text = "variable,group,population,pool\n"
   for axis, name in ["village", "age", "sex"] {
-    for group in 0..3 { text.add("{name},g{group},{totals[axis][group]}\n") }
+    for group in 0..3 {
+      // The pools have the same names as the groups, and as the other variables' pools.
+      pool = if design.pools[axis][group] is some(number) { "g{number}" } else { "" }
+      text.add("{name},g{group},{design.totals[axis][group]},{pool}\n")
+    }
   }
 
   text
@@ -56,27 +67,33 @@ fn add_up(count: Size, term: fn(Size) -> F64) -> F64 {
 // Each interview's three factors.
 type Factors = List<[F64; 3]>
 
-// Each group's share of the weight over its share of the people, or none if it has no interviews.
-fn model_ratios(people: [Person], totals: [[Int; 3]], factors: Factors, axis: Size) -> List<F64?> {
+// The share of the weight over the share of the people, for each group or else the pool that it's
+// in. It's none if that has no interviews.
+fn model_ratios(people: [Person], design: Design, factors: Factors, axis: Size) -> List<F64?> {
   var sums = [0.0; 3], reached = [0; 3]
   for at, one in people {
     if one.groups[axis] is some(group) {
       sums[group] += product(factors[at], 7)
-      reached[group] = totals[axis][group]
+      reached[group] = design.totals[axis][group]
     }
   }
 
   List.filled_by(3, group => {
-    if reached[group] == 0 { return none }
-    (sums[group] / sums.sum()) / (F64(reached[group]) / F64(reached.sum()))
+    pools = design.pools[axis]
+    together = [0, 1, 2].filter(
+      other => other == group or (pools[group] is not none and pools[other] == pools[group])
+    )
+    population = together.sum(other => reached[other])
+    if population == 0 { return none }
+    (together.sum(other => sums[other]) / sums.sum()) / (F64(population) / F64(reached.sum()))
   })
 }
 
 // How far the group that's furthest from its share is from it.
-fn furthest_off(people: [Person], totals: [[Int; 3]], factors: Factors) -> F64 {
+fn furthest_off(people: [Person], design: Design, factors: Factors) -> F64 {
   var furthest = 0.0
   for axis in 0..3 {
-    for ratio in model_ratios(people, totals, factors, axis) {
+    for ratio in model_ratios(people, design, factors, axis) {
       if ratio is some(known) { furthest = max(furthest, (known - 1.0).abs()) }
     }
   }
@@ -90,16 +107,16 @@ const tie = 1e-8
 
 // Rakes until NOTES.md says to stop, and returns the factors and the number of rounds. Only at a
 // tie with a limit does it go by `rounds_taken`, which is the program's.
-fn model_raking(people: [Person], totals: [[Int; 3]], rounds_taken: Size) -> (Factors, Size) {
+fn model_raking(people: [Person], design: Design, rounds_taken: Size) -> (Factors, Size) {
   var factors = people.map(_ => [1.0, 1.0, 1.0])
   for round in 0..1000 {
     leeway = if round == rounds_taken { 1.0 + tie } else { 1.0 - tie }
-    has_settled = furthest_off(people, totals, factors) <= 1e-6 * leeway
+    has_settled = furthest_off(people, design, factors) <= 1e-6 * leeway
     has_run_off = factors.any(three => three.any(one => max(one, 1.0 / one) * leeway > 1e12))
     if has_settled or has_run_off { return (factors, round) }
 
     for axis in 0..3 {
-      ratios = model_ratios(people, totals, factors, axis)
+      ratios = model_ratios(people, design, factors, axis)
       for at, one in people {
         if one.groups[axis] is some(group) and ratios[group] is some(ratio) {
           factors[at][axis] /= ratio
@@ -126,8 +143,11 @@ test "every subgroup agrees with the model when the totals can usually be met" (
   counts: [(Count, Count); 3],
 ) {
   set_time_limit(120s)
-  totals = counts.map(((first, third)) => [Int(first), 100 - first - third, Int(third)])
-  check_survey(with_every_combination(extra.first_items(30)), totals)
+  check_survey(with_every_combination(extra.first_items(30)), Design { totals: out_of_100(counts) })
+}
+
+fn out_of_100(counts: [(Count, Count); 3]) -> [[Int; 3]; 3] {
+  arrays.map(counts, ((first, third)) => [Int(first), 100 - first - third, Int(third)])
 }
 
 type Digits = Int where 0 <= it <= 9
@@ -139,17 +159,44 @@ test "every subgroup agrees with the model, however far apart the weights are" (
   digits: [(Digits, Digits); 3],
 ) {
   set_time_limit(120s)
-  totals = digits.map(((first, third)) => {
+  check_survey(with_someone(extra.first_items(30)), Design { totals: lopsided(digits) })
+}
+
+fn lopsided(digits: [(Digits, Digits); 3]) -> [[Int; 3]; 3] {
+  arrays.map(digits, ((first, third)) => {
     [10.pow(first), 10.pow(10) - 10.pow(first) - 10.pow(third), 10.pow(third)]
   })
+}
 
-  // A survey is refused unless someone gives each variable.
-  check_survey([Person { groups: [0, 0, 0], said: :yes }] + extra.first_items(30), totals)
+// A survey is refused unless someone gives each variable.
+fn with_someone(extra: [Person]) -> List<Person> {
+  [Person { groups: [0, 0, 0], said: :yes }] + extra
+}
+
+test "every subgroup agrees with the model under any remedies, when the totals can usually be met" (
+  extra: List<Person>,
+  counts: [(Count, Count); 3],
+  pools: Pools,
+) {
+  set_time_limit(120s)
+  design = Design { totals: out_of_100(counts), pools }
+  check_survey(with_every_combination(extra.first_items(30)), design)
+}
+
+test "every subgroup agrees with the model under any remedies, however far apart the weights are" (
+  extra: List<Person>,
+  digits: [(Digits, Digits); 3],
+  pools: Pools,
+) {
+  set_time_limit(120s)
+  check_survey(with_someone(extra.first_items(30)), Design { totals: lopsided(digits), pools })
 }
 
 test "weights that run off toward zero agree with the model" {
   no_sex = Person { groups: [0, 2, none], said: :yes }
-  check_survey(with_every_combination([no_sex]), [[1, 98, 1], [1, 97, 2], [1, 98, 1]])
+  check_survey(with_every_combination([no_sex]), Design {
+    totals: [[1, 98, 1], [1, 97, 2], [1, 98, 1]],
+  })
 
   people = [
     Person { groups: [0, 0, 0], said: :yes },
@@ -159,31 +206,31 @@ test "weights that run off toward zero agree with the model" {
     Person { groups: [none, 0, none], said: :yes },
     Person { groups: [1, 1, 1], said: :blank },
   ]
-  check_survey(people, [[1, 9_999_999_998, 1]; 3])
+  check_survey(people, Design { totals: [[1, 9_999_999_998, 1]; 3] })
 }
 
 type Member { person: Person, factors: [F64; 3] }
 
 // Checks every subgroup that the keys can narrow to, whether or not the weights settled.
-fn check_survey(people: [Person], totals: [[Int; 3]]) {
-  survey = survey_of(totals_file(totals), interviews_file(people))
-  (factors, rounds) = model_raking(people, totals, survey.raking.rounds)
+fn check_survey(people: [Person], design: Design) {
+  survey = survey_of(totals_file(design), interviews_file(people))
+  (factors, rounds) = model_raking(people, design, survey.raking.rounds)
   expect survey.raking.rounds == rounds
-  check_warning(survey, people, totals, factors)
-  check_coverage(survey, people, totals, factors)
+  check_warning(survey, people, design, factors)
+  check_coverage(survey, people, design, factors)
   members = List.filled_by(people.size, at => Member { person: people[at], factors: factors[at] })
   check_within(survey, Subgroup.everyone(), members, 0)
 }
 
 // There's a warning just when some group is off, and it names the one that's furthest off.
-fn check_warning(survey: Survey, people: [Person], totals: [[Int; 3]], factors: Factors) {
-  furthest = furthest_off(people, totals, factors)
+fn check_warning(survey: Survey, people: [Person], design: Design, factors: Factors) {
+  furthest = furthest_off(people, design, factors)
   miss = survey.raking.miss else {
     expect furthest <= 1e-6 * (1.0 + tie)
     return
   }
 
-  ratio = model_ratios(people, totals, factors, Int(miss.variable))[miss.group]
+  ratio = model_ratios(people, design, factors, Int(miss.variable))[miss.group]
     else panic("the warning names a group with no interviews")
   expect furthest > 1e-6 * (1.0 - tie)
   expect (ratio - 1.0).abs() >= furthest * (1.0 - tie)
@@ -192,13 +239,17 @@ fn check_warning(survey: Survey, people: [Person], totals: [[Int; 3]], factors: 
 
 // The survey speaks for the fewest people that any variable reached, and its weights add up to
 // them.
-fn check_coverage(survey: Survey, people: [Person], totals: [[Int; 3]], factors: Factors) {
+fn check_coverage(survey: Survey, people: [Person], design: Design, factors: Factors) {
   reached = [0, 1, 2].map(axis => [0, 1, 2].sum(group => {
-    if people.any(one => one.groups[axis] == group) { totals[axis][group] } else { 0 }
+    if people.any(one => one.groups[axis] == group) { design.totals[axis][group] } else { 0 }
   }))
 
   covered = min(reached[0], min(reached[1], reached[2]))
   expect survey.people_covered() == covered
+  for axis, variable in Variable.all {
+    expect survey.unrepresented.of(variable)
+      == [0, 1, 2].filter(group => people.all(one => one.groups[axis] != group))
+  }
 
   rows = survey.coverage()
 

@@ -12,7 +12,8 @@ const max_rounds = 1000
 // this size, long before a product of them could overflow.
 const max_factor = 1e12
 
-// What each group's interviews are multiplied by. A group with none keeps a factor of 1.
+// What each group's interviews are multiplied by. A pool's groups share a factor, which stays at 1
+// if none of them has interviews, as does that of an unpooled group.
 type Factors = ByVariable<List<F64>>
 
 pub type Raking {
@@ -20,7 +21,7 @@ pub type Raking {
   pub readonly rounds: Size,
   // This has an entry for each interview.
   pub readonly weights: List<Weight>,
-  // The group that's furthest from its target, or none if they all match.
+  // The pool or unpooled group that's furthest from its target, or none if they all match.
   pub readonly miss: Miss?,
 }
   claim @rounds <= 1000

@@ -59,6 +59,27 @@ pub fn unsettled(times: Size) -> Survey {
   survey_of(unsettled_totals, "village,age,sex,Safe water?,Which boat?\n" + rows.repeat(times))
 }
 
+// Adds a pool column to the totals, from pairs of a group's name and its pool's.
+pub fn with_pools(totals: Str, pools: [(Str, Str)]) -> Text {
+  lines = totals.lines()
+  rows = lines[1..].map(line => {
+    pool = pools.first_where(((group, _)) => line.contains(",{group},")).map(pair => pair.1) else ""
+    "{line},{pool}\n"
+  })
+
+  "{lines[0]},pool\n" + rows.join("")
+}
+
+// The sample's totals, with its four least visited villages in one pool.
+pub fn upriver_totals() -> Text {
+  with_pools(sample_totals.utf8_lossy(), [
+    ("Santa Luzia", "Upriver"),
+    ("Igarapé Preto", "Upriver"),
+    ("Alto Jauari", " upriver "),
+    ("Foz do Tapiri", "Upriver"),
+  ])
+}
+
 pub const sample_totals: [u8] = embed "../sample/population.csv"
 pub const sample_rows: [u8] = embed "../sample/interviews.csv"
 

@@ -7,7 +7,7 @@ import ./questions_view
 import ./survey { Survey }
 import ./variable { Variable }
 import ./weights_view
-import ./wording { alarm, caution, group_count, group_name, interview_count, muted, people, strong }
+import ./wording { alarm, caution, group_count, interview_count, muted, people, strong }
 
 pub fn show(survey: Survey, edit app: App) {
   ui.row(gap: 2, () => {
@@ -65,7 +65,9 @@ fn warnings(survey: Survey) {
   }
 
   if survey.raking.miss is some(miss) {
-    name = "{miss.variable.name} {group_name(survey, miss.variable, miss.group)}"
+    group = survey.population.groups.of(miss.variable)[miss.group]
+    target = if group.pool is some(pool) { "pool {pool.name}" } else { group.name }
+    name = "{miss.variable.name} {target}"
     ui.text(
       "Weights didn't settle: {name} has {miss.ratio.to_fixed(6).without_trailing_zeros()} times its share",
       style: alarm,

@@ -2,7 +2,7 @@
 import ./finding { Minimum }
 import ./samples {
   numbered_rows, river, river_rows, river_totals, sample_rows, sample_totals, survey_of,
-  two_villages, unsettled,
+  two_villages, unsettled, upriver_totals, with_pools,
 }
 
 // Returns the screen's lines after these keys, with each run of spaces cut to one.
@@ -541,4 +541,57 @@ test "a name that's wider than the screen wraps, and its row stays in view" {
   screen = screen_after(survey_of(totals, "village,age,sex,Q\nV0,30,f,Yes"), "w" + down.repeat(30))
   expect screen[20..23].join(" ") == name
   expect screen[18].starts_with("Village Nossa Senhora")
+}
+
+test "the weights screen marks pooled groups, and an unrepresented one isn't in its pool's total" {
+  survey = survey_of(upriver_totals(), sample_rows.utf8_lossy())
+  screen = screen_after(survey, "w" + down.repeat(5))
+  expect screen[..2] == [
+    "296 interviews for at most 7,780 of 8,200 people Minimum: 5",
+    "Unrepresented: village Foz do Tapiri (420 people)",
+  ]
+  expect screen.filter(line => line.starts_with("Group") or line.starts_with("Village")) == [
+    "Group (* pooled) Population Interviews Weighted Each counts as",
+    "Village Porto Novo 2,100 150 2,100 14.0 people",
+    "Village São Francisco 1,250 78 1,250 16.0 people",
+    "Village Boca do Lago 900 36 900 25.0 people",
+    "Village Santa Luzia * 1,150 21 2,479 118.0 people",
+    "Village Igarapé Preto * 1,400 7 667 95.4 people",
+    "Village Alto Jauari * 980 4 384 95.9 people",
+    "Village Foz do Tapiri * 420 0 0 unrepresented",
+  ]
+  expect screen[21..23] == ["Alto Jauari", "Pool: Upriver"]
+  expect screen_after(survey, "w")[21..23] == ["Porto Novo", "Not pooled"]
+}
+
+test "a long name and its pool's can both be read" {
+  totals =
+    with_pools(two_villages.replace("Santa Luzia", long_name), [(long_name, "Up {long_name}")])
+  survey = survey_of(totals, numbered_rows.replace("Santa Luzia", long_name))
+  screen = screen_after(survey, "w{down}")
+  expect screen.has("Village Nossa Senhora do Livra… * 400 2 400 200.0 people")
+  expect screen[21..23] == [long_name, "Pool: Up {long_name}"]
+}
+
+test "the weights screen cuts a name, and not its mark or the largest figures" {
+  totals = "variable,group,population,pool\nvillage,{long_name},10000000000,Upriver\n"
+    + "age,18+,10000000000,\nsex,f,10000000000,"
+  screen = screen_after(survey_of(totals, "village,age,sex,Q\n{long_name},30,f,Yes"), "w")
+  expect screen.any(line => {
+    line.ends_with("* 10,000,000,000 1 10,000,000,000 10,000,000,000.0 people")
+  })
+}
+
+// The pool's interviews are all men, so it has half of the weight and a fifth of the people.
+test "the warning that the weights didn't settle names a pool" {
+  totals = with_pools(
+    river_totals
+      .replace("Porto,200", "Porto,800")
+      .replace("Lago,600", "Lago,150")
+      .replace("Foz,200", "Foz,50"),
+    [("Lago", "Upriver"), ("Foz", "Upriver")],
+  )
+  survey = survey_of(totals, "village,age,sex,Q\nPorto,30,female,\nLago,30,male,\nFoz,30,male,")
+  expect screen_after(survey, "")[1]
+    == "Weights didn't settle: village pool Upriver has 2.5 times its share"
 }

@@ -2,6 +2,9 @@
 import extra/term_ui as ui
 import extra/tui { Style }
 import ./app { App }
+import ./named_row
+import ./population { Pool }
+import ./subgroup { Condition }
 import ./survey { Coverage, Survey }
 import ./wording { caution, condition_name, counted, strong }
 
@@ -18,24 +21,36 @@ pub fn show(survey: Survey, edit app: App) {
   rounds = counted(survey.raking.rounds, "round", "rounds")
   ui.label("Weights, after {rounds} of adjusting for village, age and sex", style: strong)
   rows = app.overview.coverage
-  app.weights_row = ui.table_list("weights", columns, rows.size, app.weights_row, (at, column) => {
+  has_pools = survey.population.pool_count() > 0
+  var headed = columns
+  if has_pools { headed[1].title = "Group (* pooled)" }
+  app.weights_row = ui.table_list("weights", headed, rows.size, app.weights_row, (at, column) => {
     row = rows[at]
     is_unrepresented = row.condition.group is some(group)
       and survey.unrepresented.of(row.condition.variable).has(group)
     style = if is_unrepresented { caution } else { Style {} }
-    ui.label(
-      cell(survey, row, is_unrepresented, column),
-      style: style,
-      align: columns[column].align,
-    )
+    text = cell(survey, row, is_unrepresented, column)
+    if column == 1 and pool_of(survey, row.condition) is not none {
+      named_row.show("", text, " *", style)
+    } else {
+      ui.label(text, style: style, align: columns[column].align)
+    }
   })
 
   ui.separator()
-  ui.text(condition_name(survey, rows[app.weights_row].condition), style: strong)
+  selected = rows[app.weights_row].condition
+  ui.text(condition_name(survey, selected), style: strong)
+  if has_pools {
+    ui.text(pool_of(survey, selected).map(pool => "Pool: {pool.name}") else "Not pooled")
+  }
 
   // This is in every pass, so that Tab can't reach the screen that's hidden behind this one.
   ui.focus("weights")
   if ui.is_pressed(:escape) { app.is_showing_weights = false }
+}
+
+fn pool_of(survey: Survey, condition: Condition) -> Pool? {
+  survey.population.groups.of(condition.variable)[try condition.group].pool
 }
 
 fn cell(survey: Survey, row: Coverage, is_unrepresented: Bool, column: Size) -> Text {
