@@ -7,7 +7,7 @@ import ./variable { Variable }
 pub type Screen = questions | question
 
 // What depends only on the survey, and so is worked out once.
-pub data Overview { coverage: List<Coverage>, questions: List<Counts> }
+pub data Overview { coverage: List<Coverage>, questions: List<Counts>, pools: Int }
 
 pub type App {
   pub readonly overview: Frozen<Overview>,
@@ -28,7 +28,8 @@ pub type App {
 pub fn App.new(survey: Survey, minimum: Minimum) -> App {
   everyone: List<Size> = List.filled_by(survey.profiles.size, at => at)
   questions = survey.questions.map(question => Finding.new(survey, question, everyone).counts)
-  App { overview: Frozen.of(Overview { coverage: survey.coverage(), questions }), minimum }
+  pools = survey.population.pool_count()
+  App { overview: Frozen.of(Overview { coverage: survey.coverage(), questions, pools }), minimum }
 }
 
 pub fn App.open_question(edit self) {

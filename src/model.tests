@@ -1,6 +1,7 @@
 // Compares the program's numbers, from the files onward, with a slow model that shares no code with
 // it. The model rakes each interview by itself, and works in floats.
 import arrays
+import ./balance { Miss }
 import ./finding { Finding }
 import ./samples { survey_of }
 import ./subgroup { Condition, Subgroup }
@@ -216,16 +217,17 @@ fn check_survey(people: [Person], design: Design) {
   survey = survey_of(totals_file(design), interviews_file(people))
   (factors, rounds) = model_raking(people, design, survey.raking.rounds)
   expect survey.raking.rounds == rounds
-  check_warning(survey, people, design, factors)
+  check_miss(survey.raking.miss, people, design, factors)
+  check_miss(survey.miss, people, Design { ..design, pools: no_pools }, factors)
   check_coverage(survey, people, design, factors)
   members = List.filled_by(people.size, at => Member { person: people[at], factors: factors[at] })
   check_within(survey, Subgroup.everyone(), members, 0)
 }
 
-// There's a warning just when some group is off, and it names the one that's furthest off.
-fn check_warning(survey: Survey, people: [Person], design: Design, factors: Factors) {
+// There's a report just when some pool or group is off, and it names the one that's furthest off.
+fn check_miss(report: Miss?, people: [Person], design: Design, factors: Factors) {
   furthest = furthest_off(people, design, factors)
-  miss = survey.raking.miss else {
+  miss = report else {
     expect furthest <= 1e-6 * (1.0 + tie)
     return
   }

@@ -91,6 +91,19 @@ pub fn Population.pool_count(self) -> Int {
   })
 }
 
+// The same groups, with each standing by itself.
+pub fn Population.without_pools(self) -> Population {
+  claim every variable: Variable {
+    result.groups.of(variable) == @groups.of(variable).map(group => Group { ..group, pool: none })
+  }
+
+  groups = for_each_variable(variable => {
+    @groups.of(variable).map(group => Group { ..group, pool: none })
+  })
+
+  Population { ..self, groups }
+}
+
 // Returns the position of the group that has this name.
 pub fn Population.named(self, variable: Variable, name: Str) -> Size? {
   @positions.of(variable).get(unicode.name_key(name))

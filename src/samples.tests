@@ -38,7 +38,7 @@ pub fn river() -> Survey { survey_of(river_totals, river_rows()) }
 
 // Lago's interviews are all young, and it has more people than there are young people. So raking
 // can't settle, and drives the weights of Porto's young toward zero.
-const unsettled_totals = """
+pub const unsettled_totals = """
   variable,group,population
   village,Porto,500
   village,Lago,500
@@ -49,14 +49,14 @@ const unsettled_totals = """
   """
 
 // Each interview is repeated `times` times. Only Porto's young go by canoe.
-pub fn unsettled(times: Size) -> Survey {
+pub fn unsettled(times: Size, totals: Str = unsettled_totals) -> Survey {
   rows = "Porto,18-34,female,Yes,Canoe\n"
     + "Porto,18-34,male,No,Canoe\n"
     + "Porto,35+,female,Yes,Motor\n".repeat(3)
     + "Porto,35+,male,No,Motor\n"
     + "Lago,18-34,female,Yes,Motor\n"
     + "Lago,18-34,male,No,Motor\n"
-  survey_of(unsettled_totals, "village,age,sex,Safe water?,Which boat?\n" + rows.repeat(times))
+  survey_of(totals, "village,age,sex,Safe water?,Which boat?\n" + rows.repeat(times))
 }
 
 // Adds a pool column to the totals, from pairs of a group's name and its pool's.

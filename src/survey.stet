@@ -1,5 +1,5 @@
 // The weighted survey. It's weighted once, as it's made, and nothing can change it afterward.
-import ./balance { is_true_report }
+import ./balance { Miss, is_true_report, worst_miss }
 import ./interviews { Interviews, Profile, Question }
 import ./population { Group, Population }
 import ./raking { Raking, is_product, one_cell_each }
@@ -14,14 +14,22 @@ pub type Survey {
   pub readonly profiles: List<Profile>,
   // The positions of the groups that have people but no interviews.
   pub readonly unrepresented: ByVariable<List<Size>>,
+  // The single group, pooled or not, that's furthest from its share, or none if they all match.
+  pub readonly miss: Miss?,
 }
   claim @raking.weights.size == @profiles.size
   // Each weight is its interview's three factors, times a number that's the same for everyone.
   claim every at, profile in @profiles {
     is_product(@raking.weights[at], @raking.factors_for(profile), @profiles.size)
   }
-  // Those very weights match the totals, or else a group that's off is named.
+  // Those very weights match the totals, or else a pool or a group that's off is named.
   claim is_true_report(@raking.miss, @population, one_cell_each(@profiles, @raking.weights))
+  // A pool can't hide that one of its groups is off.
+  claim is_true_report(
+    @miss,
+    @population.without_pools(),
+    one_cell_each(@profiles, @raking.weights),
+  )
   claim every variable: Variable {
     lists_the_unreached(
       @unrepresented.of(variable),
@@ -54,7 +62,8 @@ pub fn Survey.new(take population: Population, take interviews: Interviews) -> S
     unreached(population.groups.of(variable), profiles, variable)
   })
 
-  Survey { population, questions, raking, profiles, unrepresented }
+  miss = worst_miss(population.without_pools(), one_cell_each(profiles, raking.weights))
+  Survey { population, questions, raking, profiles, unrepresented, miss }
 }
 
 fn unreached(groups: [Group], profiles: [Profile], variable: Variable) -> List<Size> {

@@ -2,12 +2,15 @@
 import extra/term_ui as ui
 import extra/tui
 import ./app { App, Screen }
+import ./named_row
 import ./question_view
 import ./questions_view
 import ./survey { Survey }
 import ./variable { Variable }
 import ./weights_view
-import ./wording { alarm, caution, group_count, interview_count, muted, people, strong }
+import ./wording {
+  alarm, caution, counted, group_count, group_name, interview_count, muted, people, strong,
+}
 
 pub fn show(survey: Survey, edit app: App) {
   ui.row(gap: 2, () => {
@@ -16,6 +19,7 @@ pub fn show(survey: Survey, edit app: App) {
   })
 
   warnings(survey)
+  if app.overview.pools > 0 { cost_of_remedies(survey, app.overview.pools) }
   ui.separator()
   if app.is_showing_weights {
     weights_view.show(survey, edit app)
@@ -73,6 +77,21 @@ fn warnings(survey: Survey) {
       style: alarm,
     )
   }
+}
+
+fn cost_of_remedies(survey: Survey, pools: Int) {
+  remedies = counted(pools, "pool", "pools")
+  miss = survey.miss else {
+    ui.label(remedies)
+    return
+  }
+
+  named_row.show(
+    "{remedies}: {miss.variable.name} ",
+    group_name(survey, miss.variable, miss.group),
+    " has {miss.ratio.to_fixed(2)} times its share",
+    caution,
+  )
 }
 
 fn unrepresented_by_name(survey: Survey) -> Text {

@@ -2,7 +2,7 @@
 import ./finding { Minimum }
 import ./samples {
   numbered_rows, river, river_rows, river_totals, sample_rows, sample_totals, survey_of,
-  two_villages, unsettled, upriver_totals, with_pools,
+  two_villages, unsettled, unsettled_totals, upriver_totals, with_pools,
 }
 
 // Returns the screen's lines after these keys, with each run of spaces cut to one.
@@ -594,4 +594,43 @@ test "the warning that the weights didn't settle names a pool" {
   survey = survey_of(totals, "village,age,sex,Q\nPorto,30,female,\nLago,30,male,\nFoz,30,male,")
   expect screen_after(survey, "")[1]
     == "Weights didn't settle: village pool Upriver has 2.5 times its share"
+}
+
+const every_screen = ["", "w", "\r", "\r\r", "\r\rw"]
+
+// Opens the sample's question about the health post, and chooses "More than a day".
+const health_post = "{down}\r{left}"
+
+test "every screen says what a pool costs, and nothing mentions a cap" {
+  survey = survey_of(upriver_totals(), sample_rows.utf8_lossy())
+  screen = screen_after(survey, each(every_screen))
+  expect screen[1..3] == [
+    "Unrepresented: village Foz do Tapiri (420 people)",
+    "1 pool: village Santa Luzia has 2.16 times its share",
+  ]
+  expect screen.all(line => not line.lower_ascii().contains("cap"))
+}
+
+test "a pool steadies the sample's result" {
+  survey = survey_of(upriver_totals(), sample_rows.utf8_lossy())
+  screen = screen_after(survey, health_post, minimum: 20)
+  expect screen[7] == "Worth 95.6 equally weighted interviews."
+  expect screen[11..13] == [
+    "› More than a day 13 4.4% ▌ 17.2% ██",
+    "Village moved “More than a day” most: +13.2 points (age +0.9, sex -1.3)",
+  ]
+}
+
+test "weights that didn't settle can settle in a pool, which may have a village's name" {
+  survey = unsettled(1, with_pools(unsettled_totals, [("18-34", "Porto"), ("35+", "Porto")]))
+  screen = screen_after(survey, "\r", minimum: 1)
+  expect screen[1] == "1 pool: age 18-34 has 3.38 times its share" and screen[2].starts_with("─")
+  expect screen[6] == "Worth 5.8 equally weighted interviews."
+  expect screen[8] == "› Yes 5 62.5% ███████▌ 50.0% ██████"
+}
+
+test "the row about pools ends before the colon if every group has its share" {
+  totals = with_pools(river_totals, [("Lago", "A"), ("Foz", "A"), ("female", "A"), ("male", "A")])
+  rows = "village,age,sex,Q\nPorto,30,female,\nPorto,30,male,\nLago,30,female,\nLago,30,male,"
+  expect screen_after(survey_of(totals, rows), "")[2] == "2 pools"
 }

@@ -21,7 +21,7 @@ pub fn show(survey: Survey, edit app: App) {
   rounds = counted(survey.raking.rounds, "round", "rounds")
   ui.label("Weights, after {rounds} of adjusting for village, age and sex", style: strong)
   rows = app.overview.coverage
-  has_pools = survey.population.pool_count() > 0
+  has_pools = app.overview.pools > 0
   var headed = columns
   if has_pools { headed[1].title = "Group (* pooled)" }
   app.weights_row = ui.table_list("weights", headed, rows.size, app.weights_row, (at, column) => {
