@@ -7,7 +7,7 @@ import ./variable { Variable }
 pub type Screen = questions | question
 
 // What depends only on the survey, and so is worked out once.
-pub data Overview { coverage: List<Coverage>, questions: List<Counts>, pools: Int }
+pub data Overview { coverage: List<Coverage>, questions: List<Counts>, pools: Int, capped: Size }
 
 pub type App {
   pub readonly overview: Frozen<Overview>,
@@ -28,8 +28,14 @@ pub type App {
 pub fn App.new(survey: Survey, minimum: Minimum) -> App {
   everyone: List<Size> = List.filled_by(survey.profiles.size, at => at)
   questions = survey.questions.map(question => Finding.new(survey, question, everyone).counts)
-  pools = survey.population.pool_count()
-  App { overview: Frozen.of(Overview { coverage: survey.coverage(), questions, pools }), minimum }
+  overview = Overview {
+    coverage: survey.coverage(),
+    questions,
+    pools: survey.population.pool_count(),
+    capped: survey.capped_count(),
+  }
+
+  App { overview: Frozen.of(overview), minimum }
 }
 
 pub fn App.open_question(edit self) {

@@ -64,10 +64,14 @@ fn smallest_multiplier(cap: Cap, weights: [Weight], average: F64) -> F64 {
   multiplier
 }
 
+// Whether `final` is what the cap makes of `raked`, or is just the same if there's no cap.
+pub spec fn is_final(final: F64, raked: F64, capping: Capping?) -> Bool {
+  some(Capping { limit, multiplier, .. }) = capping else return final == raked
+  final == if raked * multiplier >= limit * (1.0 - 1e-9) { limit } else { raked * multiplier }
+}
+
 pub fn Capping.apply(self, weight: Weight) -> Weight {
-  claim result <= @limit
-  claim result
-    == if weight * @multiplier >= @limit * (1.0 - 1e-9) { @limit } else { weight * @multiplier }
+  claim result <= @limit and is_final(result, weight, self)
 
   scaled = weight * @multiplier
   if scaled >= @limit * near_enough { @limit } else { Weight(scaled) }

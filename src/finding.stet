@@ -1,7 +1,8 @@
 // What one group of interviews says about one question. The weights are private to this module, so
 // the only way to a percentage is through the minimum.
+import ./capping { is_final }
 import ./interviews { Question }
-import ./raking { is_product }
+import ./raking { product }
 import ./shifts { Shares, Shift }
 import ./survey { Survey }
 import ./tally { Tally, is_kish, nearest }
@@ -61,11 +62,14 @@ pub fn Finding.new(survey: Survey, question: Question, members: [Size]) -> Findi
 
   // The answers and nothing else go into percentages, each with the weight that the survey gave it.
   claim result.responses.map(one => (one.answer, one.weight)) == members.filter_map(at => {
-    if question.replies[at] is :answer(answer) { (answer, survey.raking.weights[at]) } else { none }
+    if question.replies[at] is :answer(answer) { (answer, survey.weights[at]) } else { none }
   })
 
   // The points are measured with the factors that make up those weights.
-  claim every one in result.responses { is_product(one.weight, one.factors, survey.profiles.size) }
+  claim every one in result.responses {
+    is_final(one.weight, product(one.factors, survey.profiles.size), survey.capping)
+  }
+
   claim identical(
     result.responses.map(one => one.factors),
     members
@@ -74,7 +78,7 @@ pub fn Finding.new(survey: Survey, question: Question, members: [Size]) -> Findi
   )
 
   scale = Scale.new(members.sum(at => {
-    if question.replies[at] is :answer(_) { survey.raking.weights[at] } else { 0.0 }
+    if question.replies[at] is :answer(_) { survey.weights[at] } else { 0.0 }
   }))
 
   var responses = List<Response>(), answered = Tally.new(), refused = 0, blank = 0
@@ -90,7 +94,7 @@ pub fn Finding.new(survey: Survey, question: Question, members: [Size]) -> Findi
 
     match question.replies[interview] {
       :answer(answer) => {
-        weight = survey.raking.weights[interview]
+        weight = survey.weights[interview]
         units = scale.units(weight)
         factors = survey.raking.factors_for(survey.profiles[interview])
         responses.push(Response { answer, weight, units, factors })

@@ -6,6 +6,7 @@ import system
 import terminal
 import extra/term_ui as ui
 import ./app { App }
+import ./capping { Cap }
 import ./finding { Minimum }
 import ./interviews { Interviews }
 import ./population { Population }
@@ -20,10 +21,14 @@ data Options {
   population: cli.File,   // a CSV file with the columns variable, group and population
   minimum: Minimum = 20,  // show no percentages for a group with fewer answers than this
   refusals: List<Text>,   // a reply that means a refusal, besides refused, recusa and recusou
+  cap: Cap?,              // let no interview weigh more than N times the average, from 1 to 1000
 }
 
 Options is cli.Cli {
-  interviews as "INTERVIEWS", population as "POPULATION", refusals as "--refusal WORD"
+  interviews as "INTERVIEWS",
+  population as "POPULATION",
+  refusals as "--refusal WORD",
+  cap as "--cap N"
 }
 
 // How long the program has to finish after a signal such as SIGTERM.
@@ -58,7 +63,7 @@ fn run_on_screen(survey: Survey, edit app: App) -> ui.Ending {
 fn run(options: Options) -> ui.Ending {
   population = load(options.population, text => Population.read(text))
   interviews = load(options.interviews, text => Interviews.read(text, population, options.refusals))
-  survey = Survey.new(population, interviews)
+  survey = Survey.new(population, interviews, options.cap)
   var app = App.new(survey, options.minimum)
   run_on_screen(survey, edit app)
 }

@@ -138,3 +138,16 @@ test "an age that fits two groups is refused with their names" {
   expect Log.lines
     == ["survey: interviews.csv, line 3: age “60” fits more than one group: “18-60”, “60+”"]
 }
+
+test "a cap that's out of range, or has two decimals, is refused" {
+  Env.arguments.append(["--cap", each("0.9", "2.25", "1001", "five")])
+  expect main() == 2
+  expect Log.lines
+    == ["survey: --cap must be from 1 to 1000, with at most one decimal (see --help)"]
+}
+
+test "the command line sets the cap" {
+  Env.arguments.append(["--cap", "5"])
+  expect run_on(sample_totals.utf8_lossy(), sample_rows.utf8_lossy()) == 0
+  expect last_screen()[2] == "11 capped at 5: village Alto Jauari has 0.52 times its share"
+}

@@ -28,14 +28,14 @@ pub type Raking {
   // It only gives up after 1,000 rounds, or once a factor has run off.
   claim if @miss is not none { @rounds == 1000 or has_run_off(@factors) }
 
-pub spec fn is_product(weight: F64, factors: ByVariable<F64>, interviews: Size) -> Bool {
-  weight == factors.village * factors.age * factors.sex * (whole_survey / F64(interviews))
+pub spec fn product(factors: ByVariable<F64>, interviews: Size) -> F64 {
+  factors.village * factors.age * factors.sex * (whole_survey / F64(interviews))
 }
 
 pub fn Raking.new(population: Population, profiles: [Profile]) -> Raking {
   claim result.weights.size == profiles.size
   claim every at, profile in profiles {
-    is_product(result.weights[at], result.factors_for(profile), profiles.size)
+    result.weights[at] == product(result.factors_for(profile), profiles.size)
   }
 
   claim is_true_report(result.miss, population, one_cell_each(profiles, result.weights))

@@ -1,12 +1,15 @@
 // Small surveys for the tests, whose weights can be worked out by hand.
+import ./capping { Cap }
 import ./interviews { Interviews }
 import ./population { Population }
 import ./survey { Survey }
 
-pub fn survey_of(totals: Str, rows: Str) -> Survey {
+// `cap` is as it's written on the command line, or empty for none.
+pub fn survey_of(totals: Str, rows: Str, cap: Str = "") -> Survey {
   population = Population.read(totals) catch e { panic("{e.message}") }
   interviews = Interviews.read(rows, population, []) catch e { panic("{e.message}") }
-  Survey.new(population, interviews)
+  if cap.is_empty() { return Survey.new(population, interviews, none) }
+  Survey.new(population, interviews, Cap.read(cap) else panic("{cap} isn't a cap"))
 }
 
 // Nobody reached Foz, and nobody lives in Tapera.
@@ -49,14 +52,14 @@ pub const unsettled_totals = """
   """
 
 // Each interview is repeated `times` times. Only Porto's young go by canoe.
-pub fn unsettled(times: Size, totals: Str = unsettled_totals) -> Survey {
+pub fn unsettled(times: Size, totals: Str = unsettled_totals, cap: Str = "") -> Survey {
   rows = "Porto,18-34,female,Yes,Canoe\n"
     + "Porto,18-34,male,No,Canoe\n"
     + "Porto,35+,female,Yes,Motor\n".repeat(3)
     + "Porto,35+,male,No,Motor\n"
     + "Lago,18-34,female,Yes,Motor\n"
     + "Lago,18-34,male,No,Motor\n"
-  survey_of(totals, "village,age,sex,Safe water?,Which boat?\n" + rows.repeat(times))
+  survey_of(totals, "village,age,sex,Safe water?,Which boat?\n" + rows.repeat(times), cap)
 }
 
 // Adds a pool column to the totals, from pairs of a group's name and its pool's.

@@ -1,35 +1,43 @@
 // The weighted survey. It's weighted once, as it's made, and nothing can change it afterward.
 import ./balance { Miss, is_true_report, worst_miss }
+import ./capping { Cap, Capping, is_final }
 import ./interviews { Interviews, Profile, Question }
 import ./population { Group, Population }
-import ./raking { Raking, is_product, one_cell_each }
+import ./raking { Raking, one_cell_each, product }
 import ./subgroup { Condition, Subgroup }
 import ./variable { ByVariable, Variable, for_each_variable }
-import ./weight { whole_survey }
+import ./weight { Weight, whole_survey }
 
 pub type Survey {
   pub readonly population: Population,
   pub readonly questions: List<Question>,
   pub readonly raking: Raking,
+  pub readonly capping: Capping?,
+  // The raked weights after any cap.
+  pub readonly weights: List<Weight>,
   pub readonly profiles: List<Profile>,
   // The positions of the groups that have people but no interviews.
   pub readonly unrepresented: ByVariable<List<Size>>,
-  // The single group, pooled or not, that's furthest from its share, or none if they all match.
+  // The single group, pooled or not, whose final weight is furthest from its share, if any is off.
   pub readonly miss: Miss?,
 }
-  claim @raking.weights.size == @profiles.size
-  // Each weight is its interview's three factors, times a number that's the same for everyone.
+  claim @raking.weights.size == @profiles.size and @weights.size == @profiles.size
+  // Each raked weight is its interview's three factors, times a number that's the same for
+  // everyone.
   claim every at, profile in @profiles {
-    is_product(@raking.weights[at], @raking.factors_for(profile), @profiles.size)
+    @raking.weights[at] == product(@raking.factors_for(profile), @profiles.size)
   }
   // Those very weights match the totals, or else a pool or a group that's off is named.
   claim is_true_report(@raking.miss, @population, one_cell_each(@profiles, @raking.weights))
-  // A pool can't hide that one of its groups is off.
-  claim is_true_report(
-    @miss,
-    @population.without_pools(),
-    one_cell_each(@profiles, @raking.weights),
-  )
+  claim every at, weight in @weights { is_final(weight, @raking.weights[at], @capping) }
+  // No interview weighs more than the cap times the average.
+  claim if @capping is some(capping) {
+    every weight in @weights {
+      weight <= F64(capping.cap.tenths) / 10.0 * (@raking.weights.sum() / F64(@raking.weights.size))
+    }
+  }
+  // Neither a pool nor the cap can hide that a group is off.
+  claim is_true_report(@miss, @population.without_pools(), one_cell_each(@profiles, @weights))
   claim every variable: Variable {
     lists_the_unreached(
       @unrepresented.of(variable),
@@ -51,19 +59,22 @@ spec fn lists_the_unreached(
   }
 }
 
-pub fn Survey.new(take population: Population, take interviews: Interviews) -> Survey {
+pub fn Survey.new(take population: Population, take interviews: Interviews, cap: Cap?) -> Survey {
   // The claims about a survey are about the very interviews and totals that were read.
   claim result.profiles == old interviews.profiles and result.questions == old interviews.questions
-  claim result.population == old population
+  claim result.population == old population and result.capping?.cap == cap
 
   Interviews { profiles, questions } = take interviews
   raking = Raking.new(population, profiles)
+  capping = cap.map(given => Capping.new(given, raking.weights))
+  weights =
+    raking.weights.map(weight => if capping is some(held) { held.apply(weight) } else { weight })
   unrepresented = for_each_variable(variable => {
     unreached(population.groups.of(variable), profiles, variable)
   })
 
-  miss = worst_miss(population.without_pools(), one_cell_each(profiles, raking.weights))
-  Survey { population, questions, raking, profiles, unrepresented, miss }
+  miss = worst_miss(population.without_pools(), one_cell_each(profiles, weights))
+  Survey { population, questions, raking, capping, weights, profiles, unrepresented, miss }
 }
 
 fn unreached(groups: [Group], profiles: [Profile], variable: Variable) -> List<Size> {
@@ -88,6 +99,11 @@ pub fn Survey.people_covered(self) -> Int {
   @population.total - max(missed.village, max(missed.age, missed.sex))
 }
 
+pub fn Survey.capped_count(self) -> Size {
+  capping = @capping else return 0
+  @weights.count(weight => weight == capping.limit)
+}
+
 // One group, or those who gave none, beside its interviews. `weighted` is in people.
 pub data Coverage { condition: Condition, interviews: Size, weighted: F64 }
 
@@ -99,7 +115,7 @@ pub fn Survey.coverage(self) -> List<Coverage> {
       condition: part.condition,
       interviews: part.members.size,
       // Rounding up keeps float error from showing an exact 31.25 people as 31.2.
-      weighted: part.members.sum(at => @raking.weights[at].ceil() * people_per_weight),
+      weighted: part.members.sum(at => @weights[at].ceil() * people_per_weight),
     })
   })
 }

@@ -1,7 +1,7 @@
 // The frame around every screen, which keeps saying whom the survey leaves out.
 import extra/term_ui as ui
 import extra/tui
-import ./app { App, Screen }
+import ./app { App, Overview, Screen }
 import ./named_row
 import ./question_view
 import ./questions_view
@@ -19,7 +19,8 @@ pub fn show(survey: Survey, edit app: App) {
   })
 
   warnings(survey)
-  if app.overview.pools > 0 { cost_of_remedies(survey, app.overview.pools) }
+  remedies = remedies_used(survey, app.overview)
+  if not remedies.is_empty() { cost_of(remedies, survey) }
   ui.separator()
   if app.is_showing_weights {
     weights_view.show(survey, edit app)
@@ -79,8 +80,18 @@ fn warnings(survey: Survey) {
   }
 }
 
-fn cost_of_remedies(survey: Survey, pools: Int) {
-  remedies = counted(pools, "pool", "pools")
+// This is empty with no pool and no cap.
+fn remedies_used(survey: Survey, overview: Overview) -> Text {
+  var used = List<Text>()
+  if overview.pools > 0 { used.push(counted(overview.pools, "pool", "pools")) }
+  if survey.capping is some(capping) {
+    used.push("{overview.capped.with_commas()} capped at {capping.cap}")
+  }
+
+  used.join(", ")
+}
+
+fn cost_of(remedies: Str, survey: Survey) {
   miss = survey.miss else {
     ui.label(remedies)
     return

@@ -634,3 +634,73 @@ test "the row about pools ends before the colon if every group has its share" {
   rows = "village,age,sex,Q\nPorto,30,female,\nPorto,30,male,\nLago,30,female,\nLago,30,male,"
   expect screen_after(survey_of(totals, rows), "")[2] == "2 pools"
 }
+
+fn sample(cap: Str) -> Survey {
+  survey_of(sample_totals.utf8_lossy(), sample_rows.utf8_lossy(), cap)
+}
+
+test "every screen says what a cap costs, alone or with a pool" {
+  keys = each(every_screen)
+  expect screen_after(sample("5"), keys)[2]
+    == "11 capped at 5: village Alto Jauari has 0.52 times its share"
+  expect screen_after(survey_of(upriver_totals(), sample_rows.utf8_lossy(), "5"), keys)[2]
+    == "1 pool, 14 capped at 5: village Santa Luzia has 1.86 times its share"
+}
+
+test "the list of questions and the weights screen use the capped weights" {
+  expect screen_after(sample("5"), "", minimum: 100)
+    .has("How long to the nearest health post? 294 2 130.0")
+  weights = screen_after(sample("5"), "w")
+  expect weights.has("Village Porto Novo 2,100 150 2,509 16.7 people")
+  expect weights.any(line => line.starts_with("Village Alto Jauari 980 4 506 "))
+}
+
+test "a cap that nobody reaches leaves the figures as they were" {
+  expect sample("100").weights == sample("").weights
+  expect screen_after(sample("100"), each(every_screen))[2] == "0 capped at 100"
+}
+
+test "a cap of 1 holds every interview, and undoes the weighting" {
+  screen = screen_after(sample("1"), health_post, minimum: 20)
+  expect screen[2].starts_with("296 capped at 1: ")
+  expect screen[7] == "Worth 294.0 equally weighted interviews."
+  expect screen[11] == "› More than a day 13 4.4% ▌ 4.4% ▌"
+}
+
+// The average interview stands for 100 people, Santa Luzia's for 300 and Alto Jauari's for 500.
+fn two_heavy(cap: Str) -> Survey {
+  totals = """
+    variable,group,population
+    village,Porto Novo,200
+    village,Santa Luzia,300
+    village,Alto Jauari,500
+    age,18+,1000
+    sex,f,1000
+    """
+  rows = "Porto Novo,30,f,No\n".repeat(8) + "Santa Luzia,30,f,No\nAlto Jauari,30,f,Yes"
+  survey_of(totals, "village,age,sex,Q\n{rows}", cap)
+}
+
+test "an interview that the multiplier takes past the cap is capped too" {
+  screen = screen_after(two_heavy("3.2"), "w")
+  expect screen[1] == "2 capped at 3.2: village Porto Novo has 1.80 times its share"
+  expect screen[5..8] == [
+    "Village Porto Novo 200 8 360 45.0 people",
+    "Village Santa Luzia 300 1 320 320.0 people",
+    "Village Alto Jauari 500 1 320 320.0 people",
+  ]
+}
+
+test "an interview that's exactly at the cap is counted" {
+  expect screen_after(two_heavy("5"), "")[1] == "1 capped at 5"
+  expect screen_after(two_heavy("5.1"), "")[1] == "0 capped at 5.1"
+}
+
+test "weights that didn't settle are capped, and the warning is about them before the cap" {
+  screen = screen_after(unsettled(1, cap: "1"), "\r", minimum: 1)
+  expect screen[1].starts_with("Weights didn't settle")
+  expect screen[1] == screen_after(unsettled(1), "")[1]
+  expect screen[2] == "8 capped at 1: age 18-34 has 2.50 times its share"
+  expect screen[7] == "Worth 8.0 equally weighted interviews."
+  expect screen[9] == "› Yes 5 62.5% ███████▌ 62.5% ███████▌"
+}
