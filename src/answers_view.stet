@@ -4,8 +4,9 @@ import extra/term_ui as ui
 import ./app { App }
 import ./finding { Counts, Finding, Minimum, Movement }
 import ./interviews { Question }
+import ./named_row
+import ./shifts { Adjustment }
 import ./subgroup { Kind }
-import ./variable { Variable }
 import ./wording { caution, counted, footing_style, interview_count, percent, points, tenths }
 
 const bar_width = 12
@@ -37,7 +38,7 @@ pub fn show(question: Question, finding: Finding, kind: Kind, edit app: App) {
 
   answer_table(question, finding, edit app)
   answer = question.answers[app.answer]
-  ui.label(movement_line(answer, finding.movement(app.answer, app.minimum)))
+  movement_row(answer, finding.movement(app.answer, app.minimum))
   if footing is not :too_few and finding.count(app.answer) > 0 {
     ui.label(handful_line(finding, app.answer), style: footing_style(footing))
   }
@@ -92,14 +93,19 @@ fn bar(share: Int) -> Text {
   "█".repeat(eighths / 8) + ["", "▏", "▎", "▍", "▌", "▋", "▊", "▉"][eighths % 8]
 }
 
-fn movement_line(answer: Str, movement: Movement) -> Text {
-  name = "“{unicode.truncate(answer, 18)}”"
-  most = movement.most else return "No adjustment moved {name}."
-  shifts = movement.points else return "{most.title} moved {name} most."
-  others = Variable.all
+fn movement_row(answer: Str, movement: Movement) {
+  mover = movement.most?.title else "No adjustment"
+  named_row.show("{mover} moved “", unicode.truncate(answer, 18), "”{how_far(movement)}")
+}
+
+fn how_far(movement: Movement) -> Text {
+  most = movement.most else return "."
+  shifts = movement.points else return " most."
+  largest = shifts.of(most) else panic("only an adjustment that was made is named")
+  others = Adjustment.all
     .filter(other => other != most)
-    .map(other => "{other.name} {points(shifts.of(other))}")
-  "{most.title} moved {name} most: {points(shifts.of(most))} points ({others.join(", ")})"
+    .filter_map(other => shifts.of(other).map(shift => "{other.name} {points(shift)}"))
+  " most: {points(largest)} points ({others.join(", ")})"
 }
 
 fn handful_line(finding: Finding, answer: Size) -> Text {

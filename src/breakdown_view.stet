@@ -73,7 +73,7 @@ fn cell(row: Row, answer: Size, minimum: Minimum, column: Size) -> Text {
 }
 
 fn verdict(row: Row, answer: Size, minimum: Minimum) -> Text {
-  most = row.finding.movement(answer, minimum).most.map(variable => variable.name) else "none"
+  most = row.finding.movement(answer, minimum).most.map(adjustment => adjustment.name) else "none"
   match row.finding.counts.footing(minimum) {
     :no_interviews => match row.kind {
       :population_group => "unrepresented"

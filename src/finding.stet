@@ -3,10 +3,10 @@
 import ./capping { is_final }
 import ./interviews { Question }
 import ./raking { product }
-import ./shifts { Shares, Shift }
+import ./shifts { Adjustment, Shares, Shifts }
 import ./survey { Survey }
 import ./tally { Tally, is_kish, nearest }
-import ./variable { ByVariable, Variable, for_each_variable }
+import ./variable { ByVariable, for_each_variable }
 import ./weight { Scale, Units, Weight }
 
 // The fewest answers from which a percentage may be shown.
@@ -40,6 +40,7 @@ pub type Finding {
   responses: List<Response>,
   scale: Scale,
   total_units: Int,
+  is_capped: Bool,
 }
   // However little weight a group has, rounding to units mustn't blur it.
   where responses.is_empty() or total_units >= 1_000_000_000_000
@@ -59,6 +60,7 @@ pub fn Finding.new(survey: Survey, question: Question, members: [Size]) -> Findi
   claim result.counts.interviews() == members.size
   claim result.counts.refused == members.count(at => question.replies[at] is :refused)
   claim result.counts.blank == members.count(at => question.replies[at] is :blank)
+  claim result.is_capped == (survey.capping is not none)
 
   // The answers and nothing else go into percentages, each with the weight that the survey gave it.
   claim result.responses.map(one => (one.answer, one.weight)) == members.filter_map(at => {
@@ -107,7 +109,13 @@ pub fn Finding.new(survey: Survey, question: Question, members: [Size]) -> Findi
 
   counts = Counts { answered: answered.count, refused, blank, worth: answered.worth() }
 
-  Finding { counts, responses, scale, total_units: answered.weight }
+  Finding {
+    counts,
+    responses,
+    scale,
+    total_units: answered.weight,
+    is_capped: survey.capping is not none,
+  }
 }
 
 pub fn Finding.count(self, answer: Size) -> Size {
@@ -141,23 +149,43 @@ pub fn Finding.percentages(self, answer: Size, minimum: Minimum) -> Percentages?
 }
 
 // `points` is none below the minimum, since the shifts would give a percentage away.
-pub data Movement { most: Variable?, points: ByVariable<Shift>? }
+pub data Movement { most: Adjustment?, points: Shifts? }
 
 // What the adjustments did to one answer.
 pub fn Finding.movement(self, answer: Size, minimum: Minimum) -> Movement {
   claim (result.points is none) == (@responses.size < minimum)
-  claim if result.points is some(points) { points == shifts.measure(@shares(answer)) }
+  claim if result.points is some(points) { points == @shifts(answer) }
 
   // The minimum has no say in which adjustment is named.
-  claim result.most
-    == if @responses.is_empty() { none } else { shifts.largest(shifts.measure(@shares(answer))) }
+  claim result.most == if @responses.is_empty() { none } else { shifts.largest(@shifts(answer)) }
 
   if @responses.is_empty() { return Movement { most: none, points: none } }
-  points = shifts.measure(@shares(answer))
+  points = @shifts(answer)
   Movement {
     most: shifts.largest(points),
     points: if @counts.answered < minimum { none } else { points },
   }
+}
+
+fn Finding.shifts(self, answer: Size) -> Shifts {
+  // The cap has no say in the other three.
+  claim result.raking == shifts.measure(@shares(answer))
+  claim (result.cap is not none) == @is_capped
+  claim if result.cap is some(shift) {
+    shift == shifts.measure_cap(
+      @shares(answer).weighted,
+      @responses.sum(one => if one.answer == answer { one.weight } else { 0.0 })
+        / @responses.sum(one => one.weight),
+    )
+  }
+
+  shares = @shares(answer)
+  raking = shifts.measure(shares)
+  if not @is_capped { return Shifts { raking } }
+
+  part = @responses.sum(one => if one.answer == answer { one.weight } else { 0.0 })
+  whole = @responses.sum(one => one.weight)
+  Shifts { raking, cap: shifts.measure_cap(shares.weighted, part / whole) }
 }
 
 fn Finding.shares(self, answer: Size) -> Shares {

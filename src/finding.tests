@@ -45,8 +45,10 @@ test "a few heavy interviews can carry half of an answer" {
 }
 
 test "the village adjustment accounts for all of the gap when only villages are out of balance" {
-  expect everyone_on(0).movement(yes, 22)
-    == Movement { most: :village, points: ByVariable { village: -375_291, age: 0, sex: 0 } }
+  expect everyone_on(0).movement(yes, 22) == Movement {
+    most: :village,
+    points: Shifts { raking: ByVariable { village: -375_291, age: 0, sex: 0 } },
+  }
 }
 
 test "below the minimum the adjustment is named, but not measured" {

@@ -15,8 +15,11 @@ type Said = yes | no | refused | blank
 type Person { groups: [Pick?; 3], said: Said }
 type Count = Int where 1 <= it <= 33
 
-// Each group's population, and the pool that it's in.
-type Design { totals: [[Int; 3]; 3], pools: Pools = no_pools }
+// Each group's population and the pool that it's in, and the cap in tenths.
+type Design { totals: [[Int; 3]; 3], pools: Pools = no_pools, cap: Tenths? = none }
+
+// These surveys are too small for a higher cap to do much.
+type Tenths = Int where 10 <= it <= 100
 type Pools = [[Pick?; 3]; 3]
 
 const no_pools: Pools = [[none; 3]; 3]
@@ -129,6 +132,28 @@ fn model_raking(people: [Person], design: Design, rounds_taken: Size) -> (Factor
   (factors, 1000)
 }
 
+// Returns the weights after the cap, and how many are at it. Holding any set of weights at the cap
+// gives at least the true total, so the multiplier is the largest that any such set calls for.
+fn model_capping(raked: [F64], cap: Tenths?) -> (List<F64>, Size) {
+  tenths = cap else return (copy raked, 0)
+  tenth = raked.sum() / F64(10 * raked.size)
+  heaviest_first = raked.sorted_by(weight => -weight)
+  var multiplier = 0.0
+  for held in 0..raked.size {
+    left = F64(10 * raked.size - held * tenths) * tenth
+    multiplier = max(multiplier, left / heaviest_first[held..].sum())
+  }
+
+  limit = F64(tenths) * tenth
+  weights = raked.map(weight => if weight * multiplier / limit > 1.0 - 1e-9 {
+    limit
+  } else {
+    weight * multiplier
+  })
+
+  (weights, weights.count(weight => weight == limit))
+}
+
 // Multiplies the factors whose bits are set in `applied`.
 fn product(factors: [F64; 3], applied: Int) -> F64 {
   var weight = 1.0
@@ -178,9 +203,10 @@ test "every subgroup agrees with the model under any remedies, when the totals c
   extra: List<Person>,
   counts: [(Count, Count); 3],
   pools: Pools,
+  cap: Tenths?,
 ) {
   set_time_limit(120s)
-  design = Design { totals: out_of_100(counts), pools }
+  design = Design { totals: out_of_100(counts), pools, cap }
   check_survey(with_every_combination(extra.first_items(30)), design)
 }
 
@@ -188,9 +214,10 @@ test "every subgroup agrees with the model under any remedies, however far apart
   extra: List<Person>,
   digits: [(Digits, Digits); 3],
   pools: Pools,
+  cap: Tenths?,
 ) {
   set_time_limit(120s)
-  check_survey(with_someone(extra.first_items(30)), Design { totals: lopsided(digits), pools })
+  check_survey(with_someone(extra.first_items(30)), Design { totals: lopsided(digits), pools, cap })
 }
 
 test "weights that run off toward zero agree with the model" {
@@ -210,17 +237,27 @@ test "weights that run off toward zero agree with the model" {
   check_survey(people, Design { totals: [[1, 9_999_999_998, 1]; 3] })
 }
 
-type Member { person: Person, factors: [F64; 3] }
+type Member { person: Person, factors: [F64; 3], weight: F64 }
 
 // Checks every subgroup that the keys can narrow to, whether or not the weights settled.
 fn check_survey(people: [Person], design: Design) {
-  survey = survey_of(totals_file(design), interviews_file(people))
+  cap = if design.cap is some(tenths) { "{tenths / 10}.{tenths % 10}" } else { "" }
+  survey = survey_of(totals_file(design), interviews_file(people), cap)
   (factors, rounds) = model_raking(people, design, survey.raking.rounds)
   expect survey.raking.rounds == rounds
   check_miss(survey.raking.miss, people, design, factors)
-  check_miss(survey.miss, people, Design { ..design, pools: no_pools }, factors)
-  check_coverage(survey, people, design, factors)
-  members = List.filled_by(people.size, at => Member { person: people[at], factors: factors[at] })
+
+  (weights, capped) = model_capping(factors.map(three => product(three, 7)), design.cap)
+  expect survey.capped_count() == capped
+  as_factors = weights.map(weight => [weight, 1.0, 1.0])
+  check_miss(survey.miss, people, Design { ..design, pools: no_pools }, as_factors)
+  check_coverage(survey, people, design, as_factors)
+  members = List.filled_by(people.size, at => Member {
+    person: people[at],
+    factors: factors[at],
+    weight: weights[at],
+  })
+
   check_within(survey, Subgroup.everyone(), members, 0)
 }
 
@@ -315,10 +352,11 @@ fn check_subgroup(survey: Survey, subgroup: Subgroup, members: [Member]) {
   })
 
   expect is_rounded(shown.raw, 1000.0 * shares[0])
-  expect is_rounded(shown.weighted, 1000.0 * shares[7])
 
-  sum = add_up(answered.size, i => product(answered[i].factors, 7))
-  squares = add_up(answered.size, i => product(answered[i].factors, 7).powi(2))
+  weights = answered.filter(one => one.person.said is :yes).map(one => one.weight)
+  sum = add_up(answered.size, i => answered[i].weight)
+  squares = add_up(answered.size, i => answered[i].weight.powi(2))
+  expect is_rounded(shown.weighted, 1000.0 * weights.sum() / sum)
   expect is_rounded(finding.counts.worth, 10.0 * sum * sum / squares)
 
   // The textbook formula for a Shapley value among three.
@@ -328,15 +366,25 @@ fn check_subgroup(survey: Survey, subgroup: Subgroup, members: [Member]) {
     (me, a, b) = (1 << axis, 1 << ((axis + 1) % 3), 1 << ((axis + 2) % 3))
     shift = (shares[me] - shares[0] + shares[7] - shares[a + b]) / 3.0
       + (shares[me + a] - shares[a] + shares[me + b] - shares[b]) / 6.0
-    expect is_rounded(points.of(variable), 1e6 * shift)
+    expect is_rounded(points.raking.of(variable), 1e6 * shift)
 
     // An adjustment that's the same for everyone moves nothing, and isn't named.
     if answered.all(one => one.factors[axis] == answered[0].factors[axis]) {
-      expect points.of(variable) == 0 and movement.most != variable
+      expect points.raking.of(variable) == 0 and movement.most?.name != variable.name
     }
   }
 
-  weights = answered.filter(one => one.person.said is :yes).map(one => product(one.factors, 7))
+  expect (points.cap is none) == (survey.capping is none)
+  if points.cap is some(shift) {
+    expect is_rounded(shift, 1e6 * (weights.sum() / sum - shares[7]))
+
+    // The cap moves nothing in a group where it holds nobody.
+    scales = answered.map(one => one.weight / product(one.factors, 7))
+    if scales.all(scale => (scale / scales[0] - 1.0).abs() <= tie) {
+      expect shift == 0 and movement.most is not :cap
+    }
+  }
+
   expect is_handful(finding.handful(yes), weights.sorted_by(weight => -weight))
 }
 

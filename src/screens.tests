@@ -208,7 +208,7 @@ fn check_answers(lines: [Text], replies: Replies, chosen: Str, minimum: Int) {
       ending = if replies.answered() < minimum {
         "."
       } else {
-        ": {wording.points(points.of(most))} points"
+        ": {wording.points(points.of(most) else panic("it has no points"))} points"
       }
 
       expect lines[5].starts_with("{most.title} moved “{chosen}” most{ending}")

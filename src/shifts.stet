@@ -1,13 +1,33 @@
-// Shares out the gap between a raw and a weighted percentage among the three adjustments.
+// Shares out the gap between a raw and a weighted percentage among the adjustments.
 import ./variable { ByVariable, Variable }
+
+// A tie goes to the first of these.
+pub table Adjustment | title: Str {
+  village            | "Village"
+  age                | "Age"
+  sex                | "Sex"
+  cap                | "Cap"
+}
 
 // How far an adjustment moves an answer, in millionths of the whole.
 pub type Shift = Int where -1_000_000 <= it <= 1_000_000
 
+// `cap` is none if there's no cap.
+pub data Shifts { raking: ByVariable<Shift>, cap: Shift? = none }
+
+pub fn Shifts.of(self, adjustment: Adjustment) -> Shift? {
+  match adjustment {
+    :village => @raking.village
+    :age => @raking.age
+    :sex => @raking.sex
+    :cap => @cap
+  }
+}
+
 // A smaller shift is shown as 0.0 points.
 const smallest_visible = 500
 
-type Share = F64 where 0.0 <= it <= 1.0
+pub type Share = F64 where 0.0 <= it <= 1.0
 
 // An answer's share when just the named adjustments are applied.
 pub data Shares {
@@ -90,23 +110,51 @@ fn average(first: F64, second: F64, other_second: F64, last: F64) -> Shift {
   (change * 1e6).round().to_int(-1_000_000, 1_000_000) else panic("a share is from 0 to 1")
 }
 
+// The cap comes after the other three, so its shift is just the change that it makes.
+pub fn measure_cap(uncapped: Share, capped: Share) -> Shift {
+  claim (F64(result) - 1e6 * (capped - uncapped)).abs() <= 0.501
+
+  // A cap of 1 exactly undoes the others. It has to lose that tie even at half a millionth, where
+  // float error would decide the rounding, so a half is rounded toward zero.
+  change = 1e6 * (capped - uncapped)
+  nudged = if change < 0.0 { change + 1e-4 } else { change - 1e-4 }
+  nudged.round().to_int(-1_000_000, 1_000_000) else panic("a share is from 0 to 1")
+}
+
+// How far an adjustment moved the answer either way. A cap that isn't there moves nothing.
+fn Shifts.distance(self, adjustment: Adjustment) -> Int {
+  claim result == match adjustment {
+    :village => @raking.village.abs()
+    :age => @raking.age.abs()
+    :sex => @raking.sex.abs()
+    :cap => (@cap else 0).abs()
+  }
+
+  (@of(adjustment) else 0).abs()
+}
+
 // The adjustment that moved the answer furthest either way, or none if none visibly moved it.
-pub fn largest(shifts: ByVariable<Shift>) -> Variable? {
+pub fn largest(shifts: Shifts) -> Adjustment? {
   claim if result is some(most) {
-    every variable: Variable { shifts.of(variable).abs() <= shifts.of(most).abs() }
+    every other: Adjustment { shifts.distance(other) <= shifts.distance(most) }
   }
 
-  claim (result is none) == every variable: Variable { shifts.of(variable).abs() < 500 }
+  claim (result is none) == every one: Adjustment { shifts.distance(one) < 500 }
 
-  // A tie goes to the first of village, age and sex.
-  claim if result is :age | :sex {
-    shifts.village.abs() < max(shifts.age.abs(), shifts.sex.abs())
+  // A tie goes to the first of village, age, sex and the cap.
+  claim if result is some(most) and most is not :village {
+    shifts.distance(:village) < shifts.distance(most)
   }
 
-  claim if result is :sex { shifts.age.abs() < shifts.sex.abs() }
+  claim if result is some(most) and most is :sex | :cap {
+    shifts.distance(:age) < shifts.distance(most)
+  }
 
-  var most = Variable.village
-  if shifts.age.abs() > shifts.of(most).abs() { most = :age }
-  if shifts.sex.abs() > shifts.of(most).abs() { most = :sex }
-  if shifts.of(most).abs() < smallest_visible { none } else { most }
+  claim if result is :cap { shifts.distance(:sex) < shifts.distance(:cap) }
+
+  var most = Adjustment.village
+  if shifts.distance(:age) > shifts.distance(most) { most = :age }
+  if shifts.distance(:sex) > shifts.distance(most) { most = :sex }
+  if shifts.distance(:cap) > shifts.distance(most) { most = :cap }
+  if shifts.distance(most) < smallest_visible { none } else { most }
 }

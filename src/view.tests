@@ -704,3 +704,31 @@ test "weights that didn't settle are capped, and the warning is about them befor
   expect screen[7] == "Worth 8.0 equally weighted interviews."
   expect screen[9] == "› Yes 5 62.5% ███████▌ 62.5% ███████▌"
 }
+
+test "the cap is a fourth adjustment, and the answer's name gives way to its points" {
+  screen = screen_after(sample("5"), health_post, minimum: 20)
+  expect screen[7] == "Worth 130.0 equally weighted interviews."
+  expect screen[11..14] == [
+    "› More than a day 13 4.4% ▌ 17.2% ██",
+    "Village moved “More than a …” most: +24.5 points (age +1.2, sex -2.1, cap -10.9)",
+    "Half of that answer's weight is in 6 of its 13 interviews.",
+  ]
+  expect screen_after(sample("5"), health_post, columns: 82)[12]
+    == "Village moved “More than a day” most: +24.5 points (age +1.2, sex -2.1, cap -10.9)"
+  expect screen_after(sample("100"), health_post)[12]
+    == "Village moved “More than a day” most: +24.5 points (age +1.2, sex -2.1, cap 0.0)"
+}
+
+test "the cap can be the adjustment that's named" {
+  fishing = "{down}{down}\r{right}s"
+  expect screen_after(sample("5"), fishing, minimum: 20)
+    .any(line => line.starts_with("female") and line.ends_with("66.4 19.4% 18.6% cap"))
+  screen = screen_after(sample("5"), "{fishing}\r", minimum: 20)
+  expect screen.has("Worth 66.4 equally weighted interviews.")
+  expect screen.has("Cap moved “Yes” most: -5.2 points (village +3.9, age +0.5, sex 0.0)")
+}
+
+test "a cap that undoes the village adjustment loses the tie" {
+  expect screen_after(two_heavy("1"), "\r{right}")
+    .has("Village moved “Yes” most: +40.0 points (age 0.0, sex 0.0, cap -40.0)")
+}
