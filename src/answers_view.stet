@@ -44,6 +44,14 @@ pub fn show(question: Question, finding: Finding, kind: Kind, edit app: App) {
   }
 }
 
+// A cap flatters the worth, so this gives the figures without it.
+pub fn show_uncapped(uncapped: Finding, app: App) {
+  if uncapped.counts.answered == 0 { return }
+  shown = uncapped.percentages(app.answer, app.minimum)
+  share = if shown is some(both) { "{percent(both.weighted)}, " } else { "" }
+  ui.label("Without the cap: {share}worth {tenths(uncapped.counts.worth)}.")
+}
+
 fn worth_line(counts: Counts, kind: Kind, minimum: Minimum) -> Text {
   worth = "Worth {tenths(counts.worth)} equally weighted interviews."
   match counts.footing(minimum) {

@@ -55,21 +55,35 @@ pub type Finding {
     @responses.sum(one => one.units * one.units),
   )
 
-// `members` are the positions of the group's interviews in the survey.
-pub fn Finding.new(survey: Survey, question: Question, members: [Size]) -> Finding {
+// `members` are the positions of the group's interviews in the survey. If `uses_cap` is false, this
+// is what would have been found with no cap.
+pub fn Finding.new(
+  survey: Survey,
+  question: Question,
+  members: [Size],
+  uses_cap: Bool = true,
+) -> Finding {
   claim result.counts.interviews() == members.size
   claim result.counts.refused == members.count(at => question.replies[at] is :refused)
   claim result.counts.blank == members.count(at => question.replies[at] is :blank)
-  claim result.is_capped == (survey.capping is not none)
+  claim result.is_capped == (uses_cap and survey.capping is not none)
 
   // The answers and nothing else go into percentages, each with the weight that the survey gave it.
   claim result.responses.map(one => (one.answer, one.weight)) == members.filter_map(at => {
-    if question.replies[at] is :answer(answer) { (answer, survey.weights[at]) } else { none }
+    if question.replies[at] is :answer(answer) {
+      (answer, if uses_cap { survey.weights[at] } else { survey.raking.weights[at] })
+    } else {
+      none
+    }
   })
 
   // The points are measured with the factors that make up those weights.
   claim every one in result.responses {
-    is_final(one.weight, product(one.factors, survey.profiles.size), survey.capping)
+    is_final(
+      one.weight,
+      product(one.factors, survey.profiles.size),
+      if uses_cap { survey.capping } else { none },
+    )
   }
 
   claim identical(
@@ -79,8 +93,9 @@ pub fn Finding.new(survey: Survey, question: Question, members: [Size]) -> Findi
       .map(at => survey.raking.factors_for(survey.profiles[at])),
   )
 
+  weights = if uses_cap { survey.weights[..] } else { survey.raking.weights[..] }
   scale = Scale.new(members.sum(at => {
-    if question.replies[at] is :answer(_) { survey.weights[at] } else { 0.0 }
+    if question.replies[at] is :answer(_) { weights[at] } else { 0.0 }
   }))
 
   var responses = List<Response>(), answered = Tally.new(), refused = 0, blank = 0
@@ -96,7 +111,7 @@ pub fn Finding.new(survey: Survey, question: Question, members: [Size]) -> Findi
 
     match question.replies[interview] {
       :answer(answer) => {
-        weight = survey.weights[interview]
+        weight = weights[interview]
         units = scale.units(weight)
         factors = survey.raking.factors_for(survey.profiles[interview])
         responses.push(Response { answer, weight, units, factors })
@@ -114,7 +129,7 @@ pub fn Finding.new(survey: Survey, question: Question, members: [Size]) -> Findi
     responses,
     scale,
     total_units: answered.weight,
-    is_capped: survey.capping is not none,
+    is_capped: uses_cap and survey.capping is not none,
   }
 }
 

@@ -320,7 +320,12 @@ fn check_coverage(survey: Survey, people: [Person], design: Design, factors: Fac
 
 // Checks a subgroup, and each way of narrowing it by the variables from `first_axis` on.
 fn check_within(survey: Survey, subgroup: Subgroup, members: [Member], first_axis: Size) {
-  check_subgroup(survey, subgroup, members)
+  check_subgroup(survey, subgroup, members, uses_cap: true)
+  if survey.capping is not none {
+    uncapped = members.map(one => Member { ..one, weight: product(one.factors, 7) })
+    check_subgroup(survey, subgroup, uncapped, uses_cap: false)
+  }
+
   groups: List<Pick?> = [0, 1, 2, none]
   for axis in first_axis..3 {
     for group in groups {
@@ -331,9 +336,9 @@ fn check_within(survey: Survey, subgroup: Subgroup, members: [Member], first_axi
   }
 }
 
-fn check_subgroup(survey: Survey, subgroup: Subgroup, members: [Member]) {
+fn check_subgroup(survey: Survey, subgroup: Subgroup, members: [Member], uses_cap: Bool) {
   question = survey.questions[0]
-  finding = Finding.new(survey, question, subgroup.members(survey.profiles))
+  finding = Finding.new(survey, question, subgroup.members(survey.profiles), uses_cap)
   yes = question.answers.find_where(answer => answer == "yes") else panic("someone said yes")
 
   answered = members.filter(one => one.person.said is :yes | :no)
@@ -374,7 +379,7 @@ fn check_subgroup(survey: Survey, subgroup: Subgroup, members: [Member]) {
     }
   }
 
-  expect (points.cap is none) == (survey.capping is none)
+  expect (points.cap is not none) == (uses_cap and survey.capping is not none)
   if points.cap is some(shift) {
     expect is_rounded(shift, 1e6 * (weights.sum() / sum - shares[7]))
 

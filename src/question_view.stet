@@ -35,5 +35,8 @@ fn results(survey: Survey, edit app: App) {
     ui.label("The population totals have nobody in this group.")
   } else {
     answers_view.show(question, Finding.new(survey, question, members), kind, edit app)
+    if survey.capping is not none {
+      answers_view.show_uncapped(Finding.new(survey, question, members, uses_cap: false), app)
+    }
   }
 }

@@ -732,3 +732,37 @@ test "a cap that undoes the village adjustment loses the tie" {
   expect screen_after(two_heavy("1"), "\r{right}")
     .has("Village moved “Yes” most: +40.0 points (age 0.0, sex 0.0, cap -40.0)")
 }
+
+test "with a cap, a question also has its figures without it" {
+  expect screen_after(sample("5"), health_post)[14] == "Without the cap: 28.1%, worth 68.4."
+  expect screen_after(sample(""), health_post).all(line => not line.contains("cap"))
+
+  screen = screen_after(two_heavy("3.2"), "\r{right}", minimum: 1)
+  expect screen[6] == "Worth 4.5 equally weighted interviews."
+  expect screen[9..13] == [
+    "› Yes 1 10.0% █▏ 32.0% ███▊",
+    "Village moved “Yes” most: +40.0 points (age 0.0, sex 0.0, cap -18.0)",
+    "That answer rests on a single interview.",
+    "Without the cap: 50.0%, worth 2.9.",
+  ]
+}
+
+test "the figures without the cap are still pooled" {
+  screen = screen_after(survey_of(upriver_totals(), sample_rows.utf8_lossy(), "5"), health_post)
+  expect screen[7] == "Worth 125.3 equally weighted interviews."
+  expect screen[11].contains(" 16.4% ") and screen[12].ends_with("(age +0.9, sex -1.3, cap -0.8)")
+  expect screen[14] == "Without the cap: 17.2%, worth 95.6."
+}
+
+test "below the minimum, only the worth is given without the cap" {
+  screen = screen_after(sample("5"), "{health_post}{down.repeat(4)}\r", minimum: 20)
+  expect screen[5] == "Igarapé Preto" and screen[7].starts_with("Worth 7.0 ")
+  expect screen.has("Without the cap: worth 5.5.")
+  expect screen.all(line => not line.contains("%") and not line.contains("points"))
+}
+
+test "there's nothing to give without the cap if nobody answered" {
+  keys = each("\rn{down}\r", "\r{down}{down}\r", "\r{down}{down}{down}\r")
+  expect screen_after(survey_of(river_totals, river_rows(), "2"), keys)
+    .all(line => not line.contains("Without"))
+}
