@@ -18,8 +18,8 @@ pub fn show(survey: Survey, edit app: App) {
     ui.label("Minimum: {app.minimum.with_commas()}")
   })
 
-  warnings(survey)
   remedies = remedies_used(survey, app.overview)
+  warnings(survey, may_wrap: remedies.is_empty())
   if not remedies.is_empty() { cost_of(remedies, survey) }
   ui.separator()
   if app.is_showing_weights {
@@ -60,7 +60,8 @@ fn reach(survey: Survey) -> Text {
   "{interview_count(survey.profiles.size)} for {part}{people(survey.population.total)}"
 }
 
-fn warnings(survey: Survey) {
+// The remedies take two rows of their own, so with them a full screen has none to spare.
+fn warnings(survey: Survey, may_wrap: Bool) {
   if Variable.all.any(variable => not survey.unrepresented.of(variable).is_empty()) {
     ui.with_size(height: :fixed(1), children: (columns, _) => {
       named = unrepresented_by_name(survey)
@@ -71,12 +72,14 @@ fn warnings(survey: Survey) {
 
   if survey.raking.miss is some(miss) {
     group = survey.population.groups.of(miss.variable)[miss.group]
-    target = if group.pool is some(pool) { "pool {pool.name}" } else { group.name }
-    name = "{miss.variable.name} {target}"
-    ui.text(
-      "Weights didn't settle: {name} has {miss.ratio.to_fixed(6).without_trailing_zeros()} times its share",
-      style: alarm,
-    )
+    before = "Weights didn't settle: {miss.variable.name} "
+    name = if group.pool is some(pool) { "pool {pool.name}" } else { group.name }
+    after = " has {miss.ratio.to_fixed(6).without_trailing_zeros()} times its share"
+    if may_wrap {
+      ui.text("{before}{name}{after}", style: alarm)
+    } else {
+      named_row.show(before, name, after, alarm)
+    }
   }
 }
 

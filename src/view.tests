@@ -766,3 +766,40 @@ test "there's nothing to give without the cap if nobody answered" {
   expect screen_after(survey_of(river_totals, river_rows(), "2"), keys)
     .all(line => not line.contains("Without"))
 }
+
+// Every warning is there, each with a name that's too long, and there are more answers than rows.
+fn most_crowded(is_pooled: Bool, cap: Str, title_lines: Size) -> Survey {
+  (porto, lago) = ("Porto {long_name} de Baixo", "Lago {long_name}")
+  totals = "variable,group,population\nvillage,{porto},100\nvillage,{lago},800\nvillage,Foz,100\n"
+    + "age,18+,1000\nsex,female,500\nsex,male,500"
+  title = "Question\n".repeat(title_lines)
+  rows = List.filled_by(
+    6,
+    at => "{porto},30,female,A{at} {long_name}\n{lago},30,male,A{at} {long_name}\n",
+  )
+  survey_of(
+    if is_pooled { with_pools(totals, [(porto, porto), ("Foz", porto)]) } else { totals },
+    "village,age,sex,\"{title}\"\n" + rows.join("") + "{porto},30,female,A0 {long_name}",
+    cap,
+  )
+}
+
+test "with remedies, the fullest screen keeps its results, two groups and every figure" {
+  (is_pooled, cap) = each((true, ""), (false, "1.1"), (true, "1.1"))
+  screen = screen_after(most_crowded(is_pooled, cap, each(1, 2, 30)), "\r", minimum: 1)
+  expect screen[1].starts_with("Unrepresented")
+  expect screen[2].starts_with(
+    "Weights didn't settle: village {if is_pooled { "pool " } else { "" }}Porto"
+  )
+  expect screen[2].ends_with("… has 4.5 times its share")
+  expect screen[3].contains(": village Porto") and screen[3].ends_with("… has 4.50 times its share")
+  expect screen.any(line => line.contains(" moved “A0 ") and line.ends_with(")"))
+  expect screen.any(line => line.starts_with("Without the cap: ")) == not cap.is_empty()
+
+  starts = [
+    "Question", "Everyone", "13 interviews:", "Worth", "› A0", "A1", "A2", "A3", "A4", "Half of",
+  ]
+  for start in starts { expect screen.any(line => line.starts_with(start)) }
+  expect ["Porto", "Lago"].all(group => screen.any(line => line.starts_with(group)))
+  expect screen[23].starts_with("↑↓")
+}
