@@ -3,7 +3,7 @@
 import extra/term_ui as ui
 import ./app { App }
 import ./finding { Finding, Movement }
-import ./samples { survey_of }
+import ./samples { survey_of, with_pools }
 import ./survey { Survey }
 import ./view
 import ./wording
@@ -30,7 +30,7 @@ const groups: [List<Text>; 3] = [
 const questions = ["Water?", "Boat?"]
 
 // `groups` has a group's name for each variable, and `replies` a reply to each question.
-type Person { groups: [Text; 3], replies: [Text; 2], weight: F64 = 0.0 }
+type Person { groups: [Text; 3], replies: [Text; 2], weight: F64 = 0.0, uncapped: F64 = 0.0 }
 
 // The groups are of many sizes, so that most minimums fall between two rows of some table.
 fn interviewed() -> List<Person> {
@@ -63,6 +63,14 @@ test "under any keys, just the groups that meet the minimum have percentages, an
   _ = explore(minimum, "\r", choices)
 }
 
+test "under any keys, the same goes with a pool and a cap, and every screen says what they cost" (
+  minimum: Minimum,
+  choices: Choices,
+) {
+  set_time_limit(120s)
+  _ = explore(minimum, "\r", choices, has_remedies: true)
+}
+
 test "each table is seen with rows on both sides of the minimum" {
   keys = each("\r", "\ra", "\rs", "\r\r", "\r\x1b[B\r", "\r\r\r", "\r\r\rv", "\rn\x1b[C")
   expect List.filled_by(24, at => explore(at + 1, keys, [])).has(true)
@@ -78,17 +86,26 @@ test "every table in every subgroup is right, and calls only missed people unrep
   age = each("", narrowing("a", 0), narrowing("a", 1), narrowing("a", 2))
   village = each("", narrowing("v", 0), narrowing("v", 1), narrowing("v", 2))
   sex = each("", narrowing("s", 0), narrowing("s", 1))
-  _ = explore(3, "\r{age}{village}{sex}{each("v", "a", "s")}", [])
+  _ = explore(3, "\r{age}{village}{sex}{each("v", "a", "s")}", [], has_remedies: each(false, true))
 }
 
 // Types `keys`, and then takes the chosen keys and clicks but q. Returns whether any table had rows
 // both with and without percentages.
-fn explore(first_minimum: Int, keys: Str, choices: [u8]) -> Bool {
+fn explore(first_minimum: Int, keys: Str, choices: [u8], has_remedies: Bool = false) -> Bool {
   var people = interviewed()
-  survey = survey_of(totals, interviews_file(people))
+  survey = if has_remedies {
+    pooled =
+      with_pools(totals, [("Foz", "Lago"), ("Lago", "Lago"), ("female", "All"), ("male", "All")])
+    survey_of(pooled, interviews_file(people), cap: "2")
+  } else {
+    survey_of(totals, interviews_file(people))
+  }
 
   // These are taken before any key is pressed. The model's tests check them.
-  for at, edit one in people { one.weight = survey.raking.weights[at] }
+  for at, edit one in people {
+    one.weight = survey.weights[at]
+    one.uncapped = survey.raking.weights[at]
+  }
 
   var app = App.new(survey, first_minimum), session = ui.Session.new((80, 24))
   var minimum = first_minimum, was_mixed = false
@@ -98,7 +115,11 @@ fn explore(first_minimum: Int, keys: Str, choices: [u8]) -> Bool {
       view.show(survey, edit app)
     })
 
-    screen = frame.text().lines().map(line => line.words().list().join(" "))
+    var screen = frame.text().lines().map(line => line.words().list().join(" "))
+    if has_remedies {
+      expect screen.remove(2) == "2 pools, 10 capped at 2: village Porto has 1.33 times its share"
+    }
+
     if check_screen(screen, survey, people, minimum) { was_mixed = true }
 
     choice = choices.get(step) else break
@@ -128,6 +149,13 @@ fn check_screen(screen: [Text], survey: Survey, people: [Person], minimum: Int) 
   axis = variables.find_where(name => rest.starts_with(name)) else panic("it names no variable")
   answer = quoted.trim_prefix("“")
   check_answers(screen[5..heading], Replies.of(survey, people, names, question), answer, minimum)
+  uncapped = people.map(one => Person { ..one, weight: one.uncapped })
+  without = screen.first_where(text => text.starts_with("Without the cap: "))
+  replies_without = Replies.of(survey, uncapped, names, question)
+  expect (without is not none) == (survey.capping is not none and replies_without.answered() > 0)
+  if without is some(text) {
+    check_uncapped(text.words().list()[3..], replies_without, answer, minimum)
+  }
 
   others = names.filter(name => not groups[axis].any(group => group == name))
   expect rest.cut_text(", within ").1
@@ -214,6 +242,16 @@ fn check_answers(lines: [Text], replies: Replies, chosen: Str, minimum: Int) {
       expect lines[5].starts_with("{most.title} moved “{chosen}” most{ending}")
     }
     else => expect lines[5] == "No adjustment moved “{chosen}”."
+  }
+}
+
+// The words are as in "28.1%, worth 68.4."
+fn check_uncapped(words: [Str], replies: Replies, chosen: Str, minimum: Int) {
+  expect is_tenths(words[words.size - 1].trim_suffix("."), replies.worth())
+  expect words.size == if replies.answered() < minimum { 2 } else { 3 }
+  if words.size == 3 {
+    share = replies.weight(chosen) / (replies.weight("Yes") + replies.weight("No"))
+    expect is_percentage(words[0].trim_suffix(","), share)
   }
 }
 

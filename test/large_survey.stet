@@ -3,7 +3,6 @@
 import exec
 import io
 import net
-import settings
 import tasks
 import extra/tui
 
@@ -23,6 +22,14 @@ fn write_survey() {
   totals.add("age,18-49,500000\nage,50+,500000\nsex,f,500000\nsex,m,500000\n")
   io.save("population.csv", totals)
   io.save("interviews.csv", rows)
+
+  // Villages that had as many interviews are pooled in pairs, which leaves their weights alone.
+  var pooled = "variable,group,population,pool\n"
+  for at, line in totals.lines()[1..] {
+    pooled.add(if at < 1000 { "{line},P{at % 500}\n" } else { "{line},\n" })
+  }
+
+  io.save("pooled.csv", pooled)
 }
 
 // Plays the program's output on `screen`, which is a terminal emulator, until that shows `text`.
@@ -33,9 +40,9 @@ fn wait_for(terminal: net.Conn, edit screen: tui.Pane, text: Str) {
   }
 }
 
-fn main() {
-  write_survey()
-  program = settings.program("PROGRAM") else panic("PROGRAM isn't set")
+// Each step is some keys to type, and the text that the screen then has to show.
+fn run(is_tamed: Bool, steps: [(Str, Str)]) {
+  program = Env.get("PROGRAM") else panic("PROGRAM isn't set")
   options = exec.Start {
     input: :terminal,
     output: :terminal,
@@ -44,21 +51,43 @@ fn main() {
     input_permit: exec.any_input(),
   }
 
-  :started(child) =
-    exec.start("{program} interviews.csv population.csv", options) else panic("it didn't start")
+  started = if is_tamed {
+    exec.start("{program} interviews.csv pooled.csv --cap 1.5", options)
+  } else {
+    exec.start("{program} interviews.csv population.csv", options)
+  }
+
+  :started(child) = started else panic("it didn't start")
   terminal = Exec.stream(child, :input) else panic("it has no terminal")
   var screen = tui.Pane.new(80, 24, 0)
-  wait_for(terminal, edit screen, "200,000 interviews for 1,000,000 people")
-  terminal.add("\r".bytes)
-  wait_for(terminal, edit screen, "Worth 150,000.0 equally weighted interviews.")
-  wait_for(terminal, edit screen, "Village moved “Yes” most: -25.0 points")
-  terminal.add("\r".bytes)
-  wait_for(terminal, edit screen, "300 interviews: 300 answered")
-  terminal.add("+".bytes)
-  wait_for(terminal, edit screen, "Minimum: 21")
+  for (keys, text) in steps {
+    terminal.add(keys.bytes)
+    wait_for(terminal, edit screen, text)
+  }
+
   terminal.add("q".bytes)
 
   // Read to the end, since it can't end while the terminal's buffer is full.
   while tasks.limit_waits(30s, () => terminal.next()) is not none {}
   if not exec.wait_for_end(child) is :exited(0) { panic("it didn't end cleanly") }
+}
+
+fn main() {
+  write_survey()
+  run(is_tamed: false, steps: [
+    ("", "200,000 interviews for 1,000,000 people"),
+    ("\r", "Worth 150,000.0 equally weighted interviews."),
+    ("", "Village moved “Yes” most: -25.0 points"),
+    ("\r", "300 interviews: 300 answered"),
+    ("+", "Minimum: 21"),
+  ])
+
+  // The odd villages' interviews weigh twice the average, so the cap leaves "Yes" with 62.5%.
+  run(is_tamed: true, steps: [
+    ("", "500 pools, 50,000 capped at 1.5: village V"),
+    ("\r", "Worth 184,615.4 equally weighted interviews."),
+    ("", "Village moved “Yes” most: -25.0 points (age 0.0, sex 0.0, cap +12.5)"),
+    ("", "Without the cap: 50.0%, worth 150,000.0."),
+    ("w", "Pool: P0"),
+  ])
 }
