@@ -89,6 +89,25 @@ pub fn ratios_to_target(groups: [Group], cells: [Cell], variable: Variable) -> L
         .sum(at => F64(groups[at].people)),
     )
 
+    invariant pools.size == groups.size
+    invariant every first in 0..groups.size {
+      pools[first].groups == reached_in(groups, cells, variable, first, group).size
+    }
+
+    invariant every first in 0..groups.size {
+      identical(
+        pools[first].weight,
+        reached_in(groups, cells, variable, first, group).sum(at => weight_in(cells, variable, at)),
+      )
+    }
+
+    invariant every first in 0..groups.size {
+      identical(
+        pools[first].people,
+        reached_in(groups, cells, variable, first, group).sum(at => people_in(groups, at)),
+      )
+    }
+
     all_weight += sum
     if reached[group] {
       people = F64(groups[group].people)

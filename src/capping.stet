@@ -73,6 +73,7 @@ pub spec fn is_final(final: F64, raked: F64, capping: Capping?) -> Bool {
 pub fn Capping.apply(self, weight: Weight) -> Weight {
   claim result <= @limit and is_final(result, weight, self)
 
+  prove @limit * near_enough <= @limit
   scaled = weight * @multiplier
   if scaled >= @limit * near_enough { @limit } else { Weight(scaled) }
 }

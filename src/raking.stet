@@ -1,8 +1,8 @@
 // Raking: scale the interviews to match the villages' totals, then the ages', then the sexes', and
 // repeat until no step undoes the others.
-import ./balance { Cell, Miss, is_true_report, ratios_to_target, worst_miss }
+import ./balance { Cell, Miss, is_true_report, pool_of, ratios_to_target, worst_miss }
 import ./interviews { Profile }
-import ./population { Population }
+import ./population { Group, Population }
 import ./variable { ByVariable, Variable, for_each_variable }
 import ./weight { Weight, whole_survey }
 
@@ -32,6 +32,15 @@ pub spec fn product(factors: ByVariable<F64>, interviews: Size) -> F64 {
   factors.village * factors.age * factors.sex * (whole_survey / F64(interviews))
 }
 
+// Whether the groups of each pool have one and the same factor.
+spec fn is_shared(factors: [F64], groups: [Group]) -> Bool {
+  factors.size == groups.size and every a in 0..groups.size {
+    every b in 0..groups.size {
+      if pool_of(groups, a) == pool_of(groups, b) { identical(factors[a], factors[b]) }
+    }
+  }
+}
+
 pub fn Raking.new(population: Population, profiles: [Profile]) -> Raking {
   claim result.weights.size == profiles.size
   claim every at, profile in profiles {
@@ -39,11 +48,16 @@ pub fn Raking.new(population: Population, profiles: [Profile]) -> Raking {
   }
 
   claim is_true_report(result.miss, population, one_cell_each(profiles, result.weights))
+  claim every variable: Variable {
+    is_shared(result.factors.of(variable), population.groups.of(variable))
+  }
 
   var cells = cells_of(profiles)
   var factors = for_each_variable(variable => population.groups.of(variable).map(_ => 1.0))
   var rounds = 0
   loop {
+    invariant every one: Variable { is_shared(factors.of(one), population.groups.of(one)) }
+
     must_stop = rounds == max_rounds or has_run_off(factors)
     if must_stop or worst_miss(population, cells) is none {
       // The cells are only a shortcut, so the weights that the percentages will use have the last
@@ -54,8 +68,11 @@ pub fn Raking.new(population: Population, profiles: [Profile]) -> Raking {
     }
 
     for variable in Variable.all {
+      invariant every one: Variable { is_shared(factors.of(one), population.groups.of(one)) }
+
       ratios = ratios_to_target(population.groups.of(variable), cells, variable)
-      for group, ratio in ratios { factors.of(variable)[group] /= ratio }
+      factors.of(variable) =
+        List.filled_by(ratios.size, group => factors.of(variable)[group] / ratios[group])
       for edit cell in cells {
         if cell.profile.of(variable) is some(group) { cell.weight /= ratios[group] }
       }
