@@ -22,7 +22,7 @@ Half of that answer's weight is in 3 of its 13 interviews.
 
 The sample is made up. For the view above, press ↓, Enter and ←. The screens need 80 columns and 24 rows.
 
-`--minimum 30` hides percentages for groups with fewer than 30 answers. The default is 20. `--refusal 99` adds a reply that means a refusal, and can be repeated. It applies to ages too, so `--refusal 88` hides the age of an 88-year-old.
+`--minimum 30` hides percentages for groups with fewer than 30 answers. The default is 20. `--refusal 99` adds a reply that means a refusal, and can be repeated. It applies to ages too, so `--refusal 88` hides the age of an 88-year-old. `--cap 5` is described under [Taming the weights](#taming-the-weights).
 
 | Key | What it does |
 |-|-|
@@ -33,7 +33,7 @@ The sample is made up. For the view above, press ↓, Enter and ←. The screens
 | ← → | Chooses the answer that's explained and compared across groups |
 | n p | Goes to the next or the previous question, in the same subgroup |
 | + - | Changes the minimum |
-| w | Shows each group's population, interviews and weight. Esc or w returns to the view that you left |
+| w | Shows each group's population, interviews and weight, with the selected group's whole name below. Esc or w returns to the view that you left |
 | q | Quits |
 
 **Worth** is Kish's effective sample size: the number of equally weighted interviews that would be as precise, going by the weights alone. It doesn't allow for neighbors answering alike. A result is **thin** if it has the minimum number of answers but is worth fewer.
@@ -61,6 +61,22 @@ The population has a row for each group, including those that nobody reached. Ea
     sex,female,1400
     sex,male,1600
 
+## Taming the weights
+When a few interviews carry a result, there are two remedies, which work alone or together. Both are fixed at the start. **Both trade bias for steadiness:** the result depends less on a few interviews, but the groups no longer get their true shares. The worth only shows the gain.
+
+**Pools.** The population may have a `pool` column. Groups of one variable with the same pool name are adjusted as one: they share a factor, and together match their summed population. A blank means no pool. A pooled group with no interviews is still unrepresented, and its people are left out of the pool's total. The weights screen marks pooled groups with `*`.
+
+    variable,group,population,pool
+    village,Porto Novo,2100,
+    village,Santa Luzia,1150,Upriver
+    village,Alto Jauari,980,Upriver
+
+**The cap.** `--cap 5` lets no interview weigh more than 5 times the survey's average. It takes 1 to 1000, with at most one decimal. After raking, the heaviest weights are held at the cap, and the others are scaled up together to keep the total. Nothing is raked again. Every weighted figure uses the capped weights, and the cap is a fourth adjustment, with points of its own. A cap flatters the worth, so an open question also has a line such as `Without the cap: 28.1%, worth 68.4.`
+
+With either remedy, every screen has a row that counts the pools and the capped interviews, and names the group that's left furthest from its share:
+
+    1 pool, 14 capped at 5: village Santa Luzia has 1.86 times its share
+
 ## How it's checked
 The compiler enforces that no key changes a weight: the screens can only read the survey.
 
@@ -68,29 +84,31 @@ Proved, of the numbers that the screens are given:
 - A group gets percentages, and the sizes of the adjustments, exactly when at least the minimum number of its interviews answered. It's thin exactly when it has that many and its worth, to a tenth, is less.
 - The group that you narrow to has exactly the interviews that meet your conditions. Each is counted once, as an answer, a refusal or a blank.
 - The table of groups has a row for every group, and one for those who gave none if there are any. Each row has exactly the interviews that narrowing to it would leave, and none is lost or is in two rows.
-- An interview's weight is its village's factor times its age's times its sex's, times one number for the whole survey.
+- Before any cap, an interview's weight is its village's factor times its age's times its sex's, times one number for the whole survey. The groups of a pool have the same factor.
+- With a cap, no interview weighs more than the cap times the average. Each is either held at the cap, or has its uncapped weight times one number for the whole survey. With no cap, the weights are just the raked ones.
 - Raking only gives up after 1,000 rounds, or once a factor is above 10¹² or below 10⁻¹².
-- Raw and weighted percentages are the correctly rounded shares of the answers alone, with the weights that the whole survey was given. To be added up, a group's weights are all multiplied by one number, and each is rounded up to a whole unit.
+- Raw and weighted percentages are the correctly rounded shares of the answers alone, with the weights that the whole survey was given, or for the figures without the cap, those that it had before. To be added up, a group's weights are all multiplied by one number, and each is rounded up to a whole unit.
 - A group's worth is Kish's figure for those same units, to the nearest tenth. It's never more than the number who answered.
-- An adjustment's points are the change that it makes to the answer's share, averaged over the six orders. The shares are worked out in floating point, from the same factors that make up the weights.
-- The adjustment that's named has the most points either way, even below the minimum, and a tie, to a ten-thousandth of a point, goes to the first of village, age and sex. None is named exactly when all are under 0.05 points, or nobody answered.
-- A village, an age group or a sex is listed as unrepresented exactly when it has people and no interviews.
+- The points of village, age and sex are the change that each makes to the answer's share, averaged over the six orders, whatever the cap. The cap's are the capped share minus the uncapped one. The shares are worked out in floating point, from the same factors that make up the weights.
+- The adjustment that's named has the most points either way, even below the minimum, and a tie, to a ten-thousandth of a point, goes to the first of village, age, sex and the cap. None is named exactly when all are under 0.05 points, or nobody answered.
+- A village, an age group or a sex is listed as unrepresented exactly when it has people and no interviews, in a pool or not.
 
 The proofs start after the files are read, and stop before the screens are drawn. They don't show that the program never crashes.
 
 Checked on every run:
-- That the weights which the percentages use match the population's shares. If they don't, as with just the two interviews above, every screen says so. The check itself is proved: it passes exactly when every group that has interviews is within a millionth of its share, as worked out in floating point, and otherwise it names a group that isn't. A share is taken among the groups that have interviews, and leaves out interviews that gave no group, however much weight those have.
+- That the weights which the percentages use match the population's shares. If they don't, as with just the two interviews above, every screen says so. The warning about settling checks the pools and unpooled groups before the cap, and the row about the remedies checks each single group after it. Both checks are proved: they pass exactly when each one that has interviews is within a millionth of its share, as worked out in floating point, and otherwise they name one that isn't. A share is taken among the groups that have interviews, and leaves out interviews that gave no group, however much weight those have.
 - That the answers of each group that's shown add up to at least a trillion units, however little weight it has, so the rounding is far finer than the figures.
 
 Only tested:
-- The values of the factors, that raking stops as soon as it should, and that the warning names the group that's furthest off. These are tested by hand-worked cases, and on generated surveys against a separate model, which decides for itself when to stop.
+- The values of the factors, that raking stops as soon as it should, and that the warning and the row about the remedies name the one that's furthest off. These are tested by hand-worked cases, and on generated surveys against a separate model, which decides for itself when to stop.
+- That the cap keeps the total weight, with the smallest multiplier that does, and the count of capped interviews, in the same ways.
 - The figures on the weights screen, and how many people the survey speaks for, in the same ways.
 - The counting of the interviews that carry half of an answer, and that an adjustment that's the same for everyone who answered moves nothing and isn't named. These are tested in every subgroup of those surveys, whether or not their weights settle.
-- That the three adjustments' points add up to the gap between raw and weighted.
+- That the adjustments' points add up to the gap between raw and weighted.
 - That no two rows with the same id and village are both counted. This is tested on pairs of the ways to write each, and on generated files.
-- Reading the files, and marking an empty combination such as a village's women as unrepresented.
+- Reading the files, their pools and the cap, and marking an empty combination such as a village's women as unrepresented.
 - That the screens ask for the right group, answer and minimum, and draw what they're given. In every subgroup of one survey, and under random keys, each row is checked against its interviews, with rows on both sides of the minimum.
 - That the "Unrepresented" line names or counts every unrepresented group, at 80 columns or more.
 - That a visit to the weights screen leaves the view as it was, with its selection and scrolling.
-- That a long question doesn't push its results or the table of groups off the screen.
-- The built program, on 200,000 interviews.
+- That a long question doesn't push its results or the table of groups off the screen, even with both remedies and every warning, and that a name is cut before a figure is.
+- The built program, on 200,000 interviews, with and without the remedies.
