@@ -25,7 +25,7 @@
 - Raking stops when every pool and unpooled group that has interviews is within a millionth of its share. It gives up after 1,000 rounds, or once a factor is above 10¹² or below 10⁻¹². Results are then still shown, under a warning that names the pool or group that's furthest off before any cap, or either one in a near tie.
 - The groups of a pool share a factor, and together match their summed population, without the people of any that's unrepresented. They're still listed, counted and narrowed to one by one.
 - Pool names match as other names do, are separate for each variable, and have nothing to do with groups' names. A pool is spelled as in its first row, and is counted even if it has one group or no interviews.
-- A cap is applied after raking, settled or not, and nothing is raked again. All weights are multiplied by the smallest number that keeps their total, once those that pass the cap are held at it. An interview that comes within a billionth of the cap is held at it too, and counted as capped.
+- A cap is applied after raking, settled or not, and nothing is raked again. All weights are multiplied by the smallest number that keeps their total, once those that pass the cap are held at it. An interview that comes within a billionth of the cap is counted as capped.
 - A cap is written as plain digits, with at most one after a point. So `2.50`, `2,5` and `1e1` are refused.
 - With a pool or a cap, a row on every screen counts the pools and the capped interviews, and names the single group whose final weight is furthest off, if any is off by more than a millionth.
 - With a cap, an open question also gives its chosen answer's percentage and its worth without the cap. Below the minimum that's just the worth, and if nobody answered there's no such line.

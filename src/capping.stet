@@ -24,10 +24,6 @@ pub Cap is FromText {
   }
 }
 
-// Float error can leave a weight just short of a cap that it should reach, as the lightest should
-// under a cap of 1. So one that reaches this much of the cap is held at it.
-const near_enough = 1.0 - 1e-9
-
 // What a cap does to one survey's weights. `limit` is the cap as a weight.
 pub type Capping { pub readonly cap: Cap, pub readonly limit: Weight, pub readonly multiplier: F64 }
 
@@ -66,14 +62,20 @@ fn smallest_multiplier(cap: Cap, weights: [Weight], average: F64) -> F64 {
 
 // Whether `final` is what the cap makes of `raked`, or is just the same if there's no cap.
 pub spec fn is_final(final: F64, raked: F64, capping: Capping?) -> Bool {
-  some(Capping { limit, multiplier, .. }) = capping else return final == raked
-  final == if raked * multiplier >= limit * (1.0 - 1e-9) { limit } else { raked * multiplier }
+  some(Capping { cap, limit, multiplier }) = capping else return final == raked
+  final == if cap.tenths == 10 or raked * multiplier >= limit { limit } else { raked * multiplier }
 }
 
 pub fn Capping.apply(self, weight: Weight) -> Weight {
   claim result <= @limit and is_final(result, weight, self)
 
-  prove @limit * near_enough <= @limit
+  // A cap of 1 holds every weight. Float error could leave the lightest just short, and then a
+  // weighted percentage might round the other way from the raw one.
+  if @cap.tenths == 10 { return @limit }
+
   scaled = weight * @multiplier
-  if scaled >= @limit * near_enough { @limit } else { Weight(scaled) }
+  if scaled >= @limit { @limit } else { Weight(scaled) }
 }
+
+// Float error can leave a final weight just short of a cap that it exactly reaches.
+pub fn Capping.is_at_cap(self, final: Weight) -> Bool { final >= @limit * (1.0 - 1e-9) }

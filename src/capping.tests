@@ -54,7 +54,7 @@ test "no weight passes the cap, the total is kept, and those under the cap keep 
   before = weights_of(runs, is_spread)
   after = capped(tenths, before)
   limit = F64(tenths) / 10.0 * (before.sum() / F64(before.size))
-  expect (after.sum() / before.sum() - 1.0).abs() <= 1e-9
+  expect (after.sum() / before.sum() - 1.0).abs() <= 1e-12
 
   lightest = before.find_min_by(weight => weight) else panic("there are weights")
   ratio = after[lightest] / before[lightest]
@@ -63,7 +63,7 @@ test "no weight passes the cap, the total is kept, and those under the cap keep 
     if weight < limit {
       expect (weight / before[at] / ratio - 1.0).abs() <= 1e-12
     } else {
-      expect before[at] * ratio >= limit * (1.0 - 2e-9)
+      expect before[at] * ratio >= limit * (1.0 - 1e-12)
     }
   }
 }

@@ -132,10 +132,10 @@ fn model_raking(people: [Person], design: Design, rounds_taken: Size) -> (Factor
   (factors, 1000)
 }
 
-// Returns the weights after the cap, and how many are at it. Holding any set of weights at the cap
+// Returns the weights after the cap. Holding any set of weights at the cap
 // gives at least the true total, so the multiplier is the largest that any such set calls for.
-fn model_capping(raked: [F64], cap: Tenths?) -> (List<F64>, Size) {
-  tenths = cap else return (copy raked, 0)
+fn model_capping(raked: [F64], cap: Tenths?) -> List<F64> {
+  tenths = cap else return copy raked
   tenth = raked.sum() / F64(10 * raked.size)
   heaviest_first = raked.sorted_by(weight => -weight)
   var multiplier = 0.0
@@ -145,13 +145,16 @@ fn model_capping(raked: [F64], cap: Tenths?) -> (List<F64>, Size) {
   }
 
   limit = F64(tenths) * tenth
-  weights = raked.map(weight => if weight * multiplier / limit > 1.0 - 1e-9 {
-    limit
-  } else {
-    weight * multiplier
-  })
+  raked.map(weight => min(weight * multiplier, limit))
+}
 
-  (weights, weights.count(weight => weight == limit))
+// An interview is counted as capped if it's within a billionth of the cap. Floats can't settle an
+// exact tie with that.
+fn is_capped_count(count: Size, weights: [F64], cap: Tenths?) -> Bool {
+  tenths = cap else return count == 0
+  limit = F64(tenths) * weights.sum() / F64(10 * weights.size)
+  gaps = weights.map(weight => 1.0 - weight / limit)
+  gaps.count(gap => gap <= 1e-9 - 1e-14) <= count <= gaps.count(gap => gap <= 1e-9 + 1e-14)
 }
 
 // Multiplies the factors whose bits are set in `applied`.
@@ -237,6 +240,15 @@ test "weights that run off toward zero agree with the model" {
   check_survey(people, Design { totals: [[1, 9_999_999_998, 1]; 3] })
 }
 
+test "a weight that's just under the cap isn't raised to it, which would add people" {
+  extra = [
+    Person { groups: [1, none, 1], said: :blank },
+    Person { groups: [1, 1, 1], said: :refused },
+    Person { groups: [none, none, 0], said: :yes },
+  ]
+  check_survey(with_someone(extra), Design { totals: lopsided([(0, 0), (0, 0), (9, 0)]), cap: 18 })
+}
+
 type Member { person: Person, factors: [F64; 3], weight: F64 }
 
 // Checks every subgroup that the keys can narrow to, whether or not the weights settled.
@@ -247,8 +259,8 @@ fn check_survey(people: [Person], design: Design) {
   expect survey.raking.rounds == rounds
   check_miss(survey.raking.miss, people, design, factors)
 
-  (weights, capped) = model_capping(factors.map(three => product(three, 7)), design.cap)
-  expect survey.capped_count() == capped
+  weights = model_capping(factors.map(three => product(three, 7)), design.cap)
+  expect is_capped_count(survey.capped_count(), weights, design.cap)
   as_factors = weights.map(weight => [weight, 1.0, 1.0])
   check_miss(survey.miss, people, Design { ..design, pools: no_pools }, as_factors)
   check_coverage(survey, people, design, as_factors)

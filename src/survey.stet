@@ -101,7 +101,7 @@ pub fn Survey.people_covered(self) -> Int {
 
 pub fn Survey.capped_count(self) -> Size {
   capping = @capping else return 0
-  @weights.count(weight => weight == capping.limit)
+  @weights.count(weight => capping.is_at_cap(weight))
 }
 
 // One group, or those who gave none, beside its interviews. `weighted` is in people.
