@@ -1,6 +1,5 @@
 // Compares the program's numbers, from the files onward, with a slow model that shares no code with
 // it. The model rakes each interview by itself, and works in floats.
-import arrays
 import ./balance { Miss }
 import ./finding { Finding }
 import ./samples { survey_of }
@@ -16,7 +15,7 @@ type Person { groups: [Pick?; 3], said: Said }
 type Count = Int where 1 <= it <= 33
 
 // Each group's population and the pool that it's in, and the cap in tenths.
-type Design { totals: [[Int; 3]; 3], pools: Pools = no_pools, cap: Tenths? = none }
+type Design { totals: List<[Int; 3]>, pools: Pools = no_pools, cap: Tenths? = none }
 
 // These surveys are too small for a higher cap to do much.
 type Tenths = Int where 10 <= it <= 100
@@ -175,8 +174,8 @@ test "every subgroup agrees with the model when the totals can usually be met" (
   check_survey(with_every_combination(extra.first_items(30)), Design { totals: out_of_100(counts) })
 }
 
-fn out_of_100(counts: [(Count, Count); 3]) -> [[Int; 3]; 3] {
-  arrays.map(counts, ((first, third)) => [Int(first), 100 - first - third, Int(third)])
+fn out_of_100(counts: [(Count, Count); 3]) -> List<[Int; 3]> {
+  counts.map(((first, third)) => [Int(first), 100 - first - third, Int(third)])
 }
 
 type Digits = Int where 0 <= it <= 9
@@ -191,8 +190,8 @@ test "every subgroup agrees with the model, however far apart the weights are" (
   check_survey(with_someone(extra.first_items(30)), Design { totals: lopsided(digits) })
 }
 
-fn lopsided(digits: [(Digits, Digits); 3]) -> [[Int; 3]; 3] {
-  arrays.map(digits, ((first, third)) => {
+fn lopsided(digits: [(Digits, Digits); 3]) -> List<[Int; 3]> {
+  digits.map(((first, third)) => {
     [10.pow(first), 10.pow(10) - 10.pow(first) - 10.pow(third), 10.pow(third)]
   })
 }
@@ -237,7 +236,7 @@ test "weights that run off toward zero agree with the model" {
     Person { groups: [none, 0, none], said: :yes },
     Person { groups: [1, 1, 1], said: :blank },
   ]
-  check_survey(people, Design { totals: [[1, 9_999_999_998, 1]; 3] })
+  check_survey(people, Design { totals: List.filled(3, [1, 9_999_999_998, 1]) })
 }
 
 test "a weight that's just under the cap isn't raised to it, which would add people" {
