@@ -248,6 +248,15 @@ test "a weight that's just under the cap isn't raised to it, which would add peo
   check_survey(with_someone(extra), Design { totals: lopsided([(0, 0), (0, 0), (9, 0)]), cap: 18 })
 }
 
+test "either of two groups may be named, if only float error tells them apart" {
+  extra = [
+    Person { groups: [2, none, 0], said: :blank },
+    Person { groups: [0, 0, 0], said: :blank },
+    Person { groups: [1, 1, 1], said: :no },
+  ]
+  check_survey(with_someone(extra), Design { totals: lopsided([(7, 2); 3]) })
+}
+
 type Member { person: Person, factors: [F64; 3], weight: F64 }
 
 // Checks every subgroup that the keys can narrow to, whether or not the weights settled.
@@ -283,7 +292,9 @@ fn check_miss(report: Miss?, people: [Person], design: Design, factors: Factors)
   ratio = model_ratios(people, design, factors, Int(miss.variable))[miss.group]
     else panic("the warning names a group with no interviews")
   expect furthest > 1e-6 * (1.0 - tie)
-  expect (ratio - 1.0).abs() >= furthest * (1.0 - tie)
+
+  // Over 1,000 rounds the model's ratios drift from the program's, however close to 1 they are.
+  expect (ratio - 1.0).abs() >= furthest - max(furthest * tie, 1e-12)
   expect (miss.ratio / ratio - 1.0).abs() <= tie
 }
 
