@@ -1,7 +1,7 @@
 # Notes
 
 ## Open questions about the spec
-- **May the line about adjustments cut an answer's name to fit the cap's points?** With all four, the sample's line would take 82 columns, so at 80 it reads “More than a …”. The table just above has the whole answer.
+- **Do two boats ever use the same id in the same village, for different people?** The ticket for `--also` doesn't mention ids, so rule 10 holds across sheets, as it did when they were pasted together, and such a survey is refused. If each boat numbers from 1, its ids need a prefix, such as `A1` and `B1`.
 
 ## Rules that must always hold
 1. Narrowing, widening or changing the minimum never changes an interview's weight.
@@ -13,10 +13,11 @@
 7. The adjustment that's named is the one that moved the answer most.
 8. In any subgroup, the worth, the weighted percentages and the points follow from the survey's one set of weights, each a village factor times an age factor times a sex factor, and then capped if I asked for that. That holds whether or not the weights settled.
 9. An adjustment that's the same for everyone who answered in a group moves its answers by 0.0 points, and is never the one named.
-10. Two rows with the same id and village are never both counted.
+10. Two rows with the same id and village are never both counted, whether they're in one sheet or two.
 11. Every unrepresented group is either named in full or counted on the "Unrepresented" line, on every screen.
 12. No interview weighs more than the cap allows, the total weight is unchanged, and those under the cap keep their ratios to each other.
 13. With no pool and no cap, every figure is that of plain raking.
+14. When the survey opens, it has every interview of every sheet, with each reply under its own question.
 
 ## Other rules
 - The minimum counts only the interviews that answered the open question, and not refusals or blanks.
@@ -31,7 +32,9 @@
 - With a cap, an open question also gives its chosen answer's percentage and its worth without the cap. Below the minimum that's just the worth, and if nobody answered there's no such line.
 - An interview whose village, age or sex is refused or blank is kept, isn't adjusted for that variable, and is listed under "not given", on the weights screen too. It still stands for some people, so that variable's groups are weighted to fewer than they have, in the right shares. There's no warning when such interviews carry much of the weight. A group's exact name wins over a refusal code.
 - The interviews are refused if one names a group that isn't in the totals or has a population of 0, or if none gives some variable. The program then prints the file, any line and the reason, and exits with 1.
-- The first row that repeats an id in its village is reported as a repeat, whatever its other cells say, with its id and the earlier row's line. An id that looks like a refusal code is still an id.
+- Sheets are read in the order given, and the first problem is reported, with its sheet's name and that sheet's own line. That there are no interviews, or that none gives some variable, is judged on all the sheets together, and names the first.
+- A later sheet is refused unless it has the same questions as the first, even if either has no interviews. The message names the first question that it lacks, or else the first that it adds. The `id` column isn't a question, so only some sheets need have it.
+- The first row that repeats an id in its village is reported as a repeat, whatever its other cells say, with its id and the earlier row's line, and that row's sheet if it's another. An id that looks like a refusal code is still an id.
 - A row with nothing but an id is never a repeat. Like any row, it needs a cell for each column. One with anything else in it, even a refusal, is an interview.
 - A refusal code applies to ages too. A number above 120 is never an age in years, even if a group's range includes it. Its message gives the line and the age, and suggests `--refusal`.
 - An age in years that fits more than one group is refused, and the message names them all.
@@ -39,9 +42,9 @@
 - A group with a population of 0 isn't unrepresented. A combination with no interviews is, unless one of its groups has a population of 0, since the totals can't show that it's empty. One that includes "not given" isn't a group of the population, so it just has "no interviews".
 - Below the minimum, counts, the worth and the name of the adjustment that moved the answer most are still shown. So the minimum doesn't protect anyone's privacy.
 - A near tie names just one adjustment. If two moved an answer equally, to a ten-thousandth of a point, it's the first of village, age, sex and the cap. The weights are only about that precise, so a later one is now and then named beside equal points. If two variables divide the interviews in just the same way, the first gets the whole effect.
-- Names and answers match whatever their case and surrounding spaces, but accents count. Answers are listed with the commonest first.
+- Names, headings and answers match whatever their case and surrounding spaces, but accents count. Answers are listed with the commonest in all the sheets first. The one that was read first wins a tie, and gives the spelling.
 - If the screen is too short for a long question, the question's wording is cut off with `…`, so that its results and two rows of the table of groups stay in view.
-- On a row that has a name and figures, the name is cut first. With a pool or a cap that goes for the warning that the weights didn't settle too, which otherwise wraps.
+- On a row that has a name and figures, the name is cut first, as an answer's is on the line about adjustments. With a pool or a cap that goes for the warning that the weights didn't settle too, which otherwise wraps.
 - The weights screen marks pooled groups. Under its table it gives the selected group's whole name, and its pool's.
 - A change to the minimum on the weights screen is kept on returning. Nothing else that's pressed there changes the view that was left.
 - Narrowing to a second village, age or sex replaces the first.
