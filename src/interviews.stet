@@ -17,32 +17,50 @@ pub data Interviews { profiles: List<Profile>, questions: List<Question> }
 
 const usual_refusals: List<Text> = ["refused", "recusa", "recusou"]
 
+// Gathers the interviews of one or more sheets into one survey.
+pub type Collector {
+  refusals: Set<Text>,
+  profiles: List<Profile> = [],
+  // One for each question of the first sheet, so it's empty until that's added.
+  coders: List<Coder> = [],
+}
+
+// `other_refusals` are the survey's own codes for a refusal.
+pub fn Collector.new(other_refusals: [Text]) -> Collector {
+  Collector {
+    refusals: Set.of(usual_refusals + other_refusals.map(word => unicode.name_key(word))),
+  }
+}
+
 // Reads a sheet with a row for each interview. Every column is a question, apart from village, age,
-// sex and id. `other_refusals` are the survey's own codes for a refusal.
-pub fn Interviews.read(text: Str, population: Population, other_refusals: [Text]) -> Interviews {
-  refusals = Set.of(usual_refusals + other_refusals.map(word => unicode.name_key(word)))
-  var rows = Sheet.new(text, ["village", "age", "sex"])
+// sex and id.
+pub fn Collector.add(edit self, text: Str, population: Population) {
+  var rows = Sheet.new(text, ["village", "age", "sex"]), ids = SeenIds {}
   columns = for_each_variable(variable => rows.column(variable.name))
   id_column = rows.find_column("id")
-  var coders = List<Coder>(), profiles = List<Profile>(), ids = SeenIds {}
-  for column, title in rows.headings {
-    if is_question(title) { coders.push(Coder.new(column, title)) }
+  if @coders.is_empty() {
+    @coders = rows.headings.filter(heading => is_question(heading)).map(title => Coder.new(title))
+    if @coders.is_empty() { fail Problem { message: "there's no column for a question" } }
   }
 
-  if coders.is_empty() { fail Problem { message: "there's no column for a question" } }
+  reply_columns = match_questions(@coders.map(coder => coder.question.title), rows.headings)
 
   // Sheets may be numbered before they're used, so an id alone isn't an interview.
   while rows.next(ignored_column: id_column) {
     // A repeat is reported as one, whatever else is wrong with its row.
-    village = read_group(rows, columns.village, :village, population, refusals)
+    village = read_group(rows, columns.village, :village, population, @refusals)
     if id_column is some(column) { ids.add(rows, column, village) }
 
-    age = read_group(rows, columns.age, :age, population, refusals)
-    sex = read_group(rows, columns.sex, :sex, population, refusals)
-    profiles.push(Profile { village, age, sex })
-    for edit coder in coders { coder.add(rows.cell(coder.column), refusals) }
+    age = read_group(rows, columns.age, :age, population, @refusals)
+    sex = read_group(rows, columns.sex, :sex, population, @refusals)
+    @profiles.push(Profile { village, age, sex })
+    for at, edit coder in @coders { coder.add(rows.cell(reply_columns[at]), @refusals) }
   }
+}
 
+// Fails if the sheets, taken together, leave nothing to weight.
+pub fn Collector.finish(take self) -> Interviews {
+  Collector { profiles, coders, .. } = take self
   if profiles.is_empty() { fail Problem { message: "there are no interviews" } }
   for variable in Variable.all {
     if profiles.all(profile => profile.of(variable) is none) {
@@ -51,6 +69,26 @@ pub fn Interviews.read(text: Str, population: Population, other_refusals: [Text]
   }
 
   Interviews { profiles, questions: coders.map(coder => commonest_first(coder.question)) }
+}
+
+// Returns the column of each of the first sheet's questions. Fails if the headings lack one of
+// them, or add another.
+fn match_questions(titles: [Text], headings: [Text]) -> List<Size> {
+  keys = headings.map(heading => unicode.name_key(heading))
+  var columns = List<Size>()
+  for title in titles {
+    column = keys.find(unicode.name_key(title))
+      else fail Problem { message: "there's no column for the first sheet's question “{title}”" }
+    columns.push(column)
+  }
+
+  for column, heading in headings {
+    if is_question(heading) and not columns.has(column) {
+      fail Problem { message: "the question “{heading}” isn't in the first sheet" }
+    }
+  }
+
+  columns
 }
 
 fn is_question(heading: Str) -> Bool {
@@ -102,11 +140,11 @@ fn SeenIds.add(edit self, rows: Sheet, column: Size, village: Size?) {
   }
 }
 
-// Builds one question from its column. `positions` finds an answer by the key of its name.
-type Coder { column: Size, question: Question, positions: Map<Text, Size> = Map() }
+// Builds one question from its cells. `positions` finds an answer by the key of its name.
+type Coder { question: Question, positions: Map<Text, Size> = Map() }
 
-fn Coder.new(column: Size, title: Str) -> Coder {
-  Coder { column, question: Question { title, answers: [], replies: [] } }
+fn Coder.new(title: Str) -> Coder {
+  Coder { question: Question { title, answers: [], replies: [] } }
 }
 
 fn Coder.add(edit self, cell: Str, refusals: Set<Text>) {

@@ -1,3 +1,5 @@
+import ./samples { read_sheets }
+
 const totals = """
   variable,group,population
   village,Porto,70
@@ -11,13 +13,17 @@ const totals = """
 
 const heading = "village,age,sex,Water?\n"
 
-fn read_text(text: Str) -> Interviews { Interviews.read(text, Population.read(totals), ["NR"]) }
+fn read_all(sheets: [Str]) -> Interviews { read_sheets(sheets, Population.read(totals), ["NR"]) }
 
-// Returns the line and the message with which `text` is refused.
-fn refusal(text: Str) -> (Size?, Text) {
-  _ = read_text(text) catch e { return (e.line, e.message) }
+fn read_text(text: Str) -> Interviews { read_all([text]) }
+
+// Returns the line and the message with which the sheets are refused.
+fn refusal_of_all(sheets: [Str]) -> (Size?, Text) {
+  _ = read_all(sheets) catch e { return (e.line, e.message) }
   (none, "accepted")
 }
+
+fn refusal(text: Str) -> (Size?, Text) { refusal_of_all([text]) }
 
 test "every column is a question but the id and the variables, wherever they are" {
   read = read_text("ID,Fish?,Sex,Village,Age,Water?\n7,Yes,male,lago,18-39,No")
@@ -46,7 +52,7 @@ test "someone who didn't give their age or sex is kept" {
 
 test "a refusal code doesn't hide a group of the same name, but does hide an age in years" {
   population = Population.read(totals + "\nvillage,99,1\nage,0-17,1\nsex,other,1")
-  read = Interviews.read(heading + "Porto,40,male,Yes\n99,99,male,99", population, ["99"])
+  read = read_sheets([heading + "Porto,40,male,Yes\n99,99,male,99"], population, ["99"])
   expect read.profiles[1] == Profile { village: 3, age: none, sex: 1 }
   expect read.questions[0].replies[1] is :refused
 }
@@ -220,7 +226,7 @@ fn fate_of_age(age: Str, groups: [Text], refusals: [Text] = []) -> Text {
   }
 
   rows = heading + "Porto,{age},male,Yes\nPorto,{groups[0]},male,Yes"
-  read = Interviews.read(rows, population, refusals) catch e { return e.message }
+  read = read_sheets([rows], population, refusals) catch e { return e.message }
   read.profiles[0].age.map(group => groups[group]) else "not given"
 }
 
@@ -257,4 +263,47 @@ test "an age is put in its one group, or is told that it has none, or which ones
       else => "age “{years}” fits more than one group: “{fitting.join("”, “")}”"
     }
   }
+}
+
+test "a later sheet's replies go under the first's questions, wherever its columns are" {
+  first = "village,age,sex,Água?,Fish?\nPorto,40,male,Well,Yes"
+  second = " FISH? ;Sex;id;A\u{301}GUA?;Age;Village\nnr;female;1;River;18;Lago"
+  expect read_all([first, second]) == Interviews {
+    profiles: [Profile { village: 0, age: 1, sex: 1 }, Profile { village: 1, age: 0, sex: 0 }],
+    questions: [
+      Question { title: "Água?", answers: ["Well", "River"], replies: [:answer(0), :answer(1)] },
+      Question { title: "Fish?", answers: ["Yes"], replies: [:answer(0), :refused] },
+    ],
+  }
+}
+
+test "the commonest answer of all the sheets comes first, and the first read wins and spells" {
+  sheets = [["a", "b", "a"], ["c", "B", "D"], ["d", "B", "C"]].map(cells => {
+    heading + cells.map(cell => "Porto,40,male,{cell}\n").join("")
+  })
+
+  expect read_all([sheets[0], sheets[1], sheets[2]]).questions[0].answers == ["b", "a", "c", "D"]
+}
+
+test "a later sheet needs the first's questions, even if neither has interviews" {
+  lacks = "there's no column for the first sheet's question “Water?”"
+  (headings, message) = each(
+    ("village,age,sex", lacks),
+    ("village,age,sex,Wáter?", lacks),
+    ("Fish?,village,age,sex,water?,Boat?", "the question “Fish?” isn't in the first sheet"),
+    ("village,age,sex,Water?,water?", "two columns are called “water?”"),
+    ("village,age,Water?", "there's no column called “sex”"),
+  )
+  expect refusal_of_all([heading + each("", "Porto,40,male,Yes"), headings]) == (none, message)
+}
+
+test "a later sheet can't supply the questions that the first has none of" {
+  expect refusal_of_all(["village,age,sex", heading + "Porto,40,male,Yes"]).1
+    == "there's no column for a question"
+}
+
+test "each variable need only be given in one of the sheets" {
+  read = read_all([heading, heading + "Porto,,,", heading + ",40,,", heading + ",,male,", heading])
+  expect read.profiles.size == 3
+  expect refusal_of_all([heading + "Porto,,,", heading + ",40,,"]).1 == "no interview gives its sex"
 }

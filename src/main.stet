@@ -8,7 +8,7 @@ import extra/term_ui as ui
 import ./app { App }
 import ./capping { Cap }
 import ./finding { Minimum }
-import ./interviews { Interviews }
+import ./interviews { Collector, Interviews }
 import ./population { Population }
 import ./sheet { Problem }
 import ./survey { Survey }
@@ -37,12 +37,19 @@ const time_to_stop = 5s
 type Failure { message: Text }
 
 fn load<T: Owned>(file: cli.File, parse: fn(Str) -> T fails Problem) -> T {
-  path = file.path()
-  text = io.read_text(path) catch e { fail Failure { message: "{e.unquoted()}" } }
-  parse(text) catch problem {
-    place = if problem.line is some(line) { ", line {line}" } else { "" }
-    fail Failure { message: "{path.display()}{place}: {problem.message}" }
-  }
+  text = io.read_text(file.path()) catch e { fail Failure { message: "{e.unquoted()}" } }
+  parse(text) catch problem { fail failure_in(file, problem) }
+}
+
+fn failure_in(file: cli.File, problem: Problem) -> Failure {
+  place = if problem.line is some(line) { ", line {line}" } else { "" }
+  Failure { message: "{file.path().display()}{place}: {problem.message}" }
+}
+
+fn load_interviews(options: Options, population: Population) -> Interviews {
+  var collector = Collector.new(options.refusals)
+  load(options.interviews, text => collector.add(text, population))
+  collector.finish() catch problem { fail failure_in(options.interviews, problem) }
 }
 
 // Takes over the terminal, runs the view until it ends, and then puts the terminal back.
@@ -62,7 +69,7 @@ fn run_on_screen(survey: Survey, edit app: App) -> ui.Ending {
 
 fn run(options: Options) -> ui.Ending {
   population = load(options.population, text => Population.read(text))
-  interviews = load(options.interviews, text => Interviews.read(text, population, options.refusals))
+  interviews = load_interviews(options, population)
   survey = Survey.new(population, interviews, options.cap)
   var app = App.new(survey, options.minimum)
   run_on_screen(survey, edit app)

@@ -1,13 +1,19 @@
 // Small surveys for the tests, whose weights can be worked out by hand.
 import ./capping { Cap }
-import ./interviews { Interviews }
+import ./interviews { Collector, Interviews }
 import ./population { Population }
 import ./survey { Survey }
+
+pub fn read_sheets(sheets: [Str], population: Population, refusals: [Text] = []) -> Interviews {
+  var collector = Collector.new(refusals)
+  for sheet in sheets { collector.add(sheet, population) }
+  collector.finish()
+}
 
 // `cap` is as it's written on the command line, or empty for none.
 pub fn survey_of(totals: Str, rows: Str, cap: Str = "") -> Survey {
   population = Population.read(totals) catch e { panic("{e.message}") }
-  interviews = Interviews.read(rows, population, []) catch e { panic("{e.message}") }
+  interviews = read_sheets([rows], population) catch e { panic("{e.message}") }
   if cap.is_empty() { return Survey.new(population, interviews, none) }
   Survey.new(population, interviews, Cap.read(cap) else panic("{cap} isn't a cap"))
 }
