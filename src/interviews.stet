@@ -23,6 +23,7 @@ pub type Collector {
   profiles: List<Profile> = [],
   // One for each question of the first sheet, so it's empty until that's added.
   coders: List<Coder> = [],
+  ids: SeenIds = SeenIds {},
 }
 
 // `other_refusals` are the survey's own codes for a refusal.
@@ -33,9 +34,9 @@ pub fn Collector.new(other_refusals: [Text]) -> Collector {
 }
 
 // Reads a sheet with a row for each interview. Every column is a question, apart from village, age,
-// sex and id.
-pub fn Collector.add(edit self, text: Str, population: Population) {
-  var rows = Sheet.new(text, ["village", "age", "sex"]), ids = SeenIds {}
+// sex and id. `name` is for pointing back to this sheet, if a later one repeats an id.
+pub fn Collector.add(edit self, name: Str, text: Str, population: Population) {
+  var rows = Sheet.new(text, ["village", "age", "sex"])
   columns = for_each_variable(variable => rows.column(variable.name))
   id_column = rows.find_column("id")
   if @coders.is_empty() {
@@ -44,12 +45,13 @@ pub fn Collector.add(edit self, text: Str, population: Population) {
   }
 
   reply_columns = match_questions(@coders.map(coder => coder.question.title), rows.headings)
+  @ids.start_sheet(name)
 
   // Sheets may be numbered before they're used, so an id alone isn't an interview.
   while rows.next(ignored_column: id_column) {
     // A repeat is reported as one, whatever else is wrong with its row.
     village = read_group(rows, columns.village, :village, population, @refusals)
-    if id_column is some(column) { ids.add(rows, column, village) }
+    if id_column is some(column) { @ids.add(rows, column, village) }
 
     age = read_group(rows, columns.age, :age, population, @refusals)
     sex = read_group(rows, columns.sex, :sex, population, @refusals)
@@ -125,18 +127,25 @@ fn read_group(
   group
 }
 
-// The line that each id is on, by its village and the key of its name. A survey may number each
-// village from 1, and those who gave no village count as one more.
-type SeenIds { lines: Map<(Size?, Text), Size> = Map() }
+// `sheet` is a position and not a name, since the same file may be given twice.
+type Place { sheet: Size, line: Size }
 
-// Fails if an earlier row had the current row's id and village.
+// Where each id is, by its village and the key of its name. A survey may number each village from
+// 1, and those who gave no village count as one more.
+type SeenIds { sheet_names: List<Text> = [], places: Map<(Size?, Text), Place> = Map() }
+
+fn SeenIds.start_sheet(edit self, name: Str) { @sheet_names.push(name) }
+
+// Fails if an earlier row of any sheet had the current row's id and village.
 fn SeenIds.add(edit self, rows: Sheet, column: Size, village: Size?) {
   id = rows.cell(column)
   if id.is_empty() { return }
 
-  first_line = @lines.get_or_insert((village, unicode.name_key(id)), rows.line())
-  if first_line != rows.line() {
-    fail rows.problem("id “{id}” repeats line {first_line}, with the same village")
+  here = Place { sheet: @sheet_names.size - 1, line: rows.line() }
+  first = @places.get_or_insert((village, unicode.name_key(id)), here)
+  if first != here {
+    of_sheet = if first.sheet == here.sheet { "" } else { " of {@sheet_names[first.sheet]}" }
+    fail rows.problem("id “{id}” repeats line {first.line}{of_sheet}, with the same village")
   }
 }
 

@@ -307,3 +307,32 @@ test "each variable need only be given in one of the sheets" {
   expect read.profiles.size == 3
   expect refusal_of_all([heading + "Porto,,,", heading + ",40,,"]).1 == "no interview gives its sex"
 }
+
+// The repeat is tried on the same line as the earlier row too, which mustn't pass for that row.
+test "rows of two sheets are one interview just when their id and village mean the same" {
+  [earlier, later] = [OtherCells.man, OtherCells.woman].map(others => Row {
+    id: each(IdCell.all),
+    village: each(VillageCell.all),
+    others,
+    follows_blank_line: false,
+  }) else panic("there are two")
+
+  numbered = "village,id,age,sex,Water?\n"
+  gap = each(0, 1)
+  without_ids = heading + "Porto,40,male,Yes"
+  first = numbered + earlier.text()
+  second = numbered + "\n".repeat(gap) + later.text()
+  sheets: [Str; 4] = [without_ids, first, without_ids, second]
+  if later.is_same_interview(earlier) {
+    id = unicode.trim(later.id.text)
+    expect refusal_of_all(sheets)
+      == (2 + gap, "id “{id}” repeats line 2 of sheet 2, with the same village")
+  } else {
+    expect read_all(sheets).profiles.size == 4
+  }
+}
+
+test "a repeat within a later sheet doesn't name a sheet" {
+  expect refusal_of_all([heading, "id,{heading}7,Lago,40,male,Yes\n7,Lago,18,female,No"])
+    == (3, "id “7” repeats line 2, with the same village")
+}

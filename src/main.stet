@@ -48,7 +48,7 @@ fn failure_in(file: cli.File, problem: Problem) -> Failure {
 
 fn load_interviews(options: Options, population: Population) -> Interviews {
   var collector = Collector.new(options.refusals)
-  load(options.interviews, text => collector.add(text, population))
+  load(options.interviews, text => collector.add(options.interviews.text(), text, population))
   collector.finish() catch problem { fail failure_in(options.interviews, problem) }
 }
 

@@ -6,7 +6,7 @@ import ./survey { Survey }
 
 pub fn read_sheets(sheets: [Str], population: Population, refusals: [Text] = []) -> Interviews {
   var collector = Collector.new(refusals)
-  for sheet in sheets { collector.add(sheet, population) }
+  for at, sheet in sheets { collector.add("sheet {at + 1}", sheet, population) }
   collector.finish()
 }
 
