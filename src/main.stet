@@ -18,7 +18,9 @@ import ./view
 data Options {
   // a CSV file with the columns village, age and sex, and one for each question
   interviews: cli.File,
-  population: cli.File,   // a CSV file with the columns variable, group and population
+  population: cli.File,  // a CSV file with the columns variable, group and population
+  // another sheet with the same questions, whose interviews join those of INTERVIEWS
+  other_sheets: List<cli.File>,
   minimum: Minimum = 20,  // show no percentages for a group with fewer answers than this
   refusals: List<Text>,   // a reply that means a refusal, besides refused, recusa and recusou
   cap: Cap?,              // let no interview weigh more than N times the average, from 1 to 1000
@@ -27,6 +29,7 @@ data Options {
 Options is cli.Cli {
   interviews as "INTERVIEWS",
   population as "POPULATION",
+  other_sheets as "--also FILE",
   refusals as "--refusal WORD",
   cap as "--cap N"
 }
@@ -48,7 +51,10 @@ fn failure_in(file: cli.File, problem: Problem) -> Failure {
 
 fn load_interviews(options: Options, population: Population) -> Interviews {
   var collector = Collector.new(options.refusals)
-  load(options.interviews, text => collector.add(options.interviews.text(), text, population))
+  for file in [options.interviews] + options.other_sheets {
+    load(file, text => collector.add(file.path().display(), text, population))
+  }
+
   collector.finish() catch problem { fail failure_in(options.interviews, problem) }
 }
 

@@ -151,3 +151,170 @@ test "the command line sets the cap" {
   expect run_on(sample_totals.utf8_lossy(), sample_rows.utf8_lossy()) == 0
   expect last_screen()[2] == "11 capped at 5: village Alto Jauari has 0.52 times its share"
 }
+
+// Runs main on sheets called a.csv, b.csv and c.csv, presses the keys one at a time, and quits.
+// Stdout then has the output of just that run.
+fn run_on_sheets(totals: Str, sheets: [Str], options: [Text], keys: [Str] = []) -> u8 {
+  run_as_written()
+  Fs.files["population.csv"] = copy totals.bytes
+  Env.arguments = ["a.csv", "population.csv"]
+  for at, sheet in sheets {
+    name = ["a.csv", "b.csv", "c.csv"][at]
+    Fs.files[name] = copy sheet.bytes
+    if at > 0 { Env.arguments.append(["--also", name]) }
+  }
+
+  Env.arguments.extend(options)
+  Stdout.out.clear()
+  for at, key in keys { Stdin.after(1s * (at + 1), key) }
+  Stdin.after(1s * (keys.size + 1), "q")
+  main()
+}
+
+// A sheet with the sample's headings, and its interviews from position `from` up to `to`.
+fn part_of_sample(from: Size, to: Size) -> Text {
+  text = sample_rows.utf8_lossy()
+  lines = text.lines()
+  "{lines[0]}\n" + lines[1..][from..to].join("\n")
+}
+
+// Visits the weights, and then each question by village, age and sex, and in one subgroup. It ends
+// on the health post, with “More than a day” chosen.
+fn tour() -> List<Str> {
+  var keys: List<Str> = ["w", "w", "\r"]
+  for _ in 0..5 { keys.extend(["a", "s", "v", "\x1b[C", "\r", "\x7f", "n"]) }
+  keys.extend(["\x7f", "\x1b[H", "\x1b[B", "\r", "\x1b[D"])
+  keys
+}
+
+fn expect_screens_of_sample(sheets: [Str], options: [Text]) {
+  totals = sample_totals.utf8_lossy()
+  expect run_on_sheets(totals, [sample_rows.utf8_lossy()], options, tour()) == 0
+  whole = Stdout.out.utf8_lossy()
+  expect run_on_sheets(totals, sheets, options, tour()) == 0
+  expect Stdout.out.utf8_lossy() == whole
+}
+
+// Whether the last screen has a line that starts like this, apart from its bars and its padding.
+fn shows(start: Str) -> Bool {
+  last_screen().any(line => {
+    words = line.words().filter(word => not word.char_list().all(char => char is '█'..='▏'))
+    words.join(" ").starts_with(start)
+  })
+}
+
+test "the sample in two sheets gives the same screens" {
+  expect_screens_of_sample([part_of_sample(0, 150), part_of_sample(150, 296)], [])
+  expect shows("296 interviews for") and shows("Worth 68.4 ")
+  expect last_screen()[1] == "Unrepresented: village Foz do Tapiri (420 people)"
+  expect shows("› More than a day 13 4.4% 28.1%")
+}
+
+test "so it does with a cap, when a third sheet has its own separator, order and capitals" {
+  last = part_of_sample(200, 296)
+  lines = last.lines().map(line => line.split(',').list().reversed().join(";"))
+  turned = lines[0].upper_ascii() + "\n" + lines[1..].join("\n")
+  expect_screens_of_sample(
+    [part_of_sample(0, 100), part_of_sample(100, 200), turned],
+    ["--cap", "5"],
+  )
+  expect shows("11 capped at 5") and shows("Worth 130.0 ")
+  expect shows("› More than a day 13 4.4% 17.2%")
+}
+
+const porto_and_lago = """
+  variable,group,population
+  village,Porto,600
+  village,Lago,400
+  age,18+,1000
+  sex,female,1000
+  """
+
+const porto_sheet = """
+  village,age,sex,Fished?,Phone?
+  Porto,18+,female,No,Yes
+  Porto,18+,female,No,No
+  Porto,18+,female,Yes,99
+  """
+
+const lago_sheet = """
+  phone?,sex,age,village,FISHED?
+  no,female,18+,Lago,YES
+  99,female,18+,Lago,YES
+  """
+
+fn run_on_boats(sheets: [Str], keys: [Str] = []) -> u8 {
+  run_on_sheets(porto_and_lago, sheets, ["--minimum", "1", "--refusal", "99"], keys)
+}
+
+test "two boats' replies come together under the first's questions" {
+  expect run_on_boats([porto_sheet, lago_sheet], ["\r"]) == 0
+  expect shows("Fished?") and shows("› Yes 3 60.0% 60.0%") and shows("Worth 5.0 ")
+  expect not Stdout.out.contains("Unrepresented")
+
+  expect run_on_boats([porto_sheet, lago_sheet], ["\r", "n"]) == 0
+  expect shows("Phone?") and shows("5 interviews: 3 answered, 2 refused, 0 blank")
+  expect shows("› No 2 66.7% 66.7%")
+}
+
+test "a sheet that lacks a question, or adds one, is named with it" {
+  (sheet, message) = each(
+    (
+      "sex,age,village,FISHED?\nfemale,18+,Lago,YES\nfemale,18+,Lago,YES",
+      "there's no column for the first sheet's question “Phone?”",
+    ),
+    (
+      "phone?,sex,age,village,FISHED?,Radio?\nno,female,18+,Lago,YES,No\n99,female,18+,Lago,YES,No",
+      "the question “Radio?” isn't in the first sheet",
+    ),
+  )
+  expect run_on_boats([porto_sheet, sheet]) == 1 and Log.lines == ["survey: b.csv: {message}"]
+}
+
+test "a problem in a later sheet has that sheet's name and line" {
+  strayed = lago_sheet.replace("99,female,18+,Lago", "99,female,18+,Tapera")
+  expect run_on_boats([porto_sheet, strayed, lago_sheet]) == 1
+  expect Log.lines == ["survey: b.csv, line 3: village “Tapera” isn't in the population totals"]
+}
+
+test "a later sheet that's missing is named" {
+  expect run_on_sheets(porto_and_lago, [porto_sheet], ["--also", "b.csv"]) == 1
+  expect Log.lines == ["survey: b.csv: no such file or folder"]
+}
+
+test "a first sheet with no interviews still words the questions" {
+  expect run_on_boats([porto_sheet.lines()[0], lago_sheet]) == 0
+  expect shows("2 interviews for") and shows("Unrepresented: village Porto (600 people)")
+  expect shows("Fished? 2 0") and shows("Phone? 1 1")
+}
+
+test "if no sheet has interviews, the first is named" {
+  expect run_on_boats([porto_sheet.lines()[0], lago_sheet.lines()[0]]) == 1
+  expect Log.lines == ["survey: a.csv: there are no interviews"]
+}
+
+test "one sheet may give no ages, and if none does, the first is named" {
+  ageless = lago_sheet.replace("18+", "")
+  expect run_on_boats([porto_sheet, ageless], ["w"]) == 0
+  expect shows("5 interviews for") and shows("Age (age not given) – 2 ")
+
+  expect run_on_boats([porto_sheet.replace("18+", ""), ageless]) == 1
+  expect Log.lines == ["survey: a.csv: no interview gives its age"]
+}
+
+test "sheets are read in the order given, which settles a tie and the spelling" {
+  heading = "village,age,sex,Fished?\n"
+  Fs.files["z.csv"] = concat([heading, "Lago,18+,female,yes"])
+  Fs.files["y.csv"] = concat([heading, "Lago,18+,female,No\n".repeat(2), "Porto,18+,female,YES"])
+  options: List<Text> = ["--also", "z.csv", "--also", "y.csv"]
+  expect run_on_sheets(porto_and_lago, [heading], options, ["\r"]) == 0
+  expect shows("› yes 2")
+}
+
+test "an interview that's in two sheets is refused, even if they're one file" {
+  Fs.files["b.csv"] = copy numbered_rows.bytes
+  again: Text = each("a.csv", "b.csv")
+  expect run_on_sheets(two_villages, [numbered_rows], ["--also", again]) == 1
+  expect Log.lines
+    == ["survey: {again}, line 2: id “1” repeats line 2 of a.csv, with the same village"]
+}
