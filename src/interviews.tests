@@ -336,3 +336,11 @@ test "a repeat within a later sheet doesn't name a sheet" {
   expect refusal_of_all([heading, "id,{heading}7,Lago,40,male,Yes\n7,Lago,18,female,No"])
     == (3, "id “7” repeats line 2, with the same village")
 }
+
+test "a sheet with no interviews keeps its separator, though a question lists the variables" {
+  title = ["Race", "village", "age", "sex", "or what?"].join(each(", ", "; ", " | "))
+  separator = each(",", ";", "\t", "|")
+  empty = saved_row(["village", "age", "sex", title], separator) + each("", "\n")
+  full = saved_row(["village", "age", "sex", title], ",") + "Porto,40,male,Race"
+  expect read_all([empty, full]) == read_text(full) and read_all([full, empty]) == read_text(full)
+}

@@ -33,12 +33,18 @@ fn separator_of(text: Str, known_headings: [Str]) -> csv.Separator {
 
 // How many of the known headings a separator finds, and whether it gives the next row a cell for
 // each heading. That settles it when a question lists them all, as in “race, village, age, sex, …”.
+// If there's no row, the spaces in such a list give it away.
 fn fit(text: Str, separator: csv.Separator, known_headings: [Str]) -> (Int, Bool) {
   var reader = csv.reader(text, separator)
   _ = reader.next() catch _ { return (0, false) }
   keys = reader.row.map(name => unicode.name_key(name))
-  has_row = reader.next() catch _ { false }
-  (known_headings.count(known => keys.has(known)), has_row and reader.row.size == keys.size)
+  found = known_headings.count(known => keys.has(known))
+  is_spaced = reader.row.any(name => {
+    name.starts_with(" ") and known_headings.has(unicode.name_key(name))
+  })
+
+  has_row = reader.next() catch _ { return (found, false) }
+  (found, if has_row { reader.row.size == keys.size } else { not is_spaced })
 }
 
 fn malformed(error: csv.ParseError) -> Problem {
