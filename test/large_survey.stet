@@ -30,6 +30,21 @@ fn write_survey() {
   }
 
   io.save("pooled.csv", pooled)
+
+  // The same interviews are also dealt out to three boats. The last has its own layout.
+  lines = rows.lines()
+  var boats: List<Text> = ["", "", ""]
+  for at, line in lines {
+    if at == 0 or at % 3 == 0 { boats[0].add("{line}\n") }
+    if at == 0 or at % 3 == 1 { boats[1].add("{line}\n") }
+    if at == 0 or at % 3 == 2 {
+      boats[2].add(line.split(',').list().reversed().join(";") + "\n")
+    }
+  }
+
+  io.save("a.csv", boats[0])
+  io.save("b.csv", boats[1])
+  io.save("c.csv", boats[2])
 }
 
 // Plays the program's output on `screen`, which is a terminal emulator, until that shows `text`.
@@ -40,8 +55,10 @@ fn wait_for(terminal: net.Conn, edit screen: tui.Pane, text: Str) {
   }
 }
 
+type Setup = plain | tamed | three_sheets
+
 // Each step is some keys to type, and the text that the screen then has to show.
-fn run(is_tamed: Bool, steps: [(Str, Str)]) {
+fn run(setup: Setup, steps: [(Str, Str)]) {
   program = Env.get("PROGRAM") else panic("PROGRAM isn't set")
   options = exec.Start {
     input: :terminal,
@@ -51,10 +68,10 @@ fn run(is_tamed: Bool, steps: [(Str, Str)]) {
     input_permit: exec.any_input(),
   }
 
-  started = if is_tamed {
-    exec.start("{program} interviews.csv pooled.csv --cap 1.5", options)
-  } else {
-    exec.start("{program} interviews.csv population.csv", options)
+  started = match setup {
+    :plain => exec.start("{program} interviews.csv population.csv", options)
+    :tamed => exec.start("{program} interviews.csv pooled.csv --cap 1.5", options)
+    :three_sheets => exec.start("{program} a.csv population.csv --also b.csv --also c.csv", options)
   }
 
   :started(child) = started else panic("it didn't start")
@@ -74,16 +91,18 @@ fn run(is_tamed: Bool, steps: [(Str, Str)]) {
 
 fn main() {
   write_survey()
-  run(is_tamed: false, steps: [
-    ("", "200,000 interviews for 1,000,000 people"),
-    ("\r", "Worth 150,000.0 equally weighted interviews."),
-    ("", "Village moved “Yes” most: -25.0 points"),
-    ("\r", "300 interviews: 300 answered"),
-    ("+", "Minimum: 21"),
-  ])
+  for setup in [Setup.plain, :three_sheets] {
+    run(setup, steps: [
+      ("", "200,000 interviews for 1,000,000 people"),
+      ("\r", "Worth 150,000.0 equally weighted interviews."),
+      ("", "Village moved “Yes” most: -25.0 points"),
+      ("\r", "300 interviews: 300 answered"),
+      ("+", "Minimum: 21"),
+    ])
+  }
 
   // The odd villages' interviews weigh twice the average, so the cap leaves "Yes" with 62.5%.
-  run(is_tamed: true, steps: [
+  run(:tamed, steps: [
     ("", "500 pools, 50,000 capped at 1.5: village V"),
     ("\r", "Worth 184,615.4 equally weighted interviews."),
     ("", "Village moved “Yes” most: -25.0 points (age 0.0, sex 0.0, cap +12.5)"),
