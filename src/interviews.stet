@@ -25,6 +25,8 @@ pub type Collector {
   coders: List<Coder> = [],
   ids: SeenIds = SeenIds {},
 }
+  claim if @coders.is_empty() { @profiles.is_empty() }
+  claim every coder in @coders { coder.question.replies.size == @profiles.size }
 
 // `other_refusals` are the survey's own codes for a refusal.
 pub fn Collector.new(other_refusals: [Text]) -> Collector {
@@ -36,6 +38,9 @@ pub fn Collector.new(other_refusals: [Text]) -> Collector {
 // Reads a sheet with a row for each interview. Every column is a question, apart from village, age,
 // sex and id. `name` is for pointing back to this sheet, if a later one repeats an id.
 pub fn Collector.add(edit self, name: Str, text: Str, population: Population) {
+  // The interviews of earlier sheets stay as they were.
+  claim @profiles.size >= old @profiles.size and @profiles[..old @profiles.size] == old @profiles
+
   var rows = Sheet.new(text, ["village", "age", "sex"])
   columns = for_each_variable(variable => rows.column(variable.name))
   id_column = rows.find_column("id")
@@ -55,13 +60,31 @@ pub fn Collector.add(edit self, name: Str, text: Str, population: Population) {
 
     age = read_group(rows, columns.age, :age, population, @refusals)
     sex = read_group(rows, columns.sex, :sex, population, @refusals)
-    @profiles.push(Profile { village, age, sex })
-    for at, edit coder in @coders { coder.add(rows.cell(reply_columns[at]), @refusals) }
+    @add_row(Profile { village, age, sex }, rows, reply_columns)
   }
+}
+
+// `columns` says where the current row has its reply to each question.
+fn Collector.add_row(edit self, profile: Profile, rows: Sheet, columns: [Size]) {
+  require columns.size == @coders.size > 0
+  claim @profiles == old @profiles + [profile] and @coders.size == old @coders.size
+  claim every at, coder in @coders {
+    is_appended(rows.cell(columns[at]), (old @coders)[at].question, coder.question, @refusals)
+  }
+
+  @profiles.push(profile)
+  for at, edit coder in @coders { coder.add(rows.cell(columns[at]), @refusals) }
 }
 
 // Fails if the sheets, taken together, leave nothing to weight.
 pub fn Collector.finish(take self) -> Interviews {
+  // No interview is dropped, and each has one reply to every question.
+  claim if succeeds {
+    result.profiles == old @profiles
+      and result.questions.size == old @coders.size
+      and every question in result.questions { question.replies.size == result.profiles.size }
+  }
+
   Collector { profiles, coders, .. } = take self
   if profiles.is_empty() { fail Problem { message: "there are no interviews" } }
   for variable in Variable.all {
@@ -76,21 +99,37 @@ pub fn Collector.finish(take self) -> Interviews {
 // Returns the column of each of the first sheet's questions. Fails if the headings lack one of
 // them, or add another.
 fn match_questions(titles: [Text], headings: [Text]) -> List<Size> {
+  claim succeeds
+    == (every title in titles { is_among(title, headings) } and every heading in headings {
+      if is_question(heading) { is_among(heading, titles) }
+    })
+
+  claim if succeeds {
+    result.size == titles.size and every at, column in result {
+      column < headings.size and unicode.name_key(headings[column]) == unicode.name_key(titles[at])
+    }
+  }
+
   keys = headings.map(heading => unicode.name_key(heading))
+  wanted = titles.map(title => unicode.name_key(title))
   var columns = List<Size>()
-  for title in titles {
-    column = keys.find(unicode.name_key(title))
+  for at, title in titles {
+    column = keys.find(wanted[at])
       else fail Problem { message: "there's no column for the first sheet's question “{title}”" }
     columns.push(column)
   }
 
   for column, heading in headings {
-    if is_question(heading) and not columns.has(column) {
+    if is_question(heading) and not wanted.has(keys[column]) {
       fail Problem { message: "the question “{heading}” isn't in the first sheet" }
     }
   }
 
   columns
+}
+
+spec fn is_among(name: Str, names: [Text]) -> Bool {
+  any other in names { unicode.name_key(other) == unicode.name_key(name) }
 }
 
 fn is_question(heading: Str) -> Bool {
@@ -151,12 +190,35 @@ fn SeenIds.add(edit self, rows: Sheet, column: Size, village: Size?) {
 
 // Builds one question from its cells. `positions` finds an answer by the key of its name.
 type Coder { question: Question, positions: Map<Text, Size> = Map() }
+  claim every key, at in @positions {
+    at < @question.answers.size and unicode.name_key(@question.answers[at]) == key
+  }
 
 fn Coder.new(title: Str) -> Coder {
   Coder { question: Question { title, answers: [], replies: [] } }
 }
 
+// Whether the question has gained one reply, which says what the cell does, and has kept the rest.
+spec fn is_appended(cell: Str, before: Question, after: Question, refusals: Set<Text>) -> Bool {
+  key = unicode.name_key(cell)
+  after.title == before.title
+    and after.answers.size >= before.answers.size
+    and after.answers[..before.answers.size] == before.answers
+    and after.replies.size == before.replies.size + 1
+    and after.replies[..before.replies.size] == before.replies
+    and match after.replies[before.replies.size] {
+      :blank => key.is_empty()
+      :refused => not key.is_empty() and refusals.has(key)
+      :answer(at) => not key.is_empty()
+        and not refusals.has(key)
+        and at < after.answers.size
+        and unicode.name_key(after.answers[at]) == key
+    }
+}
+
 fn Coder.add(edit self, cell: Str, refusals: Set<Text>) {
+  claim is_appended(cell, old @question, @question, refusals)
+
   key = unicode.name_key(cell)
   reply: Reply = if key.is_empty() {
     :blank
@@ -172,6 +234,17 @@ fn Coder.add(edit self, cell: Str, refusals: Set<Text>) {
 }
 
 fn commonest_first(question: Question) -> Question {
+  // Putting the answers in order changes nobody's reply.
+  claim result.title == question.title and result.replies.size == question.replies.size
+  claim every at, reply in question.replies {
+    if reply is :answer(before) {
+      result.replies[at] is :answer(after)
+        and result.answers.get(after) == question.answers.get(before)
+    } else {
+      result.replies[at] == reply
+    }
+  }
+
   var counts = List.filled(question.answers.size, 0)
   for reply in question.replies {
     if reply is :answer(at) { counts[at] += 1 }
@@ -179,7 +252,16 @@ fn commonest_first(question: Question) -> Question {
 
   order = List.filled_by(counts.size, at => at).sorted_by(at => -counts[at])
   var ranks = List<Size>.filled(order.size, 0)
-  for rank, at in order { ranks[at] = rank }
+  for rank, at in order {
+    invariant every done in order[..rank] {
+      ranks[done] < order.size and order[ranks[done]] == done
+    }
+
+    ranks[at] = rank
+  }
+
+  prove every at in 0..order.size { order.has(at) }
+  prove every at in 0..order.size { ranks[at] < order.size and order[ranks[at]] == at }
   Question {
     title: question.title,
     answers: order.map(at => question.answers[at]),
