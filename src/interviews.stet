@@ -260,7 +260,6 @@ fn commonest_first(question: Question) -> Question {
     ranks[at] = rank
   }
 
-  prove every at in 0..order.size { order.has(at) }
   prove every at in 0..order.size { ranks[at] < order.size and order[ranks[at]] == at }
   Question {
     title: question.title,
