@@ -38,7 +38,7 @@ pub fn Collector.new(other_refusals: [Text]) -> Collector {
 // Reads a sheet with a row for each interview. Every column is a question, apart from village, age,
 // sex and id. `name` is for pointing back to this sheet, if a later one repeats an id.
 pub fn Collector.add(edit self, name: Str, text: Str, population: Population) {
-  // The interviews of earlier sheets stay as they were.
+  // The interviews of earlier sheets keep their places and their groups.
   claim @profiles.size >= old @profiles.size and @profiles[..old @profiles.size] == old @profiles
 
   var rows = Sheet.new(text, ["village", "age", "sex"])
@@ -110,17 +110,26 @@ fn match_questions(titles: [Text], headings: [Text]) -> List<Size> {
     }
   }
 
-  keys = headings.map(heading => unicode.name_key(heading))
-  wanted = titles.map(title => unicode.name_key(title))
-  var columns = List<Size>()
-  for at, title in titles {
-    column = keys.find(wanted[at])
+  var columns_by_key = Map<Text, Size>(), columns = List<Size>()
+  for column, heading in headings {
+    invariant every key, at in columns_by_key {
+      at < column and unicode.name_key(headings[at]) == key
+    }
+
+    invariant every done in headings[..column] { columns_by_key.has(unicode.name_key(done)) }
+
+    columns_by_key.put(unicode.name_key(heading), column)
+  }
+
+  for title in titles {
+    column = columns_by_key.get(unicode.name_key(title))
       else fail Problem { message: "there's no column for the first sheet's question “{title}”" }
     columns.push(column)
   }
 
-  for column, heading in headings {
-    if is_question(heading) and not wanted.has(keys[column]) {
+  wanted = Set.of(titles.map(title => unicode.name_key(title)))
+  for heading in headings {
+    if is_question(heading) and not wanted.has(unicode.name_key(heading)) {
       fail Problem { message: "the question “{heading}” isn't in the first sheet" }
     }
   }
