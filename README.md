@@ -22,7 +22,7 @@ Half of that answer's weight is in 3 of its 13 interviews.
 
 The sample is made up. For the view above, press ↓, Enter and ←. The screens need 80 columns and 24 rows.
 
-`--minimum 30` hides percentages for groups with fewer than 30 answers. The default is 20. `--refusal 99` adds a reply that means a refusal, and can be repeated. It applies to ages too, so `--refusal 88` hides the age of an 88-year-old. `--cap 5` is described under [Taming the weights](#taming-the-weights).
+`--minimum 30` hides percentages for groups with fewer than 30 answers. The default is 20. `--refusal 99` adds a reply that means a refusal, and can be repeated. It applies to ages too, so `--refusal 88` hides the age of an 88-year-old. `--also FILE` adds another sheet of interviews, as described under [Several sheets](#several-sheets). `--cap 5` is described under [Taming the weights](#taming-the-weights).
 
 | Key | What it does |
 |-|-|
@@ -41,7 +41,7 @@ The sample is made up. For the view above, press ↓, Enter and ←. The screens
 The **Unrepresented** line, on every screen, names the groups that have people but no interviews. If they don't all fit on its one row, it counts them by village, age and sex, as in `Unrepresented: 3 villages, 1 age group (w lists them)`.
 
 ## The files
-Both are CSV in UTF-8, with commas, semicolons, tabs or bars.
+All are CSV in UTF-8, with commas, semicolons, tabs or bars.
 
 The interviews have a row each. Every column but `village`, `age`, `sex` and an optional `id` is a question. An age is a group's name, or a number of years if the groups are named like `18-34` and `60+`. A number above 120 is refused, unless it's a group's exact name or a refusal code, as with `--refusal 999`. `refused`, `recusa` and `recusou` are refusals, and an empty cell is a blank.
 
@@ -60,6 +60,19 @@ The population has a row for each group, including those that nobody reached. Ea
     age,35+,1600
     sex,female,1400
     sex,male,1600
+
+## Several sheets
+If each boat has its own sheet, give the first as usual, and each of the others with `--also`:
+
+    tmp/main a.csv population.csv --also b.csv --also c.csv
+
+Their interviews join those of the first, in the order given, and are all weighted together as one survey. The screens don't say which sheet an interview came from.
+
+- Each sheet has its own headings, separator and order of columns, and may have no interviews. `--refusal` applies to them all.
+- Questions are matched by heading, whatever its case and surrounding spaces, and keep the first sheet's order and wording. A sheet that lacks one of them, or adds another, is refused.
+- Answers match across sheets as they do within one. The commonest overall comes first. The one that was read first wins a tie, and gives the spelling.
+- **An id can't come twice in a village, even in two sheets.** So if two boats visit one village, they need different ids, such as `A1` and `B1`. Without ids, a sheet that's given twice is counted twice.
+- A problem is reported with its sheet's name and that sheet's own line number. If no sheet has interviews, or none gives some variable, the first is named.
 
 ## Taming the weights
 When a few interviews carry a result, there are two remedies, which work alone or together. Both are fixed at the start. **Both trade bias for steadiness:** the result depends less on a few interviews, but the groups no longer get their true shares. The worth only shows the gain.
@@ -93,7 +106,12 @@ Proved, of the numbers that the screens are given:
 - The adjustment that's named has the most points either way, even below the minimum, and a tie, to a ten-thousandth of a point, goes to the first of village, age, sex and the cap. None is named exactly when all are under 0.05 points, or nobody answered.
 - A village, an age group or a sex is listed as unrepresented exactly when it has people and no interviews, in a pool or not.
 
-The proofs start after the files are read, and stop before the screens are drawn. They don't show that the program never crashes.
+Proved, of the steps that join the sheets:
+- A sheet's headings pass as having the same questions exactly when they lack none of the first sheet's and add none. The column that's found for a question has that question's heading.
+- Adding a row gives each question one more reply, which is the blank, the refusal or the answer in the column that it's given, and keeps the earlier ones. Putting the commonest answer first changes nobody's reply.
+- Every interview that was added is in the survey, with one reply to each question.
+
+Those take on trust how text is split into rows and cells, when two names match, and which headings are questions. The other proofs start after the files are read, and stop before the screens are drawn. None shows that the program never crashes.
 
 Checked on every run:
 - That the weights which the percentages use match the population's shares. If they don't, as with just the two interviews above, every screen says so. The warning about settling checks the pools and unpooled groups before the cap, and the row about the remedies checks each single group after it. Both checks are proved: they pass exactly when each one that has interviews is within a millionth of its share, as worked out in floating point, and otherwise they name one that isn't. A share is taken among the groups that have interviews, and leaves out interviews that gave no group, however much weight those have.
@@ -105,10 +123,11 @@ Only tested:
 - The figures on the weights screen, and how many people the survey speaks for, in the same ways.
 - The counting of the interviews that carry half of an answer, and that an adjustment that's the same for everyone who answered moves nothing and isn't named. These are tested in every subgroup of those surveys, whether or not their weights settle.
 - That the adjustments' points add up to the gap between raw and weighted.
-- That no two rows with the same id and village are both counted. This is tested on pairs of the ways to write each, and on generated files.
+- That those steps together read every interview of every sheet, with each reply under its own question, and the order and spelling of the answers. This is tested on generated sheets with their own separators and columns, against a plain model, and by cutting up the sample and comparing the screens.
+- That no two rows with the same id and village are both counted. This is tested on pairs of the ways to write each, in one sheet and in two, and on generated files.
 - Reading the files, their pools and the cap, and marking an empty combination such as a village's women as unrepresented.
 - That the screens ask for the right group, answer and minimum, and draw what they're given. In every subgroup of one survey, and under random keys, each row is checked against its interviews, with rows on both sides of the minimum.
 - That the "Unrepresented" line names or counts every unrepresented group, at 80 columns or more.
 - That a visit to the weights screen leaves the view as it was, with its selection and scrolling.
 - That a long question doesn't push its results or the table of groups off the screen, even with both remedies and every warning, and that a name is cut before a figure is.
-- The built program, on 200,000 interviews, with and without the remedies.
+- The built program, on 200,000 interviews, with and without the remedies, and as three sheets.
