@@ -94,27 +94,29 @@ With either remedy, every screen has a row that counts the pools and the capped 
 The compiler enforces that no key changes a weight: the screens can only read the survey.
 
 Proved, of the numbers that the screens are given:
-- A group gets percentages, and the sizes of the adjustments, exactly when at least the minimum number of its interviews answered. It's thin exactly when it has that many and its worth, to a tenth, is less.
+- A group gets percentages, and the adjustments' points, exactly when at least the minimum number of its interviews answered. It's thin exactly when it has that many and its worth, to a tenth, is less.
 - The group that you narrow to has exactly the interviews that meet your conditions. Each is counted once, as an answer, a refusal or a blank.
 - The table of groups has a row for every group, and one for those who gave none if there are any. Each row has exactly the interviews that narrowing to it would leave, and none is lost or is in two rows.
 - Before any cap, an interview's weight is its village's factor times its age's times its sex's, times one number for the whole survey. The groups of a pool have the same factor.
-- With a cap, no interview weighs more than the cap times the average. Each is either held at the cap, or has its uncapped weight times one number for the whole survey. With no cap, the weights are just the raked ones.
+- With a cap, no interview weighs more than the cap times the average uncapped weight. Each is either held at the cap, or has its uncapped weight times one number for the whole survey. With no cap, the weights are just the raked ones.
 - Raking only gives up after 1,000 rounds, or once a factor is above 10¹² or below 10⁻¹².
-- Raw and weighted percentages are the correctly rounded shares of the answers alone, with the weights that the whole survey was given, or for the figures without the cap, those that it had before. To be added up, a group's weights are all multiplied by one number, and each is rounded up to a whole unit.
+- Raw and weighted percentages are correctly rounded shares of the answers alone. Every group uses the whole survey's weights, and the figures "without the cap" use the uncapped ones. So that sums are exact, a group's weights are first scaled alike and rounded up to whole units.
 - A group's worth is Kish's figure for those same units, to the nearest tenth. It's never more than the number who answered.
 - The points of village, age and sex are the change that each makes to the answer's share, averaged over the six orders, whatever the cap. The cap's are the capped share minus the uncapped one. The shares are worked out in floating point, from the same factors that make up the weights.
-- The adjustment that's named has the most points either way, even below the minimum, and a tie, to a ten-thousandth of a point, goes to the first of village, age, sex and the cap. None is named exactly when all are under 0.05 points, or nobody answered.
+- The adjustment that's named has the most points, up or down, even below the minimum. A tie, to a ten-thousandth of a point, goes to the first of village, age, sex and the cap. One is named exactly when somebody answered and some adjustment has at least 0.05 points.
 - A village, an age group or a sex is listed as unrepresented exactly when it has people and no interviews, in a pool or not.
 
-Proved, of the steps that join the sheets:
-- A sheet's headings pass as having the same questions exactly when they lack none of the first sheet's and add none. The column that's found for a question has that question's heading.
-- Adding a row gives each question one more reply, which is the blank, the refusal or the answer in the column that it's given, and keeps the earlier ones. Putting the commonest answer first changes nobody's reply.
-- Every interview that was added is in the survey, with one reply to each question.
+When the survey opens, it has every interview of every sheet, with each reply under its own question. **That rule as a whole is only tested.** These parts of it are proved:
+- The check of a sheet's headings passes exactly when it has the first sheet's questions and no others. The column that's found for a question has that question's heading.
+- Storing a row gives each question one more reply, and keeps the earlier ones. The reply is the blank, refusal or answer in the column chosen for that question.
+- Putting the commonest answer first changes nobody's reply.
+- The survey has as many interviews as were stored, and each has one reply to each question.
 
-Those take on trust how text is split into rows and cells, when two names match, and which headings are questions. The other proofs start after the files are read, and stop before the screens are drawn. None shows that the program never crashes.
+No proof shows that every row of every sheet gets stored, or that the steps are put together rightly. The proofs also take on trust how text is split into rows and cells, when two names match, which headings are questions, which words are refusals, and how the totals and each interview's village, age and sex are read. They stop before the screens are drawn, and none shows that the program never crashes.
 
 Checked on every run:
-- That the weights which the percentages use match the population's shares. If they don't, as with just the two interviews above, every screen says so. The warning about settling checks the pools and unpooled groups before the cap, and the row about the remedies checks each single group after it. Both checks are proved: they pass exactly when each one that has interviews is within a millionth of its share, as worked out in floating point, and otherwise they name one that isn't. A share is taken among the groups that have interviews, and leaves out interviews that gave no group, however much weight those have.
+- That the weights match the population's shares. If they don't, every screen says so. The warning about settling checks the pools and unpooled groups before the cap, and the row about the remedies checks each single group after it. Both checks are proved to pass exactly when each one that has interviews is within a millionth of its share, in floating point, and otherwise to name one that isn't.
+  **The checks leave out unrepresented groups, and interviews that gave no group.** So an interview with no sex given can carry most of the weight, leaving both sexes far below their totals, and both checks still pass. The weights screen shows it.
 - That the answers of each group that's shown add up to at least a trillion units, however little weight it has, so the rounding is far finer than the figures.
 
 Only tested:
@@ -123,7 +125,7 @@ Only tested:
 - The figures on the weights screen, and how many people the survey speaks for, in the same ways.
 - The counting of the interviews that carry half of an answer, and that an adjustment that's the same for everyone who answered moves nothing and isn't named. These are tested in every subgroup of those surveys, whether or not their weights settle.
 - That the adjustments' points add up to the gap between raw and weighted.
-- That those steps together read every interview of every sheet, with each reply under its own question, and the order and spelling of the answers. This is tested on generated sheets with their own separators and columns, against a plain model, and by cutting up the sample and comparing the screens.
+- That every interview of every sheet is read, with each reply under its own question, and that the answers have the right order and spelling. This is tested on generated sheets with their own separators and columns, against a plain model, and by cutting up the sample and comparing the screens.
 - That no two rows with the same id and village are both counted. This is tested on pairs of the ways to write each, in one sheet and in two, and on generated files.
 - Reading the files, their pools and the cap, and marking an empty combination such as a village's women as unrepresented.
 - That the screens ask for the right group, answer and minimum, and draw what they're given. In every subgroup of one survey, and under random keys, each row is checked against its interviews, with rows on both sides of the minimum.
