@@ -21,3 +21,25 @@ The program keeps to README.md and NOTES.md in each of these, but they could mis
 6. **A refusal code applies to every column.** `--refusal 88` also takes the age from an 88-year-old, and makes a refusal of a true answer of 88.
 7. **Counts are shown below the minimum.** In the sample, narrowing to Alto Jauari shows how its 4 people answered, and narrowing further shows one person's replies. Is that acceptable wherever the screen may be seen?
 8. **A line break inside a cell is drawn as `?`,** as in `Yes?but rarely`, except in an open question's wording. It also has to be the same kind of break to match. If one sheet has LF there and another CRLF, the answer is listed twice, and for a heading the later sheet is refused. Should a line break count as a space?
+
+## 2027-01-09, a second look
+**I found no bug.** One sentence of NOTES.md says too much, as point 10 shows.
+
+### What I tried
+All of it was on the built program, and I left the arithmetic to the first review's model.
+- 16,000 random keys, clicks, turns of the wheel and changes of window size, on a survey in which every table scrolls, with and without a cap. An open question's counts always matched the file, its lines agreed on the chosen answer, and no figure was cut. In the half with no mouse, the selected rows were always in view.
+- Ctrl-Z with a resize before `fg`, a closed terminal, SIGHUP, SIGINT, SIGQUIT, `NO_COLOR`, a paste, Esc twice at once, and a sheet that was emptied while open.
+- Twenty odd command lines, such as `--refusal -99`, `--cap 5.` and the largest minimum.
+- Files as other programs save them (`sep=;`, a title row, an index column, CR alone, ages such as `52.0`), files cut short, and a line number after a cell of several lines.
+- What the figures mean when the totals can't be met, and when a boat leaves out a variable.
+- 200,000 interviews with 500 pools, a cap and 100 age groups. It loaded in under 3 s, and a key took 0.14 s.
+
+### For the owner to decide
+These go on from the eight above. The worst is first.
+
+9. **Two stray quotes in one column swallow the rows between them, with no warning.** Save the sample with tabs and no quoting, and put a ditto mark (`"`) as the health post reply of ids 10 and 140. It opens with 166 interviews, not 296, and one garbled answer. By CSV's rules those lines are one cell, and a spreadsheet that quotes its cells wouldn't write this. Should a cell that holds what look like whole rows be refused?
+10. **When the weights don't settle, the points mostly show two factors running off against each other.** Take 50 women from Porto who say Yes and 50 men from Lago who say No, with 500 people in each village, and 900 women to 100 men. The interviews already match the villages, yet the line is "Sex moved “Yes” most: +70.0 points (village -30.0, age 0.0)". With Porto 900, Lago 100 and 500 of each sex, raw and weighted are both 50.0%, and village is said to have moved it +50.0. The warning about settling is shown, and rule 8 asks for these figures. But NOTES.md also says that if two variables divide the interviews in just the same way, "the first gets the whole effect", and here that held only when the totals agreed. Should points be shown at all for such weights? If so, that sentence needs "when the weights settle".
+11. **A slip of spacing splits an answer.** In the sample, type Igarapé Preto's five replies of "More than a day" with two spaces before "day". The answer falls from 28.1% to 14.5%, and its twin gets 13.6%. One boat's habit would do this, and a twin that's sixth or later in the list is out of sight. Should runs of spaces match?
+12. **A village's own answers can all be out of sight.** The table of answers has five rows however tall the window is, in the whole survey's order. Add a question to the sample that each village answers with its own name, and narrow to Alto Jauari. It says "4 answered" above five counts of 0, with only a scroll bar to show that there's more. Should the table grow with the window, or count the answers that it hides?
+13. **"Nobody in this group was interviewed" can be untrue.** Blank the sex of Santa Luzia's 21 interviews, as a boat might. Its women and its men are then both "unrepresented", as NOTES.md says, and narrowing to its women gives that sentence. Should it mention those who gave no sex?
+14. **Two slips in a file pass without a word.** A column of the totals that's headed `pools` is ignored, so nothing is pooled. A sheet that's cut off in its last cell opens, with what's left of that reply. Should an unknown column in the totals be refused?
