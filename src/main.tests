@@ -318,3 +318,17 @@ test "an interview that's in two sheets is refused, even if they're one file" {
   expect Log.lines
     == ["survey: {again}, line 2: id “1” repeats line 2 of a.csv, with the same village"]
 }
+
+test "rows that were made ready and never used change no screen" {
+  jauari = List.filled_by(16, at => "{298 + at},Alto Jauari,,,,,,,\n").join("")
+  unused = "297,Foz do Tapiri,,,,,,,\n{jauari}1,Porto Novo,,,,,,,\n,Tapera,,,,,,,\n"
+  expect_screens_of_sample([sample_rows.utf8_lossy() + unused], [])
+  expect shows("296 interviews for at most 7,780 of 8,200 people") and shows("Worth 68.4 ")
+  expect shows("Unrepresented: village Foz do Tapiri") and shows("› More than a day 13 4.4% 28.1%")
+}
+
+test "a row with a village and one refusal is an interview" {
+  rows = sample_rows.utf8_lossy() + "297,Foz do Tapiri,,,refused,,,,"
+  expect run_on(sample_totals.utf8_lossy(), rows) == 0
+  expect shows("297 interviews for 8,200 people") and not shows("Unrepresented")
+}
