@@ -160,7 +160,7 @@ fn check_rows(rows: [Row]) {
     if row.follows_blank_line { text.add("\n") }
     line = text.count("\n") + 1
     text.add("{row.text()}\n")
-    if row.village is :blank and row.others is :nothing { continue }
+    if row.others is :nothing { continue }
 
     if first_repeat is none
         and counted.first_where(earlier => row.is_same_interview(earlier.0)) is some(earlier) {
@@ -192,17 +192,17 @@ test "each interview is counted once, or the first row that repeats is named" (r
   check_rows(rows)
 }
 
-test "a row is an interview just when a cell other than its id has anything in it" {
+test "a row is an interview just when it has anything besides an id and a village" {
   var headings: List<Text> = ["village", "age", "sex", "Water?", "Fish?"]
   var first: List<Text> = ["Porto", "40", "male", "Yes", "No"]
   var second: List<Text> = [
-    each("", "Lago"),
+    each("", "Lago", "refused"),
     each("", "nr"),
-    each("", " "),
+    each("", " ", "male"),
     each("", "\u{a0}", "No"),
     each("", "refused"),
   ]
-  has_anything = second.any(cell => cell is not "" | " " | "\u{a0}")
+  has_anything = second[1..].any(cell => cell is not "" | " " | "\u{a0}")
   column = each(0..=5)
   headings.insert(column, " Id")
   first.insert(column, "1")
@@ -215,6 +215,17 @@ test "a row is an interview just when a cell other than its id has anything in i
   } else {
     expect read == read_text(text)
   }
+}
+
+fn quoted(cell: Str) -> Text { "\"{cell.replace("\"", "\"\"")}\"" }
+
+test "an unused row changes nothing, whatever its id and its village say" (
+  id: Text,
+  village: Text,
+) {
+  used = "1,Porto,40,male,Yes\n"
+  unused = "{quoted(id)},{quoted(village)},,,\n"
+  expect read_text("id,{heading}{unused}{used}{unused}") == read_text("id,{heading}{used}")
 }
 
 // Returns the group that an age is put in, or the reason why it's refused.
@@ -303,9 +314,11 @@ test "a later sheet can't supply the questions that the first has none of" {
 }
 
 test "each variable need only be given in one of the sheets" {
-  read = read_all([heading, heading + "Porto,,,", heading + ",40,,", heading + ",,male,", heading])
+  read =
+    read_all([heading, heading + "Porto,,,No", heading + ",40,,", heading + ",,male,", heading])
   expect read.profiles.size == 3
-  expect refusal_of_all([heading + "Porto,,,", heading + ",40,,"]).1 == "no interview gives its sex"
+  expect refusal_of_all([heading + "Porto,,,No", heading + ",40,,"]).1
+    == "no interview gives its sex"
 }
 
 // The repeat is tried on the same line as the earlier row too, which mustn't pass for that row.

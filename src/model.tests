@@ -48,13 +48,14 @@ fn totals_file(design: Design) -> Text {
   text
 }
 
-// Someone who gave nothing is written as refusing their sex, since an unused row is skipped.
+// Someone who gave no more than a village is written as refusing their sex, since an unused row is
+// skipped.
 fn interviews_file(people: [Person]) -> Text {
   var text = "id,village,age,sex,Q\n"
   for id, one in people {
     reply = if one.said is :blank { "" } else { one.said.name }
     var groups = one.groups.map(given => if given is some(group) { "g{group}" } else { "" })
-    if reply.is_empty() and groups.all(group => group.is_empty()) { groups[2] = "refused" }
+    if reply.is_empty() and groups[1..].all(group => group.is_empty()) { groups[2] = "refused" }
     text.add("{id},{groups.join(",")},{reply}\n")
   }
 

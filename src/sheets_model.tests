@@ -40,9 +40,22 @@ table Separator | text: Str {
 type Interview { village: Village, age: Age, is_male: Bool, cells: [Cell; 3] }
 type Load = List<Interview> where it.size <= 6
 
+// A row that was made ready and never used. Its number may be an interview's too.
+type Unused { place: u8, number: Number?, village: Destination }
+type Number = Int where 0 <= it <= 6
+type Spares = List<Unused> where it.size <= 3
+
+table Destination | text: Str {
+  blank           | ""
+  known           | "Porto Novo"
+  unknown         | "Tapera"
+  refused         | "99"
+}
+
 // The columns are shuffled by sorting them by `column_ranks`.
 type Boat {
   interviews: Load,
+  unused_rows: Spares,
   separator: Separator,
   column_ranks: [u8; 7],
   has_ids: Bool,
@@ -58,10 +71,10 @@ fn Boat.line(self, cells: [Str; 7]) -> Text {
 
 fn Boat.sheet(self, number: Size) -> Text {
   headings = @line(["village", "age", "sex", titles[0], titles[1], titles[2], "id"])
-  var text = if @has_capitals { headings.upper_ascii() } else { headings }
+  var rows = List<Text>()
   for at, one in @interviews {
     id = "{number}-{at}"
-    text.add(@line([
+    rows.push(@line([
       one.village.text,
       one.age.text,
       if one.is_male { "male" } else { "female" },
@@ -72,7 +85,20 @@ fn Boat.sheet(self, number: Size) -> Text {
     ]))
   }
 
-  text
+  for unused in @unused_rows {
+    id = unused.number.map(at => "{number}-{at}") else ""
+    rows.insert(unused.place % (rows.size + 1), @line([
+      unused.village.text,
+      "",
+      "",
+      "",
+      "",
+      "",
+      id,
+    ]))
+  }
+
+  (if @has_capitals { headings.upper_ascii() } else { headings }) + rows.join("")
 }
 
 fn expected_question(title: Str, cells: [Cell]) -> Question {
