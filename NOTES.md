@@ -18,6 +18,7 @@
 12. No interview weighs more than the cap allows, the total weight is unchanged, and those under the cap keep their ratios to each other.
 13. With no pool and no cap, every figure is that of plain raking.
 14. When the survey opens, it has every interview of every sheet, with each reply under its own question.
+15. A row with nothing but an id and a village changes nothing on any screen.
 
 ## Other rules
 - The minimum counts only the interviews that answered the open question, and not refusals or blanks.
@@ -35,7 +36,7 @@
 - Sheets are read in the order given, and the first problem is reported, with its sheet's name and that sheet's own line. That there are no interviews, or that none gives some variable, is judged on all the sheets together, and names the first.
 - A later sheet is refused unless it has the same questions as the first, even if either has no interviews. The message names the first question that it lacks, or else the first that it adds. The `id` column isn't a question, so only some sheets need have it.
 - The first row that repeats an id in its village is reported as a repeat, whatever its other cells say, with its id and the earlier row's line, and that row's sheet if it's another. An id that looks like a refusal code is still an id.
-- A row with nothing but an id is never a repeat. Like any row, it needs a cell for each column. One with anything else in it, even a refusal, is an interview.
+- A row with nothing but an id, a village or both is never a repeat, and its village needn't be in the totals. Like any row, it needs a cell for each column. One with anything in another cell, even a refusal, is an interview.
 - A refusal code applies to ages too. A number above 120 is never an age in years, even if a group's range includes it. Its message gives the line and the age, and suggests `--refusal`.
 - An age in years that fits more than one group is refused, and the message names them all.
 - A population is plain digits, up to ten billion. `1.200` is refused as ambiguous.

@@ -49,7 +49,7 @@ The interviews have a row each. Every column but `village`, `age`, `sex` and an 
     Porto Novo,41,female,Yes
     Santa Luzia,18-34,male,refused
 
-The file is refused if two rows have the same id and the same village, as when a batch is pasted twice. Ids match as names do, so `a7` is `A7`, but `7` isn't `007`. Rows that gave no village count as one village. **Repeats aren't noticed without ids,** or in rows whose id is blank. A row with nothing but an id is skipped, as an empty row is.
+The file is refused if two rows have the same id and the same village, as when a batch is pasted twice. Ids match as names do, so `a7` is `A7`, but `7` isn't `007`. Rows that gave no village count as one village. **Repeats aren't noticed without ids,** or in rows whose id is blank. A row with nothing but an id, a village or both is skipped, whatever they say, as an empty row is.
 
 The population has a row for each group, including those that nobody reached. Each variable's groups have to add up to the same total.
 
@@ -126,6 +126,7 @@ Only tested:
 - The counting of the interviews that carry half of an answer, and that an adjustment that's the same for everyone who answered moves nothing and isn't named. These are tested in every subgroup of those surveys, whether or not their weights settle.
 - That the adjustments' points add up to the gap between raw and weighted.
 - That every interview of every sheet is read, with each reply under its own question, and that the answers have the right order and spelling. This is tested on generated sheets with their own separators and columns, against a plain model, and by cutting up the sample and comparing the screens.
+- That a row with nothing but an id and a village changes nothing. This is tested with any text in those cells, and anywhere in the generated sheets.
 - That no two rows with the same id and village are both counted. This is tested on pairs of the ways to write each, in one sheet and in two, and on generated files.
 - Reading the files, their pools and the cap, and marking an empty combination such as a village's women as unrepresented.
 - That the screens ask for the right group, answer and minimum, and draw what they're given. In every subgroup of one survey, and under random keys, each row is checked against its interviews, with rows on both sides of the minimum.

@@ -52,8 +52,10 @@ pub fn Collector.add(edit self, name: Str, text: Str, population: Population) {
   reply_columns = match_questions(@coders.map(coder => coder.question.title), rows.headings)
   @ids.start_sheet(name)
 
-  // Sheets may be numbered before they're used, so an id alone isn't an interview.
-  while rows.next(ignored_column: id_column) {
+  // Ids and villages may be filled in before a trip, so they alone aren't an interview.
+  var prepared_columns: List<Size> = [columns.village]
+  if id_column is some(column) { prepared_columns.push(column) }
+  while rows.next(ignored_columns: prepared_columns) {
     // A repeat is reported as one, whatever else is wrong with its row.
     village = read_group(rows, columns.village, :village, population, @refusals)
     if id_column is some(column) { @ids.add(rows, column, village) }

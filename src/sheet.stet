@@ -60,12 +60,12 @@ pub fn Sheet.column(self, name: Str) -> Size {
   @find_column(name) else fail Problem { message: "there's no column called “{name}”" }
 }
 
-// Moves to the next row that has anything in it outside `ignored_column`, or returns false at the
+// Moves to the next row that has anything in it outside `ignored_columns`, or returns false at the
 // end.
-pub fn Sheet.next(edit self, ignored_column: Size? = none) -> Bool {
+pub fn Sheet.next(edit self, ignored_columns: [Size] = []) -> Bool {
   while @reader.next() catch e { fail malformed(e) } {
     for column in 0..@headings.size {
-      if column != ignored_column and not @cell(column).is_empty() { return true }
+      if not ignored_columns.has(column) and not @cell(column).is_empty() { return true }
     }
   }
 
