@@ -92,6 +92,28 @@ pub fn upriver_totals() -> Text {
 pub const sample_totals: [u8] = embed "../sample/population.csv"
 pub const sample_rows: [u8] = embed "../sample/interviews.csv"
 
+pub data HealthPostReply { id: Str, village: Str, text: Str }
+
+// The sample's interviews, with each reply about the health post rewritten.
+pub fn sample_rows_with(rewrite: fn(HealthPostReply) -> Text) -> Text {
+  sheet = sample_rows.utf8_lossy()
+  lines = sheet.lines()
+  rows = lines[1..].map(line => {
+    var cells: List<Text> = line.split(',').map(cell => "{cell}")
+    cells[5] = rewrite(HealthPostReply { id: cells[0], village: cells[1], text: cells[5] })
+    cells.join(",") + "\n"
+  })
+
+  "{lines[0]}\n" + rows.join("")
+}
+
+pub const small_totals = """
+  variable,group,population
+  village,Porto Novo,1000
+  age,18+,1000
+  sex,female,1000
+  """
+
 pub const two_villages = """
   variable,group,population
   village,Porto Novo,600

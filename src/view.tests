@@ -1,8 +1,8 @@
 // A Session runs the view with no terminal.
 import ./finding { Minimum }
 import ./samples {
-  numbered_rows, river, river_rows, river_totals, sample_rows, sample_totals, survey_of,
-  two_villages, unsettled, unsettled_totals, upriver_totals, with_pools,
+  numbered_rows, river, river_rows, river_totals, sample_rows, sample_rows_with, sample_totals,
+  small_totals, survey_of, two_villages, unsettled, unsettled_totals, upriver_totals, with_pools,
 }
 
 // Returns the screen's lines after these keys, with each run of spaces cut to one.
@@ -802,4 +802,43 @@ test "with remedies, the fullest screen keeps its results, two groups and every 
   for start in starts { expect screen.any(line => line.starts_with(start)) }
   expect ["Porto", "Lago"].all(group => screen.any(line => line.starts_with(group)))
   expect screen[23].starts_with("↑↓")
+}
+
+test "a question that whole villages skipped says how much of the weight answered" {
+  rows = sample_rows_with(reply => {
+    if reply.village is "Igarapé Preto" | "Alto Jauari" { "" } else { reply.text }
+  })
+
+  survey = survey_of(sample_totals.utf8_lossy(), rows)
+  screen = screen_after(survey, health_post, minimum: 20)
+  expect screen[5] == "296 interviews: 283 answered (69.1% of the weight), 2 refused, 11 blank"
+  expect screen[6] == "Worth 132.1 equally weighted interviews."
+  expect screen[10].starts_with("› More than a day") and screen[10].contains(" 4.4% ")
+  expect screen_after(survey, "{health_post}s\r", minimum: 20)[4..6]
+    == ["female", "199 interviews: 189 answered (60.9% of the weight), 2 refused, 8 blank"]
+  expect screen_after(survey_of(sample_totals.utf8_lossy(), rows, "5"), health_post)[6]
+    == "296 interviews: 283 answered (81.4% of the weight), 2 refused, 11 blank"
+}
+
+test "the weight that answered isn't given below the minimum, or if everyone answered" {
+  mining = "{down.repeat(4)}\r"
+  expect screen_after(sample(""), mining, minimum: 20)[5]
+    == "296 interviews: 225 answered (76.3% of the weight), 69 refused, 2 blank"
+
+  santa_luzia = "{mining}{down.repeat(3)}\r"
+  expect screen_after(sample(""), santa_luzia, minimum: each(16, 20))[4..6]
+    == ["Santa Luzia", "21 interviews: 15 answered, 6 refused, 0 blank"]
+  expect screen_after(sample(""), santa_luzia, minimum: 15)[5]
+    == "21 interviews: 15 answered (77.1% of the weight), 6 refused, 0 blank"
+  expect screen_after(sample(""), "{health_post}{down}\r", minimum: 20)[4..6]
+    == ["São Francisco", "78 interviews: 78 answered, 0 refused, 0 blank"]
+}
+
+test "the line of counts gives up words, and not figures, where it wouldn't fit" {
+  set_time_limit(120s)
+  rows = "Porto Novo,18+,female,Yes\n".repeat(100_000)
+    + "Porto Novo,18+,female,refused\nPorto Novo,18+,female,\n".repeat(50_000)
+  survey = survey_of(small_totals, "village,age,sex,Q\n{rows}")
+  expect screen_after(survey, "\r", minimum: 1)[4]
+    == "200,000 asked: 100,000 answered (50.0% of weight), 50,000 refused, 50,000 blank"
 }
