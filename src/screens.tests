@@ -211,8 +211,7 @@ fn Replies.worth(self) -> F64 {
 
 // Checks the upper half of the screen, which is about the group that the view is narrowed to.
 fn check_answers(lines: [Text], replies: Replies, chosen: Str, minimum: Int) {
-  (refused, blank) = (replies.count("refused"), replies.count(""))
-  expect lines[0].ends_with(": {replies.answered()} answered, {refused} refused, {blank} blank")
+  check_counts(lines[0], replies, minimum)
   expect lines[1].starts_with("Unrepresented") == replies.is_unrepresented
   if not replies.all.is_empty() {
     expect is_tenths(lines[1].words().list()[1], replies.worth())
@@ -243,6 +242,22 @@ fn check_answers(lines: [Text], replies: Replies, chosen: Str, minimum: Int) {
     }
     else => expect lines[5] == "No adjustment moved “{chosen}”."
   }
+}
+
+// Percentages come with how much of the group's weight answered, unless everyone did.
+fn check_counts(line: Str, replies: Replies, minimum: Int) {
+  var weighed = ""
+  if minimum <= replies.answered() < replies.all.size {
+    shown = line.split_in(ascii_set("()")).get(1)?.words().first() else "nothing"
+    answered = replies.weight("Yes") + replies.weight("No")
+    expect is_percentage(shown, answered / replies.all.sum(one => one.1))
+    weighed = " ({shown} of the weight)"
+  }
+
+  (refused, blank) = (replies.count("refused"), replies.count(""))
+  expect line.ends_with(
+    ": {replies.answered()} answered{weighed}, {refused} refused, {blank} blank"
+  )
 }
 
 // The words are as in "28.1%, worth 68.4."

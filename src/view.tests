@@ -150,7 +150,7 @@ test "an open question shows raw and weighted results, and what they rest on" {
   expect screen_after(river(), "\r")[3..12] == [
     "Safe water?",
     "Everyone",
-    "24 interviews: 22 answered, 1 refused, 1 blank",
+    "24 interviews: 22 answered (97.5% of the weight), 1 refused, 1 blank",
     "Worth 6.6 equally weighted interviews.",
     "Answer Count Raw Weighted",
     "› Yes 17 77.3% █████████▎ 39.7% ████▊",
@@ -209,7 +209,8 @@ test "the breakdown tells apart too few, unrepresented and empty villages" {
 // survey's weights, it has 9 × 10 + 150 people of 390.
 test "narrowing keeps the survey's weights" {
   screen = screen_after(river(), "\rs\r")
-  expect screen[4..6] == ["female", "12 interviews: 11 answered, 1 refused, 0 blank"]
+  expect screen[4..6]
+    == ["female", "12 interviews: 11 answered (97.5% of the weight), 1 refused, 0 blank"]
   expect screen[8].starts_with("› Yes 10 90.9%") and screen[8].contains("61.5%")
   expect screen.has("“Yes” by village, within female")
 }
@@ -779,7 +780,9 @@ fn most_crowded(is_pooled: Bool, cap: Str, title_lines: Size) -> Survey {
   )
   survey_of(
     if is_pooled { with_pools(totals, [(porto, porto), ("Foz", porto)]) } else { totals },
-    "village,age,sex,\"{title}\"\n" + rows.join("") + "{porto},30,female,A0 {long_name}",
+    "village,age,sex,\"{title}\"\n"
+      + rows.join("")
+      + "{porto},30,female,A0 {long_name}\n{lago},30,male,",
     cap,
   )
 }
@@ -797,7 +800,16 @@ test "with remedies, the fullest screen keeps its results, two groups and every 
   expect screen.any(line => line.starts_with("Without the cap: ")) == not cap.is_empty()
 
   starts = [
-    "Question", "Everyone", "13 interviews:", "Worth", "› A0", "A1", "A2", "A3", "A4", "Half of",
+    "Question",
+    "Everyone",
+    "14 interviews: 13 answered (",
+    "Worth",
+    "› A0",
+    "A1",
+    "A2",
+    "A3",
+    "A4",
+    "Half of",
   ]
   for start in starts { expect screen.any(line => line.starts_with(start)) }
   expect ["Porto", "Lago"].all(group => screen.any(line => line.starts_with(group)))
