@@ -19,6 +19,7 @@
 13. With no pool and no cap, every figure is that of plain raking.
 14. When the survey opens, it has every interview of every sheet, with each reply under its own question.
 15. A row with nothing but an id and a village changes nothing on any screen.
+16. Whenever the group in view has percentages, I can see how much of its weight answered, unless everyone did.
 
 ## Other rules
 - The minimum counts only the interviews that answered the open question, and not refusals or blanks.
@@ -46,6 +47,7 @@
 - Names, headings and answers match whatever their case and surrounding spaces, but accents count. Answers are listed with the commonest in all the sheets first. The one that was read first wins a tie, and gives the spelling.
 - If the screen is too short for a long question, the question's wording is cut off with `…`, so that its results and two rows of the table of groups stay in view.
 - On a row that has a name and figures, the name is cut first, as an answer's is on the line about adjustments. With a pool or a cap that goes for the warning that the weights didn't settle too, which otherwise wraps.
+- The share of the weight that answered is rounded to the nearest tenth, so it can be 100.0% though someone didn't answer. Where its line wouldn't fit on one row, “interviews” becomes “asked” and “the” is dropped, and if that's not enough, it has “ans.”, “wt.” and “ref.”.
 - The weights screen marks pooled groups. Under its table it gives the selected group's whole name, and its pool's.
 - A change to the minimum on the weights screen is kept on returning. Nothing else that's pressed there changes the view that was left.
 - Narrowing to a second village, age or sex replaces the first.

@@ -5,7 +5,7 @@ A full-screen terminal program that weights a survey of river communities by vil
 ```
 How long to the nearest health post?
 Everyone
-296 interviews: 294 answered, 2 refused, 0 blank
+296 interviews: 294 answered (99.7% of the weight), 2 refused, 0 blank
 Worth 68.4 equally weighted interviews.
   Answer                      Count      Raw              Weighted
   Under an hour                 201    68.4% ████████▏       36.3% ████▎
@@ -37,6 +37,8 @@ The sample is made up. For the view above, press ↓, Enter and ←. The screens
 | q | Quits |
 
 **Worth** is Kish's effective sample size: the number of equally weighted interviews that would be as precise, going by the weights alone. It doesn't allow for neighbors answering alike. A result is **thin** if it has the minimum number of answers but is worth fewer.
+
+If a group has percentages and someone in it refused or left a blank, the line of counts says how much **of the weight** answered, after any cap. The percentages speak only for that part, so look at it before trusting the worth: a question that whole villages skipped can be worth more.
 
 The **Unrepresented** line, on every screen, names the groups that have people but no interviews. If they don't all fit on its one row, it counts them by village, age and sex, as in `Unrepresented: 3 villages, 1 age group (w lists them)`.
 
@@ -101,6 +103,7 @@ Proved, of the numbers that the screens are given:
 - With a cap, no interview weighs more than the cap times the average uncapped weight. Each is either held at the cap, or has its uncapped weight times one number for the whole survey. With no cap, the weights are just the raked ones.
 - Raking only gives up after 1,000 rounds, or once a factor is above 10¹² or below 10⁻¹².
 - Raw and weighted percentages are correctly rounded shares of the answers alone. Every group uses the whole survey's weights, and the figures "without the cap" use the uncapped ones. So that sums are exact, a group's weights are first scaled alike and rounded up to whole units.
+- The share of the weight that answered is given exactly when the group has percentages and someone refused or left a blank. It's the correctly rounded share of the answers in the whole group's final weights, in whole units too.
 - A group's worth is Kish's figure for those same units, to the nearest tenth. It's never more than the number who answered.
 - The points of village, age and sex are the change that each makes to the answer's share, averaged over the six orders, whatever the cap. The cap's are the capped share minus the uncapped one. The shares are worked out in floating point, from the same factors that make up the weights.
 - The adjustment that's named has the most points, up or down, even below the minimum. A tie, to a ten-thousandth of a point, goes to the first of village, age, sex and the cap. One is named exactly when somebody answered and some adjustment has at least 0.05 points.
@@ -132,5 +135,5 @@ Only tested:
 - That the screens ask for the right group, answer and minimum, and draw what they're given. In every subgroup of one survey, and under random keys, each row is checked against its interviews, with rows on both sides of the minimum.
 - That the "Unrepresented" line names or counts every unrepresented group, at 80 columns or more.
 - That a visit to the weights screen leaves the view as it was, with its selection and scrolling.
-- That a long question doesn't push its results or the table of groups off the screen, even with both remedies and every warning, and that a name is cut before a figure is.
+- That a long question doesn't push its results or the table of groups off the screen, even with both remedies and every warning, and that a name is cut, or the line of counts is shortened, before a figure is cut.
 - The built program, on 200,000 interviews, with and without the remedies, and as three sheets.

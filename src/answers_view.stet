@@ -1,6 +1,7 @@
 // One group's answers to the open question, raw and weighted, and what they rest on.
 import unicode
 import extra/term_ui as ui
+import extra/tui
 import ./app { App }
 import ./finding { Counts, Finding, Minimum, Movement }
 import ./interviews { Question }
@@ -23,13 +24,10 @@ const columns = [
   ui.TableColumn { title: "", width: :fixed(bar_width) },
 ]
 
-pub fn show(question: Question, finding: Finding, kind: Kind, edit app: App) {
+pub fn show(question: Question, finding: Finding, kind: Kind, width: Size, edit app: App) {
   counts = finding.counts
   footing = counts.footing(app.minimum)
-  ui.label(
-    "{interview_count(counts.interviews())}: {counts.answered.with_commas()} answered, "
-      + "{counts.refused.with_commas()} refused, {counts.blank.with_commas()} blank"
-  )
+  ui.label(counts_line(counts, finding.answered_share(app.minimum), width))
   ui.text(
     worth_line(counts, kind, app.minimum),
     style: if footing is :enough { wording.strong } else { caution },
@@ -50,6 +48,24 @@ pub fn show_uncapped(uncapped: Finding, app: App) {
   shown = uncapped.percentages(app.answer, app.minimum)
   share = if shown is some(both) { "{percent(both.weighted)}, " } else { "" }
   ui.label("Without the cap: {share}worth {tenths(uncapped.counts.worth)}.")
+}
+
+// The line has only one row, so its words are shortened until its figures fit.
+fn counts_line(counts: Counts, answered_share: Int?, width: Size) -> Text {
+  everyone = interview_count(counts.interviews())
+  answered = counts.answered.with_commas()
+  refused = counts.refused.with_commas()
+  blank = counts.blank.with_commas()
+  share = answered_share.map(part => percent(part))
+    else return "{everyone}: {answered} answered, {refused} refused, {blank} blank"
+
+  asked = "{counts.interviews().with_commas()} asked"
+  wordings: List<Text> = [
+    "{everyone}: {answered} answered ({share} of the weight), {refused} refused, {blank} blank",
+    "{asked}: {answered} answered ({share} of weight), {refused} refused, {blank} blank",
+  ]
+  wordings.first_where(line => tui.display_width(line) <= width)
+    else "{asked}: {answered} ans. ({share} wt.), {refused} ref., {blank} blank"
 }
 
 fn worth_line(counts: Counts, kind: Kind, minimum: Minimum) -> Text {

@@ -38,6 +38,8 @@ type Response { answer: Size, weight: Weight, units: Units, factors: ByVariable<
 pub type Finding {
   pub readonly counts: Counts,
   responses: List<Response>,
+  // The weights of those who refused or left a blank.
+  unanswered: List<Weight>,
   scale: Scale,
   total_units: Int,
   is_capped: Bool,
@@ -47,6 +49,7 @@ pub type Finding {
   claim every one in @responses { one.units == @scale.units(one.weight) }
   claim @total_units == @responses.sum(one => one.units)
   claim @counts.answered == @responses.size
+  claim @counts.refused + @counts.blank == @unanswered.size
   claim @counts.worth <= 10 * @counts.answered
   // The worth is Kish's figure for this group's own answers.
   claim is_kish(
@@ -76,6 +79,12 @@ pub fn Finding.new(
       none
     }
   })
+
+  // So do the refusals and the blanks, into the share of the weight that didn't answer.
+  claim result.unanswered
+    == members
+      .filter(at => question.replies[at] is not :answer(_))
+      .map(at => if uses_cap { survey.weights[at] } else { survey.raking.weights[at] })
 
   // The points are measured with the factors that make up those weights.
   claim every one in result.responses {
@@ -127,6 +136,7 @@ pub fn Finding.new(
   Finding {
     counts,
     responses,
+    unanswered: members.filter(at => question.replies[at] is not :answer(_)).map(at => weights[at]),
     scale,
     total_units: answered.weight,
     is_capped: uses_cap and survey.capping is not none,
@@ -161,6 +171,30 @@ pub fn Finding.percentages(self, answer: Size, minimum: Minimum) -> Percentages?
     raw: nearest(1000 * i128(@count(answer)), @counts.answered),
     weighted: nearest(1000 * i128(part), @total_units),
   }
+}
+
+// How much of the group's weight answered, in tenths of a percent. It's none below the minimum, and
+// if everyone answered.
+pub fn Finding.answered_share(self, minimum: Minimum) -> Int? {
+  claim (result is none) == (@responses.size < minimum or @counts.interviews() == @counts.answered)
+  claim if result is some(shown) {
+    scale = @group_scale()
+    part = @responses.sum(one => scale.rounded_up(one.weight))
+    is_rounded_share(shown, part, part + @unanswered.sum(weight => scale.rounded_up(weight)))
+  }
+
+  if @counts.answered < minimum or @unanswered.is_empty() { return none }
+  scale = @group_scale()
+  part = @responses.sum(one => scale.units(one.weight))
+  rest = @unanswered.sum(weight => scale.units(weight))
+  prove part == @responses.sum(one => scale.rounded_up(one.weight))
+  prove rest == @unanswered.sum(weight => scale.rounded_up(weight))
+  nearest(1000 * i128(part), part + rest)
+}
+
+// The answers may have almost none of the group's weight, so their scale doesn't suit all of it.
+fn Finding.group_scale(self) -> Scale {
+  Scale.new(@responses.sum(one => one.weight) + @unanswered.sum())
 }
 
 // `points` is none below the minimum, since the shifts would give a percentage away.

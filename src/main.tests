@@ -253,7 +253,8 @@ test "two boats' replies come together under the first's questions" {
   expect not Stdout.out.contains("Unrepresented")
 
   expect run_on_boats([porto_sheet, lago_sheet], ["\r", "n"]) == 0
-  expect shows("Phone?") and shows("5 interviews: 3 answered, 2 refused, 0 blank")
+  expect shows("Phone?")
+  expect shows("5 interviews: 3 answered (60.0% of the weight), 2 refused, 0 blank")
   expect shows("› No 2 66.7% 66.7%")
 }
 

@@ -387,6 +387,12 @@ fn check_subgroup(survey: Survey, subgroup: Subgroup, members: [Member], uses_ca
   expect is_rounded(shown.weighted, 1000.0 * weights.sum() / sum)
   expect is_rounded(finding.counts.worth, 10.0 * sum * sum / squares)
 
+  answered_share = finding.answered_share(1)
+  expect (answered_share is none) == (answered.size == members.size)
+  if answered_share is some(share) {
+    expect is_rounded(share, 1000.0 * sum / add_up(members.size, i => members[i].weight))
+  }
+
   // The textbook formula for a Shapley value among three.
   movement = finding.movement(yes, 1)
   points = movement.points else panic("the group has percentages")

@@ -12,8 +12,11 @@ import ./wording { strong, subgroup_name }
 const min_breakdown_rows = 5
 
 pub fn show(survey: Survey, edit app: App) {
-  ui.with_size((_, rows) => {
-    ui.column(height: :at_most(max(rows - min_breakdown_rows, 0)), () => results(survey, edit app))
+  ui.with_size((width, rows) => {
+    ui.column(
+      height: :at_most(max(rows - min_breakdown_rows, 0)),
+      () => results(survey, width, edit app),
+    )
     ui.separator()
     breakdown_view.show(survey, edit app)
   })
@@ -25,7 +28,7 @@ pub fn show(survey: Survey, edit app: App) {
   if ui.is_pressed(:escape) or ui.is_pressed(:backspace) { app.go_back(survey) }
 }
 
-fn results(survey: Survey, edit app: App) {
+fn results(survey: Survey, width: Size, edit app: App) {
   question = survey.questions[app.question]
   ui.text(question.title, style: strong)
   ui.label(subgroup_name(survey, app.subgroup), style: Style { color: :cyan, bold: true })
@@ -34,7 +37,7 @@ fn results(survey: Survey, edit app: App) {
   if kind is :no_population {
     ui.label("The population totals have nobody in this group.")
   } else {
-    answers_view.show(question, Finding.new(survey, question, members), kind, edit app)
+    answers_view.show(question, Finding.new(survey, question, members), kind, width, edit app)
     if survey.capping is not none {
       answers_view.show_uncapped(Finding.new(survey, question, members, uses_cap: false), app)
     }

@@ -431,7 +431,7 @@ test "the sample survey has the view that's in README.md" {
   expect screen_after(survey, "{down}\r{left}", minimum: 20)[3..13] == [
     "How long to the nearest health post?",
     "Everyone",
-    "296 interviews: 294 answered, 2 refused, 0 blank",
+    "296 interviews: 294 answered (99.7% of the weight), 2 refused, 0 blank",
     "Worth 68.4 equally weighted interviews.",
     "Answer Count Raw Weighted",
     "Under an hour 201 68.4% ████████▏ 36.3% ████▎",
@@ -853,4 +853,6 @@ test "the line of counts gives up words, and not figures, where it wouldn't fit"
   survey = survey_of(small_totals, "village,age,sex,Q\n{rows}")
   expect screen_after(survey, "\r", minimum: 1)[4]
     == "200,000 asked: 100,000 answered (50.0% of weight), 50,000 refused, 50,000 blank"
+  expect screen_after(survey, "\r", minimum: 1, columns: 88)[4]
+    == "200,000 interviews: 100,000 answered (50.0% of the weight), 50,000 refused, 50,000 blank"
 }

@@ -25,7 +25,13 @@ pub fn Scale.new(total: F64) -> Scale {
 // This rounds up, so that every interview counts for something.
 pub fn Scale.units(self, weight: Weight) -> Units {
   claim F64(result) == (weight * @units_per_weight).ceil()
+  claim result == @rounded_up(weight)
 
   (weight * @units_per_weight).ceil().to_int(1, max_units)
     else panic("a weight is no more than the total that its scale is for")
+}
+
+// A weight's units, for claims that add them up. Unlike `units`, this can't panic.
+pub spec fn Scale.rounded_up(self, weight: F64) -> Int {
+  (weight * @units_per_weight).ceil().to_int(1, max_units) else 0
 }
