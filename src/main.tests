@@ -4,7 +4,8 @@ import system { FakeDisk, FakeEnv, FakeLog, FakeStdin, FakeStdout }
 import unix { FakeTerminal }
 import extra/tui
 import ./samples {
-  numbered_rows, river_rows, river_totals, sample_rows, sample_totals, two_villages,
+  numbered_rows, river_rows, river_totals, sample_rows, sample_rows_with, sample_totals,
+  small_totals, two_villages,
 }
 
 fn disk_with_files() -> FakeDisk {
@@ -332,4 +333,36 @@ test "a row with a village and one refusal is an interview" {
   rows = sample_rows.utf8_lossy() + "297,Foz do Tapiri,,,refused,,,,"
   expect run_on(sample_totals.utf8_lossy(), rows) == 0
   expect shows("297 interviews for 8,200 people") and not shows("Unrepresented")
+}
+
+test "a doubled space in an answer or a village changes no screen" {
+  rows = sample_rows_with(reply => {
+    if reply.village == "Igarapé Preto" {
+      reply.text.replace("than a day", "than a  day")
+    } else {
+      reply.text
+    }
+  })
+
+  expect rows.count("a  day") == 5
+  village = each("Porto Novo", "Porto  Novo")
+  expect_screens_of_sample([rows.replace("\n1,Porto Novo,", "\n1,{village},")], [])
+}
+
+// A sheet for the small totals, with one question.
+fn small_sheet(title: Str, replies: [Str]) -> Text {
+  "village,age,sex,\"{title}\"\n"
+    + replies.map(reply => "Porto Novo,18+,female,\"{reply}\"\n").join("")
+}
+
+test "any kind of line break is a space, except in an open question's wording" {
+  first = small_sheet("Do you\nfish?", ["Yes\nbut rarely"])
+  second =
+    small_sheet("Do you\r\nfish?", ["Yes\r\nbut rarely", "Yes\u{a0}but rarely", "Yesbut rarely"])
+  expect run_on_sheets(small_totals, [first, second], ["--minimum", "1"]) == 0
+  expect shows("Do you fish? 4 0 4.0")
+
+  expect run_on_sheets(small_totals, [first, second], ["--minimum", "1"], ["\r"]) == 0
+  expect last_screen()[2..5] == ["Do you", "fish?", "Everyone"]
+  expect shows("› Yes but rarely 3 75.0%") and shows("Yesbut rarely 1 25.0%")
 }
