@@ -457,7 +457,7 @@ table Piece  | text: Str  | drawn: Str | columns: Int {
   accent     | "ã"        | "ã"        | 1
   combining  | "a\u{303}" | "a\u{303}" | 1
   wide       | "河"       | "河"       | 2
-  line_break | "a\na"     | "a?a"      | 3
+  line_break | "a\na"     | "a a"      | 3
 }
 
 type Repeats = Int where 0 <= it <= 40
