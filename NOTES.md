@@ -20,6 +20,7 @@
 14. When the survey opens, it has every interview of every sheet, with each reply under its own question.
 15. A row with nothing but an id and a village changes nothing on any screen.
 16. Whenever the group in view has percentages, I can see how much of its weight answered, unless everyone did.
+17. Doubling a space, or changing the kind of line break, never changes a count or a weight.
 
 ## Other rules
 - The minimum counts only the interviews that answered the open question, and not refusals or blanks.
@@ -44,7 +45,7 @@
 - A group with a population of 0 isn't unrepresented. A combination with no interviews is, unless one of its groups has a population of 0, since the totals can't show that it's empty. One that includes "not given" isn't a group of the population, so it just has "no interviews".
 - Below the minimum, counts, the worth and the name of the adjustment that moved the answer most are still shown. So the minimum doesn't protect anyone's privacy.
 - A near tie names just one adjustment. If two moved an answer equally, to a ten-thousandth of a point, it's the first of village, age, sex and the cap. The weights are only about that precise, so a later one is now and then named beside equal points. If two variables divide the interviews in just the same way, the first gets the whole effect.
-- Names, headings and answers match whatever their case and surrounding spaces, but accents count. Answers are listed with the commonest in all the sheets first. The one that was read first wins a tie, and gives the spelling.
+- Names, headings and answers match whatever their case and spacing, but accents count. Any of Unicode's white space is a space. Answers are listed with the commonest in all the sheets first. The one that was read first wins a tie, and gives the spelling.
 - If the screen is too short for a long question, the question's wording is cut off with `…`, so that its results and two rows of the table of groups stay in view.
 - On a row that has a name and figures, the name is cut first, as an answer's is on the line about adjustments. With a pool or a cap that goes for the warning that the weights didn't settle too, which otherwise wraps.
 - The share of the weight that answered is rounded to the nearest tenth, so it can be 100.0% though someone didn't answer. Where its line wouldn't fit on one row, “interviews” becomes “asked” and “the” is dropped, and if that's not enough, it has “ans.”, “wt.” and “ref.”.

@@ -45,6 +45,8 @@ The **Unrepresented** line, on every screen, names the groups that have people b
 ## The files
 All are CSV in UTF-8, with commas, semicolons, tabs or bars.
 
+Inside an answer, a heading, an id, a refusal code or the name of a group or a pool, a run of spaces, tabs, no-break spaces and line breaks counts as one space. It's shown as one too, except that an open question's wording keeps its line breaks. A missing space makes a different name.
+
 The interviews have a row each. Every column but `village`, `age`, `sex` and an optional `id` is a question. An age is a group's name, or a number of years if the groups are named like `18-34` and `60+`. A number above 120 is refused, unless it's a group's exact name or a refusal code, as with `--refusal 999`. `refused`, `recusa` and `recusou` are refusals, and an empty cell is a blank.
 
     village,age,sex,Is your drinking water treated?
@@ -71,7 +73,7 @@ If each boat has its own sheet, give the first as usual, and each of the others 
 Their interviews join those of the first, in the order given, and are all weighted together as one survey. The screens don't say which sheet an interview came from.
 
 - Each sheet has its own headings, separator and order of columns, and may have no interviews. `--refusal` applies to them all.
-- Questions are matched by heading, whatever its case and surrounding spaces, and keep the first sheet's order and wording. A sheet that lacks one of them, or adds another, is refused.
+- Questions are matched by heading, whatever its case and spacing, and keep the first sheet's order and wording. A sheet that lacks one of them, or adds another, is refused.
 - Answers match across sheets as they do within one. The commonest overall comes first. The one that was read first wins a tie, and gives the spelling.
 - **An id can't come twice in a village, even in two sheets.** So if two boats visit one village, they need different ids, such as `A1` and `B1`. Without ids, a sheet that's given twice is counted twice.
 - A problem is reported with its sheet's name and that sheet's own line number. If no sheet has interviews, or none gives some variable, the first is named.
@@ -130,6 +132,7 @@ Only tested:
 - That the adjustments' points add up to the gap between raw and weighted.
 - That every interview of every sheet is read, with each reply under its own question, and that the answers have the right order and spelling. This is tested on generated sheets with their own separators and columns, against a plain model, and by cutting up the sample and comparing the screens.
 - That a row with nothing but an id and a village changes nothing. This is tested with any text in those cells, and anywhere in the generated sheets.
+- That spacing changes no count or weight. This is tested by comparing the screens of one survey, with generated runs of blanks in every kind of name.
 - That no two rows with the same id and village are both counted. This is tested on pairs of the ways to write each, in one sheet and in two, and on generated files.
 - Reading the files, their pools and the cap, and marking an empty combination such as a village's women as unrepresented.
 - That the screens ask for the right group, answer and minimum, and draw what they're given. In every subgroup of one survey, and under random keys, each row is checked against its interviews, with rows on both sides of the minimum.

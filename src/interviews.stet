@@ -2,6 +2,7 @@
 import unicode
 import ./population { Population, max_age }
 import ./sheet { Problem, Sheet }
+import ./spacing
 import ./variable { ByVariable, Variable, for_each_variable }
 
 // The position of someone's group for each variable, or none where that was refused or left blank.
@@ -10,8 +11,9 @@ pub type Profile = ByVariable<Size?>
 // An answer is a position in its question's `answers`.
 pub type Reply = answer(Size) | refused | blank
 
-// The commonest answer comes first. `replies` has one reply for each interview.
-pub data Question { title: Text, answers: List<Text>, replies: List<Reply> }
+// `wording` is the title with its line breaks. The commonest answer comes first. `replies` has one
+// reply for each interview.
+pub data Question { title: Text, wording: Text, answers: List<Text>, replies: List<Reply> }
 
 pub data Interviews { profiles: List<Profile>, questions: List<Question> }
 
@@ -30,9 +32,8 @@ pub type Collector {
 
 // `other_refusals` are the survey's own codes for a refusal.
 pub fn Collector.new(other_refusals: [Text]) -> Collector {
-  Collector {
-    refusals: Set.of(usual_refusals + other_refusals.map(word => unicode.name_key(word))),
-  }
+  codes = other_refusals.map(code => unicode.name_key(spacing.on_one_line(code)))
+  Collector { refusals: Set.of(usual_refusals + codes) }
 }
 
 // Reads a sheet with a row for each interview. Every column is a question, apart from village, age,
@@ -45,7 +46,10 @@ pub fn Collector.add(edit self, name: Str, text: Str, population: Population) {
   columns = for_each_variable(variable => rows.column(variable.name))
   id_column = rows.find_column("id")
   if @coders.is_empty() {
-    @coders = rows.headings.filter(heading => is_question(heading)).map(title => Coder.new(title))
+    for column, heading in rows.headings {
+      if is_question(heading) { @coders.push(Coder.new(heading, rows.wording(column))) }
+    }
+
     if @coders.is_empty() { fail Problem { message: "there's no column for a question" } }
   }
 
@@ -205,8 +209,8 @@ type Coder { question: Question, positions: Map<Text, Size> = Map() }
     at < @question.answers.size and unicode.name_key(@question.answers[at]) == key
   }
 
-fn Coder.new(title: Str) -> Coder {
-  Coder { question: Question { title, answers: [], replies: [] } }
+fn Coder.new(title: Str, wording: Str) -> Coder {
+  Coder { question: Question { title, wording, answers: [], replies: [] } }
 }
 
 // Whether the question has gained one reply, which says what the cell does, and has kept the rest.
@@ -274,6 +278,7 @@ fn commonest_first(question: Question) -> Question {
   prove every at in 0..order.size { ranks[at] < order.size and order[ranks[at]] == at }
   Question {
     title: question.title,
+    wording: question.wording,
     answers: order.map(at => question.answers[at]),
     replies: question.replies.map(reply => if reply is :answer(at) {
       :answer(ranks[at])

@@ -87,9 +87,17 @@ test "a file is read as it was saved, whatever headings and separators its quest
   column = each(0..=3)
   headings.insert(column, title)
   cells.insert(column, answer)
+  (shown_title, shown_answer) = (title.replace("\t", " "), answer.replace("\t", " "))
   expect read_text(saved_row(headings, separator) + saved_row(cells, separator)) == Interviews {
     profiles: [Profile { village: 1, age: 1, sex: 1 }],
-    questions: [Question { title, answers: [answer], replies: [:answer(0)] }],
+    questions: [
+      Question {
+        title: shown_title,
+        wording: shown_title,
+        answers: [shown_answer],
+        replies: [:answer(0)],
+      },
+    ],
   }
 }
 
@@ -282,8 +290,18 @@ test "a later sheet's replies go under the first's questions, wherever its colum
   expect read_all([first, second]) == Interviews {
     profiles: [Profile { village: 0, age: 1, sex: 1 }, Profile { village: 1, age: 0, sex: 0 }],
     questions: [
-      Question { title: "Água?", answers: ["Well", "River"], replies: [:answer(0), :answer(1)] },
-      Question { title: "Fish?", answers: ["Yes"], replies: [:answer(0), :refused] },
+      Question {
+        title: "Água?",
+        wording: "Água?",
+        answers: ["Well", "River"],
+        replies: [:answer(0), :answer(1)],
+      },
+      Question {
+        title: "Fish?",
+        wording: "Fish?",
+        answers: ["Yes"],
+        replies: [:answer(0), :refused],
+      },
     ],
   }
 }
@@ -351,7 +369,9 @@ test "a repeat within a later sheet doesn't name a sheet" {
 }
 
 test "a sheet with no interviews keeps its separator, though a question lists the variables" {
-  title = ["Race", "village", "age", "sex", "or what?"].join(each(", ", "; ", " | "))
+  title = ["Race", "village", "age", "sex", "or what?"].join(
+    each(", ", "; ", " | ", ",\u{a0}", ";\u{a0}")
+  )
   separator = each(",", ";", "\t", "|")
   empty = saved_row(["village", "age", "sex", title], separator) + each("", "\n")
   full = saved_row(["village", "age", "sex", title], ",") + "Porto,40,male,Race"

@@ -30,7 +30,7 @@ pub fn show(survey: Survey, edit app: App) {
 
 fn results(survey: Survey, width: Size, edit app: App) {
   question = survey.questions[app.question]
-  ui.text(question.title, style: strong)
+  ui.text(question.wording, style: strong)
   ui.label(subgroup_name(survey, app.subgroup), style: Style { color: :cyan, bold: true })
   members = app.subgroup.members(survey.profiles)
   kind = app.subgroup.kind(survey.population)

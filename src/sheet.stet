@@ -1,6 +1,8 @@
-// Reads a CSV file as a spreadsheet saves it. In Brazil that's usually with semicolons.
+// Reads a CSV file as a spreadsheet saves it. In Brazil that's usually with semicolons. Headings
+// and cells are given out with their spacing evened, so that a slip in it can't make a new name.
 import csv
 import unicode
+import ./spacing
 
 // Why a file was refused. `line` is none if the fault isn't on any one line.
 pub data Problem { line: Size? = none, message: Text }
@@ -12,7 +14,7 @@ pub fn Sheet.new(text: Str, known_headings: [Str]) -> Sheet {
   reader = csv.named_reader(text, separator_of(text, known_headings)) catch e { fail malformed(e) }
   var headings = List<Text>(), seen = Set<Text>()
   for at, name in reader.names {
-    heading = unicode.trim(name)
+    heading = spacing.on_one_line(name)
     if heading.is_empty() { fail Problem { message: "column {at + 1} has no heading" } }
     if not seen.add(unicode.name_key(heading)) {
       fail Problem { message: "two columns are called “{heading}”" }
@@ -40,7 +42,9 @@ fn fit(text: Str, separator: csv.Separator, known_headings: [Str]) -> (Int, Bool
   keys = reader.row.map(name => unicode.name_key(name))
   found = known_headings.count(known => keys.has(known))
   is_spaced = reader.row.any(name => {
-    name.starts_with(" ") and known_headings.has(unicode.name_key(name))
+    name.chars.first() is some(char)
+      and char.is_space()
+      and known_headings.has(unicode.name_key(name))
   })
 
   has_row = reader.next() catch _ { return (found, false) }
@@ -65,14 +69,19 @@ pub fn Sheet.column(self, name: Str) -> Size {
 pub fn Sheet.next(edit self, ignored_columns: [Size] = []) -> Bool {
   while @reader.next() catch e { fail malformed(e) } {
     for column in 0..@headings.size {
-      if not ignored_columns.has(column) and not @cell(column).is_empty() { return true }
+      if not ignored_columns.has(column) and not unicode.trim(@reader.row[column]).is_empty() {
+        return true
+      }
     }
   }
 
   false
 }
 
-pub fn Sheet.cell(self, column: Size) -> Str { unicode.trim(@reader.row[column]) }
+pub fn Sheet.cell(self, column: Size) -> Text { spacing.on_one_line(@reader.row[column]) }
+
+// A column's heading, with its line breaks.
+pub fn Sheet.wording(self, column: Size) -> Text { spacing.with_line_breaks(@reader.names[column]) }
 
 // The line of the file on which the current row starts.
 pub fn Sheet.line(self) -> Size { @reader.line }

@@ -121,7 +121,7 @@ fn expected_question(title: Str, cells: [Cell]) -> Question {
     else => Reply.answer(ranked.find(cell.meaning) else panic("it was given"))
   })
 
-  Question { title, answers, replies }
+  Question { title, wording: title, answers, replies }
 }
 
 test "every interview of every sheet is read, with each reply under its own question" (

@@ -98,3 +98,9 @@ test "any run of blanks in any name counts and shows as one space" (runs: Runs) 
 test "no run of blanks hides a repeated id" (runs: Runs) {
   expect outcome(runs, "\nNo,\"a 1\",\"Porto Novo\",30,") == ["id “a 1” repeats"]
 }
+
+test with_line_breaks {
+  "Do  you\t\u{a0}fish?"               => "Do you fish?"
+  "Do you \r\n fish?"                  => "Do you\nfish?"
+  "\nOne\rtwo\u{2028}three\n \nfour\n" => "One\ntwo\nthree\n\nfour"
+}
