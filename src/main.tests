@@ -366,3 +366,27 @@ test "any kind of line break is a space, except in an open question's wording" {
   expect last_screen()[2..5] == ["Do you", "fish?", "Everyone"]
   expect shows("› Yes but rarely 3 75.0%") and shows("Yesbut rarely 1 25.0%")
 }
+
+const swallowed = "a quote seems to take in other rows"
+
+test "two ditto marks can't take in the interviews between them" {
+  second = each("140", "11")
+  rows = sample_rows_with(reply => if reply.id == "10" or reply.id == second {
+    "\""
+  } else {
+    reply.text
+  })
+
+  expect run_on_sheets(sample_totals.utf8_lossy(), [rows.replace(",", "\t")], []) == 1
+  expect Log.lines == ["survey: a.csv, line 11: {swallowed}"]
+}
+
+test "a true reply is refused only if it has a line break and a row's worth of separators" {
+  for reply in ["Fuel, food, salt\nand nets", "Fuel, food, salt, nets"] {
+    expect run_on_sheets(small_totals, [small_sheet("Why?", [reply])], ["--minimum", "1"]) == 0
+  }
+
+  sheet = small_sheet("Why?", ["Fuel, food, salt,\nand nets"])
+  expect run_on_sheets(small_totals, [sheet], ["--minimum", "1"]) == 1
+  expect Log.lines == ["survey: a.csv, line 2: {swallowed}"]
+}
