@@ -377,3 +377,61 @@ test "a sheet with no interviews keeps its separator, though a question lists th
   full = saved_row(["village", "age", "sex", title], ",") + "Porto,40,male,Race"
   expect read_all([empty, full]) == read_text(full) and read_all([full, empty]) == read_text(full)
 }
+
+const swallowed = "a quote seems to take in other rows"
+
+test "wherever two stray quotes are in different rows, the sheet is refused at the first" {
+  separator = each(",", ";", "\t", "|")
+  var rows: List<List<Text>> = List.filled_by(3, id => ["{id}", "Porto", "40", "male", "Yes"])
+  (first_row, last_row) = each((0, 1), (0, 2), (1, 2))
+  (first_column, last_column) = (each(0..5), each(0..5))
+  rows[first_row][first_column] = "\""
+  rows[last_row][last_column] = "\""
+  text = "id,{heading}".replace(",", separator)
+    + rows.map(row => row.join(separator)).join(each("\n", "\r\n"))
+
+  // If the quotes take in less than a row, what's left has too many cells.
+  takes_a_row = last_row - first_row > 1 or last_column >= first_column
+  expect refusal(text)
+    == (
+      first_row + 2,
+      if takes_a_row { swallowed } else { "a row has a different number of cells than the header" },
+    )
+}
+
+// What a quoted cell may have in it. `other_mark` isn't the sheet's separator.
+type Piece = separator | other_mark | word | lf | crlf | cr
+
+// The cell is a reply, or else is the id of a row that would be skipped.
+test "a cell is refused just when it has a line break and as many separators as the headings" (
+  pieces: List<Piece>,
+) {
+  (separator, other_mark) = each((",", ";"), (";", "\t"), ("\t", "|"), ("|", ","))
+  cell = quoted(
+    pieces
+      .map(piece => match piece {
+        :separator => separator
+        :other_mark => other_mark
+        :word => "a"
+        :lf => "\n"
+        :crlf => "\r\n"
+        :cr => "\r"
+      })
+      .join("")
+  )
+
+  row = each("2,Lago,40,male,_", "_,Lago,,,").replace(",", separator).replace("_", cell)
+  text = "id,{heading}1,Porto,40,male,Yes\n".replace(",", separator) + row
+  if pieces.any(piece => piece is :lf | :crlf | :cr)
+      and pieces.count(piece => piece is :separator) >= 4 {
+    expect refusal_of_all([heading, text]) == (3, swallowed)
+  } else {
+    expect refusal_of_all([heading, text]).1 == "accepted"
+  }
+}
+
+test "a heading may have a line break and any number of separators" {
+  title = "Rain, river, well, tap,\nor bottle?"
+  expect read_text("village,age,sex,{quoted(title)}\nPorto,40,male,Rain").questions[0].wording
+    == title
+}

@@ -96,3 +96,7 @@ test "there are no pools without their column, or if it's blank" {
   blank = totals.replace("\n", ",\n").replace("population,", "population,pool")
   expect Population.read(each(totals, blank)).pool_count() == 0
 }
+
+test "a name may have a line break and any number of separators" {
+  expect refusal(totals + "village,\"Foz, Ilha, Boca,\nand Tapera\",0").1 == "accepted"
+}
