@@ -39,6 +39,7 @@
 - A later sheet is refused unless it has the same questions as the first, even if either has no interviews. The message names the first question that it lacks, or else the first that it adds. The `id` column isn't a question, so only some sheets need have it.
 - The first row that repeats an id in its village is reported as a repeat, whatever its other cells say, with its id and the earlier row's line, and that row's sheet if it's another. An id that looks like a refusal code is still an id.
 - A row with nothing but an id, a village or both is never a repeat, and its village needn't be in the totals. Like any row, it needs a cell for each column. One with anything in another cell, even a refusal, is an interview.
+- A quote that seems to take in other rows is reported before anything else about its row's cells, even that there are too many or too few. The population totals aren't checked for it.
 - A refusal code applies to ages too. A number above 120 is never an age in years, even if a group's range includes it. Its message gives the line and the age, and suggests `--refusal`.
 - An age in years that fits more than one group is refused, and the message names them all.
 - A population is plain digits, up to ten billion. `1.200` is refused as ambiguous.

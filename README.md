@@ -55,6 +55,8 @@ The interviews have a row each. Every column but `village`, `age`, `sex` and an 
 
 The file is refused if two rows have the same id and the same village, as when a batch is pasted twice. Ids match as names do, so `a7` is `A7`, but `7` isn't `007`. Rows that gave no village count as one village. **Repeats aren't noticed without ids,** or in rows whose id is blank. A row with nothing but an id, a village or both is skipped, whatever they say, as an empty row is.
 
+Two stray quotes, such as ditto marks, would make one cell of the rows between them. So a sheet of interviews is refused if a cell below its headings, even in a row that would be skipped, has a line break and at least as many of the sheet's separators as stand between its headings. **A true reply of that shape is refused too:** under four headings, that's one with a line break and three commas. Take out the line break, or save the sheet with another separator.
+
 The population has a row for each group, including those that nobody reached. Each variable's groups have to add up to the same total.
 
     variable,group,population
@@ -131,8 +133,9 @@ Only tested:
 - The counting of the interviews that carry half of an answer, and that an adjustment that's the same for everyone who answered moves nothing and isn't named. These are tested in every subgroup of those surveys, whether or not their weights settle.
 - That the adjustments' points add up to the gap between raw and weighted.
 - That every interview of every sheet is read, with each reply under its own question, and that the answers have the right order and spelling. This is tested on generated sheets with their own separators and columns, against a plain model, and by cutting up the sample and comparing the screens.
-- That a row with nothing but an id and a village changes nothing. This is tested with any text in those cells, and anywhere in the generated sheets.
+- That a row with nothing but an id and a village changes nothing. This is tested with generated text in those cells, and anywhere in the generated sheets.
 - That spacing changes no count or weight. This is tested by comparing the screens of one survey, with generated runs of blanks in every kind of name.
+- That two stray quotes can't take in other rows. This is tested with the quotes in every pair of columns, and on generated cells on both sides of the limit.
 - That no two rows with the same id and village are both counted. This is tested on pairs of the ways to write each, in one sheet and in two, and on generated files.
 - Reading the files, their pools and the cap, and marking an empty combination such as a village's women as unrepresented.
 - That the screens ask for the right group, answer and minimum, and draw what they're given. In every subgroup of one survey, and under random keys, each row is checked against its interviews, with rows on both sides of the minimum.

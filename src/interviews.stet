@@ -42,7 +42,7 @@ pub fn Collector.add(edit self, name: Str, text: Str, population: Population) {
   // The interviews of earlier sheets keep their places and their groups.
   claim @profiles.size >= old @profiles.size and @profiles[..old @profiles.size] == old @profiles
 
-  var rows = Sheet.new(text, ["village", "age", "sex"])
+  var rows = Sheet.new(text, ["village", "age", "sex"], refuses_swallowed_rows: true)
   columns = for_each_variable(variable => rows.column(variable.name))
   id_column = rows.find_column("id")
   if @coders.is_empty() {

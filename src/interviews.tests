@@ -233,7 +233,15 @@ test "an unused row changes nothing, whatever its id and its village say" (
 ) {
   used = "1,Porto,40,male,Yes\n"
   unused = "{quoted(id)},{quoted(village)},,,\n"
-  expect read_text("id,{heading}{unused}{used}{unused}") == read_text("id,{heading}{used}")
+  text = "id,{heading}{unused}{used}{unused}"
+
+  // The rule about stray quotes goes for unused rows too.
+  breaks = ["\n", "\x0b", "\x0c", "\r", "\u{85}", "\u{2028}", "\u{2029}"]
+  if [id, village].any(cell => cell.count(",") >= 4 and breaks.any(one => cell.contains(one))) {
+    expect refusal(text) == (2, swallowed)
+  } else {
+    expect read_text(text) == read_text("id,{heading}{used}")
+  }
 }
 
 // Returns the group that an age is put in, or the reason why it's refused.

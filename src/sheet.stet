@@ -7,11 +7,17 @@ import ./spacing
 // Why a file was refused. `line` is none if the fault isn't on any one line.
 pub data Problem { line: Size? = none, message: Text }
 
-pub type Sheet { reader: csv.Reader, pub readonly headings: List<Text> }
+pub type Sheet {
+  reader: csv.Reader,
+  separator: csv.Separator,
+  refuses_swallowed_rows: Bool,
+  pub readonly headings: List<Text>,
+}
 
 // `known_headings` are those that the file should have, in lower case.
-pub fn Sheet.new(text: Str, known_headings: [Str]) -> Sheet {
-  reader = csv.named_reader(text, separator_of(text, known_headings)) catch e { fail malformed(e) }
+pub fn Sheet.new(text: Str, known_headings: [Str], refuses_swallowed_rows: Bool = false) -> Sheet {
+  separator = separator_of(text, known_headings)
+  reader = csv.named_reader(text, separator) catch e { fail malformed(e) }
   var headings = List<Text>(), seen = Set<Text>()
   for at, name in reader.names {
     heading = spacing.on_one_line(name)
@@ -23,7 +29,7 @@ pub fn Sheet.new(text: Str, known_headings: [Str]) -> Sheet {
     headings.push(heading)
   }
 
-  Sheet { reader, headings }
+  Sheet { reader, separator, refuses_swallowed_rows, headings }
 }
 
 // Counting separators would be misled by questions that have commas in them.
@@ -67,7 +73,7 @@ pub fn Sheet.column(self, name: Str) -> Size {
 // Moves to the next row that has anything in it outside `ignored_columns`, or returns false at the
 // end.
 pub fn Sheet.next(edit self, ignored_columns: [Size] = []) -> Bool {
-  while @reader.next() catch e { fail malformed(e) } {
+  while @read_row() {
     for column in 0..@headings.size {
       if not ignored_columns.has(column) and not unicode.trim(@reader.row[column]).is_empty() {
         return true
@@ -76,6 +82,30 @@ pub fn Sheet.next(edit self, ignored_columns: [Size] = []) -> Bool {
   }
 
   false
+}
+
+fn Sheet.read_row(edit self) -> Bool {
+  has_row = @reader.next() catch e {
+    // Stray quotes in different columns also leave their row with the wrong number of cells.
+    if e.kind is :wrong_cell_count { @check_quotes() }
+    fail malformed(e)
+  }
+
+  if has_row { @check_quotes() }
+  has_row
+}
+
+// Two stray quotes, such as ditto marks, make one cell of all that's between them. This goes by the
+// cells as they're written, since the tabs and line breaks at their ends count too.
+fn Sheet.check_quotes(self) {
+  if @refuses_swallowed_rows and @reader.row.any(cell => @could_hold_rows(cell)) {
+    fail @problem("a quote seems to take in other rows")
+  }
+}
+
+fn Sheet.could_hold_rows(self, cell: Str) -> Bool {
+  cell.bytes.count(byte => byte == @separator) >= @headings.size - 1
+    and cell.chars.any(char => spacing.is_line_break(char))
 }
 
 pub fn Sheet.cell(self, column: Size) -> Text { spacing.on_one_line(@reader.row[column]) }

@@ -15,4 +15,6 @@ pub fn with_line_breaks(text: Str) -> Text {
 }
 
 // These are the characters at which Unicode requires a new line.
-fn is_line_break(char: Char) -> Bool { char is '\n'..='\r' | '\u{85}' | '\u{2028}' | '\u{2029}' }
+pub fn is_line_break(char: Char) -> Bool {
+  char is '\n'..='\r' | '\u{85}' | '\u{2028}' | '\u{2029}'
+}
