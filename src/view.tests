@@ -856,3 +856,14 @@ test "the line of counts gives up words, and not figures, where it wouldn't fit"
   expect screen_after(survey, "\r", minimum: 1, columns: 88)[4]
     == "200,000 interviews: 100,000 answered (50.0% of the weight), 50,000 refused, 50,000 blank"
 }
+
+// With a cap of 5, Far's interview has a third of the weight, as do the seven of Near's that agree.
+test "an interview with exactly half of an answer's weight is enough" {
+  totals = small_totals.replace("Porto Novo,1000", "Far,900\nvillage,Near,100")
+  rows = "village,age,sex,Q\nFar,18+,female,Yes\n"
+    + "Near,18+,female,Yes\n".repeat(7)
+    + "Near,18+,female,No\n".repeat(7)
+  (cap, count) = each(("5", 1), ("4.9", 2))
+  expect screen_after(survey_of(totals, rows, cap), "\r", minimum: 1)
+    .has("Half of that answer's weight is in {count} of its 8 interviews.")
+}
