@@ -1,4 +1,4 @@
-import ./samples { river }
+import ./samples { river, survey_of }
 
 const yes = 0
 const no = 1
@@ -57,4 +57,36 @@ test "below the minimum the adjustment is named, but not measured" {
 
 test "inside one village, the village adjustment moves nothing" {
   expect everyone_on(1).movement(owns_boat, 1).most is none
+}
+
+// Far's and Near's interviews all say Yes. Far has two billion people, and Near has `surplus` more.
+// So Far's are the heavier, and have half of the answer's weight, short by `surplus` in four
+// billion.
+fn handful_of(far: Size, near: Size, surplus: Int, others: Int) -> Size {
+  people = 4_000_000_000 + surplus + others
+  totals =
+    "variable,group,population\nvillage,Far,2000000000\nvillage,Near,{2_000_000_000 + surplus}\n"
+      + "village,Other,{others}\nage,18+,{people}\nsex,f,{people}"
+  rows = "Far,30,f,Yes\n".repeat(far) + "Near,30,f,Yes\n".repeat(near) + "Other,30,f,No"
+  survey = survey_of(totals, "village,age,sex,Q\n{rows}")
+  Finding.new(survey, survey.questions[0], List.filled_by(far + near + 1, at => at)).handful(yes)
+}
+
+type Few = Int where 1 <= it <= 40
+type Others = Int where 1 <= it <= 5_000_000_000
+
+test "the heaviest interviews are enough just when they're within a billionth of half" (
+  far: Few,
+  more: Few,
+  others: Others,
+) {
+  for surplus in [0, 1, 3] { expect handful_of(far, far + more, surplus, others) == far }
+  for surplus in [5, 1000] {
+    expect handful_of(far, far + more, surplus, others) == far + 1
+  }
+}
+
+test "rounding doesn't lose an exact half among many interviews" {
+  set_time_limit(120s)
+  expect handful_of(1, 199_998, 0, 5_000_000_000) == 1
 }

@@ -424,10 +424,13 @@ fn check_subgroup(survey: Survey, subgroup: Subgroup, members: [Member], uses_ca
 
 fn is_rounded(shown: Int, exact: F64) -> Bool { (F64(shown) - exact).abs() <= 0.501 }
 
-// Whether it takes just `count` of the weights to reach half. Floats can't settle an exact tie.
+// Whether it takes just `count` of the weights to come within a billionth of half. Floats can't
+// settle an exact tie with that.
 fn is_handful(count: Size, heaviest_first: [F64]) -> Bool {
   if heaviest_first.is_empty() { return count == 0 }
   whole = add_up(heaviest_first.size, at => heaviest_first[at])
   carried = add_up(count, at => heaviest_first[at])
-  carried / whole > 0.5 - 1e-9 and (carried - heaviest_first[count - 1]) / whole < 0.5 + 1e-9
+  shortfall = 1.0 - 2.0 * carried / whole
+  shortfall_with_fewer = 1.0 - 2.0 * (carried - heaviest_first[count - 1]) / whole
+  shortfall <= 1e-9 + 1e-11 and shortfall_with_fewer > 1e-9 - 1e-11
 }
