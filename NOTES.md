@@ -1,7 +1,7 @@
 # Notes
 
 ## Open questions about the spec
-- **Do two boats ever use the same id in the same village, for different people?** The ticket for `--also` doesn't mention ids, so rule 10 holds across sheets, as it did when they were pasted together, and such a survey is refused. If each boat numbers from 1, its ids need a prefix, such as `A1` and `B1`.
+None.
 
 ## Rules that must always hold
 1. Narrowing, widening or changing the minimum never changes an interview's weight.
@@ -45,7 +45,8 @@
 - A population is plain digits, up to ten billion. `1.200` is refused as ambiguous.
 - A group with a population of 0 isn't unrepresented. A combination with no interviews is, unless one of its groups has a population of 0, since the totals can't show that it's empty. One that includes "not given" isn't a group of the population, so it just has "no interviews".
 - Below the minimum, counts, the worth and the name of the adjustment that moved the answer most are still shown. So the minimum doesn't protect anyone's privacy.
-- A near tie names just one adjustment. If two moved an answer equally, to a ten-thousandth of a point, it's the first of village, age, sex and the cap. The weights are only about that precise, so a later one is now and then named beside equal points. If two variables divide the interviews in just the same way, the first gets the whole effect.
+- The line about half of an answer's weight gives the fewest interviews that reach half. It's enough to fall short by a billionth of that half.
+- A near tie names just one adjustment. If two moved an answer equally, to a ten-thousandth of a point, it's the first of village, age, sex and the cap. The weights are only about that precise, so a later one is now and then named beside equal points. If two variables divide the interviews in just the same way, the first gets the whole effect when the weights settle.
 - Names, headings and answers match whatever their case and spacing, but accents count. Any of Unicode's white space is a space. Answers are listed with the commonest in all the sheets first. The one that was read first wins a tie, and gives the spelling.
 - If the screen is too short for a long question, the question's wording is cut off with `…`, so that its results and two rows of the table of groups stay in view.
 - On a row that has a name and figures, the name is cut first, as an answer's is on the line about adjustments. With a pool or a cap that goes for the warning that the weights didn't settle too, which otherwise wraps.

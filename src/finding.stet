@@ -282,18 +282,16 @@ fn Response.weight_with(self, applied: ByVariable<Bool>) -> F64 {
   factors.village * factors.age * factors.sex
 }
 
-// The fewest interviews that carry half of an answer's weight.
+// The fewest interviews that carry half of an answer's weight, to within a billionth.
 pub fn Finding.handful(self, answer: Size) -> Size {
-  // The answer may have almost none of the group's weight, so it needs a scale of its own.
-  weights = @responses.filter(one => one.answer == answer).map(one => one.weight)
-  scale = Scale.new(weights.sum())
-  var units = weights.map(weight => scale.units(weight))
-  units.sort()
-  total = units.sum()
-  var carried = 0, count = 0
-  while 2 * carried < total {
+  // This doesn't use units, since rounding many weights up can add more than a billionth.
+  var weights = @responses.filter(one => one.answer == answer).map(one => one.weight)
+  weights.sort()
+  enough = weights.sum() / 2.0 * (1.0 - 1e-9)
+  var carried = 0.0, count = 0
+  while carried < enough {
     count += 1
-    carried += units[units.size - count]
+    carried += weights[weights.size - count]
   }
 
   count

@@ -96,6 +96,7 @@ fn main() {
       ("", "200,000 interviews for 1,000,000 people"),
       ("\r", "Worth 150,000.0 equally weighted interviews."),
       ("", "Village moved “Yes” most: -25.0 points"),
+      ("", "Half of that answer's weight is in 75,000 of its 150,000 interviews."),
       ("\r", "300 interviews: 300 answered"),
       ("+", "Minimum: 21"),
     ])
