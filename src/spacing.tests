@@ -75,7 +75,8 @@ fn outcome(runs: Runs, added_row: Str) -> List<Text> {
 
   survey = Survey.new(population, interviews, none)
   ["", "w\x1b[B", "\r", "\r\r", "\r\r\r\r"].map(keys => {
-    var app = App.new(survey, 1), session = ui.Session.new((80, 24))
+    // The screen is tall, so that a wording with many line breaks isn't cut off.
+    var app = App.new(survey, 1), session = ui.Session.new((80, 40))
     session.send_keys(keys, uses_alt: false)
     frame = session.render((edit provider) => with ui.View = edit provider {
       view.show(survey, edit app)
