@@ -80,7 +80,7 @@ pub fn Finding.new(
     }
   })
 
-  // So do the refusals and the blanks, into the share of the weight that didn't answer.
+  // Refusals and blanks have the survey's weights too, for the share of the weight that answered.
   claim result.unanswered
     == members
       .filter(at => question.replies[at] is not :answer(_))
