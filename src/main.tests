@@ -3,6 +3,7 @@ import sockets { FakeSignals }
 import system { FakeDisk, FakeEnv, FakeLog, FakeStdin, FakeStdout }
 import unix { FakeTerminal }
 import extra/tui
+import ./key_codes { backspace, control_c, down, end, enter, home, left, right }
 import ./samples {
   numbered_rows, river_rows, river_totals, sample_rows, sample_rows_with, sample_totals,
   small_totals, two_villages,
@@ -33,7 +34,7 @@ test "q quits, and the terminal is put back" {
 
 test "Ctrl-C isn't a success" {
   run_as_written()
-  Stdin.after(1s, "\x03")
+  Stdin.after(1s, control_c)
   expect main() == 130
 }
 
@@ -68,7 +69,7 @@ test "a file in another encoding is refused, and not misread" {
 test "the command line sets the minimum and other words for a refusal" {
   run_as_written()
   Env.arguments.append(["--minimum", "18", "--refusal", "no"])
-  Stdin.after(1s, "\r")
+  Stdin.after(1s, enter)
   Stdin.after(2s, "q")
   expect main() == 0
   expect Stdout.out.contains("17 answered, 6 refused") and not Stdout.out.contains("%")
@@ -129,7 +130,7 @@ fn last_screen() -> List<Text> {
 
 test "an age above 120 that's a refusal code is not given" {
   Env.arguments.append(["--refusal", "999"])
-  Stdin.after(500ms, "\ra\x1b[F\r")
+  Stdin.after(500ms, "{enter}a{end}{enter}")
   expect run_on(two_villages, numbered_rows.replace("120", "999")) == 0
   expect last_screen()[3..5] == ["(age not given)", "1 interview: 1 answered, 0 refused, 0 blank"]
 }
@@ -182,9 +183,9 @@ fn part_of_sample(from: Size, to: Size) -> Text {
 // Visits the weights, and then each question by village, age and sex, and in one subgroup. It ends
 // on the health post, with “More than a day” chosen.
 fn tour() -> List<Str> {
-  var keys: List<Str> = ["w", "w", "\r"]
-  for _ in 0..5 { keys.extend(["a", "s", "v", "\x1b[C", "\r", "\x7f", "n"]) }
-  keys.extend(["\x7f", "\x1b[H", "\x1b[B", "\r", "\x1b[D"])
+  var keys: List<Str> = ["w", "w", enter]
+  for _ in 0..5 { keys.extend(["a", "s", "v", right, enter, backspace, "n"]) }
+  keys.extend([backspace, home, down, enter, left])
   keys
 }
 
@@ -249,11 +250,11 @@ fn run_on_boats(sheets: [Str], keys: [Str] = []) -> u8 {
 }
 
 test "two boats' replies come together under the first's questions" {
-  expect run_on_boats([porto_sheet, lago_sheet], ["\r"]) == 0
+  expect run_on_boats([porto_sheet, lago_sheet], [enter]) == 0
   expect shows("Fished?") and shows("› Yes 3 60.0% 60.0%") and shows("Worth 5.0 ")
   expect not Stdout.out.contains("Unrepresented")
 
-  expect run_on_boats([porto_sheet, lago_sheet], ["\r", "n"]) == 0
+  expect run_on_boats([porto_sheet, lago_sheet], [enter, "n"]) == 0
   expect shows("Phone?")
   expect shows("5 interviews: 3 answered (60.0% of the weight), 2 refused, 0 blank")
   expect shows("› No 2 66.7% 66.7%")
@@ -309,7 +310,7 @@ test "sheets are read in the order given, which settles a tie and the spelling" 
   Fs.files["z.csv"] = concat([heading, "Lago,18+,female,yes"])
   Fs.files["y.csv"] = concat([heading, "Lago,18+,female,No\n".repeat(2), "Porto,18+,female,YES"])
   options: List<Text> = ["--also", "z.csv", "--also", "y.csv"]
-  expect run_on_sheets(porto_and_lago, [heading], options, ["\r"]) == 0
+  expect run_on_sheets(porto_and_lago, [heading], options, [enter]) == 0
   expect shows("› yes 2")
 }
 
@@ -362,7 +363,7 @@ test "any kind of line break is a space, except in an open question's wording" {
   expect run_on_sheets(small_totals, [first, second], ["--minimum", "1"]) == 0
   expect shows("Do you fish? 4 0 4.0")
 
-  expect run_on_sheets(small_totals, [first, second], ["--minimum", "1"], ["\r"]) == 0
+  expect run_on_sheets(small_totals, [first, second], ["--minimum", "1"], [enter]) == 0
   expect last_screen()[2..5] == ["Do you", "fish?", "Everyone"]
   expect shows("› Yes but rarely 3 75.0%") and shows("Yesbut rarely 1 25.0%")
 }

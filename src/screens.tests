@@ -3,6 +3,7 @@
 import extra/term_ui as ui
 import ./app { App }
 import ./finding { Finding, Movement }
+import ./key_codes { down, enter, home, right }
 import ./samples { survey_of, with_pools }
 import ./survey { Survey }
 import ./view
@@ -60,7 +61,7 @@ test "under any keys, just the groups that meet the minimum have percentages, an
   choices: Choices,
 ) {
   set_time_limit(120s)
-  _ = explore(minimum, "\r", choices)
+  _ = explore(minimum, enter, choices)
 }
 
 test "under any keys, the same goes with a pool and a cap, and every screen says what they cost" (
@@ -68,25 +69,37 @@ test "under any keys, the same goes with a pool and a cap, and every screen says
   choices: Choices,
 ) {
   set_time_limit(120s)
-  _ = explore(minimum, "\r", choices, has_remedies: true)
+  _ = explore(minimum, enter, choices, has_remedies: true)
 }
 
 test "each table is seen with rows on both sides of the minimum" {
-  keys = each("\r", "\ra", "\rs", "\r\r", "\r\x1b[B\r", "\r\r\r", "\r\r\rv", "\rn\x1b[C")
+  keys = each(
+    enter,
+    "{enter}a",
+    "{enter}s",
+    "{enter}{enter}",
+    "{enter}{down}{enter}",
+    "{enter}{enter}{enter}",
+    "{enter}{enter}{enter}v",
+    "{enter}n{right}",
+  )
   expect List.filled_by(24, at => explore(at + 1, keys, [])).has(true)
 }
 
-const down = "\x1b[B"
-
 // Lists the groups by a variable, and narrows to the one in that row.
-fn narrowing(letter: Str, row: Size) -> Text { "{letter}\x1b[H{down.repeat(row)}\r" }
+fn narrowing(letter: Str, row: Size) -> Text { "{letter}{home}{down.repeat(row)}{enter}" }
 
 test "every table in every subgroup is right, and calls only missed people unrepresented" {
   set_time_limit(120s)
   age = each("", narrowing("a", 0), narrowing("a", 1), narrowing("a", 2))
   village = each("", narrowing("v", 0), narrowing("v", 1), narrowing("v", 2))
   sex = each("", narrowing("s", 0), narrowing("s", 1))
-  _ = explore(3, "\r{age}{village}{sex}{each("v", "a", "s")}", [], has_remedies: each(false, true))
+  _ = explore(
+    3,
+    "{enter}{age}{village}{sex}{each("v", "a", "s")}",
+    [],
+    has_remedies: each(false, true),
+  )
 }
 
 // Types `keys`, and then takes the chosen keys and clicks but q. Returns whether any table had rows

@@ -2,6 +2,7 @@
 // spaces give.
 import extra/term_ui as ui
 import ./app { App }
+import ./key_codes { down, enter }
 import ./population { Population }
 import ./samples { read_sheets }
 import ./survey { Survey }
@@ -74,7 +75,7 @@ fn outcome(runs: Runs, added_row: Str) -> List<Text> {
   }
 
   survey = Survey.new(population, interviews, none)
-  ["", "w\x1b[B", "\r", "\r\r", "\r\r\r\r"].map(keys => {
+  ["", "w{down}", enter, "{enter}{enter}", "{enter}{enter}{enter}{enter}"].map(keys => {
     // The screen is tall, so that a wording with many line breaks isn't cut off.
     var app = App.new(survey, 1), session = ui.Session.new((80, 40))
     session.send_keys(keys, uses_alt: false)

@@ -1,5 +1,6 @@
 // A Session runs the view with no terminal.
 import ./finding { Minimum }
+import ./key_codes { backspace, down, enter, escape, left, right }
 import ./samples {
   numbered_rows, river, river_rows, river_totals, sample_rows, sample_rows_with, sample_totals,
   small_totals, survey_of, two_villages, unsettled, unsettled_totals, upriver_totals, with_pools,
@@ -72,7 +73,7 @@ const mostly_old = """
 
 test "a warning about any variable stays on every screen" {
   survey = survey_of(mostly_old, "village,age,sex,Q\nPorto,young,male,Yes\nPorto,old,female,No")
-  expect screen_after(survey, each("", "w", "\r", "\r\r"))[1]
+  expect screen_after(survey, each("", "w", enter, "{enter}{enter}"))[1]
     == "Weights didn't settle: age young has 2.5 times its share"
 }
 
@@ -115,7 +116,7 @@ test "unrepresented groups that don't fit on their line are counted by variable"
     two_villages.replace("Santa Luzia,400", villages),
     "village,age,sex,Q\nPorto Novo,30,female,Yes\nPorto Novo,40,male,No",
   )
-  keys = each("", "w", "\r", "\r\r", "\rw")
+  keys = each("", "w", enter, "{enter}{enter}", "{enter}w")
   expect screen_after(survey, keys)[1] == "Unrepresented: 3 villages, 1 age group (w lists them)"
   expect screen_after(survey, keys, columns: 200)[1]
     == "Unrepresented, 4 groups: village Nossa Senhora do Livramento (200 people), "
@@ -124,14 +125,14 @@ test "unrepresented groups that don't fit on their line are counted by variable"
 }
 
 test "a combination is unrepresented unless one of its groups has no population" {
-  screen = screen_after(one_missed_of_each(), "\r\rs")
+  screen = screen_after(one_missed_of_each(), "{enter}{enter}s")
   expect screen.has("“Yes” by sex, within Porto")
   expect screen.has("other 0 0 0.0 – – no population") and screen.has("m 0 0 0.0 – – unrepresented")
 }
 
 test "the list of questions says what each is worth" {
   expect screen_after(river(), "")[4..6] == ["Safe water? 22 1 6.6", "Owns a boat? 20 4 20.0"]
-  expect screen_after(river(), "w\x1b") == screen_after(river(), "")
+  expect screen_after(river(), "w{escape}") == screen_after(river(), "")
 }
 
 test "raising the minimum marks the questions that fall short" {
@@ -143,11 +144,8 @@ test "the minimum stops at 1" {
   expect screen_after(river(), "-------+")[0].ends_with("Minimum: 2")
 }
 
-const left = "\x1b[D"
-const right = "\x1b[C"
-
 test "an open question shows raw and weighted results, and what they rest on" {
-  expect screen_after(river(), "\r")[3..12] == [
+  expect screen_after(river(), enter)[3..12] == [
     "Safe water?",
     "Everyone",
     "24 interviews: 22 answered (97.5% of the weight), 1 refused, 1 blank",
@@ -161,22 +159,22 @@ test "an open question shows raw and weighted results, and what they rest on" {
 }
 
 test "left and right choose the answer that's explained" {
-  screen = screen_after(river(), "\r" + each(left, right))
+  screen = screen_after(river(), enter + each(left, right))
   expect screen.has("Village moved “No” most: +37.5 points (age 0.0, sex 0.0)")
 }
 
 test "another question starts at its commonest answer" {
-  screen = screen_after(river(), "\r{right}" + each("n", "p"))
+  screen = screen_after(river(), "{enter}{right}" + each("n", "p"))
   expect screen[3] == "Owns a boat?" and screen.has("No adjustment moved “No”.")
 }
 
 test "a result that's worth less than the minimum is called thin" {
-  expect screen_after(river(), "\r++")
+  expect screen_after(river(), "{enter}++")
     .has("Worth 6.6 equally weighted interviews. Thin: that's less than your minimum.")
 }
 
 test "below the minimum there are counts, but no percentages, bars or points" {
-  screen = screen_after(river(), "\r" + "+".repeat(18))
+  screen = screen_after(river(), enter + "+".repeat(18))
   expect screen[6..11] == [
     "Worth 6.6 equally weighted interviews. No percentages under 23 answers.",
     "Answer Count Raw Weighted",
@@ -188,14 +186,11 @@ test "below the minimum there are counts, but no percentages, bars or points" {
 
 test "a question that nobody answered can be opened" {
   survey = survey_of(river_totals, "village,age,sex,Q\nPorto,30,male,refused")
-  expect screen_after(survey, "\r{right}").has("1 interview: 0 answered, 1 refused, 0 blank")
+  expect screen_after(survey, "{enter}{right}").has("1 interview: 0 answered, 1 refused, 0 blank")
 }
 
-const down = "\x1b[B"
-const escape = "\x1b"
-
 test "the breakdown tells apart too few, unrepresented and empty villages" {
-  expect screen_after(river(), "\r")[13..19] == [
+  expect screen_after(river(), enter)[13..19] == [
     "“Yes” by village",
     "Village Answered Refused Worth Raw Weighted Moved most by",
     "Porto 18 1 18.0 88.9% 88.9% none",
@@ -208,7 +203,7 @@ test "the breakdown tells apart too few, unrepresented and empty villages" {
 // Weighting the women afresh would give Porto a quarter of their weight, and Yes 62.5%. With the
 // survey's weights, it has 9 × 10 + 150 people of 390.
 test "narrowing keeps the survey's weights" {
-  screen = screen_after(river(), "\rs\r")
+  screen = screen_after(river(), "{enter}s{enter}")
   expect screen[4..6]
     == ["female", "12 interviews: 11 answered (97.5% of the weight), 1 refused, 0 blank"]
   expect screen[8].starts_with("› Yes 10 90.9%") and screen[8].contains("61.5%")
@@ -216,14 +211,14 @@ test "narrowing keeps the survey's weights" {
 }
 
 test "narrowing again adds a condition, and Escape takes them off in turn" {
-  expect screen_after(river(), "\r{down}\rs{down}\r")[4] == "Lago › male"
-  expect screen_after(river(), "\r{down}\rs{down}\r{escape}")[4] == "Lago"
-  expect screen_after(river(), "\r{down}\r{escape}") == screen_after(river(), "\r")
-  expect screen_after(river(), "\r\r\x7f\x7f") == screen_after(river(), "")
+  expect screen_after(river(), "{enter}{down}{enter}s{down}{enter}")[4] == "Lago › male"
+  expect screen_after(river(), "{enter}{down}{enter}s{down}{enter}{escape}")[4] == "Lago"
+  expect screen_after(river(), "{enter}{down}{enter}{escape}") == screen_after(river(), enter)
+  expect screen_after(river(), "{enter}{enter}{backspace}{backspace}") == screen_after(river(), "")
 }
 
 test "the subgroup stays when the question changes" {
-  expect screen_after(river(), "\r{down}\rn")[3..6]
+  expect screen_after(river(), "{enter}{down}{enter}n")[3..6]
     == ["Owns a boat?", "Lago", "4 interviews: 0 answered, 4 refused, 0 blank"]
 }
 
@@ -233,41 +228,41 @@ test "the table of groups names what moved the chosen answer, and not the first"
     + "Porto,young,male,Yes\nPorto,young,female,Yes\nPorto,old,male,Yes\nPorto,old,female,Yes\n"
     + "Porto,young,male,No\nPorto,young,female,No\nPorto,old,male,Maybe\nPorto,old,female,Maybe"
   survey = survey_of(mostly_old, rows)
-  expect screen_after(survey, "\r").has("Porto 8 0 5.9 50.0% 50.0% none")
-  expect screen_after(survey, "\r{right}").has("Porto 8 0 5.9 25.0% 10.0% age")
-  expect screen_after(survey, "\r{right}", minimum: 9).has("Porto 8 0 5.9 – – age (too few)")
+  expect screen_after(survey, enter).has("Porto 8 0 5.9 50.0% 50.0% none")
+  expect screen_after(survey, "{enter}{right}").has("Porto 8 0 5.9 25.0% 10.0% age")
+  expect screen_after(survey, "{enter}{right}", minimum: 9).has("Porto 8 0 5.9 – – age (too few)")
 }
 
 test "an unrepresented village can be opened, and says so" {
-  expect screen_after(river(), "\r{down}{down}\r")
+  expect screen_after(river(), "{enter}{down}{down}{enter}")
     .has("Unrepresented: nobody in this group was interviewed.")
-  expect screen_after(river(), "\r{down}{down}{down}\r")
+  expect screen_after(river(), "{enter}{down}{down}{down}{enter}")
     .has("The population totals have nobody in this group.")
 }
 
 test "those who didn't give their age are a subgroup too" {
   survey = survey_of(river_totals, "village,age,sex,Q\nPorto,30,male,Yes\nPorto,,male,No")
-  expect screen_after(survey, "\ra{down}\r")[4..6]
+  expect screen_after(survey, "{enter}a{down}{enter}")[4..6]
     == ["(age not given)", "1 interview: 1 answered, 0 refused, 0 blank"]
 }
 
 test "Escape goes back to the row of those who didn't give their age" {
   survey = survey_of(river_totals, "village,age,sex,Q\nPorto,30,male,Yes\nPorto,,male,No")
-  expect screen_after(survey, "\ra{down}\r{escape}\r")[4] == "(age not given)"
+  expect screen_after(survey, "{enter}a{down}{enter}{escape}{enter}")[4] == "(age not given)"
 }
 
 test "the group that was narrowed to is still selected when its table comes back" {
   survey = survey_of(river_totals, river_rows() + ",,,Yes,No")
   letter = each("v", "a", "s")
-  narrowing = "\r{letter}{down.repeat(each(0..5))}\r"
-  expect screen_after(survey, "{narrowing}{each(escape, letter)}\r")
+  narrowing = "{enter}{letter}{down.repeat(each(0..5))}{enter}"
+  expect screen_after(survey, "{narrowing}{each(escape, letter)}{enter}")
     == screen_after(survey, narrowing)
 }
 
 test "a village where everyone gave their age isn't unrepresented among those who didn't" {
   survey = survey_of(river_totals, river_rows() + "Porto,,male,No,No")
-  expect screen_after(survey, "\ra{down}\r").has("Lago 0 0 0.0 – – no interviews")
-  expect screen_after(survey, "\ra{down}\r{down}\r")[4..7] == [
+  expect screen_after(survey, "{enter}a{down}{enter}").has("Lago 0 0 0.0 – – no interviews")
+  expect screen_after(survey, "{enter}a{down}{enter}{down}{enter}")[4..7] == [
     "(age not given) › Lago",
     "0 interviews: 0 answered, 0 refused, 0 blank",
     "No interview is in this group.",
@@ -278,7 +273,7 @@ test "a village where everyone gave their age isn't unrepresented among those wh
 fn explore(minimum: Minimum, size: (Int, Int), choices: [u8]) -> List<Text> {
   survey = river()
   var app = App.new(survey, minimum), session = ui.Session.new(size), screens = List<Text>()
-  session.send_keys("\r")
+  session.send_keys(enter)
   for choice in choices {
     frame =
       session.render((edit provider) => with ui.View = edit provider { show(survey, edit app) })
@@ -309,14 +304,14 @@ test "the unrepresented village is named on every screen" (choices: List<u8>) {
 test "a long question is shown whole once it's opened" {
   title = "Has the river changed? ".repeat(4) + "Say how."
   survey = survey_of(river_totals, "village,age,sex,{title}\nPorto,30,male,Yes")
-  expect screen_after(survey, "\r")[3..5].join(" ") == title
+  expect screen_after(survey, enter)[3..5].join(" ") == title
 }
 
 test "a question that's too long for the screen leaves room for the table of groups" {
   title = "In the last year, did anyone here go without care for want of a boat? ".repeat(7)
   rows = ["Always", "Often", "Sometimes", "Seldom", "Never"].map(reply => "Porto,30,male,{reply}\n")
   survey = survey_of(river_totals, "village,age,sex,\"{title}\"\n" + rows.join(""))
-  expect screen_after(survey, "\r").any(line => line.starts_with("Porto 5 0 5.0 20.0% 20.0% none"))
+  expect screen_after(survey, enter).any(line => line.starts_with("Porto 5 0 5.0 20.0% 20.0% none"))
 }
 
 // What competes for the rows of the question's screen.
@@ -347,7 +342,7 @@ test "however crowded the screen is, only the question's wording is cut short" (
   crowding: Crowding,
 ) {
   survey = crowded_survey(crowding)
-  screen = screen_after(survey, "\r", minimum: 1, rows: 23 + crowding.extra_rows)
+  screen = screen_after(survey, enter, minimum: 1, rows: 23 + crowding.extra_rows)
   expect screen.join(" ").contains("times its share")
   expect screen.any(line => line.starts_with("Unrepresented")) == crowding.has_unreached_village
 
@@ -367,16 +362,17 @@ test "however crowded the screen is, only the question's wording is cut short" (
 }
 
 test "each screen's keys fit on its last row" {
-  last = screen_after(river(), each("", "w", "\r"))[23]
+  last = screen_after(river(), each("", "w", enter))[23]
   expect last.starts_with("↑↓") and last.ends_with("q quit")
 }
 
 test "an answer that one person gave is said to rest on them" {
-  expect screen_after(river(), "-\r{down}\r").has("That answer rests on a single interview.")
+  expect screen_after(river(), "-{enter}{down}{enter}")
+    .has("That answer rests on a single interview.")
 }
 
 test "a subgroup with almost no weight has the same figures as one that's weighted alike" {
-  (keys, name) = each(("\r\r\r", "Porto › 18-34"), ("\r{down}\r", "Lago"))
+  (keys, name) = each(("{enter}{enter}{enter}", "Porto › 18-34"), ("{enter}{down}{enter}", "Lago"))
   screen = screen_after(unsettled(1), keys, minimum: 1)
   expect screen[1].starts_with("Weights didn't settle")
   expect screen[4..11] == [
@@ -392,13 +388,13 @@ test "a subgroup with almost no weight has the same figures as one that's weight
 
 test "a subgroup with almost no weight has the right row in the table of groups" {
   (minimum, verdict) = each((1, "sex"), (2, "sex (thin)"))
-  screen = screen_after(unsettled(1), "\r\r", minimum)
+  screen = screen_after(unsettled(1), "{enter}{enter}", minimum)
   expect screen[1].starts_with("Weights didn't settle")
   expect screen[15..17] == ["18-34 2 0 1.7 50.0% 29.1% {verdict}", "35+ 4 0 3.3 75.0% 55.2% sex"]
 }
 
 test "a subgroup with almost no weight can be thin" {
-  screen = screen_after(unsettled(10), "\r\r\r", minimum: 20)
+  screen = screen_after(unsettled(10), "{enter}{enter}{enter}", minimum: 20)
   expect screen[1].starts_with("Weights didn't settle")
   expect screen[5..9] == [
     "20 interviews: 20 answered, 0 refused, 0 blank",
@@ -409,7 +405,7 @@ test "a subgroup with almost no weight can be thin" {
 }
 
 test "a subgroup with almost no weight keeps its worth below the minimum" {
-  screen = screen_after(unsettled(1), "\r\r\r", minimum: 3)
+  screen = screen_after(unsettled(1), "{enter}{enter}{enter}", minimum: 3)
   expect screen[1].starts_with("Weights didn't settle")
   expect screen[6..11] == [
     "Worth 1.7 equally weighted interviews. No percentages under 3 answers.",
@@ -422,13 +418,13 @@ test "a subgroup with almost no weight keeps its worth below the minimum" {
 
 // Each of the ten men has 7.09% of the answer's weight, so seven of them fall just short.
 test "an answer with almost no weight still rests on its heaviest interviews" {
-  expect screen_after(unsettled(10), "\rn{right}")
+  expect screen_after(unsettled(10), "{enter}n{right}")
     .has("Half of that answer's weight is in 8 of its 20 interviews.")
 }
 
 test "the sample survey has the view that's in README.md" {
   survey = survey_of(sample_totals.utf8_lossy(), sample_rows.utf8_lossy())
-  expect screen_after(survey, "{down}\r{left}", minimum: 20)[3..13] == [
+  expect screen_after(survey, "{down}{enter}{left}", minimum: 20)[3..13] == [
     "How long to the nearest health post?",
     "Everyone",
     "296 interviews: 294 answered (99.7% of the weight), 2 refused, 0 blank",
@@ -444,7 +440,7 @@ test "the sample survey has the view that's in README.md" {
 
 test "w works from an open question, and Escape or w brings back the same screen" {
   survey = survey_of(sample_totals.utf8_lossy(), sample_rows.utf8_lossy())
-  keys = "{down}\r{left}{down}\r{down}"
+  keys = "{down}{enter}{left}{down}{enter}{down}"
   before = screen_after(survey, keys)
   expect before[1] == "Unrepresented: village Foz do Tapiri (420 people)"
   expect screen_after(survey, "{keys}w") == screen_after(survey, "w")
@@ -508,7 +504,7 @@ test "each unrepresented group is named in full if all of them fit, and is count
   missed: [Names; 3],
 ) {
   set_time_limit(120s)
-  for keys in ["", "w", "\r", "\r\rw"] { check_unrepresented_line(missed, keys) }
+  for keys in ["", "w", enter, "{enter}{enter}w"] { check_unrepresented_line(missed, keys) }
 }
 
 test "each number of unrepresented groups is worded, and names are measured as they're drawn" {
@@ -520,7 +516,7 @@ test "each number of unrepresented groups is worded, and names are measured as t
       List.filled(each(0..=2), name),
       List.filled(each(0..=2), name),
     ],
-    "\r",
+    enter,
   )
 }
 
@@ -597,10 +593,10 @@ test "the warning that the weights didn't settle names a pool" {
     == "Weights didn't settle: village pool Upriver has 2.5 times its share"
 }
 
-const every_screen = ["", "w", "\r", "\r\r", "\r\rw"]
+const every_screen = ["", "w", enter, "{enter}{enter}", "{enter}{enter}w"]
 
 // Opens the sample's question about the health post, and chooses "More than a day".
-const health_post = "{down}\r{left}"
+const health_post = "{down}{enter}{left}"
 
 test "every screen says what a pool costs, and nothing mentions a cap" {
   survey = survey_of(upriver_totals(), sample_rows.utf8_lossy())
@@ -624,7 +620,7 @@ test "a pool steadies the sample's result" {
 
 test "weights that didn't settle can settle in a pool, which may have a village's name" {
   survey = unsettled(1, with_pools(unsettled_totals, [("18-34", "Porto"), ("35+", "Porto")]))
-  screen = screen_after(survey, "\r", minimum: 1)
+  screen = screen_after(survey, enter, minimum: 1)
   expect screen[1] == "1 pool: age 18-34 has 3.38 times its share" and screen[2].starts_with("─")
   expect screen[6] == "Worth 5.8 equally weighted interviews."
   expect screen[8] == "› Yes 5 62.5% ███████▌ 50.0% ██████"
@@ -698,7 +694,7 @@ test "an interview that's exactly at the cap is counted" {
 }
 
 test "weights that didn't settle are capped, and the warning is about them before the cap" {
-  screen = screen_after(unsettled(1, cap: "1"), "\r", minimum: 1)
+  screen = screen_after(unsettled(1, cap: "1"), enter, minimum: 1)
   expect screen[1].starts_with("Weights didn't settle")
   expect screen[1] == screen_after(unsettled(1), "")[1]
   expect screen[2] == "8 capped at 1: age 18-34 has 2.50 times its share"
@@ -721,16 +717,16 @@ test "the cap is a fourth adjustment, and the answer's name gives way to its poi
 }
 
 test "the cap can be the adjustment that's named" {
-  fishing = "{down}{down}\r{right}s"
+  fishing = "{down}{down}{enter}{right}s"
   expect screen_after(sample("5"), fishing, minimum: 20)
     .any(line => line.starts_with("female") and line.ends_with("66.4 19.4% 18.6% cap"))
-  screen = screen_after(sample("5"), "{fishing}\r", minimum: 20)
+  screen = screen_after(sample("5"), "{fishing}{enter}", minimum: 20)
   expect screen.has("Worth 66.4 equally weighted interviews.")
   expect screen.has("Cap moved “Yes” most: -5.2 points (village +3.9, age +0.5, sex 0.0)")
 }
 
 test "a cap that undoes the village adjustment loses the tie" {
-  expect screen_after(two_heavy("1"), "\r{right}")
+  expect screen_after(two_heavy("1"), "{enter}{right}")
     .has("Village moved “Yes” most: +40.0 points (age 0.0, sex 0.0, cap -40.0)")
 }
 
@@ -738,7 +734,7 @@ test "with a cap, a question also has its figures without it" {
   expect screen_after(sample("5"), health_post)[14] == "Without the cap: 28.1%, worth 68.4."
   expect screen_after(sample(""), health_post).all(line => not line.contains("cap"))
 
-  screen = screen_after(two_heavy("3.2"), "\r{right}", minimum: 1)
+  screen = screen_after(two_heavy("3.2"), "{enter}{right}", minimum: 1)
   expect screen[6] == "Worth 4.5 equally weighted interviews."
   expect screen[9..13] == [
     "› Yes 1 10.0% █▏ 32.0% ███▊",
@@ -756,14 +752,15 @@ test "the figures without the cap are still pooled" {
 }
 
 test "below the minimum, only the worth is given without the cap" {
-  screen = screen_after(sample("5"), "{health_post}{down.repeat(4)}\r", minimum: 20)
+  screen = screen_after(sample("5"), "{health_post}{down.repeat(4)}{enter}", minimum: 20)
   expect screen[5] == "Igarapé Preto" and screen[7].starts_with("Worth 7.0 ")
   expect screen.has("Without the cap: worth 5.5.")
   expect screen.all(line => not line.contains("%") and not line.contains("points"))
 }
 
 test "there's nothing to give without the cap if nobody answered" {
-  keys = each("\rn{down}\r", "\r{down}{down}\r", "\r{down}{down}{down}\r")
+  keys =
+    each("{enter}n{down}{enter}", "{enter}{down}{down}{enter}", "{enter}{down}{down}{down}{enter}")
   expect screen_after(survey_of(river_totals, river_rows(), "2"), keys)
     .all(line => not line.contains("Without"))
 }
@@ -789,7 +786,7 @@ fn most_crowded(is_pooled: Bool, cap: Str, title_lines: Size) -> Survey {
 
 test "with remedies, the fullest screen keeps its results, two groups and every figure" {
   (is_pooled, cap) = each((true, ""), (false, "1.1"), (true, "1.1"))
-  screen = screen_after(most_crowded(is_pooled, cap, each(1, 2, 30)), "\r", minimum: 1)
+  screen = screen_after(most_crowded(is_pooled, cap, each(1, 2, 30)), enter, minimum: 1)
   expect screen[1].starts_with("Unrepresented")
   expect screen[2].starts_with(
     "Weights didn't settle: village {if is_pooled { "pool " } else { "" }}Porto"
@@ -826,23 +823,23 @@ test "a question that whole villages skipped says how much of the weight answere
   expect screen[5] == "296 interviews: 283 answered (69.1% of the weight), 2 refused, 11 blank"
   expect screen[6] == "Worth 132.1 equally weighted interviews."
   expect screen[10].starts_with("› More than a day") and screen[10].contains(" 4.4% ")
-  expect screen_after(survey, "{health_post}s\r", minimum: 20)[4..6]
+  expect screen_after(survey, "{health_post}s{enter}", minimum: 20)[4..6]
     == ["female", "199 interviews: 189 answered (60.9% of the weight), 2 refused, 8 blank"]
   expect screen_after(survey_of(sample_totals.utf8_lossy(), rows, "5"), health_post)[6]
     == "296 interviews: 283 answered (81.4% of the weight), 2 refused, 11 blank"
 }
 
 test "the weight that answered isn't given below the minimum, or if everyone answered" {
-  mining = "{down.repeat(4)}\r"
+  mining = "{down.repeat(4)}{enter}"
   expect screen_after(sample(""), mining, minimum: 20)[5]
     == "296 interviews: 225 answered (76.3% of the weight), 69 refused, 2 blank"
 
-  santa_luzia = "{mining}{down.repeat(3)}\r"
+  santa_luzia = "{mining}{down.repeat(3)}{enter}"
   expect screen_after(sample(""), santa_luzia, minimum: each(16, 20))[4..6]
     == ["Santa Luzia", "21 interviews: 15 answered, 6 refused, 0 blank"]
   expect screen_after(sample(""), santa_luzia, minimum: 15)[5]
     == "21 interviews: 15 answered (77.1% of the weight), 6 refused, 0 blank"
-  expect screen_after(sample(""), "{health_post}{down}\r", minimum: 20)[4..6]
+  expect screen_after(sample(""), "{health_post}{down}{enter}", minimum: 20)[4..6]
     == ["São Francisco", "78 interviews: 78 answered, 0 refused, 0 blank"]
 }
 
@@ -851,9 +848,9 @@ test "the line of counts gives up words, and not figures, where it wouldn't fit"
   rows = "Porto Novo,18+,female,Yes\n".repeat(100_000)
     + "Porto Novo,18+,female,refused\nPorto Novo,18+,female,\n".repeat(50_000)
   survey = survey_of(small_totals, "village,age,sex,Q\n{rows}")
-  expect screen_after(survey, "\r", minimum: 1)[4]
+  expect screen_after(survey, enter, minimum: 1)[4]
     == "200,000 asked: 100,000 answered (50.0% of weight), 50,000 refused, 50,000 blank"
-  expect screen_after(survey, "\r", minimum: 1, columns: 88)[4]
+  expect screen_after(survey, enter, minimum: 1, columns: 88)[4]
     == "200,000 interviews: 100,000 answered (50.0% of the weight), 50,000 refused, 50,000 blank"
 }
 
@@ -864,6 +861,6 @@ test "an interview with exactly half of an answer's weight is enough" {
     + "Near,18+,female,Yes\n".repeat(7)
     + "Near,18+,female,No\n".repeat(7)
   (cap, count) = each(("5", 1), ("4.9", 2))
-  expect screen_after(survey_of(totals, rows, cap), "\r", minimum: 1)
+  expect screen_after(survey_of(totals, rows, cap), enter, minimum: 1)
     .has("Half of that answer's weight is in {count} of its 8 interviews.")
 }

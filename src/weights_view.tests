@@ -1,5 +1,8 @@
 // A visit to the weights screen has to leave the view as it was, scrolling and selection included.
 import extra/tui
+import ./key_codes {
+  back_tab, backspace, click, down, end, enter, escape, left, page_down, right, tab, up, wheel_down,
+}
 import ./samples { survey_of }
 import ./view
 
@@ -28,23 +31,23 @@ fn Analyst.press(edit self, survey: Survey, keys: Str) -> tui.Frame {
 }
 
 // The mouse is over the answers or the groups, when a question is open.
-table Step     | keys: Str {
-  up           | "\x1b[A"
-  down         | "\x1b[B"
-  right        | "\x1b[C"
-  left         | "\x1b[D"
-  page_down    | "\x1b[6~"
-  end          | "\x1b[F"
-  enter        | "\r"
-  backspace    | "\x7f"
-  tab          | "\t"
-  back_tab     | "\x1b[Z"
+table Step     | keys: Text {
+  up           | up
+  down         | down
+  right        | right
+  left         | left
+  page_down    | page_down
+  end          | end
+  enter        | enter
+  backspace    | backspace
+  tab          | tab
+  back_tab     | back_tab
   next         | "n"
   by_sex       | "s"
   by_village   | "v"
-  click_answer | "\x1b[<0;5;9M\x1b[<0;5;9m"
-  click_group  | "\x1b[<0;5;20M\x1b[<0;5;20m"
-  wheel        | "\x1b[<65;5;20M"
+  click_answer | click(5, 9)
+  click_group  | click(5, 20)
+  wheel        | wheel_down(5, 20)
 }
 
 type Steps = List<Step> where it.size <= 12
@@ -76,7 +79,7 @@ test "tables that were scrolled come back as they were, whatever is pressed mean
   set_time_limit(120s)
   in_list: List<Step> = [:end, :up, :up]
   in_question: List<Step> = [:enter, :left, :left, :end, :up]
-  check_visit(each(in_list, in_question), [each(Step.all), :enter, :down], each("\x1b", "w"), [:up])
+  check_visit(each(in_list, in_question), [each(Step.all), :enter, :down], each(escape, "w"), [:up])
 }
 
 test "a visit to the weights screen changes nothing else" (
@@ -88,5 +91,5 @@ test "a visit to the weights screen changes nothing else" (
 ) {
   set_time_limit(120s)
   opening: List<Step> = if opens_question { [:enter] } else { [] }
-  check_visit(opening + before, during, if uses_escape { "\x1b" } else { "w" }, after)
+  check_visit(opening + before, during, if uses_escape { escape } else { "w" }, after)
 }
