@@ -1,12 +1,10 @@
 // Presses keys at random, and checks each screen against the interviews. It goes by what the screen
 // says that it's showing, and never looks at the app's state.
-import extra/term_ui as ui
-import ./app { App }
+import ./analyst { Analyst, lines_of }
 import ./finding { Finding, Movement }
 import ./key_codes { down, enter, home, right }
 import ./samples { survey_of, with_pools }
 import ./survey { Survey }
-import ./view
 import ./wording
 
 const totals = """
@@ -61,7 +59,7 @@ test "under any keys, just the groups that meet the minimum have percentages, an
   choices: Choices,
 ) {
   set_time_limit(120s)
-  _ = explore(minimum, enter, choices)
+  _ = check_screens(minimum, enter, choices)
 }
 
 test "under any keys, the same goes with a pool and a cap, and every screen says what they cost" (
@@ -69,7 +67,7 @@ test "under any keys, the same goes with a pool and a cap, and every screen says
   choices: Choices,
 ) {
   set_time_limit(120s)
-  _ = explore(minimum, enter, choices, has_remedies: true)
+  _ = check_screens(minimum, enter, choices, has_remedies: true)
 }
 
 test "each table is seen with rows on both sides of the minimum" {
@@ -83,7 +81,7 @@ test "each table is seen with rows on both sides of the minimum" {
     "{enter}{enter}{enter}v",
     "{enter}n{right}",
   )
-  expect List.filled_by(24, at => explore(at + 1, keys, [])).has(true)
+  expect List.filled_by(24, at => check_screens(at + 1, keys, [])).has(true)
 }
 
 // Lists the groups by a variable, and narrows to the one in that row.
@@ -94,7 +92,7 @@ test "every table in every subgroup is right, and calls only missed people unrep
   age = each("", narrowing("a", 0), narrowing("a", 1), narrowing("a", 2))
   village = each("", narrowing("v", 0), narrowing("v", 1), narrowing("v", 2))
   sex = each("", narrowing("s", 0), narrowing("s", 1))
-  _ = explore(
+  _ = check_screens(
     3,
     "{enter}{age}{village}{sex}{each("v", "a", "s")}",
     [],
@@ -102,9 +100,9 @@ test "every table in every subgroup is right, and calls only missed people unrep
   )
 }
 
-// Types `keys`, and then takes the chosen keys and clicks but q. Returns whether any table had rows
+// Checks each screen that `keys` and then `choices` lead to. Returns whether any table had rows
 // both with and without percentages.
-fn explore(first_minimum: Int, keys: Str, choices: [u8], has_remedies: Bool = false) -> Bool {
+fn check_screens(first_minimum: Int, keys: Str, choices: [u8], has_remedies: Bool = false) -> Bool {
   var people = interviewed()
   survey = if has_remedies {
     pooled =
@@ -120,27 +118,17 @@ fn explore(first_minimum: Int, keys: Str, choices: [u8], has_remedies: Bool = fa
     one.uncapped = survey.raking.weights[at]
   }
 
-  var app = App.new(survey, first_minimum), session = ui.Session.new((80, 24))
-  var minimum = first_minimum, was_mixed = false
-  session.send_keys(keys, uses_alt: false)
-  for step in 0..=choices.size {
-    frame = session.render((edit provider) => with ui.View = edit provider {
-      view.show(survey, edit app)
-    })
+  var analyst = Analyst.new(survey, first_minimum), minimum = first_minimum, was_mixed = false
+  for sight in analyst.explore(keys, choices) {
+    if sight.event is some(:key(:char('+' | '='), _)) { minimum += 1 }
+    if sight.event is some(:key(:char('-'), _)) { minimum = max(minimum - 1, 1) }
 
-    var screen = frame.text().lines().map(line => line.words().list().join(" "))
+    var screen = lines_of(sight.frame)
     if has_remedies {
       expect screen.remove(2) == "2 pools, 10 capped at 2: village Porto has 1.33 times its share"
     }
 
     if check_screen(screen, survey, people, minimum) { was_mixed = true }
-
-    choice = choices.get(step) else break
-    events = session.active_events().filter(event => event is not :key(:char('q'), _))
-    event = events[choice % events.size]
-    if event is :key(:char('+' | '='), _) { minimum += 1 }
-    if event is :key(:char('-'), _) { minimum = max(minimum - 1, 1) }
-    session.send_event(event)
   }
 
   was_mixed

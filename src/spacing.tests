@@ -1,12 +1,10 @@
 // Writes one survey with a run of blanks for each space in its names, and expects just what plain
 // spaces give.
-import extra/term_ui as ui
-import ./app { App }
+import ./analyst { Analyst }
 import ./key_codes { down, enter }
 import ./population { Population }
 import ./samples { read_sheets }
 import ./survey { Survey }
-import ./view
 
 table Blank       | text: Str {
   space           | " "
@@ -77,11 +75,8 @@ fn outcome(runs: Runs, added_row: Str) -> List<Text> {
   survey = Survey.new(population, interviews, none)
   ["", "w{down}", enter, "{enter}{enter}", "{enter}{enter}{enter}{enter}"].map(keys => {
     // The screen is tall, so that a wording with many line breaks isn't cut off.
-    var app = App.new(survey, 1), session = ui.Session.new((80, 40))
-    session.send_keys(keys, uses_alt: false)
-    frame = session.render((edit provider) => with ui.View = edit provider {
-      view.show(survey, edit app)
-    })
+    var analyst = Analyst.new(survey, 1, rows: 40)
+    frame = analyst.press(keys)
 
     // An open question's wording may take more rows, which leaves fewer empty ones.
     frame.text().lines().map(line => line.trim()).filter(line => not line.is_empty()).join(" ")

@@ -1,23 +1,8 @@
-// A Session runs the view with no terminal.
-import ./finding { Minimum }
+import ./analyst { Analyst, screen_after }
 import ./key_codes { backspace, down, enter, escape, left, right }
 import ./samples {
   numbered_rows, river, river_rows, river_totals, sample_rows, sample_rows_with, sample_totals,
   small_totals, survey_of, two_villages, unsettled, unsettled_totals, upriver_totals, with_pools,
-}
-
-// Returns the screen's lines after these keys, with each run of spaces cut to one.
-fn screen_after(
-  survey: Survey,
-  keys: Str,
-  minimum: Minimum = 5,
-  rows: Int = 24,
-  columns: Int = 80,
-) -> List<Text> {
-  var app = App.new(survey, minimum), session = ui.Session.new((columns, rows))
-  session.send_keys(keys, uses_alt: false)
-  frame = session.render((edit provider) => with ui.View = edit provider { show(survey, edit app) })
-  frame.text().lines().map(line => line.words().list().join(" "))
 }
 
 test "the weights screen sets each group beside its interviews" {
@@ -269,36 +254,27 @@ test "a village where everyone gave their age isn't unrepresented among those wh
   ]
 }
 
-// Opens a question, and returns the screen before each of the chosen keys and clicks but q.
-fn explore(minimum: Minimum, size: (Int, Int), choices: [u8]) -> List<Text> {
-  survey = river()
-  var app = App.new(survey, minimum), session = ui.Session.new(size), screens = List<Text>()
-  session.send_keys(enter)
-  for choice in choices {
-    frame =
-      session.render((edit provider) => with ui.View = edit provider { show(survey, edit app) })
-    screens.push(frame.text())
-    events = session.active_events().filter(event => event is not :key(:char('q'), _))
-    session.send_event(events[choice % events.size])
-  }
-
-  screens
-}
-
 test "no keys or clicks, at any size, show a percentage when every group is too small" (
   choices: List<u8>,
   columns: u8,
   rows: u8,
 ) {
   set_time_limit(120s)
-  for screen in explore(23 + choices.size, (Int(columns), Int(rows)), choices) {
+  survey = river()
+  var analyst = Analyst.new(survey, 23 + choices.size, Int(rows), Int(columns))
+  for sight in analyst.explore(enter, choices) {
+    screen = sight.frame.text()
     expect not screen.contains("%") and not screen.contains("points")
   }
 }
 
 test "the unrepresented village is named on every screen" (choices: List<u8>) {
   set_time_limit(120s)
-  expect explore(2, (80, 24), choices).all(screen => screen.contains("Unrepresented: village Foz"))
+  survey = river()
+  var analyst = Analyst.new(survey, 2)
+  for sight in analyst.explore(enter, choices) {
+    expect sight.frame.text().contains("Unrepresented: village Foz")
+  }
 }
 
 test "a long question is shown whole once it's opened" {

@@ -1,10 +1,9 @@
 // A visit to the weights screen has to leave the view as it was, scrolling and selection included.
-import extra/tui
+import ./analyst { Analyst }
 import ./key_codes {
   back_tab, backspace, click, down, end, enter, escape, left, page_down, right, tab, up, wheel_down,
 }
 import ./samples { survey_of }
-import ./view
 
 // Every table is too long for the screen.
 fn long_survey() -> Survey {
@@ -16,18 +15,6 @@ fn long_survey() -> Survey {
   }
 
   survey_of(totals, rows)
-}
-
-type Analyst { app: App, session: ui.Session }
-
-fn Analyst.new(survey: Survey) -> Analyst {
-  Analyst { app: App.new(survey, 1), session: ui.Session.new((80, 24)) }
-}
-
-// Returns the screen after these keys.
-fn Analyst.press(edit self, survey: Survey, keys: Str) -> tui.Frame {
-  @session.send_keys(keys, uses_alt: false)
-  @session.render((edit provider) => with ui.View = edit provider { view.show(survey, edit @app) })
 }
 
 // The mouse is over the answers or the groups, when a question is open.
@@ -56,22 +43,23 @@ type Steps = List<Step> where it.size <= 12
 // from the first screen.
 fn check_visit(before: [Step], during: [Step], way_back: Str, after: [Step]) {
   survey = long_survey()
-  var visiting = Analyst.new(survey), staying = Analyst.new(survey), direct = Analyst.new(survey)
+  var visiting = Analyst.new(survey, 1), staying = Analyst.new(survey, 1)
+  var direct = Analyst.new(survey, 1)
   for step in before {
-    _ = visiting.press(survey, step.keys)
-    _ = staying.press(survey, step.keys)
+    _ = visiting.press(step.keys)
+    _ = staying.press(step.keys)
   }
 
-  weights = visiting.press(survey, "w")
+  weights = visiting.press("w")
   expect weights.text().contains("Weights, after")
-  expect weights.runs() == direct.press(survey, "w").runs()
+  expect weights.runs() == direct.press("w").runs()
   for step in during {
-    expect visiting.press(survey, step.keys).runs() == direct.press(survey, step.keys).runs()
+    expect visiting.press(step.keys).runs() == direct.press(step.keys).runs()
   }
 
-  expect visiting.press(survey, way_back).runs() == staying.press(survey, "").runs()
+  expect visiting.press(way_back).runs() == staying.press("").runs()
   for step in after {
-    expect visiting.press(survey, step.keys).runs() == staying.press(survey, step.keys).runs()
+    expect visiting.press(step.keys).runs() == staying.press(step.keys).runs()
   }
 }
 
