@@ -1,4 +1,4 @@
-import ./samples { read_sheets }
+import ./samples { read_sheets, swallowed }
 
 const totals = """
   variable,group,population
@@ -385,8 +385,6 @@ test "a sheet with no interviews keeps its separator, though a question lists th
   full = saved_row(["village", "age", "sex", title], ",") + "Porto,40,male,Race"
   expect read_all([empty, full]) == read_text(full) and read_all([full, empty]) == read_text(full)
 }
-
-const swallowed = "a quote seems to take in other rows"
 
 test "wherever two stray quotes are in different rows, the sheet is refused at the first" {
   separator = each(",", ";", "\t", "|")

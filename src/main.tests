@@ -6,17 +6,17 @@ import extra/tui
 import ./key_codes { backspace, control_c, down, end, enter, home, left, right }
 import ./samples {
   numbered_rows, river_rows, river_totals, sample_rows, sample_rows_with, sample_totals,
-  small_totals, two_villages,
+  small_totals, swallowed, two_villages,
 }
 
 fn disk_with_files() -> FakeDisk {
   var disk = FakeDisk.new()
   disk.files["population.csv"] = copy river_totals.bytes
-  disk.files["interviews.csv"] = river_rows().into_bytes()
+  disk.files["a.csv"] = river_rows().into_bytes()
   disk
 }
 
-with Env = FakeEnv { vars: Map(), arguments: ["interviews.csv", "population.csv"] },
+with Env = FakeEnv { vars: Map(), arguments: ["a.csv", "population.csv"] },
   Fs, Disk = disk_with_files(),
   Log = FakeLog.new(),
   Signals = FakeSignals.new(),
@@ -62,8 +62,8 @@ test "a missing file is named" {
 }
 
 test "a file in another encoding is refused, and not misread" {
-  Fs.files["interviews.csv"] = [0x4e, 0xe3, 0x6f]
-  expect main() == 1 and Log.lines == ["survey: interviews.csv: it isn't UTF-8 text"]
+  Fs.files["a.csv"] = [0x4e, 0xe3, 0x6f]
+  expect main() == 1 and Log.lines == ["survey: a.csv: it isn't UTF-8 text"]
 }
 
 test "the command line sets the minimum and other words for a refusal" {
@@ -80,83 +80,9 @@ test "a minimum of 0 is refused" {
   expect main() == 2 and Log.lines.any(line => line.contains("at least 1"))
 }
 
-// Runs main on these files, quits if they're accepted, and returns the exit code.
-fn run_on(totals: Str, rows: Str) -> u8 {
-  run_as_written()
-  Fs.files["population.csv"] = copy totals.bytes
-  Fs.files["interviews.csv"] = copy rows.bytes
-  Stdin.after(1s, "q")
-  main()
-}
-
-test "a batch that's pasted twice is refused" {
-  rows = sample_rows.utf8_lossy()
-  expect run_on(sample_totals.utf8_lossy(), rows + rows.lines()[286..293].join("\n")) == 1
-  expect Log.lines
-    == ["survey: interviews.csv, line 298: id “286” repeats line 287, with the same village"]
-}
-
-test "an id can't come twice in a village, or twice among those who gave none" {
-  (added, message) = each(
-    (" 2 ,santa luzia,25,female,No", "line 6: id “2” repeats line 5"),
-    ("2,Santa Luzia,old,woman,", "line 6: id “2” repeats line 5"),
-    ("9,,30,male,No\n9,refused,70,female,Yes", "line 7: id “9” repeats line 6"),
-  )
-  expect run_on(two_villages, "{numbered_rows}\n{added}") == 1
-  expect Log.lines == ["survey: interviews.csv, {message}, with the same village"]
-}
-
-test "an id in another village isn't a repeat, and nor is a blank one" {
-  blanks = each(0, 2)
-  expect run_on(two_villages, numbered_rows + "\n,Porto Novo,30,male,No".repeat(blanks)) == 0
-  expect Stdout.out.contains("{4 + blanks} interviews for 1,000 people")
-}
-
-test "an age above 120 is refused" {
-  age = each("121", "999")
-  expect run_on(two_villages, numbered_rows.replace("120", age)) == 1
-  expect Log.lines == [
-    "survey: interviews.csv, line 4: age “{age}” is above 120. "
-      + "If it's a code for a missing age, add --refusal {age}",
-  ]
-}
-
-// The lines that a terminal showed just before the program gave it back.
-fn last_screen() -> List<Text> {
-  var terminal = tui.Pane.new(80, 24, 0)
-  _ = terminal.push(Stdout.out.cut_bytes("\x1b[?1049l").0)
-  terminal.frame(0).text().lines().map(line => line)
-}
-
-test "an age above 120 that's a refusal code is not given" {
-  Env.arguments.append(["--refusal", "999"])
-  Stdin.after(500ms, "{enter}a{end}{enter}")
-  expect run_on(two_villages, numbered_rows.replace("120", "999")) == 0
-  expect last_screen()[3..5] == ["(age not given)", "1 interview: 1 answered, 0 refused, 0 blank"]
-}
-
-test "an age that fits two groups is refused with their names" {
-  expect run_on(two_villages.replace("18-59", "18-60"), numbered_rows.replace("70", "60")) == 1
-  expect Log.lines
-    == ["survey: interviews.csv, line 3: age “60” fits more than one group: “18-60”, “60+”"]
-}
-
-test "a cap that's out of range, or has two decimals, is refused" {
-  Env.arguments.append(["--cap", each("0.9", "2.25", "1001", "five")])
-  expect main() == 2
-  expect Log.lines
-    == ["survey: --cap must be from 1 to 1000, with at most one decimal (see --help)"]
-}
-
-test "the command line sets the cap" {
-  Env.arguments.append(["--cap", "5"])
-  expect run_on(sample_totals.utf8_lossy(), sample_rows.utf8_lossy()) == 0
-  expect last_screen()[2] == "11 capped at 5: village Alto Jauari has 0.52 times its share"
-}
-
 // Runs main on sheets called a.csv, b.csv and c.csv, presses the keys one at a time, and quits.
 // Stdout then has the output of just that run.
-fn run_on_sheets(totals: Str, sheets: [Str], options: [Text], keys: [Str] = []) -> u8 {
+fn run_on(totals: Str, sheets: [Str], options: [Text] = [], keys: [Str] = []) -> u8 {
   run_as_written()
   Fs.files["population.csv"] = copy totals.bytes
   Env.arguments = ["a.csv", "population.csv"]
@@ -173,10 +99,69 @@ fn run_on_sheets(totals: Str, sheets: [Str], options: [Text], keys: [Str] = []) 
   main()
 }
 
+test "a batch that's pasted twice is refused" {
+  expect run_on(sample_totals, [sample_rows + sample_rows.lines()[286..293].join("\n")]) == 1
+  expect Log.lines == ["survey: a.csv, line 298: id “286” repeats line 287, with the same village"]
+}
+
+test "an id can't come twice in a village, or twice among those who gave none" {
+  (added, message) = each(
+    (" 2 ,santa luzia,25,female,No", "line 6: id “2” repeats line 5"),
+    ("2,Santa Luzia,old,woman,", "line 6: id “2” repeats line 5"),
+    ("9,,30,male,No\n9,refused,70,female,Yes", "line 7: id “9” repeats line 6"),
+  )
+  expect run_on(two_villages, ["{numbered_rows}\n{added}"]) == 1
+  expect Log.lines == ["survey: a.csv, {message}, with the same village"]
+}
+
+test "an id in another village isn't a repeat, and nor is a blank one" {
+  blanks = each(0, 2)
+  expect run_on(two_villages, [numbered_rows + "\n,Porto Novo,30,male,No".repeat(blanks)]) == 0
+  expect Stdout.out.contains("{4 + blanks} interviews for 1,000 people")
+}
+
+test "an age above 120 is refused" {
+  age = each("121", "999")
+  expect run_on(two_villages, [numbered_rows.replace("120", age)]) == 1
+  expect Log.lines == [
+    "survey: a.csv, line 4: age “{age}” is above 120. "
+      + "If it's a code for a missing age, add --refusal {age}",
+  ]
+}
+
+// The lines that a terminal showed just before the program gave it back.
+fn last_screen() -> List<Text> {
+  var terminal = tui.Pane.new(80, 24, 0)
+  _ = terminal.push(Stdout.out.cut_bytes("\x1b[?1049l").0)
+  terminal.frame(0).text().lines().map(line => line)
+}
+
+test "an age above 120 that's a refusal code is not given" {
+  rows = numbered_rows.replace("120", "999")
+  expect run_on(two_villages, [rows], ["--refusal", "999"], ["{enter}a{end}{enter}"]) == 0
+  expect last_screen()[3..5] == ["(age not given)", "1 interview: 1 answered, 0 refused, 0 blank"]
+}
+
+test "an age that fits two groups is refused with their names" {
+  expect run_on(two_villages.replace("18-59", "18-60"), [numbered_rows.replace("70", "60")]) == 1
+  expect Log.lines == ["survey: a.csv, line 3: age “60” fits more than one group: “18-60”, “60+”"]
+}
+
+test "a cap that's out of range, or has two decimals, is refused" {
+  Env.arguments.append(["--cap", each("0.9", "2.25", "1001", "five")])
+  expect main() == 2
+  expect Log.lines
+    == ["survey: --cap must be from 1 to 1000, with at most one decimal (see --help)"]
+}
+
+test "the command line sets the cap" {
+  expect run_on(sample_totals, [sample_rows], ["--cap", "5"]) == 0
+  expect last_screen()[2] == "11 capped at 5: village Alto Jauari has 0.52 times its share"
+}
+
 // A sheet with the sample's headings, and its interviews from position `from` up to `to`.
 fn part_of_sample(from: Size, to: Size) -> Text {
-  text = sample_rows.utf8_lossy()
-  lines = text.lines()
+  lines = sample_rows.lines()
   "{lines[0]}\n" + lines[1..][from..to].join("\n")
 }
 
@@ -190,10 +175,9 @@ fn tour() -> List<Str> {
 }
 
 fn expect_screens_of_sample(sheets: [Str], options: [Text]) {
-  totals = sample_totals.utf8_lossy()
-  expect run_on_sheets(totals, [sample_rows.utf8_lossy()], options, tour()) == 0
+  expect run_on(sample_totals, [sample_rows], options, tour()) == 0
   whole = Stdout.out.utf8_lossy()
-  expect run_on_sheets(totals, sheets, options, tour()) == 0
+  expect run_on(sample_totals, sheets, options, tour()) == 0
   expect Stdout.out.utf8_lossy() == whole
 }
 
@@ -246,7 +230,7 @@ const lago_sheet = """
   """
 
 fn run_on_boats(sheets: [Str], keys: [Str] = []) -> u8 {
-  run_on_sheets(porto_and_lago, sheets, ["--minimum", "1", "--refusal", "99"], keys)
+  run_on(porto_and_lago, sheets, ["--minimum", "1", "--refusal", "99"], keys)
 }
 
 test "two boats' replies come together under the first's questions" {
@@ -281,7 +265,7 @@ test "a problem in a later sheet has that sheet's name and line" {
 }
 
 test "a later sheet that's missing is named" {
-  expect run_on_sheets(porto_and_lago, [porto_sheet], ["--also", "b.csv"]) == 1
+  expect run_on(porto_and_lago, [porto_sheet], ["--also", "b.csv"]) == 1
   expect Log.lines == ["survey: b.csv: no such file or folder"]
 }
 
@@ -310,14 +294,14 @@ test "sheets are read in the order given, which settles a tie and the spelling" 
   Fs.files["z.csv"] = concat([heading, "Lago,18+,female,yes"])
   Fs.files["y.csv"] = concat([heading, "Lago,18+,female,No\n".repeat(2), "Porto,18+,female,YES"])
   options: List<Text> = ["--also", "z.csv", "--also", "y.csv"]
-  expect run_on_sheets(porto_and_lago, [heading], options, [enter]) == 0
+  expect run_on(porto_and_lago, [heading], options, [enter]) == 0
   expect shows("› yes 2")
 }
 
 test "an interview that's in two sheets is refused, even if they're one file" {
   Fs.files["b.csv"] = copy numbered_rows.bytes
   again: Text = each("a.csv", "b.csv")
-  expect run_on_sheets(two_villages, [numbered_rows], ["--also", again]) == 1
+  expect run_on(two_villages, [numbered_rows], ["--also", again]) == 1
   expect Log.lines
     == ["survey: {again}, line 2: id “1” repeats line 2 of a.csv, with the same village"]
 }
@@ -325,14 +309,14 @@ test "an interview that's in two sheets is refused, even if they're one file" {
 test "rows that were made ready and never used change no screen" {
   jauari = List.filled_by(16, at => "{298 + at},Alto Jauari,,,,,,,\n").join("")
   unused = "297,Foz do Tapiri,,,,,,,\n{jauari}1,Porto Novo,,,,,,,\n,Tapera,,,,,,,\n"
-  expect_screens_of_sample([sample_rows.utf8_lossy() + unused], [])
+  expect_screens_of_sample([sample_rows + unused], [])
   expect shows("296 interviews for at most 7,780 of 8,200 people") and shows("Worth 68.4 ")
   expect shows("Unrepresented: village Foz do Tapiri") and shows("› More than a day 13 4.4% 28.1%")
 }
 
 test "a row with a village and one refusal is an interview" {
-  rows = sample_rows.utf8_lossy() + "297,Foz do Tapiri,,,refused,,,,"
-  expect run_on(sample_totals.utf8_lossy(), rows) == 0
+  rows = sample_rows + "297,Foz do Tapiri,,,refused,,,,"
+  expect run_on(sample_totals, [rows]) == 0
   expect shows("297 interviews for 8,200 people") and not shows("Unrepresented")
 }
 
@@ -360,15 +344,13 @@ test "any kind of line break is a space, except in an open question's wording" {
   first = small_sheet("Do you\nfish?", ["Yes\nbut rarely"])
   second =
     small_sheet("Do you\r\nfish?", ["Yes\r\nbut rarely", "Yes\u{a0}but rarely", "Yesbut rarely"])
-  expect run_on_sheets(small_totals, [first, second], ["--minimum", "1"]) == 0
+  expect run_on(small_totals, [first, second], ["--minimum", "1"]) == 0
   expect shows("Do you fish? 4 0 4.0")
 
-  expect run_on_sheets(small_totals, [first, second], ["--minimum", "1"], [enter]) == 0
+  expect run_on(small_totals, [first, second], ["--minimum", "1"], [enter]) == 0
   expect last_screen()[2..5] == ["Do you", "fish?", "Everyone"]
   expect shows("› Yes but rarely 3 75.0%") and shows("Yesbut rarely 1 25.0%")
 }
-
-const swallowed = "a quote seems to take in other rows"
 
 test "two ditto marks can't take in the interviews between them" {
   second = each("140", "11")
@@ -378,16 +360,16 @@ test "two ditto marks can't take in the interviews between them" {
     reply.text
   })
 
-  expect run_on_sheets(sample_totals.utf8_lossy(), [rows.replace(",", "\t")], []) == 1
+  expect run_on(sample_totals, [rows.replace(",", "\t")]) == 1
   expect Log.lines == ["survey: a.csv, line 11: {swallowed}"]
 }
 
 test "a true reply is refused only if it has a line break and a row's worth of separators" {
   for reply in ["Fuel, food, salt\nand nets", "Fuel, food, salt, nets"] {
-    expect run_on_sheets(small_totals, [small_sheet("Why?", [reply])], ["--minimum", "1"]) == 0
+    expect run_on(small_totals, [small_sheet("Why?", [reply])], ["--minimum", "1"]) == 0
   }
 
   sheet = small_sheet("Why?", ["Fuel, food, salt,\nand nets"])
-  expect run_on_sheets(small_totals, [sheet], ["--minimum", "1"]) == 1
+  expect run_on(small_totals, [sheet], ["--minimum", "1"]) == 1
   expect Log.lines == ["survey: a.csv, line 2: {swallowed}"]
 }

@@ -10,6 +10,9 @@ pub fn read_sheets(sheets: [Str], population: Population, refusals: [Text] = [])
   collector.finish()
 }
 
+// Why a sheet is refused if it seems to have stray quotes.
+pub const swallowed = "a quote seems to take in other rows"
+
 // `cap` is as it's written on the command line, or empty for none.
 pub fn survey_of(totals: Str, rows: Str, cap: Str = "") -> Survey {
   population = Population.read(totals) catch e { panic("{e.message}") }
@@ -79,9 +82,16 @@ pub fn with_pools(totals: Str, pools: [(Str, Str)]) -> Text {
   "{lines[0]},pool\n" + rows.join("")
 }
 
+const totals_file: [u8] = embed "../sample/population.csv"
+const rows_file: [u8] = embed "../sample/interviews.csv"
+pub const sample_totals: Text = totals_file.utf8_lossy()
+pub const sample_rows: Text = rows_file.utf8_lossy()
+
+pub fn sample(cap: Str = "") -> Survey { survey_of(sample_totals, sample_rows, cap) }
+
 // The sample's totals, with its four least visited villages in one pool.
-pub fn upriver_totals() -> Text {
-  with_pools(sample_totals.utf8_lossy(), [
+fn upriver_totals() -> Text {
+  with_pools(sample_totals, [
     ("Santa Luzia", "Upriver"),
     ("Igarapé Preto", "Upriver"),
     ("Alto Jauari", " upriver "),
@@ -89,15 +99,13 @@ pub fn upriver_totals() -> Text {
   ])
 }
 
-pub const sample_totals: [u8] = embed "../sample/population.csv"
-pub const sample_rows: [u8] = embed "../sample/interviews.csv"
+pub fn pooled_sample(cap: Str = "") -> Survey { survey_of(upriver_totals(), sample_rows, cap) }
 
 pub data HealthPostReply { id: Str, village: Str, text: Str }
 
 // The sample's interviews, with each reply about the health post rewritten.
 pub fn sample_rows_with(rewrite: fn(HealthPostReply) -> Text) -> Text {
-  sheet = sample_rows.utf8_lossy()
-  lines = sheet.lines()
+  lines = sample_rows.lines()
   rows = lines[1..].map(line => {
     var cells: List<Text> = line.split(',').map(cell => "{cell}")
     cells[5] = rewrite(HealthPostReply { id: cells[0], village: cells[1], text: cells[5] })

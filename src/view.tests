@@ -1,8 +1,8 @@
 import ./analyst { Analyst, screen_after }
 import ./key_codes { backspace, down, enter, escape, left, right }
 import ./samples {
-  numbered_rows, river, river_rows, river_totals, sample_rows, sample_rows_with, sample_totals,
-  small_totals, survey_of, two_villages, unsettled, unsettled_totals, upriver_totals, with_pools,
+  numbered_rows, pooled_sample, river, river_rows, river_totals, sample, sample_rows_with,
+  sample_totals, small_totals, survey_of, two_villages, unsettled, unsettled_totals, with_pools,
 }
 
 test "the weights screen sets each group beside its interviews" {
@@ -302,22 +302,42 @@ type Crowding {
 
 type Few = Int where 1 <= it <= 16
 
-// Lago's interviews are all men, and it has more people than there are men. So raking can't settle.
-fn crowded_survey(crowding: Crowding) -> Survey {
-  lago = "Lago"
-    + if crowding.has_long_warning { " de Nossa Senhora do Perpétuo Socorro" } else { "" }
-  foz = if crowding.has_unreached_village { 100 } else { 0 }
-  totals = "variable,group,population\nvillage,Porto,100\nvillage,{lago},{900 - foz}\n"
-    + "village,Foz,{foz}\nage,18+,1000\nsex,female,500\nsex,male,500"
-  title = "{"Question ".repeat(crowding.words_per_line)}\n".repeat(crowding.title_lines)
-  rows = List.filled_by(crowding.answers, at => "Porto,30,female,A{at}\n{lago},30,male,A{at}\n")
-  survey_of(totals, "village,age,sex,\"{title}\"\n" + rows.join(""))
+// Porto's interviews are women and Lago's are men, and each gives each answer once before
+// `last_rows`. Lago has more people than there are men, so raking can't settle. Nobody reached Foz.
+fn crowded_survey(
+  title: Str,
+  answers: [Text],
+  porto: Str = "Porto",
+  lago: Str = "Lago",
+  people_in_foz: Int = 100,
+  last_rows: Str = "",
+  is_pooled: Bool = false,
+  cap: Str = "",
+) -> Survey {
+  totals = "variable,group,population\nvillage,{porto},100\nvillage,{lago},{900 - people_in_foz}\n"
+    + "village,Foz,{people_in_foz}\nage,18+,1000\nsex,female,500\nsex,male,500"
+  rows = answers.map(answer => "{porto},30,female,{answer}\n{lago},30,male,{answer}\n")
+  survey_of(
+    if is_pooled { with_pools(totals, [(porto, porto), ("Foz", porto)]) } else { totals },
+    "village,age,sex,\"{title}\"\n" + rows.join("") + last_rows,
+    cap,
+  )
 }
 
 test "however crowded the screen is, only the question's wording is cut short" (
   crowding: Crowding,
 ) {
-  survey = crowded_survey(crowding)
+  survey = crowded_survey(
+    "{"Question ".repeat(crowding.words_per_line)}\n".repeat(crowding.title_lines),
+    List.filled_by(crowding.answers, at => "A{at}"),
+    lago: if crowding.has_long_warning {
+      "Lago de Nossa Senhora do Perpétuo Socorro"
+    } else {
+      "Lago"
+    },
+    people_in_foz: if crowding.has_unreached_village { 100 } else { 0 },
+  )
+
   screen = screen_after(survey, enter, minimum: 1, rows: 23 + crowding.extra_rows)
   expect screen.join(" ").contains("times its share")
   expect screen.any(line => line.starts_with("Unrepresented")) == crowding.has_unreached_village
@@ -399,7 +419,7 @@ test "an answer with almost no weight still rests on its heaviest interviews" {
 }
 
 test "the sample survey has the view that's in README.md" {
-  survey = survey_of(sample_totals.utf8_lossy(), sample_rows.utf8_lossy())
+  survey = sample()
   expect screen_after(survey, "{down}{enter}{left}", minimum: 20)[3..13] == [
     "How long to the nearest health post?",
     "Everyone",
@@ -415,7 +435,7 @@ test "the sample survey has the view that's in README.md" {
 }
 
 test "w works from an open question, and Escape or w brings back the same screen" {
-  survey = survey_of(sample_totals.utf8_lossy(), sample_rows.utf8_lossy())
+  survey = sample()
   keys = "{down}{enter}{left}{down}{enter}{down}"
   before = screen_after(survey, keys)
   expect before[1] == "Unrepresented: village Foz do Tapiri (420 people)"
@@ -517,7 +537,7 @@ test "a name that's wider than the screen wraps, and its row stays in view" {
 }
 
 test "the weights screen marks pooled groups, and an unrepresented one isn't in its pool's total" {
-  survey = survey_of(upriver_totals(), sample_rows.utf8_lossy())
+  survey = pooled_sample()
   screen = screen_after(survey, "w" + down.repeat(5))
   expect screen[..2] == [
     "296 interviews for at most 7,780 of 8,200 people Minimum: 5",
@@ -575,7 +595,7 @@ const every_screen = ["", "w", enter, "{enter}{enter}", "{enter}{enter}w"]
 const health_post = "{down}{enter}{left}"
 
 test "every screen says what a pool costs, and nothing mentions a cap" {
-  survey = survey_of(upriver_totals(), sample_rows.utf8_lossy())
+  survey = pooled_sample()
   screen = screen_after(survey, each(every_screen))
   expect screen[1..3] == [
     "Unrepresented: village Foz do Tapiri (420 people)",
@@ -585,7 +605,7 @@ test "every screen says what a pool costs, and nothing mentions a cap" {
 }
 
 test "a pool steadies the sample's result" {
-  survey = survey_of(upriver_totals(), sample_rows.utf8_lossy())
+  survey = pooled_sample()
   screen = screen_after(survey, health_post, minimum: 20)
   expect screen[7] == "Worth 95.6 equally weighted interviews."
   expect screen[11..13] == [
@@ -608,15 +628,11 @@ test "the row about pools ends before the colon if every group has its share" {
   expect screen_after(survey_of(totals, rows), "")[2] == "2 pools"
 }
 
-fn sample(cap: Str) -> Survey {
-  survey_of(sample_totals.utf8_lossy(), sample_rows.utf8_lossy(), cap)
-}
-
 test "every screen says what a cap costs, alone or with a pool" {
   keys = each(every_screen)
   expect screen_after(sample("5"), keys)[2]
     == "11 capped at 5: village Alto Jauari has 0.52 times its share"
-  expect screen_after(survey_of(upriver_totals(), sample_rows.utf8_lossy(), "5"), keys)[2]
+  expect screen_after(pooled_sample("5"), keys)[2]
     == "1 pool, 14 capped at 5: village Santa Luzia has 1.86 times its share"
 }
 
@@ -629,7 +645,7 @@ test "the list of questions and the weights screen use the capped weights" {
 }
 
 test "a cap that nobody reaches leaves the figures as they were" {
-  expect sample("100").weights == sample("").weights
+  expect sample("100").weights == sample().weights
   expect screen_after(sample("100"), each(every_screen))[2] == "0 capped at 100"
 }
 
@@ -708,7 +724,7 @@ test "a cap that undoes the village adjustment loses the tie" {
 
 test "with a cap, a question also has its figures without it" {
   expect screen_after(sample("5"), health_post)[14] == "Without the cap: 28.1%, worth 68.4."
-  expect screen_after(sample(""), health_post).all(line => not line.contains("cap"))
+  expect screen_after(sample(), health_post).all(line => not line.contains("cap"))
 
   screen = screen_after(two_heavy("3.2"), "{enter}{right}", minimum: 1)
   expect screen[6] == "Worth 4.5 equally weighted interviews."
@@ -721,7 +737,7 @@ test "with a cap, a question also has its figures without it" {
 }
 
 test "the figures without the cap are still pooled" {
-  screen = screen_after(survey_of(upriver_totals(), sample_rows.utf8_lossy(), "5"), health_post)
+  screen = screen_after(pooled_sample("5"), health_post)
   expect screen[7] == "Worth 125.3 equally weighted interviews."
   expect screen[11].contains(" 16.4% ") and screen[12].ends_with("(age +0.9, sex -1.3, cap -0.8)")
   expect screen[14] == "Without the cap: 17.2%, worth 95.6."
@@ -742,27 +758,20 @@ test "there's nothing to give without the cap if nobody answered" {
 }
 
 // Every warning is there, each with a name that's too long, and there are more answers than rows.
-fn most_crowded(is_pooled: Bool, cap: Str, title_lines: Size) -> Survey {
-  (porto, lago) = ("Porto {long_name} de Baixo", "Lago {long_name}")
-  totals = "variable,group,population\nvillage,{porto},100\nvillage,{lago},800\nvillage,Foz,100\n"
-    + "age,18+,1000\nsex,female,500\nsex,male,500"
-  title = "Question\n".repeat(title_lines)
-  rows = List.filled_by(
-    6,
-    at => "{porto},30,female,A{at} {long_name}\n{lago},30,male,A{at} {long_name}\n",
-  )
-  survey_of(
-    if is_pooled { with_pools(totals, [(porto, porto), ("Foz", porto)]) } else { totals },
-    "village,age,sex,\"{title}\"\n"
-      + rows.join("")
-      + "{porto},30,female,A0 {long_name}\n{lago},30,male,",
-    cap,
-  )
-}
-
 test "with remedies, the fullest screen keeps its results, two groups and every figure" {
   (is_pooled, cap) = each((true, ""), (false, "1.1"), (true, "1.1"))
-  screen = screen_after(most_crowded(is_pooled, cap, each(1, 2, 30)), enter, minimum: 1)
+  (porto, lago) = ("Porto {long_name} de Baixo", "Lago {long_name}")
+  survey = crowded_survey(
+    "Question\n".repeat(each(1, 2, 30)),
+    List.filled_by(6, at => "A{at} {long_name}"),
+    porto,
+    lago,
+    last_rows: "{porto},30,female,A0 {long_name}\n{lago},30,male,",
+    is_pooled: is_pooled,
+    cap: cap,
+  )
+
+  screen = screen_after(survey, enter, minimum: 1)
   expect screen[1].starts_with("Unrepresented")
   expect screen[2].starts_with(
     "Weights didn't settle: village {if is_pooled { "pool " } else { "" }}Porto"
@@ -794,28 +803,28 @@ test "a question that whole villages skipped says how much of the weight answere
     if reply.village is "Igarapé Preto" | "Alto Jauari" { "" } else { reply.text }
   })
 
-  survey = survey_of(sample_totals.utf8_lossy(), rows)
+  survey = survey_of(sample_totals, rows)
   screen = screen_after(survey, health_post, minimum: 20)
   expect screen[5] == "296 interviews: 283 answered (69.1% of the weight), 2 refused, 11 blank"
   expect screen[6] == "Worth 132.1 equally weighted interviews."
   expect screen[10].starts_with("› More than a day") and screen[10].contains(" 4.4% ")
   expect screen_after(survey, "{health_post}s{enter}", minimum: 20)[4..6]
     == ["female", "199 interviews: 189 answered (60.9% of the weight), 2 refused, 8 blank"]
-  expect screen_after(survey_of(sample_totals.utf8_lossy(), rows, "5"), health_post)[6]
+  expect screen_after(survey_of(sample_totals, rows, "5"), health_post)[6]
     == "296 interviews: 283 answered (81.4% of the weight), 2 refused, 11 blank"
 }
 
 test "the weight that answered isn't given below the minimum, or if everyone answered" {
   mining = "{down.repeat(4)}{enter}"
-  expect screen_after(sample(""), mining, minimum: 20)[5]
+  expect screen_after(sample(), mining, minimum: 20)[5]
     == "296 interviews: 225 answered (76.3% of the weight), 69 refused, 2 blank"
 
   santa_luzia = "{mining}{down.repeat(3)}{enter}"
-  expect screen_after(sample(""), santa_luzia, minimum: each(16, 20))[4..6]
+  expect screen_after(sample(), santa_luzia, minimum: each(16, 20))[4..6]
     == ["Santa Luzia", "21 interviews: 15 answered, 6 refused, 0 blank"]
-  expect screen_after(sample(""), santa_luzia, minimum: 15)[5]
+  expect screen_after(sample(), santa_luzia, minimum: 15)[5]
     == "21 interviews: 15 answered (77.1% of the weight), 6 refused, 0 blank"
-  expect screen_after(sample(""), "{health_post}{down}{enter}", minimum: 20)[4..6]
+  expect screen_after(sample(), "{health_post}{down}{enter}", minimum: 20)[4..6]
     == ["São Francisco", "78 interviews: 78 answered, 0 refused, 0 blank"]
 }
 
