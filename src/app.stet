@@ -4,7 +4,7 @@ import ./subgroup { Condition, Subgroup }
 import ./survey { Coverage, Survey }
 import ./variable { Variable }
 
-pub type Screen = questions | question
+pub type Screen = question_list | open_question
 
 // What depends only on the survey, and so is worked out once.
 pub data Overview { coverage: List<Coverage>, questions: List<Counts>, pools: Int, capped: Size }
@@ -12,7 +12,7 @@ pub data Overview { coverage: List<Coverage>, questions: List<Counts>, pools: In
 pub type App {
   pub readonly overview: Frozen<Overview>,
   pub readonly minimum: Minimum,
-  pub screen: Screen = :questions,
+  pub screen: Screen = :question_list,
   pub question: Size = 0,
   // The answer that's being followed, as a position in the open question's answers.
   pub answer: Size = 0,
@@ -39,7 +39,7 @@ pub fn App.new(survey: Survey, minimum: Minimum) -> App {
 }
 
 pub fn App.open_question(edit self) {
-  @screen = :question
+  @screen = :open_question
   @answer = 0
 }
 
@@ -74,7 +74,7 @@ pub fn App.narrow(edit self, survey: Survey, condition: Condition) {
 // Undoes the last narrowing, or closes the question if there was none.
 pub fn App.go_back(edit self, survey: Survey) {
   last = @subgroup.conditions.last() else {
-    @screen = :questions
+    @screen = :question_list
     return
   }
 

@@ -3,8 +3,8 @@ import extra/term_ui as ui
 import extra/tui
 import ./app { App, Overview, Screen }
 import ./named_row
-import ./question_view
-import ./questions_view
+import ./open_question_view
+import ./question_list_view
 import ./survey { Survey }
 import ./variable { Variable }
 import ./weights_view
@@ -42,16 +42,16 @@ pub fn show(survey: Survey, edit app: App) {
 
 fn show_screen(survey: Survey, edit app: App) {
   match app.screen {
-    :questions => questions_view.show(survey, edit app)
-    :question => question_view.show(survey, edit app)
+    :question_list => question_list_view.show(survey, edit app)
+    :open_question => open_question_view.show(survey, edit app)
   }
 }
 
 // The library's own list of keys takes two rows, and leaves out the arrows.
 table key_help(is_showing_weights: Bool, screen: Screen) -> Str {
-  false | :questions => "↑↓ question  Enter open  w weights  +- minimum  q quit"
-  false | :question  => "↑↓ Enter narrow  Esc back  v a s split  ←→ answer  n p question  +- min  q quit"
-  true  | _          => "↑↓ scroll  Esc back  q quit"
+  false | :question_list => "↑↓ question  Enter open  w weights  +- minimum  q quit"
+  false | :open_question => "↑↓ Enter narrow  Esc back  v a s split  ←→ answer  n p question  +- min  q quit"
+  true  | _              => "↑↓ scroll  Esc back  q quit"
 }
 
 fn reach(survey: Survey) -> Text {
