@@ -1,6 +1,7 @@
 // Small surveys for the tests, whose weights can be worked out by hand.
 import ./capping { Cap }
 import ./interviews { Collector, Interviews }
+import ./key_codes { down, enter, left }
 import ./population { Population }
 import ./survey { Survey }
 
@@ -89,6 +90,9 @@ pub const sample_rows: Text = rows_file.utf8_lossy()
 
 pub fn sample(cap: Str = "") -> Survey { survey_of(sample_totals, sample_rows, cap) }
 
+// Opens the sample's question about the health post, and chooses "More than a day".
+pub const health_post = "{down}{enter}{left}"
+
 // The sample's totals, with its four least visited villages in one pool.
 fn upriver_totals() -> Text {
   with_pools(sample_totals, [
@@ -140,3 +144,43 @@ pub const numbered_rows = """
   1,Santa Luzia,120,female,No
   2,Santa Luzia,40,male,Yes
   """
+
+pub const mostly_old = """
+  variable,group,population
+  village,Porto,1000
+  age,young,200
+  age,old,800
+  sex,female,500
+  sex,male,500
+  """
+
+// Nobody has the sex "other", so it isn't unrepresented.
+pub fn one_missed_of_each() -> Survey {
+  totals = """
+    variable,group,population
+    village,Porto,90
+    village,Foz,10
+    age,old,70
+    age,young,30
+    sex,other,0
+    sex,f,80
+    sex,m,20
+    """
+  survey_of(totals, "village,age,sex,Q\nPorto,old,f,Yes")
+}
+
+// The average interview stands for 100 people, Santa Luzia's for 300 and Alto Jauari's for 500.
+pub fn two_heavy(cap: Str) -> Survey {
+  totals = """
+    variable,group,population
+    village,Porto Novo,200
+    village,Santa Luzia,300
+    village,Alto Jauari,500
+    age,18+,1000
+    sex,f,1000
+    """
+  rows = "Porto Novo,30,f,No\n".repeat(8) + "Santa Luzia,30,f,No\nAlto Jauari,30,f,Yes"
+  survey_of(totals, "village,age,sex,Q\n{rows}", cap)
+}
+
+pub const long_name = "Nossa Senhora do Livramento do Uatumã"

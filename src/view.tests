@@ -1,39 +1,9 @@
 import ./analyst { Analyst, screen_after }
 import ./key_codes { backspace, down, enter, escape, left, right }
 import ./samples {
-  numbered_rows, pooled_sample, river, river_rows, river_totals, sample, sample_rows_with,
-  sample_totals, small_totals, survey_of, two_villages, unsettled, unsettled_totals, with_pools,
-}
-
-test "the weights screen sets each group beside its interviews" {
-  screen = screen_after(river(), "w")
-  expect screen[..2] == [
-    "24 interviews for at most 800 of 1,000 people Minimum: 5",
-    "Unrepresented: village Foz (200 people)",
-  ]
-  expect screen[5..9] == [
-    "Village Porto 200 20 200 10.0 people",
-    "Village Lago 600 4 600 150.0 people",
-    "Village Foz 200 0 0 unrepresented",
-    "Village Tapera 0 0 0",
-  ]
-}
-
-// The two who gave no village are the only men, so they stand for half of the people.
-test "the weights screen lists the interviews that gave no group" {
-  rows = "village,age,sex,Q\nPorto,young,female,\nPorto,old,female,\n,young,male,\n,old,male,"
-  expect screen_after(survey_of(mostly_old, rows), "w")[4..7] == [
-    "Village Porto 1,000 2 500 250.0 people",
-    "Village (village not given) – 2 500 250.0 people",
-    "Age young 200 2 200 100.0 people",
-  ]
-}
-
-test "a row with nothing but an id isn't an interview, or a repeat" {
-  screen = screen_after(survey_of(two_villages, numbered_rows + "\n3,,,,".repeat(each(1, 2))), "w")
-  expect screen[0].starts_with("4 interviews")
-    and screen[4] == "Village Porto Novo 600 2 600 300.0 people"
-  expect screen.all(line => not line.contains("not given"))
+  health_post, long_name, mostly_old, one_missed_of_each, pooled_sample, river, river_rows,
+  river_totals, sample, sample_rows_with, sample_totals, small_totals, survey_of, two_heavy,
+  two_villages, unsettled, unsettled_totals, with_pools,
 }
 
 test "a survey that reached everyone has no warnings" {
@@ -47,34 +17,10 @@ test "weights that didn't settle are reported" {
   expect screen_after(survey, "")[2] == "Weights didn't settle: village Porto has 2 times its share"
 }
 
-const mostly_old = """
-  variable,group,population
-  village,Porto,1000
-  age,young,200
-  age,old,800
-  sex,female,500
-  sex,male,500
-  """
-
 test "a warning about any variable stays on every screen" {
   survey = survey_of(mostly_old, "village,age,sex,Q\nPorto,young,male,Yes\nPorto,old,female,No")
   expect screen_after(survey, each("", "w", enter, "{enter}{enter}"))[1]
     == "Weights didn't settle: age young has 2.5 times its share"
-}
-
-// Nobody has the sex "other", so it isn't unrepresented.
-fn one_missed_of_each() -> Survey {
-  totals = """
-    variable,group,population
-    village,Porto,90
-    village,Foz,10
-    age,old,70
-    age,young,30
-    sex,other,0
-    sex,f,80
-    sex,m,20
-    """
-  survey_of(totals, "village,age,sex,Q\nPorto,old,f,Yes")
 }
 
 test "an age group or a sex with no interviews is named, as a village is" {
@@ -113,16 +59,6 @@ test "a combination is unrepresented unless one of its groups has no population"
   screen = screen_after(one_missed_of_each(), "{enter}{enter}s")
   expect screen.has("“Yes” by sex, within Porto")
   expect screen.has("other 0 0 0.0 – – no population") and screen.has("m 0 0 0.0 – – unrepresented")
-}
-
-test "the list of questions says what each is worth" {
-  expect screen_after(river(), "")[4..6] == ["Safe water? 22 1 6.6", "Owns a boat? 20 4 20.0"]
-  expect screen_after(river(), "w{escape}") == screen_after(river(), "")
-}
-
-test "raising the minimum marks the questions that fall short" {
-  expect screen_after(river(), "+".repeat(16))[4..6]
-    == ["Safe water? 22 1 6.6 thin", "Owns a boat? 20 4 20.0 too few"]
 }
 
 test "the minimum stops at 1" {
@@ -434,15 +370,6 @@ test "the sample survey has the view that's in README.md" {
   ]
 }
 
-test "w works from an open question, and Escape or w brings back the same screen" {
-  survey = sample()
-  keys = "{down}{enter}{left}{down}{enter}{down}"
-  before = screen_after(survey, keys)
-  expect before[1] == "Unrepresented: village Foz do Tapiri (420 people)"
-  expect screen_after(survey, "{keys}w") == screen_after(survey, "w")
-  expect screen_after(survey, "{keys}w{each(escape, "w")}") == before
-}
-
 // Pieces of a name, each with how it's drawn and the columns that it takes.
 table Piece  | text: Str  | drawn: Str | columns: Int {
   letter     | "a"        | "a"        | 1
@@ -516,65 +443,6 @@ test "each number of unrepresented groups is worded, and names are measured as t
   )
 }
 
-const long_name = "Nossa Senhora do Livramento do Uatumã"
-
-test "the weights screen gives the selected group's whole name under its table" {
-  survey = survey_of(
-    two_villages.replace("Santa Luzia", long_name),
-    numbered_rows.replace("Santa Luzia", long_name),
-  )
-  expect screen_after(survey, "w")[22] == "Porto Novo"
-  expect screen_after(survey, "w{down}")[22] == long_name
-}
-
-test "a name that's wider than the screen wraps, and its row stays in view" {
-  name = "{long_name} ".repeat(5) + "de Cima"
-  villages = List.filled_by(30, at => "village,V{at},1\n").join("")
-  totals = "variable,group,population\n{villages}village,{name},70\nage,18+,100\nsex,f,100"
-  screen = screen_after(survey_of(totals, "village,age,sex,Q\nV0,30,f,Yes"), "w" + down.repeat(30))
-  expect screen[20..23].join(" ") == name
-  expect screen[18].starts_with("Village Nossa Senhora")
-}
-
-test "the weights screen marks pooled groups, and an unrepresented one isn't in its pool's total" {
-  survey = pooled_sample()
-  screen = screen_after(survey, "w" + down.repeat(5))
-  expect screen[..2] == [
-    "296 interviews for at most 7,780 of 8,200 people Minimum: 5",
-    "Unrepresented: village Foz do Tapiri (420 people)",
-  ]
-  expect screen.filter(line => line.starts_with("Group") or line.starts_with("Village")) == [
-    "Group (* pooled) Population Interviews Weighted Each counts as",
-    "Village Porto Novo 2,100 150 2,100 14.0 people",
-    "Village São Francisco 1,250 78 1,250 16.0 people",
-    "Village Boca do Lago 900 36 900 25.0 people",
-    "Village Santa Luzia * 1,150 21 2,479 118.0 people",
-    "Village Igarapé Preto * 1,400 7 667 95.4 people",
-    "Village Alto Jauari * 980 4 384 95.9 people",
-    "Village Foz do Tapiri * 420 0 0 unrepresented",
-  ]
-  expect screen[21..23] == ["Alto Jauari", "Pool: Upriver"]
-  expect screen_after(survey, "w")[21..23] == ["Porto Novo", "Not pooled"]
-}
-
-test "a long name and its pool's can both be read" {
-  totals =
-    with_pools(two_villages.replace("Santa Luzia", long_name), [(long_name, "Up {long_name}")])
-  survey = survey_of(totals, numbered_rows.replace("Santa Luzia", long_name))
-  screen = screen_after(survey, "w{down}")
-  expect screen.has("Village Nossa Senhora do Livra… * 400 2 400 200.0 people")
-  expect screen[21..23] == [long_name, "Pool: Up {long_name}"]
-}
-
-test "the weights screen cuts a name, and not its mark or the largest figures" {
-  totals = "variable,group,population,pool\nvillage,{long_name},10000000000,Upriver\n"
-    + "age,18+,10000000000,\nsex,f,10000000000,"
-  screen = screen_after(survey_of(totals, "village,age,sex,Q\n{long_name},30,f,Yes"), "w")
-  expect screen.any(line => {
-    line.ends_with("* 10,000,000,000 1 10,000,000,000 10,000,000,000.0 people")
-  })
-}
-
 // The pool's interviews are all men, so it has half of the weight and a fifth of the people.
 test "the warning that the weights didn't settle names a pool" {
   totals = with_pools(
@@ -590,9 +458,6 @@ test "the warning that the weights didn't settle names a pool" {
 }
 
 const every_screen = ["", "w", enter, "{enter}{enter}", "{enter}{enter}w"]
-
-// Opens the sample's question about the health post, and chooses "More than a day".
-const health_post = "{down}{enter}{left}"
 
 test "every screen says what a pool costs, and nothing mentions a cap" {
   survey = pooled_sample()
@@ -636,14 +501,6 @@ test "every screen says what a cap costs, alone or with a pool" {
     == "1 pool, 14 capped at 5: village Santa Luzia has 1.86 times its share"
 }
 
-test "the list of questions and the weights screen use the capped weights" {
-  expect screen_after(sample("5"), "", minimum: 100)
-    .has("How long to the nearest health post? 294 2 130.0")
-  weights = screen_after(sample("5"), "w")
-  expect weights.has("Village Porto Novo 2,100 150 2,509 16.7 people")
-  expect weights.any(line => line.starts_with("Village Alto Jauari 980 4 506 "))
-}
-
 test "a cap that nobody reaches leaves the figures as they were" {
   expect sample("100").weights == sample().weights
   expect screen_after(sample("100"), each(every_screen))[2] == "0 capped at 100"
@@ -654,20 +511,6 @@ test "a cap of 1 holds every interview, and undoes the weighting" {
   expect screen[2].starts_with("296 capped at 1: ")
   expect screen[7] == "Worth 294.0 equally weighted interviews."
   expect screen[11] == "› More than a day 13 4.4% ▌ 4.4% ▌"
-}
-
-// The average interview stands for 100 people, Santa Luzia's for 300 and Alto Jauari's for 500.
-fn two_heavy(cap: Str) -> Survey {
-  totals = """
-    variable,group,population
-    village,Porto Novo,200
-    village,Santa Luzia,300
-    village,Alto Jauari,500
-    age,18+,1000
-    sex,f,1000
-    """
-  rows = "Porto Novo,30,f,No\n".repeat(8) + "Santa Luzia,30,f,No\nAlto Jauari,30,f,Yes"
-  survey_of(totals, "village,age,sex,Q\n{rows}", cap)
 }
 
 test "an interview that the multiplier takes past the cap is capped too" {
