@@ -3,7 +3,7 @@
 import ./analyst { Analyst, lines_of }
 import ./finding { Finding, Movement }
 import ./key_codes { down, enter, home, right }
-import ./samples { survey_of, with_pools }
+import ./samples { river, survey_of, with_pools }
 import ./survey { Survey }
 import ./wording
 
@@ -68,6 +68,20 @@ test "under any keys, the same goes with a pool and a cap, and every screen says
 ) {
   set_time_limit(120s)
   _ = check_screens(minimum, enter, choices, has_remedies: true)
+}
+
+test "no keys or clicks, at any size, show a percentage when every group is too small" (
+  choices: List<u8>,
+  columns: u8,
+  rows: u8,
+) {
+  set_time_limit(120s)
+  survey = river()
+  var analyst = Analyst.new(survey, 23 + choices.size, Int(rows), Int(columns))
+  for sight in analyst.explore(enter, choices) {
+    screen = sight.frame.text()
+    expect not screen.contains("%") and not screen.contains("points")
+  }
 }
 
 test "each table is seen with rows on both sides of the minimum" {
