@@ -1,8 +1,20 @@
+// The frame around every screen.
 import ./analyst { Analyst, screen_after }
 import ./key_codes { enter }
 import ./samples {
   health_post, mostly_old, one_missed_of_each, pooled_sample, river, river_totals, sample,
   survey_of, two_heavy, two_villages, unsettled, unsettled_totals, with_pools,
+}
+
+const every_screen = ["", "w", enter, "{enter}{enter}", "{enter}{enter}w"]
+
+test "the minimum stops at 1" {
+  expect screen_after(river(), "-------+")[0].ends_with("Minimum: 2")
+}
+
+test "each screen's keys fit on its last row" {
+  last = screen_after(river(), each("", "w", enter))[23]
+  expect last.starts_with("↑↓") and last.ends_with("q quit")
 }
 
 test "a survey that reached everyone has no warnings" {
@@ -11,16 +23,7 @@ test "a survey that reached everyone has no warnings" {
   expect screen[0] == "5 interviews for 1,000 people Minimum: 5" and screen[1].starts_with("─")
 }
 
-test "weights that didn't settle are reported" {
-  survey = survey_of(river_totals, "village,age,sex,Q\nPorto,30,male,Yes\nLago,30,female,No")
-  expect screen_after(survey, "")[2] == "Weights didn't settle: village Porto has 2 times its share"
-}
-
-test "a warning about any variable stays on every screen" {
-  survey = survey_of(mostly_old, "village,age,sex,Q\nPorto,young,male,Yes\nPorto,old,female,No")
-  expect screen_after(survey, each("", "w", enter, "{enter}{enter}"))[1]
-    == "Weights didn't settle: age young has 2.5 times its share"
-}
+// The "Unrepresented" line
 
 test "an age group or a sex with no interviews is named, as a village is" {
   screen = screen_after(one_missed_of_each(), "w")
@@ -54,10 +57,6 @@ test "unrepresented groups that don't fit on their line are counted by variable"
       + "age 60+ (300 people)"
 }
 
-test "the minimum stops at 1" {
-  expect screen_after(river(), "-------+")[0].ends_with("Minimum: 2")
-}
-
 test "the unrepresented village is named on every screen" (choices: List<u8>) {
   set_time_limit(120s)
   survey = river()
@@ -65,11 +64,6 @@ test "the unrepresented village is named on every screen" (choices: List<u8>) {
   for sight in analyst.explore(enter, choices) {
     expect sight.frame.text().contains("Unrepresented: village Foz")
   }
-}
-
-test "each screen's keys fit on its last row" {
-  last = screen_after(river(), each("", "w", enter))[23]
-  expect last.starts_with("↑↓") and last.ends_with("q quit")
 }
 
 // Pieces of a name, each with how it's drawn and the columns that it takes.
@@ -145,6 +139,19 @@ test "each number of unrepresented groups is worded, and names are measured as t
   )
 }
 
+// The warning that the weights didn't settle
+
+test "weights that didn't settle are reported" {
+  survey = survey_of(river_totals, "village,age,sex,Q\nPorto,30,male,Yes\nLago,30,female,No")
+  expect screen_after(survey, "")[2] == "Weights didn't settle: village Porto has 2 times its share"
+}
+
+test "a warning about any variable stays on every screen" {
+  survey = survey_of(mostly_old, "village,age,sex,Q\nPorto,young,male,Yes\nPorto,old,female,No")
+  expect screen_after(survey, each("", "w", enter, "{enter}{enter}"))[1]
+    == "Weights didn't settle: age young has 2.5 times its share"
+}
+
 // The pool's interviews are all men, so it has half of the weight and a fifth of the people.
 test "the warning that the weights didn't settle names a pool" {
   totals = with_pools(
@@ -159,7 +166,16 @@ test "the warning that the weights didn't settle names a pool" {
     == "Weights didn't settle: village pool Upriver has 2.5 times its share"
 }
 
-const every_screen = ["", "w", enter, "{enter}{enter}", "{enter}{enter}w"]
+test "weights that didn't settle are capped, and the warning is about them before the cap" {
+  screen = screen_after(unsettled(1, cap: "1"), enter, minimum: 1)
+  expect screen[1].starts_with("Weights didn't settle")
+  expect screen[1] == screen_after(unsettled(1), "")[1]
+  expect screen[2] == "8 capped at 1: age 18-34 has 2.50 times its share"
+  expect screen[7] == "Worth 8.0 equally weighted interviews."
+  expect screen[9] == "› Yes 5 62.5% ███████▌ 62.5% ███████▌"
+}
+
+// The row about pools and the cap
 
 test "every screen says what a pool costs, and nothing mentions a cap" {
   survey = pooled_sample()
@@ -171,18 +187,18 @@ test "every screen says what a pool costs, and nothing mentions a cap" {
   expect screen.all(line => not line.lower_ascii().contains("cap"))
 }
 
+test "the row about pools ends before the colon if every group has its share" {
+  totals = with_pools(river_totals, [("Lago", "A"), ("Foz", "A"), ("female", "A"), ("male", "A")])
+  rows = "village,age,sex,Q\nPorto,30,female,\nPorto,30,male,\nLago,30,female,\nLago,30,male,"
+  expect screen_after(survey_of(totals, rows), "")[2] == "2 pools"
+}
+
 test "weights that didn't settle can settle in a pool, which may have a village's name" {
   survey = unsettled(1, with_pools(unsettled_totals, [("18-34", "Porto"), ("35+", "Porto")]))
   screen = screen_after(survey, enter, minimum: 1)
   expect screen[1] == "1 pool: age 18-34 has 3.38 times its share" and screen[2].starts_with("─")
   expect screen[6] == "Worth 5.8 equally weighted interviews."
   expect screen[8] == "› Yes 5 62.5% ███████▌ 50.0% ██████"
-}
-
-test "the row about pools ends before the colon if every group has its share" {
-  totals = with_pools(river_totals, [("Lago", "A"), ("Foz", "A"), ("female", "A"), ("male", "A")])
-  rows = "village,age,sex,Q\nPorto,30,female,\nPorto,30,male,\nLago,30,female,\nLago,30,male,"
-  expect screen_after(survey_of(totals, rows), "")[2] == "2 pools"
 }
 
 test "every screen says what a cap costs, alone or with a pool" {
@@ -218,13 +234,4 @@ test "an interview that the multiplier takes past the cap is capped too" {
 test "an interview that's exactly at the cap is counted" {
   expect screen_after(two_heavy("5"), "")[1] == "1 capped at 5"
   expect screen_after(two_heavy("5.1"), "")[1] == "0 capped at 5.1"
-}
-
-test "weights that didn't settle are capped, and the warning is about them before the cap" {
-  screen = screen_after(unsettled(1, cap: "1"), enter, minimum: 1)
-  expect screen[1].starts_with("Weights didn't settle")
-  expect screen[1] == screen_after(unsettled(1), "")[1]
-  expect screen[2] == "8 capped at 1: age 18-34 has 2.50 times its share"
-  expect screen[7] == "Worth 8.0 equally weighted interviews."
-  expect screen[9] == "› Yes 5 62.5% ███████▌ 62.5% ███████▌"
 }
