@@ -1,7 +1,7 @@
 // The keys that choose an answer or a question, and how a full screen shares out its rows.
 import ./analyst { screen_after }
 import ./key_codes { down, enter, left, right }
-import ./samples { long_name, river, river_totals, survey_of, with_pools }
+import ./samples { crowded_survey, long_name, river, river_totals, survey_of }
 
 test "left and right choose the answer that's explained" {
   screen = screen_after(river(), enter + each(left, right))
@@ -31,28 +31,6 @@ test "a question that's too long for the screen leaves room for the table of gro
   rows = ["Always", "Often", "Sometimes", "Seldom", "Never"].map(reply => "Porto,30,male,{reply}\n")
   survey = survey_of(river_totals, "village,age,sex,\"{title}\"\n" + rows.join(""))
   expect screen_after(survey, enter).any(line => line.starts_with("Porto 5 0 5.0 20.0% 20.0% none"))
-}
-
-// Porto's interviews are women and Lago's are men, and each gives each answer once before
-// `last_rows`. Lago has more people than there are men, so raking can't settle. Nobody reached Foz.
-fn crowded_survey(
-  title: Str,
-  answers: [Text],
-  porto: Str = "Porto",
-  lago: Str = "Lago",
-  people_in_foz: Int = 100,
-  last_rows: Str = "",
-  is_pooled: Bool = false,
-  cap: Str = "",
-) -> Survey {
-  totals = "variable,group,population\nvillage,{porto},100\nvillage,{lago},{900 - people_in_foz}\n"
-    + "village,Foz,{people_in_foz}\nage,18+,1000\nsex,female,500\nsex,male,500"
-  rows = answers.map(answer => "{porto},30,female,{answer}\n{lago},30,male,{answer}\n")
-  survey_of(
-    if is_pooled { with_pools(totals, [(porto, porto), ("Foz", porto)]) } else { totals },
-    "village,age,sex,\"{title}\"\n" + rows.join("") + last_rows,
-    cap,
-  )
 }
 
 // What competes for the rows of the question's screen.

@@ -1,4 +1,4 @@
-// Small surveys for the tests, whose weights can be worked out by hand.
+// The surveys that the tests use. Most are small, so that their weights can be worked out by hand.
 import ./capping { Cap }
 import ./interviews { Collector, Interviews }
 import ./key_codes { down, enter, left }
@@ -184,3 +184,37 @@ pub fn two_heavy(cap: Str) -> Survey {
 }
 
 pub const long_name = "Nossa Senhora do Livramento do Uatumã"
+
+// Porto's interviews are women and Lago's are men, and each gives each answer once before
+// `last_rows`. Lago has more people than there are men, so raking can't settle. Nobody reached Foz.
+pub fn crowded_survey(
+  title: Str,
+  answers: [Text],
+  porto: Str = "Porto",
+  lago: Str = "Lago",
+  people_in_foz: Int = 100,
+  last_rows: Str = "",
+  is_pooled: Bool = false,
+  cap: Str = "",
+) -> Survey {
+  totals = "variable,group,population\nvillage,{porto},100\nvillage,{lago},{900 - people_in_foz}\n"
+    + "village,Foz,{people_in_foz}\nage,18+,1000\nsex,female,500\nsex,male,500"
+  rows = answers.map(answer => "{porto},30,female,{answer}\n{lago},30,male,{answer}\n")
+  survey_of(
+    if is_pooled { with_pools(totals, [(porto, porto), ("Foz", porto)]) } else { totals },
+    "village,age,sex,\"{title}\"\n" + rows.join("") + last_rows,
+    cap,
+  )
+}
+
+// Every table is too long for the screen.
+pub fn long_survey() -> Survey {
+  var totals = "variable,group,population\nage,18+,3000\nsex,f,1500\nsex,m,1500\n"
+  var rows = "village,age,sex,{List.filled_by(30, at => "Q{at}").join(",")}\n"
+  for at in 0..30 {
+    totals.add("village,V{at},100\n")
+    for sex in ["f", "m"] { rows.add("V{at},30,{sex}{",A{at % 12}".repeat(30)}\n") }
+  }
+
+  survey_of(totals, rows)
+}

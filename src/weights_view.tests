@@ -4,8 +4,8 @@ import ./key_codes {
   back_tab, backspace, click, down, end, enter, escape, left, page_down, right, tab, up, wheel_down,
 }
 import ./samples {
-  long_name, mostly_old, numbered_rows, pooled_sample, river, sample, survey_of, two_villages,
-  with_pools,
+  long_name, long_survey, mostly_old, numbered_rows, pooled_sample, river, sample, survey_of,
+  two_villages, with_pools,
 }
 
 test "the weights screen sets each group beside its interviews" {
@@ -103,18 +103,6 @@ test "w works from an open question, and Escape or w brings back the same screen
   expect before[1] == "Unrepresented: village Foz do Tapiri (420 people)"
   expect screen_after(survey, "{keys}w") == screen_after(survey, "w")
   expect screen_after(survey, "{keys}w{each(escape, "w")}") == before
-}
-
-// Every table is too long for the screen.
-fn long_survey() -> Survey {
-  var totals = "variable,group,population\nage,18+,3000\nsex,f,1500\nsex,m,1500\n"
-  var rows = "village,age,sex,{List.filled_by(30, at => "Q{at}").join(",")}\n"
-  for at in 0..30 {
-    totals.add("village,V{at},100\n")
-    for sex in ["f", "m"] { rows.add("V{at},30,{sex}{",A{at % 12}".repeat(30)}\n") }
-  }
-
-  survey_of(totals, rows)
 }
 
 // The mouse is over the answers or the groups, when a question is open.
