@@ -3,7 +3,7 @@ import ./analyst { screen_after }
 import ./key_codes { down, enter, left, right }
 import ./samples {
   health_post, pooled_sample, river, river_rows, river_totals, sample, sample_rows_with,
-  sample_totals, small_totals, survey_of, two_heavy, unsettled,
+  sample_totals, small_survey, small_totals, survey_of, two_heavy, unsettled,
 }
 
 test "an open question shows raw and weighted results, and what they rest on" {
@@ -34,6 +34,19 @@ test "the sample survey has the view that's in README.md" {
     "Village moved “More than a day” most: +24.5 points (age +1.2, sex -2.1)",
     "Half of that answer's weight is in 3 of its 13 interviews.",
   ]
+}
+
+test "a long answer is cut on the line about adjustments, however wide the screen is" {
+  survey = small_survey(["Only when the river is high"])
+  screen = screen_after(survey, enter, minimum: 1, columns: each(80, 120))
+  expect screen.has("No adjustment moved “Only when the riv…”.")
+  expect screen.has("“Only when the river is high” by village")
+}
+
+test "with nothing but a refusal and a blank, there's no table of answers" {
+  screen = screen_after(small_survey(["refused", ""]), enter, minimum: 1)
+  expect screen[4] == "2 interviews: 0 answered, 1 refused, 1 blank"
+  expect screen[6].starts_with("─") and screen[7] == "Replies by village"
 }
 
 // The line of counts
@@ -71,6 +84,15 @@ test "the weight that answered isn't given below the minimum, or if everyone ans
     == "21 interviews: 15 answered (77.1% of the weight), 6 refused, 0 blank"
   expect screen_after(sample(), "{health_post}{down}{enter}", minimum: 20)[4..6]
     == ["São Francisco", "78 interviews: 78 answered, 0 refused, 0 blank"]
+}
+
+test "the weight that answered can round to 100.0% though someone refused" {
+  (count, line) = each(
+    (2000, "2,001 interviews: 2,000 answered (100.0% of the weight), 1 refused, 0 blank"),
+    (1998, "1,999 interviews: 1,998 answered (99.9% of the weight), 1 refused, 0 blank"),
+  )
+  survey = small_survey(List<Str>.filled(count, "Yes") + ["refused"])
+  expect screen_after(survey, enter, minimum: 1)[4] == line
 }
 
 test "the line of counts gives up words, and not figures, where it wouldn't fit" {

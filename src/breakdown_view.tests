@@ -2,7 +2,7 @@
 import ./analyst { screen_after }
 import ./key_codes { backspace, down, enter, escape, right }
 import ./samples {
-  mostly_old, one_missed_of_each, river, river_rows, river_totals, survey_of, unsettled,
+  mostly_old, one_missed_of_each, river, river_rows, river_totals, sample, survey_of, unsettled,
 }
 
 test "the breakdown tells apart too few, unrepresented and empty villages" {
@@ -67,6 +67,17 @@ test "narrowing again adds a condition, and Escape takes them off in turn" {
   expect screen_after(river(), "{enter}{down}{enter}s{down}{enter}{escape}")[4] == "Lago"
   expect screen_after(river(), "{enter}{down}{enter}{escape}") == screen_after(river(), enter)
   expect screen_after(river(), "{enter}{enter}{backspace}{backspace}") == screen_after(river(), "")
+}
+
+test "a second village replaces the first, and is the first condition that Escape takes off" {
+  keys = "{down}{enter}{enter}s{enter}v{down}{enter}"
+  screen = screen_after(sample(), keys, minimum: 20)
+  expect screen[4] == "female › São Francisco" and screen[5].starts_with("60 interviews:")
+  expect screen[6].starts_with("Worth 45.4 ")
+
+  widened = screen_after(sample(), keys + escape, minimum: 20)
+  expect widened[4] == "female" and widened[5].starts_with("199 interviews:")
+  expect widened[6].starts_with("Worth 33.9 ")
 }
 
 test "those who didn't give their age are a subgroup too" {

@@ -6,7 +6,7 @@ import extra/tui
 import ./key_codes { backspace, control_c, down, end, enter, home, left, right }
 import ./samples {
   numbered_rows, river_rows, river_totals, sample_rows, sample_rows_with, sample_totals,
-  small_totals, swallowed, two_villages,
+  small_sheet, small_totals, swallowed, two_villages, upriver_totals,
 }
 
 fn disk_with_files() -> FakeDisk {
@@ -103,12 +103,6 @@ const lago_sheet = """
 
 fn run_on_boats(sheets: [Str], keys: [Str] = []) -> u8 {
   run_on(porto_and_lago, sheets, ["--minimum", "1", "--refusal", "99"], keys)
-}
-
-// A sheet for the small totals, with one question.
-fn small_sheet(title: Str, replies: [Str]) -> Text {
-  "village,age,sex,\"{title}\"\n"
-    + replies.map(reply => "Porto Novo,18+,female,\"{reply}\"\n").join("")
 }
 
 // The terminal
@@ -266,6 +260,12 @@ test "any kind of line break is a space, except in an open question's wording" {
   expect shows("› Yes but rarely 3 75.0%") and shows("Yesbut rarely 1 25.0%")
 }
 
+test "a quote that isn't closed is reported at its line" {
+  rows = ["Yes", "\"Yes", "No"].map(reply => "Porto Novo,18+,female,{reply}\n")
+  expect run_on(small_totals, ["village,age,sex,Q\n" + rows.join("")], ["--minimum", "1"]) == 1
+  expect Log.lines == ["survey: a.csv, line 3: a quote isn't closed"]
+}
+
 test "two ditto marks can't take in the interviews between them" {
   second = each("140", "11")
   rows = sample_rows_with(reply => if reply.id == "10" or reply.id == second {
@@ -307,6 +307,17 @@ test "so it does with a cap, when a third sheet has its own separator, order and
   )
   expect shows("11 capped at 5") and shows("Worth 130.0 ")
   expect shows("› More than a day 13 4.4% 17.2%")
+}
+
+test "two sheets, an unused row, a pool and a cap work together in a subgroup" {
+  second = (part_of_sample(150, 296) + "\n297,Foz do Tapiri,,,,,,,").replace(",", ";")
+  keys: List<Str> = [end, enter, right, "s", down, enter]
+  expect run_on(upriver_totals(), [part_of_sample(0, 150), second], ["--cap", "5"], keys) == 0
+  expect shows("Unrepresented: village Foz do Tapiri") and shows("Has anyone here worked in gold")
+  expect shows("97 interviews: 76 answered (79.3% of the weight), 20 refused, 1 blank")
+  expect shows("male") and shows("Worth 43.8 ") and shows("› Yes 8 10.5% 25.7%")
+  expect shows("Village moved “Yes” most: +19.6 points (age -3.0, sex 0.0, cap -1.4)")
+  expect shows("Without the cap: 27.2%, worth 29.9.")
 }
 
 test "two boats' replies come together under the first's questions" {

@@ -1,11 +1,24 @@
 // The keys that choose an answer or a question, and how a full screen shares out its rows.
 import ./analyst { screen_after }
-import ./key_codes { down, enter, left, right }
-import ./samples { crowded_survey, long_name, river, river_totals, survey_of }
+import ./key_codes { down, enter, escape, left, right }
+import ./samples { crowded_survey, long_name, river, river_totals, sample, small_survey, survey_of }
 
 test "left and right choose the answer that's explained" {
   screen = screen_after(river(), enter + each(left, right))
   expect screen.has("Village moved “No” most: +37.5 points (age 0.0, sex 0.0)")
+}
+
+test "left and right go round a long list of answers, which scrolls to the chosen one" {
+  survey = small_survey(["A", "B", "C", "D", "E", "F", "G"])
+  (keys, answers) =
+    each((left, ["C", "D", "E", "F", "› G"]), ("{left}{right}", ["› A", "B", "C", "D", "E"]))
+  expect screen_after(survey, enter + keys, minimum: 1)[7..12].map(row => row.cut_text(" 1 ").0)
+    == answers
+}
+
+test "p goes round to the last question, which is then the one that's selected in the list" {
+  expect screen_after(sample(), "{enter}p" + each("", "{escape}{enter}"))[3]
+    == "Has anyone here worked in gold mining?"
 }
 
 test "another question starts at its commonest answer" {

@@ -94,7 +94,7 @@ pub fn sample(cap: Str = "") -> Survey { survey_of(sample_totals, sample_rows, c
 pub const health_post = "{down}{enter}{left}"
 
 // The sample's totals, with its four least visited villages in one pool.
-fn upriver_totals() -> Text {
+pub fn upriver_totals() -> Text {
   with_pools(sample_totals, [
     ("Santa Luzia", "Upriver"),
     ("Igarapé Preto", "Upriver"),
@@ -125,6 +125,14 @@ pub const small_totals = """
   age,18+,1000
   sex,female,1000
   """
+
+// A sheet for the small totals, with one question.
+pub fn small_sheet(title: Str, replies: [Str]) -> Text {
+  "village,age,sex,\"{title}\"\n"
+    + replies.map(reply => "Porto Novo,18+,female,\"{reply}\"\n").join("")
+}
+
+pub fn small_survey(replies: [Str]) -> Survey { survey_of(small_totals, small_sheet("Q", replies)) }
 
 pub const two_villages = """
   variable,group,population

@@ -4,8 +4,15 @@ import ./key_codes {
   back_tab, backspace, click, down, end, enter, escape, left, page_down, right, tab, up, wheel_down,
 }
 import ./samples {
-  long_name, long_survey, mostly_old, numbered_rows, pooled_sample, river, sample, survey_of,
-  two_villages, with_pools,
+  long_name, long_survey, mostly_old, numbered_rows, pooled_sample, river, sample, small_survey,
+  survey_of, two_villages, with_pools,
+}
+
+test "the weights screen says how many rounds of adjusting it took" {
+  expect screen_after(sample(), "w")[3]
+    == "Weights, after 11 rounds of adjusting for village, age and sex"
+  expect screen_after(small_survey(["Yes"]), "w", minimum: 1)[2]
+    == "Weights, after 0 rounds of adjusting for village, age and sex"
 }
 
 test "the weights screen sets each group beside its interviews" {
@@ -103,6 +110,19 @@ test "w works from an open question, and Escape or w brings back the same screen
   expect before[1] == "Unrepresented: village Foz do Tapiri (420 people)"
   expect screen_after(survey, "{keys}w") == screen_after(survey, "w")
   expect screen_after(survey, "{keys}w{each(escape, "w")}") == before
+}
+
+test "a change to the minimum on the weights screen is kept on returning" {
+  santa_luzia = "{down}{enter}{right}{down.repeat(3)}{enter}"
+  before = screen_after(sample(), santa_luzia, minimum: 20)
+  expect before[4] == "Santa Luzia"
+  expect before[6] == "Worth 14.5 equally weighted interviews. Thin: that's less than your minimum."
+  expect before[9].starts_with("› Up to a day 17 81.0% ") and before[9].contains(" 82.7% ")
+
+  after = screen_after(sample(), "{santa_luzia}w+={escape}", minimum: 20)
+  expect after[0].ends_with("Minimum: 22") and after[4] == "Santa Luzia"
+  expect after[6].ends_with("No percentages under 22 answers.")
+  expect after.all(line => not line.contains("%"))
 }
 
 // The mouse is over the answers or the groups, when a question is open.
