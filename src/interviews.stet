@@ -1,6 +1,9 @@
 // The interviews: who was asked, and what they replied to each question.
 import unicode
+import ./headings { is_question, match_questions }
 import ./population { Population, max_age }
+import ./question_builder { QuestionBuilder, commonest_first, is_appended }
+import ./seen_ids { SeenIds }
 import ./sheet { Problem, Sheet }
 import ./spacing
 import ./variable { ByVariable, Variable, for_each_variable }
@@ -24,11 +27,11 @@ pub type Collector {
   refusals: Set<Text>,
   profiles: List<Profile> = [],
   // One for each question of the first sheet, so it's empty until that's added.
-  coders: List<Coder> = [],
-  ids: SeenIds = SeenIds {},
+  builders: List<QuestionBuilder> = [],
+  ids: SeenIds = SeenIds.new(),
 }
-  claim if @coders.is_empty() { @profiles.is_empty() }
-  claim every coder in @coders { coder.question.replies.size == @profiles.size }
+  claim if @builders.is_empty() { @profiles.is_empty() }
+  claim every builder in @builders { builder.question.replies.size == @profiles.size }
 
 // `other_refusals` are the survey's own codes for a refusal.
 pub fn Collector.new(other_refusals: [Text]) -> Collector {
@@ -45,15 +48,17 @@ pub fn Collector.add(edit self, name: Str, text: Str, population: Population) {
   var rows = Sheet.new(text, ["village", "age", "sex"], refuses_swallowed_rows: true)
   columns = for_each_variable(variable => rows.column(variable.name))
   id_column = rows.find_column("id")
-  if @coders.is_empty() {
+  if @builders.is_empty() {
     for column, heading in rows.headings {
-      if is_question(heading) { @coders.push(Coder.new(heading, rows.wording(column))) }
+      if is_question(heading) {
+        @builders.push(QuestionBuilder.new(heading, rows.wording(column)))
+      }
     }
 
-    if @coders.is_empty() { fail Problem { message: "there's no column for a question" } }
+    if @builders.is_empty() { fail Problem { message: "there's no column for a question" } }
   }
 
-  reply_columns = match_questions(@coders.map(coder => coder.question.title), rows.headings)
+  reply_columns = match_questions(@builders.map(builder => builder.question.title), rows.headings)
   @ids.start_sheet(name)
 
   // Ids and villages may be filled in before a trip, so they alone aren't an interview.
@@ -72,14 +77,14 @@ pub fn Collector.add(edit self, name: Str, text: Str, population: Population) {
 
 // `columns` says where the current row has its reply to each question.
 fn Collector.add_row(edit self, profile: Profile, rows: Sheet, columns: [Size]) {
-  require columns.size == @coders.size > 0
-  claim @profiles == old @profiles + [profile] and @coders.size == old @coders.size
-  claim every at, coder in @coders {
-    is_appended(rows.cell(columns[at]), (old @coders)[at].question, coder.question, @refusals)
+  require columns.size == @builders.size > 0
+  claim @profiles == old @profiles + [profile] and @builders.size == old @builders.size
+  claim every at, builder in @builders {
+    is_appended(rows.cell(columns[at]), (old @builders)[at].question, builder.question, @refusals)
   }
 
   @profiles.push(profile)
-  for at, edit coder in @coders { coder.add(rows.cell(columns[at]), @refusals) }
+  for at, edit builder in @builders { builder.add(rows.cell(columns[at]), @refusals) }
 }
 
 // Fails if the sheets, taken together, leave nothing to weight.
@@ -87,11 +92,11 @@ pub fn Collector.finish(take self) -> Interviews {
   // No interview is dropped, and each has one reply to every question.
   claim if succeeds {
     result.profiles == old @profiles
-      and result.questions.size == old @coders.size
+      and result.questions.size == old @builders.size
       and every question in result.questions { question.replies.size == result.profiles.size }
   }
 
-  Collector { profiles, coders, .. } = take self
+  Collector { profiles, builders, .. } = take self
   if profiles.is_empty() { fail Problem { message: "there are no interviews" } }
   for variable in Variable.all {
     if profiles.all(profile => profile.of(variable) is none) {
@@ -99,57 +104,7 @@ pub fn Collector.finish(take self) -> Interviews {
     }
   }
 
-  Interviews { profiles, questions: coders.map(coder => commonest_first(coder.question)) }
-}
-
-// Returns the column of each of the first sheet's questions. Fails if the headings lack one of
-// them, or add another.
-fn match_questions(titles: [Text], headings: [Text]) -> List<Size> {
-  claim succeeds
-    == (every title in titles { is_among(title, headings) } and every heading in headings {
-      if is_question(heading) { is_among(heading, titles) }
-    })
-
-  claim if succeeds {
-    result.size == titles.size and every at, column in result {
-      column < headings.size and unicode.name_key(headings[column]) == unicode.name_key(titles[at])
-    }
-  }
-
-  var columns_by_key = Map<Text, Size>(), columns = List<Size>()
-  for column, heading in headings {
-    invariant every key, at in columns_by_key {
-      at < column and unicode.name_key(headings[at]) == key
-    }
-
-    invariant every done in headings[..column] { columns_by_key.has(unicode.name_key(done)) }
-
-    columns_by_key.put(unicode.name_key(heading), column)
-  }
-
-  for title in titles {
-    column = columns_by_key.get(unicode.name_key(title))
-      else fail Problem { message: "there's no column for the first sheet's question “{title}”" }
-    columns.push(column)
-  }
-
-  wanted = Set.of(titles.map(title => unicode.name_key(title)))
-  for heading in headings {
-    if is_question(heading) and not wanted.has(unicode.name_key(heading)) {
-      fail Problem { message: "the question “{heading}” isn't in the first sheet" }
-    }
-  }
-
-  columns
-}
-
-spec fn is_among(name: Str, names: [Text]) -> Bool {
-  any other in names { unicode.name_key(other) == unicode.name_key(name) }
-}
-
-fn is_question(heading: Str) -> Bool {
-  key = unicode.name_key(heading)
-  key != "id" and Variable.from_name(key) is none
+  Interviews { profiles, questions: builders.map(builder => commonest_first(builder.question)) }
 }
 
 fn read_group(
@@ -179,111 +134,4 @@ fn read_group(
   }
 
   group
-}
-
-// `sheet` is a position and not a name, since the same file may be given twice.
-type Place { sheet: Size, line: Size }
-
-// Where each id is, by its village and the key of its name. A survey may number each village from
-// 1, and those who gave no village count as one more.
-type SeenIds { sheet_names: List<Text> = [], places: Map<(Size?, Text), Place> = Map() }
-
-fn SeenIds.start_sheet(edit self, name: Str) { @sheet_names.push(name) }
-
-// Fails if an earlier row of any sheet had the current row's id and village.
-fn SeenIds.add(edit self, rows: Sheet, column: Size, village: Size?) {
-  id = rows.cell(column)
-  if id.is_empty() { return }
-
-  here = Place { sheet: @sheet_names.size - 1, line: rows.line() }
-  first = @places.get_or_insert((village, unicode.name_key(id)), here)
-  if first != here {
-    of_sheet = if first.sheet == here.sheet { "" } else { " of {@sheet_names[first.sheet]}" }
-    fail rows.problem("id “{id}” repeats line {first.line}{of_sheet}, with the same village")
-  }
-}
-
-// Builds one question from its cells. `positions` finds an answer by the key of its name.
-type Coder { question: Question, positions: Map<Text, Size> = Map() }
-  claim every key, at in @positions {
-    at < @question.answers.size and unicode.name_key(@question.answers[at]) == key
-  }
-
-fn Coder.new(title: Str, wording: Str) -> Coder {
-  Coder { question: Question { title, wording, answers: [], replies: [] } }
-}
-
-// Whether the question has gained one reply, which says what the cell does, and has kept the rest.
-spec fn is_appended(cell: Str, before: Question, after: Question, refusals: Set<Text>) -> Bool {
-  key = unicode.name_key(cell)
-  after.title == before.title
-    and after.answers.size >= before.answers.size
-    and after.answers[..before.answers.size] == before.answers
-    and after.replies.size == before.replies.size + 1
-    and after.replies[..before.replies.size] == before.replies
-    and match after.replies[before.replies.size] {
-      :blank => key.is_empty()
-      :refused => not key.is_empty() and refusals.has(key)
-      :answer(at) => not key.is_empty()
-        and not refusals.has(key)
-        and at < after.answers.size
-        and unicode.name_key(after.answers[at]) == key
-    }
-}
-
-fn Coder.add(edit self, cell: Str, refusals: Set<Text>) {
-  claim is_appended(cell, old @question, @question, refusals)
-
-  key = unicode.name_key(cell)
-  reply: Reply = if key.is_empty() {
-    :blank
-  } else if refusals.has(key) {
-    :refused
-  } else {
-    position = @positions.get_or_insert(key, @question.answers.size)
-    if position == @question.answers.size { @question.answers.push(cell) }
-    :answer(position)
-  }
-
-  @question.replies.push(reply)
-}
-
-fn commonest_first(question: Question) -> Question {
-  // Putting the answers in order changes nobody's reply.
-  claim result.title == question.title and result.replies.size == question.replies.size
-  claim every at, reply in question.replies {
-    if reply is :answer(before) {
-      result.replies[at] is :answer(after)
-        and result.answers.get(after) == question.answers.get(before)
-    } else {
-      result.replies[at] == reply
-    }
-  }
-
-  var counts = List.filled(question.answers.size, 0)
-  for reply in question.replies {
-    if reply is :answer(at) { counts[at] += 1 }
-  }
-
-  order = List.filled_by(counts.size, at => at).sorted_by(at => -counts[at])
-  var ranks = List<Size>.filled(order.size, 0)
-  for rank, at in order {
-    invariant every done in order[..rank] {
-      ranks[done] < order.size and order[ranks[done]] == done
-    }
-
-    ranks[at] = rank
-  }
-
-  prove every at in 0..order.size { ranks[at] < order.size and order[ranks[at]] == at }
-  Question {
-    title: question.title,
-    wording: question.wording,
-    answers: order.map(at => question.answers[at]),
-    replies: question.replies.map(reply => if reply is :answer(at) {
-      :answer(ranks[at])
-    } else {
-      reply
-    }),
-  }
 }
