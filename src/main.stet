@@ -7,8 +7,9 @@ import terminal
 import extra/term_ui as ui
 import ./app { App }
 import ./capping { Cap }
+import ./collector { Collector }
 import ./finding { Minimum }
-import ./interviews { Collector, Interviews }
+import ./interviews { Interviews }
 import ./population { Population }
 import ./sheet { Problem }
 import ./survey { Survey }

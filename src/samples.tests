@@ -1,6 +1,7 @@
 // The surveys that the tests use. Most are small, so that their weights can be worked out by hand.
 import ./capping { Cap }
-import ./interviews { Collector, Interviews }
+import ./collector { Collector }
+import ./interviews { Interviews }
 import ./key_codes { down, enter, left }
 import ./population { Population }
 import ./survey { Survey }

@@ -1,3 +1,4 @@
+import ./interviews { Question }
 import ./samples { read_sheets, swallowed }
 
 const totals = """
