@@ -1,13 +1,14 @@
 // Gathers the interviews of one or more sheets into one survey.
 import unicode
 import ./headings { is_question, match_questions }
+import ./interview_sheet { InterviewSheet }
 import ./interviews { Interviews, Profile }
-import ./population { Population, max_age }
+import ./population { Population }
 import ./question_builder { QuestionBuilder, commonest_first, is_appended }
 import ./seen_ids { SeenIds }
 import ./sheet { Problem, Sheet }
 import ./spacing
-import ./variable { Variable, for_each_variable }
+import ./variable { Variable }
 
 const usual_refusals: List<Text> = ["refused", "recusa", "recusou"]
 
@@ -27,40 +28,38 @@ pub fn Collector.new(other_refusals: [Text]) -> Collector {
   Collector { refusals: Set.of(usual_refusals + codes) }
 }
 
-// Reads a sheet with a row for each interview. Every column is a question, apart from village, age,
-// sex and id. `name` is for pointing back to this sheet, if a later one repeats an id.
+// Adds a sheet's interviews. `name` is for pointing back to it, if a later sheet repeats an id.
 pub fn Collector.add(edit self, name: Str, text: Str, population: Population) {
   // The interviews of earlier sheets keep their places and their groups.
   claim @profiles.size >= old @profiles.size and @profiles[..old @profiles.size] == old @profiles
 
-  var rows = Sheet.new(text, ["village", "age", "sex"], refuses_swallowed_rows: true)
-  columns = for_each_variable(variable => rows.column(variable.name))
-  id_column = rows.find_column("id")
-  if @builders.is_empty() {
-    for column, heading in rows.headings {
-      if is_question(heading) {
-        @builders.push(QuestionBuilder.new(heading, rows.wording(column)))
-      }
-    }
-
-    if @builders.is_empty() { fail Problem { message: "there's no column for a question" } }
-  }
-
-  reply_columns = match_questions(@builders.map(builder => builder.question.title), rows.headings)
+  var sheet = InterviewSheet.new(text)
+  if @builders.is_empty() { @builders = builders_for(sheet.rows) }
+  titles = @builders.map(builder => builder.question.title)
+  reply_columns = match_questions(titles, sheet.rows.headings)
   @ids.start_sheet(name)
-
-  // Ids and villages may be filled in before a trip, so they alone aren't an interview.
-  var prepared_columns: List<Size> = [columns.village]
-  if id_column is some(column) { prepared_columns.push(column) }
-  while rows.next(ignored_columns: prepared_columns) {
+  while sheet.next() {
     // A repeat is reported as one, whatever else is wrong with its row.
-    village = read_group(rows, columns.village, :village, population, @refusals)
-    if id_column is some(column) { @ids.add(rows, column, village) }
+    village = sheet.group(:village, population, @refusals)
+    if sheet.id_column is some(column) { @ids.add(sheet.rows, column, village) }
 
-    age = read_group(rows, columns.age, :age, population, @refusals)
-    sex = read_group(rows, columns.sex, :sex, population, @refusals)
-    @add_row(Profile { village, age, sex }, rows, reply_columns)
+    age = sheet.group(:age, population, @refusals)
+    sex = sheet.group(:sex, population, @refusals)
+    @add_row(Profile { village, age, sex }, sheet.rows, reply_columns)
   }
+}
+
+// The first sheet gives the questions their order and their wording.
+fn builders_for(first: Sheet) -> List<QuestionBuilder> {
+  var builders = List<QuestionBuilder>()
+  for column, heading in first.headings {
+    if is_question(heading) {
+      builders.push(QuestionBuilder.new(heading, first.wording(column)))
+    }
+  }
+
+  if builders.is_empty() { fail Problem { message: "there's no column for a question" } }
+  builders
 }
 
 // `columns` says where the current row has its reply to each question.
@@ -93,33 +92,4 @@ pub fn Collector.finish(take self) -> Interviews {
   }
 
   Interviews { profiles, questions: builders.map(builder => commonest_first(builder.question)) }
-}
-
-fn read_group(
-  rows: Sheet,
-  column: Size,
-  variable: Variable,
-  population: Population,
-  refusals: Set<Text>,
-) -> Size? {
-  cell = rows.cell(column)
-
-  // A survey's code for a refusal, such as 9, may also be the number of a village.
-  is_refusal = refusals.has(unicode.name_key(cell)) and population.named(variable, cell) is none
-  if cell.is_empty() or is_refusal { return none }
-  group = match population.find(variable, cell) {
-    :found(position) => position
-    :unknown => fail rows.problem("{variable.name} “{cell}” isn't in the population totals")
-    :several(names) =>
-      fail rows.problem("age “{cell}” fits more than one group: “{names.join("”, “")}”")
-    :too_old => fail rows.problem(
-      "age “{cell}” is above {max_age}. If it's a code for a missing age, add --refusal {cell}"
-    )
-  }
-
-  if population.groups.of(variable)[group].people == 0 {
-    fail rows.problem("{variable.name} “{cell}” has a population of 0")
-  }
-
-  group
 }

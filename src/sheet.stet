@@ -9,13 +9,12 @@ pub data Problem { line: Size? = none, message: Text }
 
 pub type Sheet {
   reader: csv.Reader,
-  separator: csv.Separator,
-  refuses_swallowed_rows: Bool,
+  pub readonly separator: csv.Separator,
   pub readonly headings: List<Text>,
 }
 
 // `known_headings` are those that the file should have, in lower case.
-pub fn Sheet.new(text: Str, known_headings: [Str], refuses_swallowed_rows: Bool = false) -> Sheet {
+pub fn Sheet.new(text: Str, known_headings: [Str]) -> Sheet {
   separator = separator_of(text, known_headings)
   reader = csv.named_reader(text, separator) catch e { fail malformed(e) }
   var headings = List<Text>(), seen = Set<Text>()
@@ -29,7 +28,7 @@ pub fn Sheet.new(text: Str, known_headings: [Str], refuses_swallowed_rows: Bool 
     headings.push(heading)
   }
 
-  Sheet { reader, separator, refuses_swallowed_rows, headings }
+  Sheet { reader, separator, headings }
 }
 
 // Counting separators would be misled by questions that have commas in them.
@@ -70,43 +69,41 @@ pub fn Sheet.column(self, name: Str) -> Size {
   @find_column(name) else fail Problem { message: "there's no column called “{name}”" }
 }
 
-// Moves to the next row that has anything in it outside `ignored_columns`, or returns false at the
-// end.
-pub fn Sheet.next(edit self, ignored_columns: [Size] = []) -> Bool {
-  while @read_row() {
-    for column in 0..@headings.size {
-      if not ignored_columns.has(column) and not unicode.trim(@reader.row[column]).is_empty() {
-        return true
-      }
+// Moves to the next row that has anything in it, or returns false at the end.
+pub fn Sheet.next(edit self) -> Bool {
+  loop {
+    match @read_row() {
+      :row => if @has_text_in(_ => true) { return true }
+      :uneven_row(problem) => fail problem
+      :end => return false
     }
+  }
+}
+
+// An uneven row has more or fewer cells than there are headings. Only `cells_as_written` may be
+// used on it, for finding a better reason to refuse it.
+pub type Reading = row | uneven_row(Problem) | end
+
+// Moves on by one row, whatever is in it. Fails if that isn't CSV.
+pub fn Sheet.read_row(edit self) -> Reading {
+  has_row = @reader.next() catch e {
+    if e.kind is :wrong_cell_count { return :uneven_row(malformed(e)) }
+    fail malformed(e)
+  }
+
+  if has_row { :row } else { :end }
+}
+
+// Whether the current row has more than white space in any of the chosen columns.
+pub fn Sheet.has_text_in(self, is_chosen: fn(Size) -> Bool) -> Bool {
+  for column, cell in @reader.row {
+    if is_chosen(column) and not unicode.trim(cell).is_empty() { return true }
   }
 
   false
 }
 
-fn Sheet.read_row(edit self) -> Bool {
-  has_row = @reader.next() catch e {
-    // Stray quotes in different columns also leave their row with the wrong number of cells.
-    if e.kind is :wrong_cell_count { @check_quotes() }
-    fail malformed(e)
-  }
-
-  if has_row { @check_quotes() }
-  has_row
-}
-
-// Two stray quotes, such as ditto marks, make one cell of all that's between them. This goes by the
-// cells as they're written, since the tabs and line breaks at their ends count too.
-fn Sheet.check_quotes(self) {
-  if @refuses_swallowed_rows and @reader.row.any(cell => @could_hold_rows(cell)) {
-    fail @problem("a quote seems to take in other rows")
-  }
-}
-
-fn Sheet.could_hold_rows(self, cell: Str) -> Bool {
-  cell.bytes.count(byte => byte == @separator) >= @headings.size - 1
-    and cell.chars.any(char => spacing.is_line_break(char))
-}
+pub fn Sheet.cells_as_written(self) -> [Text] { @reader.row }
 
 pub fn Sheet.cell(self, column: Size) -> Text { spacing.on_one_line(@reader.row[column]) }
 
