@@ -31,29 +31,47 @@ pub fn Sheet.new(text: Str, known_headings: [Str]) -> Sheet {
   Sheet { reader, separator, headings }
 }
 
-// Counting separators would be misled by questions that have commas in them.
+// Counting separators would be misled by questions that have commas in them. So this takes the one
+// that finds the most known headings, and of those the first that leaves no doubt.
 fn separator_of(text: Str, known_headings: [Str]) -> csv.Separator {
   separators: List<csv.Separator> = [',', ';', '\t', '|']
-  separators.max_by(separator => fit(text, separator, known_headings))
-    else panic("there are separators")
+  separators.max_by(separator => {
+    fit = Fit.of(text, separator, known_headings)
+    (fit.headings_found, fit.doubt is none)
+  }) else panic("there are separators")
 }
 
-// How many of the known headings a separator finds, and whether it gives the next row a cell for
-// each heading. That settles it when a question lists them all, as in “race, village, age, sex, …”.
-// If there's no row, the spaces in such a list give it away.
-fn fit(text: Str, separator: csv.Separator, known_headings: [Str]) -> (Int, Bool) {
+// How well the start of a file reads with one separator.
+type Fit { headings_found: Int, doubt: Doubt? }
+
+// A wrong separator can find every known heading, in a question such as “race, village, age, sex,
+// or what?”. Then one of these gives it away.
+type Doubt =
+  | not_csv
+  | uneven_first_row
+  | spaced_headings  // There's no row to go by, and a known heading has a space before it.
+
+fn Fit.of(text: Str, separator: csv.Separator, known_headings: [Str]) -> Fit {
   var reader = csv.reader(text, separator)
-  _ = reader.next() catch _ { return (0, false) }
+  _ = reader.next() catch _ { return Fit { headings_found: 0, doubt: :not_csv } }
   keys = reader.row.map(name => unicode.name_key(name))
-  found = known_headings.count(known => keys.has(known))
+  headings_found = known_headings.count(known => keys.has(known))
   is_spaced = reader.row.any(name => {
     name.chars.first() is some(char)
       and char.is_space()
       and known_headings.has(unicode.name_key(name))
   })
 
-  has_row = reader.next() catch _ { return (found, false) }
-  (found, if has_row { reader.row.size == keys.size } else { not is_spaced })
+  has_row = reader.next() catch _ { return Fit { headings_found, doubt: :not_csv } }
+  doubt: Doubt? = if has_row and reader.row.size != keys.size {
+    :uneven_first_row
+  } else if not has_row and is_spaced {
+    :spaced_headings
+  } else {
+    none
+  }
+
+  Fit { headings_found, doubt }
 }
 
 fn malformed(error: csv.ParseError) -> Problem {
