@@ -3,6 +3,7 @@ import ./finding { Counts, Finding, Minimum }
 import ./subgroup { Condition, Subgroup }
 import ./survey { Coverage, Survey }
 import ./variable { Variable }
+import ./weighting { Weighting }
 
 pub type Screen = question_list | open_question
 
@@ -27,7 +28,8 @@ pub type App {
 
 pub fn App.new(survey: Survey, minimum: Minimum) -> App {
   everyone: List<Size> = List.filled_by(survey.profiles.size, at => at)
-  questions = survey.questions.map(question => Finding.new(survey, question, everyone).counts)
+  weighting = Weighting.final(survey)
+  questions = survey.questions.map(question => Finding.new(weighting, question, everyone).counts)
   overview = Overview {
     coverage: survey.coverage(),
     questions,

@@ -5,6 +5,7 @@ import ./finding { Finding, Minimum }
 import ./subgroup { Kind, Subgroup }
 import ./survey { Survey }
 import ./variable { Variable }
+import ./weighting { Weighting }
 import ./wording { condition_name, footing_style, muted, percent, tenths }
 
 type Row { name: Text, kind: Kind, finding: Finding }
@@ -16,7 +17,7 @@ pub fn show(survey: Survey, edit app: App) {
   rows = parts.map(part => Row {
     name: condition_name(survey, part.condition),
     kind: app.subgroup.narrowed(part.condition).kind(survey.population),
-    finding: Finding.new(survey, question, part.members),
+    finding: Finding.new(Weighting.final(survey), question, part.members),
   })
 
   answer = if question.answers.get(app.answer) is some(name) { "“{name}”" } else { "Replies" }

@@ -1,13 +1,13 @@
 // What one group of interviews says about one question. The weights are private to this module, so
 // the only way to a percentage is through the minimum.
-import ./capping { is_final }
+import ./capping { Capping, is_final }
 import ./interviews { Question }
 import ./raking { product }
 import ./shifts { Adjustment, Shares, Shifts }
-import ./survey { Survey }
 import ./tally { Tally, is_kish, nearest }
 import ./variable { ByVariable, for_each_variable }
 import ./weight { Scale, Units, Weight }
+import ./weighting { Weighting }
 
 // The fewest answers from which a percentage may be shown.
 pub type Minimum = Int where it >= 1
@@ -42,7 +42,7 @@ pub type Finding {
   unanswered: List<Weight>,
   scale: Scale,
   total_units: Int,
-  is_capped: Bool,
+  capping: Capping?,
 }
   // However little weight a group has, rounding to units mustn't blur it.
   where responses.is_empty() or total_units >= 1_000_000_000_000
@@ -58,56 +58,41 @@ pub type Finding {
     @responses.sum(one => one.units * one.units),
   )
 
-// `members` are the positions of the group's interviews in the survey. If `uses_cap` is false, this
-// is what would have been found with no cap.
-pub fn Finding.new(
-  survey: Survey,
-  question: Question,
-  members: [Size],
-  uses_cap: Bool = true,
-) -> Finding {
+// `members` are the positions of the group's interviews in the survey.
+pub fn Finding.new(weighting: Weighting, question: Question, members: [Size]) -> Finding {
   claim result.counts.interviews() == members.size
   claim result.counts.refused == members.count(at => question.replies[at] is :refused)
   claim result.counts.blank == members.count(at => question.replies[at] is :blank)
-  claim result.is_capped == (uses_cap and survey.capping is not none)
+  claim identical(result.capping, weighting.capping)
 
   // The answers and nothing else go into percentages, each with the weight that the survey gave it.
   claim result.responses.map(one => (one.answer, one.weight)) == members.filter_map(at => {
-    if question.replies[at] is :answer(answer) {
-      (answer, if uses_cap { survey.weights[at] } else { survey.raking.weights[at] })
-    } else {
-      none
-    }
+    if question.replies[at] is :answer(answer) { (answer, weighting.weights[at]) } else { none }
   })
 
   // Refusals and blanks have the survey's weights too, for the share of the weight that answered.
   claim result.unanswered
-    == members
-      .filter(at => question.replies[at] is not :answer(_))
-      .map(at => if uses_cap { survey.weights[at] } else { survey.raking.weights[at] })
+    == members.filter(at => question.replies[at] is not :answer(_)).map(at => weighting.weights[at])
 
   // The points are measured with the factors that make up those weights.
   claim every one in result.responses {
-    is_final(
-      one.weight,
-      product(one.factors, survey.profiles.size),
-      if uses_cap { survey.capping } else { none },
-    )
+    is_final(one.weight, product(one.factors, weighting.survey.profiles.size), weighting.capping)
   }
 
   claim identical(
     result.responses.map(one => one.factors),
     members
       .filter(at => question.replies[at] is :answer(_))
-      .map(at => survey.raking.factors_for(survey.profiles[at])),
+      .map(at => weighting.survey.raking.factors_for(weighting.survey.profiles[at])),
   )
 
-  weights = if uses_cap { survey.weights[..] } else { survey.raking.weights[..] }
+  Weighting { survey, weights, capping } = weighting
   scale = Scale.new(members.sum(at => {
     if question.replies[at] is :answer(_) { weights[at] } else { 0.0 }
   }))
 
-  var responses = List<Response>(), answered = Tally.new(), refused = 0, blank = 0
+  var responses = List<Response>(), answered = Tally.new()
+  var unanswered = List<Weight>(), refused = 0, blank = 0
   for done, interview in members {
     invariant answered.weight == responses.sum(one => one.units)
     invariant answered.squares == responses.sum(one => one.units * one.units)
@@ -118,29 +103,27 @@ pub fn Finding.new(
         .map(at => survey.raking.factors_for(survey.profiles[at])),
     )
 
+    weight = weights[interview]
     match question.replies[interview] {
       :answer(answer) => {
-        weight = weights[interview]
         units = scale.units(weight)
         factors = survey.raking.factors_for(survey.profiles[interview])
         responses.push(Response { answer, weight, units, factors })
         answered.add(units)
       }
-      :refused => refused += 1
-      :blank => blank += 1
+      :refused => {
+        unanswered.push(weight)
+        refused += 1
+      }
+      :blank => {
+        unanswered.push(weight)
+        blank += 1
+      }
     }
   }
 
   counts = Counts { answered: answered.count, refused, blank, worth: answered.worth() }
-
-  Finding {
-    counts,
-    responses,
-    unanswered: members.filter(at => question.replies[at] is not :answer(_)).map(at => weights[at]),
-    scale,
-    total_units: answered.weight,
-    is_capped: uses_cap and survey.capping is not none,
-  }
+  Finding { counts, responses, unanswered, scale, total_units: answered.weight, capping }
 }
 
 pub fn Finding.count(self, answer: Size) -> Size {
@@ -219,7 +202,7 @@ pub fn Finding.movement(self, answer: Size, minimum: Minimum) -> Movement {
 fn Finding.shifts(self, answer: Size) -> Shifts {
   // The cap has no say in the other three.
   claim result.raking == shifts.measure(@shares(answer))
-  claim (result.cap is not none) == @is_capped
+  claim (result.cap is not none) == (@capping is not none)
   claim if result.cap is some(shift) {
     shift == shifts.measure_cap(
       @shares(answer).weighted,
@@ -230,7 +213,7 @@ fn Finding.shifts(self, answer: Size) -> Shifts {
 
   shares = @shares(answer)
   raking = shifts.measure(shares)
-  if not @is_capped { return Shifts { raking } }
+  if @capping is none { return Shifts { raking } }
 
   part = @responses.sum(one => if one.answer == answer { one.weight } else { 0.0 })
   whole = @responses.sum(one => one.weight)

@@ -4,10 +4,12 @@ const yes = 0
 const no = 1
 const owns_boat = 1
 
-fn everyone_on(question: Size) -> Finding {
+fn river_finding(question: Size, members: [Size]) -> Finding {
   survey = river()
-  Finding.new(survey, survey.questions[question], List.filled_by(24, at => at))
+  Finding.new(Weighting.final(survey), survey.questions[question], members)
 }
+
+fn everyone_on(question: Size) -> Finding { river_finding(question, List.filled_by(24, at => at)) }
 
 // The 22 answers weigh 780 and their squares add up to 91,800, so they're worth 780² / 91,800.
 test "refusals and blanks are counted apart from answers" {
@@ -33,9 +35,8 @@ test "a group is thin if it has the minimum but isn't worth it" {
 }
 
 test "a group that only refused isn't the same as one with no interviews" {
-  survey = river()
-  expect Finding.new(survey, survey.questions[1], [20, 21]).counts.footing(1) is :too_few
-  expect Finding.new(survey, survey.questions[1], []).counts.footing(1) is :no_interviews
+  expect river_finding(1, [20, 21]).counts.footing(1) is :too_few
+  expect river_finding(1, []).counts.footing(1) is :no_interviews
 }
 
 test "a few heavy interviews can carry half of an answer" {
@@ -69,7 +70,8 @@ fn handful_of(far: Size, near: Size, surplus: Int, others: Int) -> Size {
       + "village,Other,{others}\nage,18+,{people}\nsex,f,{people}"
   rows = "Far,30,f,Yes\n".repeat(far) + "Near,30,f,Yes\n".repeat(near) + "Other,30,f,No"
   survey = survey_of(totals, "village,age,sex,Q\n{rows}")
-  Finding.new(survey, survey.questions[0], List.filled_by(far + near + 1, at => at)).handful(yes)
+  everyone: List<Size> = List.filled_by(far + near + 1, at => at)
+  Finding.new(Weighting.final(survey), survey.questions[0], everyone).handful(yes)
 }
 
 type Few = Int where 1 <= it <= 40

@@ -6,6 +6,7 @@ import ./samples { survey_of }
 import ./subgroup { Condition, Subgroup }
 import ./survey { Survey }
 import ./variable { Variable }
+import ./weighting { Weighting }
 
 type Pick = Int where 0 <= it <= 2
 type Said = yes | no | refused | blank
@@ -343,10 +344,10 @@ fn check_coverage(survey: Survey, people: [Person], design: Design, factors: Fac
 
 // Checks a subgroup, and each way of narrowing it by the variables from `first_axis` on.
 fn check_within(survey: Survey, subgroup: Subgroup, members: [Member], first_axis: Size) {
-  check_subgroup(survey, subgroup, members, uses_cap: true)
+  check_subgroup(Weighting.final(survey), subgroup, members, has_cap: survey.capping is not none)
   if survey.capping is not none {
     uncapped = members.map(one => Member { ..one, weight: product(one.factors, 7) })
-    check_subgroup(survey, subgroup, uncapped, uses_cap: false)
+    check_subgroup(Weighting.without_cap(survey), subgroup, uncapped, has_cap: false)
   }
 
   groups: List<Pick?> = [0, 1, 2, none]
@@ -359,9 +360,10 @@ fn check_within(survey: Survey, subgroup: Subgroup, members: [Member], first_axi
   }
 }
 
-fn check_subgroup(survey: Survey, subgroup: Subgroup, members: [Member], uses_cap: Bool) {
+fn check_subgroup(weighting: Weighting, subgroup: Subgroup, members: [Member], has_cap: Bool) {
+  survey = weighting.survey
   question = survey.questions[0]
-  finding = Finding.new(survey, question, subgroup.members(survey.profiles), uses_cap)
+  finding = Finding.new(weighting, question, subgroup.members(survey.profiles))
   yes = question.answers.find_where(answer => answer == "yes") else panic("someone said yes")
 
   answered = members.filter(one => one.person.said is :yes | :no)
@@ -408,7 +410,7 @@ fn check_subgroup(survey: Survey, subgroup: Subgroup, members: [Member], uses_ca
     }
   }
 
-  expect (points.cap is not none) == (uses_cap and survey.capping is not none)
+  expect (points.cap is not none) == has_cap
   if points.cap is some(shift) {
     expect is_rounded(shift, 1e6 * (weights.sum() / sum - shares[7]))
 

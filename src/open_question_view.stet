@@ -6,6 +6,7 @@ import ./app { App }
 import ./breakdown_view
 import ./finding { Finding }
 import ./survey { Survey }
+import ./weighting { Weighting }
 import ./wording { strong, subgroup_name }
 
 // However long the question is, this leaves room for a line, two headings and two groups.
@@ -37,9 +38,10 @@ fn results(survey: Survey, width: Size, edit app: App) {
   if kind is :no_population {
     ui.label("The population totals have nobody in this group.")
   } else {
-    answers_view.show(question, Finding.new(survey, question, members), kind, width, edit app)
+    finding = Finding.new(Weighting.final(survey), question, members)
+    answers_view.show(question, finding, kind, width, edit app)
     if survey.capping is not none {
-      answers_view.show_uncapped(Finding.new(survey, question, members, uses_cap: false), app)
+      answers_view.show_uncapped(Finding.new(Weighting.without_cap(survey), question, members), app)
     }
   }
 }

@@ -5,6 +5,7 @@ import ./finding { Finding, Movement }
 import ./key_codes { down, enter, home, right }
 import ./samples { river, survey_of, with_pools }
 import ./survey { Survey }
+import ./weighting { Weighting }
 import ./wording
 
 const totals = """
@@ -198,7 +199,7 @@ fn Replies.of(survey: Survey, people: [Person], names: [Str], question: Size) ->
   inside = everyone.filter(at => names.all(name => people[at].groups.any(group => group == name)))
 
   // The model's tests check a finding's movements, so this only checks that the right one is shown.
-  finding = Finding.new(survey, survey.questions[question], inside)
+  finding = Finding.new(Weighting.final(survey), survey.questions[question], inside)
   var movements = Map<Text, Movement>()
   for at, answer in survey.questions[question].answers {
     movements.put(answer, finding.movement(at, 1))
