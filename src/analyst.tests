@@ -2,7 +2,7 @@
 import extra/term_ui as ui
 import extra/tui
 import ./app { App }
-import ./finding { Minimum }
+import ./counts { Minimum }
 import ./survey { Survey }
 import ./view
 

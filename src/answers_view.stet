@@ -3,7 +3,8 @@ import unicode
 import extra/term_ui as ui
 import extra/tui
 import ./app { App }
-import ./finding { Counts, Finding, Minimum, Movement }
+import ./counts { Counts, Minimum }
+import ./finding { Finding, Movement }
 import ./interviews { Question }
 import ./named_row
 import ./shifts { Adjustment }

@@ -1,5 +1,6 @@
 // Where the analyst is looking. The survey isn't part of this state, so no key can change it.
-import ./finding { Counts, Finding, Minimum }
+import ./counts { Counts, Minimum }
+import ./finding { Finding }
 import ./subgroup { Condition, Subgroup }
 import ./survey { Coverage, Survey }
 import ./variable { Variable }

@@ -1,7 +1,8 @@
 // The table of subgroups that the open question can be narrowed to.
 import extra/term_ui as ui
 import ./app { App }
-import ./finding { Finding, Minimum }
+import ./counts { Minimum }
+import ./finding { Finding }
 import ./subgroup { Kind, Subgroup }
 import ./survey { Survey }
 import ./variable { Variable }

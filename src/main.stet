@@ -8,7 +8,7 @@ import extra/term_ui as ui
 import ./app { App }
 import ./capping { Cap }
 import ./collector { Collector }
-import ./finding { Minimum }
+import ./counts { Minimum }
 import ./interviews { Interviews }
 import ./population { Population }
 import ./sheet { Problem }

@@ -1,7 +1,7 @@
 // The first screen, which lists the questions.
 import extra/term_ui as ui
 import ./app { App }
-import ./finding { Counts, Footing }
+import ./counts { Counts, Footing }
 import ./survey { Survey }
 import ./wording { footing_style, tenths }
 

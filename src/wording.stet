@@ -1,6 +1,6 @@
 // How the screens word numbers and groups.
 import extra/tui { Style }
-import ./finding { Footing }
+import ./counts { Footing }
 import ./shifts { Shift }
 import ./subgroup { Condition, Subgroup }
 import ./survey { Survey }
