@@ -1,5 +1,5 @@
 // Holds the heaviest weights at a cap, and scales up the others to keep the total.
-import ./weight { Weight }
+import ./weight { Weight, reaches }
 
 type Tenths = Int where 10 <= it <= 10_000
 
@@ -77,5 +77,4 @@ pub fn Capping.apply(self, weight: Weight) -> Weight {
   if scaled >= @limit { @limit } else { Weight(scaled) }
 }
 
-// Float error can leave a final weight just short of a cap that it exactly reaches.
-pub fn Capping.is_at_cap(self, final: Weight) -> Bool { final >= @limit * (1.0 - 1e-9) }
+pub fn Capping.is_at_cap(self, final: Weight) -> Bool { reaches(final, @limit) }

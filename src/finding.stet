@@ -9,7 +9,7 @@ import ./raking { product }
 import ./shifts { Adjustment, Shares, Shifts }
 import ./tally { Tally, is_kish, nearest }
 import ./variable { ByVariable, for_each_variable }
-import ./weight { Scale, Units, Weight }
+import ./weight { Scale, Units, Weight, reaches }
 import ./weighting { Weighting }
 
 type Response { answer: Size, weight: Weight, units: Units, factors: ByVariable<F64> }

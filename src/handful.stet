@@ -6,9 +6,9 @@ pub fn Finding.handful(self, answer: Size) -> Size {
   // This doesn't use units, since rounding many weights up can add more than a billionth.
   var weights = @responses.filter(one => one.answer == answer).map(one => one.weight)
   weights.sort()
-  enough = weights.sum() / 2.0 * (1.0 - 1e-9)
+  half = weights.sum() / 2.0
   var carried = 0.0, count = 0
-  while carried < enough {
+  while not reaches(carried, half) {
     count += 1
     carried += weights[weights.size - count]
   }

@@ -11,9 +11,16 @@ const max_units = 2_000_000_000_000_000
 // Rounding adds less than a unit to each weight, which is next to nothing in a total of this many.
 const enough_units = 1e13
 
+// Float error can leave a weight, or a sum of them, just short of a target that it exactly reaches.
+// So it may fall short by this fraction of the target.
+const billionth = 1e-9
+
 pub type Weight = F64 where it > 0.0
 pub type Units = Int where 1 <= it <= max_units
 pub type Scale { units_per_weight: F64 }
+
+// Whether `weight` reaches `target`, to within a billionth.
+pub fn reaches(weight: F64, target: F64) -> Bool { weight >= target * (1.0 - billionth) }
 
 // The scale for weights that add up to `total`. Doubling is exact, so it changes no ratio.
 pub fn Scale.new(total: F64) -> Scale {
