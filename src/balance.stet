@@ -22,7 +22,7 @@ spec fn weight_in(cells: [Cell], variable: Variable, group: Int) -> F64 {
 }
 
 // A pool goes by the position of its first group. Any other group is a pool of its own.
-pub spec fn pool_of(groups: [Group], group: Int) -> Int {
+pub spec fn pool_position(groups: [Group], group: Int) -> Int {
   if groups.get(group) is some(one) and one.pool is some(pool) { pool.first } else { group }
 }
 
@@ -34,7 +34,8 @@ spec fn reached_in(
   pool: Int,
   count: Int,
 ) -> [Int] {
-  range_list(0, count).filter(at => is_reached(cells, variable, at) and pool_of(groups, at) == pool)
+  range_list(0, count)
+    .filter(at => is_reached(cells, variable, at) and pool_position(groups, at) == pool)
 }
 
 spec fn people_in(groups: [Group], group: Int) -> F64 {
@@ -45,7 +46,7 @@ spec fn people_in(groups: [Group], group: Int) -> F64 {
 // interviews. A group with none is left out of both shares, and so are interviews that gave no
 // group.
 spec fn ratio_of(groups: [Group], cells: [Cell], variable: Variable, group: Int) -> F64 {
-  pooled = reached_in(groups, cells, variable, pool_of(groups, group), groups.size)
+  pooled = reached_in(groups, cells, variable, pool_position(groups, group), groups.size)
   if not 0 <= group < groups.size or pooled.size == 0 { return 1.0 }
   all_weight = range_list(0, groups.size).sum(at => weight_in(cells, variable, at))
   all_people = range_list(0, groups.size)

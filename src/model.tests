@@ -267,12 +267,12 @@ fn check_survey(people: [Person], design: Design) {
   survey = survey_of(totals_file(design), interviews_file(people), cap)
   (factors, rounds) = model_raking(people, design, survey.raking.rounds)
   expect survey.raking.rounds == rounds
-  check_miss(survey.raking.miss, people, design, factors)
+  check_miss(survey.raking.unsettled, people, design, factors)
 
   weights = model_capping(factors.map(three => product(three, 7)), design.cap)
   expect is_capped_count(survey.capped_count(), weights, design.cap)
   as_factors = weights.map(weight => [weight, 1.0, 1.0])
-  check_miss(survey.miss, people, Design { ..design, pools: no_pools }, as_factors)
+  check_miss(survey.skewed_group, people, Design { ..design, pools: no_pools }, as_factors)
   check_coverage(survey, people, design, as_factors)
   members = List.filled_by(people.size, at => Member {
     person: people[at],

@@ -1,6 +1,6 @@
 // Raking: scale the interviews to match the villages' totals, then the ages', then the sexes', and
 // repeat until no step undoes the others.
-import ./balance { Cell, Miss, is_true_report, pool_of, ratios_to_target, worst_miss }
+import ./balance { Cell, Miss, is_true_report, pool_position, ratios_to_target, worst_miss }
 import ./interviews { Profile }
 import ./population { Group, Population }
 import ./variable { ByVariable, Variable, for_each_variable }
@@ -21,12 +21,13 @@ pub type Raking {
   pub readonly rounds: Size,
   // This has an entry for each interview.
   pub readonly weights: List<Weight>,
-  // The pool or unpooled group that's furthest from its target, or none if they all match.
-  pub readonly miss: Miss?,
+  // The pool or unpooled group that's furthest from its target before any cap, or none if the
+  // weights settled.
+  pub readonly unsettled: Miss?,
 }
   claim @rounds <= 1000
   // It only gives up after 1,000 rounds, or once a factor has run off.
-  claim if @miss is not none { @rounds == 1000 or has_run_off(@factors) }
+  claim if @unsettled is not none { @rounds == 1000 or has_run_off(@factors) }
 
 pub spec fn product(factors: ByVariable<F64>, interviews: Size) -> F64 {
   factors.village * factors.age * factors.sex * (whole_survey / F64(interviews))
@@ -36,7 +37,7 @@ pub spec fn product(factors: ByVariable<F64>, interviews: Size) -> F64 {
 spec fn is_shared(factors: [F64], groups: [Group]) -> Bool {
   factors.size == groups.size and every a in 0..groups.size {
     every b in 0..groups.size {
-      if pool_of(groups, a) == pool_of(groups, b) { identical(factors[a], factors[b]) }
+      if pool_position(groups, a) == pool_position(groups, b) { identical(factors[a], factors[b]) }
     }
   }
 }
@@ -47,7 +48,7 @@ pub fn Raking.new(population: Population, profiles: [Profile]) -> Raking {
     result.weights[at] == product(result.factors_for(profile), profiles.size)
   }
 
-  claim is_true_report(result.miss, population, one_cell_each(profiles, result.weights))
+  claim is_true_report(result.unsettled, population, one_cell_each(profiles, result.weights))
   claim every variable: Variable {
     is_shared(result.factors.of(variable), population.groups.of(variable))
   }
@@ -63,8 +64,8 @@ pub fn Raking.new(population: Population, profiles: [Profile]) -> Raking {
       // The cells are only a shortcut, so the weights that the percentages will use have the last
       // word.
       weights = weights_of(factors, profiles)
-      miss = worst_miss(population, one_cell_each(profiles, weights))
-      if must_stop or miss is none { return Raking { factors, rounds, weights, miss } }
+      unsettled = worst_miss(population, one_cell_each(profiles, weights))
+      if must_stop or unsettled is none { return Raking { factors, rounds, weights, unsettled } }
     }
 
     for variable in Variable.all {

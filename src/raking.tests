@@ -21,14 +21,14 @@ fn weights(raking: Raking) -> List<Text> {
 test "a sample that already matches is left alone" {
   profiles = [profile(0, 0, 0), profile(1, 1, 1)]
   raking = Raking.new(population_of(50, 50, 50), profiles)
-  expect raking.rounds == 0 and raking.miss is none
+  expect raking.rounds == 0 and raking.unsettled is none
   expect weights(raking) == ["1.000", "1.000"]
 }
 
 test "a hard-to-reach village is weighted up, and a group with no interviews gets nothing" {
   profiles = [profile(0, 0, 0), profile(0, 0, 0), profile(0, 0, 0), profile(1, 0, 0)]
   raking = Raking.new(population_of(25, 50, 50), profiles)
-  expect raking.rounds == 1 and raking.miss is none
+  expect raking.rounds == 1 and raking.unsettled is none
   expect weights(raking) == ["0.333", "0.333", "0.333", "3.000"]
 }
 
@@ -36,7 +36,7 @@ test "a hard-to-reach village is weighted up, and a group with no interviews get
 test "adjustments that undo each other are repeated until they agree" {
   profiles = [profile(0, 0, 0), profile(0, 0, 1), profile(1, 0, 1)]
   raking = Raking.new(population_of(70, 50, 30), profiles)
-  expect raking.rounds > 1 and raking.miss is none
+  expect raking.rounds > 1 and raking.unsettled is none
   expect weights(raking) == ["0.900", "1.200", "0.900"]
 }
 
@@ -48,7 +48,7 @@ test "an interview that gave no age isn't adjusted for age" {
 
 test "totals that can't all be met are reported" {
   raking = Raking.new(population_of(80, 50, 50), [profile(0, 0, 0), profile(1, 0, 1)])
-  miss = raking.miss else panic("it claims to have settled")
+  miss = raking.unsettled else panic("it claims to have settled")
   expect miss.variable is :village and miss.group == 1 and miss.ratio.to_fixed(3) == "2.500"
 }
 
@@ -56,13 +56,13 @@ test "totals that can't all be met are reported" {
 // other factor changes by more than 3 times in a round.
 test "raking gives up in the round in which a factor falls below a trillionth" {
   raking = Raking.new(population_of(99, 97, 91), [profile(0, 0, 0), profile(1, 1, 1)])
-  expect raking.rounds == 12 and raking.miss is not none
+  expect raking.rounds == 12 and raking.unsettled is not none
 }
 
 // Here it's 0.18 after one round, and each of the others multiplies it by 9.
 test "raking gives up in the round in which a factor passes a trillion" {
   raking = Raking.new(population_of(91, 97, 99), [profile(0, 0, 0), profile(1, 1, 1)])
-  expect raking.rounds == 15 and raking.miss is not none
+  expect raking.rounds == 15 and raking.unsettled is not none
 }
 
 // These totals are only met as the second interview's weight reaches 0, which it nears ever more
@@ -70,7 +70,7 @@ test "raking gives up in the round in which a factor passes a trillion" {
 test "raking gives up after 1,000 rounds" {
   profiles = [profile(0, 0, 0), profile(0, 0, 1), profile(1, 0, 1)]
   raking = Raking.new(population_of(50, 50, 50), profiles)
-  expect raking.rounds == 1000 and raking.miss is not none
+  expect raking.rounds == 1000 and raking.unsettled is not none
 }
 
 type Count = Int where 1 <= it <= 99
@@ -96,7 +96,7 @@ test "the weights meet every total unless a miss is reported" (
     sums[0] == 0.0 or sums[1] == 0.0 or (sums[0] / (sums[0] + sums[1]) - target).abs() <= allowed
   })
 
-  expect is_met == (raking.miss is none)
+  expect is_met == (raking.unsettled is none)
 }
 
 test "raking settles whenever every combination was interviewed" (
@@ -105,5 +105,5 @@ test "raking settles whenever every combination was interviewed" (
 ) {
   var profiles = List<Profile>()
   for at, count in counts { profiles.grow_by(count, profile(at % 2, at / 2 % 2, at / 4)) }
-  expect Raking.new(population_of(totals.0, totals.1, totals.2), profiles).miss is none
+  expect Raking.new(population_of(totals.0, totals.1, totals.2), profiles).unsettled is none
 }

@@ -19,7 +19,8 @@ pub type Survey {
   // The positions of the groups that have people but no interviews.
   pub readonly unrepresented: ByVariable<List<Size>>,
   // The single group, pooled or not, whose final weight is furthest from its share, if any is off.
-  pub readonly miss: Miss?,
+  // A pool or a cap can leave one off though the raking settled.
+  pub readonly skewed_group: Miss?,
 }
   claim @raking.weights.size == @profiles.size and @weights.size == @profiles.size
   // Each raked weight is its interview's three factors, times a number that's the same for
@@ -28,7 +29,7 @@ pub type Survey {
     @raking.weights[at] == product(@raking.factors_for(profile), @profiles.size)
   }
   // Those very weights match the totals, or else a pool or a group that's off is named.
-  claim is_true_report(@raking.miss, @population, one_cell_each(@profiles, @raking.weights))
+  claim is_true_report(@raking.unsettled, @population, one_cell_each(@profiles, @raking.weights))
   claim every at, weight in @weights { is_final(weight, @raking.weights[at], @capping) }
   // No interview weighs more than the cap times the average.
   claim if @capping is some(capping) {
@@ -37,7 +38,11 @@ pub type Survey {
     }
   }
   // Neither a pool nor the cap can hide that a group is off.
-  claim is_true_report(@miss, @population.without_pools(), one_cell_each(@profiles, @weights))
+  claim is_true_report(
+    @skewed_group,
+    @population.without_pools(),
+    one_cell_each(@profiles, @weights),
+  )
   claim every variable: Variable {
     lists_the_unreached(
       @unrepresented.of(variable),
@@ -73,8 +78,8 @@ pub fn Survey.new(take population: Population, take interviews: Interviews, cap:
     unreached(population.groups.of(variable), profiles, variable)
   })
 
-  miss = worst_miss(population.without_pools(), one_cell_each(profiles, weights))
-  Survey { population, questions, raking, capping, weights, profiles, unrepresented, miss }
+  skewed_group = worst_miss(population.without_pools(), one_cell_each(profiles, weights))
+  Survey { population, questions, raking, capping, weights, profiles, unrepresented, skewed_group }
 }
 
 fn unreached(groups: [Group], profiles: [Profile], variable: Variable) -> List<Size> {

@@ -70,7 +70,7 @@ fn warnings(survey: Survey, may_wrap: Bool) {
     })
   }
 
-  if survey.raking.miss is some(miss) {
+  if survey.raking.unsettled is some(miss) {
     group = survey.population.groups.of(miss.variable)[miss.group]
     before = "Weights didn't settle: {miss.variable.name} "
     name = if group.pool is some(pool) { "pool {pool.name}" } else { group.name }
@@ -95,7 +95,7 @@ fn remedies_used(survey: Survey, overview: Overview) -> Text {
 }
 
 fn cost_of(remedies: Str, survey: Survey) {
-  miss = survey.miss else {
+  miss = survey.skewed_group else {
     ui.label(remedies)
     return
   }
