@@ -7,9 +7,10 @@ import ./counts { Counts, Minimum }
 import ./finding { Finding, Movement }
 import ./interviews { Question }
 import ./named_row
+import ./phrases { counted, interview_count, percent, points, tenths }
 import ./shifts { Adjustment }
+import ./styles { caution, footing_style, strong }
 import ./subgroup { Kind }
-import ./wording { caution, counted, footing_style, interview_count, percent, points, tenths }
 
 const bar_width = 12
 
@@ -31,7 +32,7 @@ pub fn show(question: Question, finding: Finding, kind: Kind, width: Size, edit 
   ui.label(counts_line(counts, finding.answered_share(app.minimum), width))
   ui.text(
     worth_line(counts, kind, app.minimum),
-    style: if footing is :enough { wording.strong } else { caution },
+    style: if footing is :enough { strong } else { caution },
   )
   if counts.answered == 0 { return }
 

@@ -3,11 +3,12 @@ import extra/term_ui as ui
 import ./app { App }
 import ./counts { Minimum }
 import ./finding { Finding }
+import ./phrases { condition_name, percent, subgroup_name, tenths }
+import ./styles { footing_style, muted, strong }
 import ./subgroup { Kind, Subgroup }
 import ./survey { Survey }
 import ./variable { Variable }
 import ./weighting { Weighting }
-import ./wording { condition_name, footing_style, muted, percent, tenths }
 
 type Row { name: Text, kind: Kind, finding: Finding }
 
@@ -24,7 +25,7 @@ pub fn show(survey: Survey, edit app: App) {
   answer = if question.answers.get(app.answer) is some(name) { "“{name}”" } else { "Replies" }
   ui.label(
     "{answer} by {app.breakdown.name}{scope(survey, app.subgroup.without(app.breakdown))}",
-    style: wording.strong,
+    style: strong,
   )
   columns = [
     ui.TableColumn { title: app.breakdown.title },
@@ -54,11 +55,7 @@ pub fn show(survey: Survey, edit app: App) {
 }
 
 fn scope(survey: Survey, subgroup: Subgroup) -> Text {
-  if subgroup.conditions.is_empty() {
-    ""
-  } else {
-    ", within {wording.subgroup_name(survey, subgroup)}"
-  }
+  if subgroup.conditions.is_empty() { "" } else { ", within {subgroup_name(survey, subgroup)}" }
 }
 
 fn cell(row: Row, answer: Size, minimum: Minimum, column: Size) -> Text {

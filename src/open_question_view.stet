@@ -5,9 +5,10 @@ import ./answers_view
 import ./app { App }
 import ./breakdown_view
 import ./finding { Finding }
+import ./phrases { subgroup_name }
+import ./styles { strong }
 import ./survey { Survey }
 import ./weighting { Weighting }
-import ./wording { strong, subgroup_name }
 
 // However long the question is, this leaves room for a line, two headings and two groups.
 const min_breakdown_rows = 5

@@ -2,8 +2,9 @@
 import extra/term_ui as ui
 import ./app { App }
 import ./counts { Counts, Footing }
+import ./phrases { tenths }
+import ./styles { footing_style, muted }
 import ./survey { Survey }
-import ./wording { footing_style, tenths }
 
 const columns = [
   ui.TableColumn { title: "Question" },
@@ -30,7 +31,7 @@ pub fn show(survey: Survey, edit app: App) {
   ui.text(
     "Worth is how many equally weighted interviews would be as precise. "
       + "A thin result has the minimum number of answers, but is worth fewer.",
-    style: wording.muted,
+    style: muted,
   )
   if ui.is_pressed(:enter) { app.open_question() }
 }

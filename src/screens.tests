@@ -3,10 +3,10 @@
 import ./analyst { Analyst, lines_of }
 import ./finding { Finding, Movement }
 import ./key_codes { down, enter, home, right }
+import ./phrases
 import ./samples { river, survey_of, with_pools }
 import ./survey { Survey }
 import ./weighting { Weighting }
-import ./wording
 
 const totals = """
   variable,group,population
@@ -251,7 +251,7 @@ fn check_answers(lines: [Text], replies: Replies, chosen: Str, minimum: Int) {
       ending = if replies.answered() < minimum {
         "."
       } else {
-        ": {wording.points(points.of(most) else panic("it has no points"))} points"
+        ": {phrases.points(points.of(most) else panic("it has no points"))} points"
       }
 
       expect lines[5].starts_with("{most.title} moved “{chosen}” most{ending}")

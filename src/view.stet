@@ -4,13 +4,12 @@ import extra/tui
 import ./app { App, Overview, Screen }
 import ./named_row
 import ./open_question_view
+import ./phrases { counted, group_count, group_name, interview_count, people }
 import ./question_list_view
+import ./styles { alarm, caution, muted, strong }
 import ./survey { Survey }
 import ./variable { Variable }
 import ./weights_view
-import ./wording {
-  alarm, caution, counted, group_count, group_name, interview_count, muted, people, strong,
-}
 
 pub fn show(survey: Survey, edit app: App) {
   ui.row(gap: 2, () => {

@@ -3,10 +3,11 @@ import extra/term_ui as ui
 import extra/tui { Style }
 import ./app { App }
 import ./named_row
+import ./phrases { condition_name, counted }
 import ./population { Pool }
+import ./styles { caution, strong }
 import ./subgroup { Condition }
 import ./survey { Coverage, Survey }
-import ./wording { caution, condition_name, counted, strong }
 
 const columns = [
   ui.TableColumn { title: "", width: :fixed(7) },

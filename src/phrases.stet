@@ -1,15 +1,8 @@
 // How the screens word numbers and groups.
-import extra/tui { Style }
-import ./counts { Footing }
 import ./shifts { Shift }
 import ./subgroup { Condition, Subgroup }
 import ./survey { Survey }
 import ./variable { Variable }
-
-pub const strong = Style { bold: true }
-pub const muted = Style { dim: true }
-pub const caution = Style { color: :yellow }
-pub const alarm = Style { color: :red, bold: true }
 
 pub fn counted(count: Int, one: Str, many: Str) -> Text {
   "{count.with_commas()} {if count == 1 { one } else { many }}"
@@ -52,10 +45,4 @@ pub fn points(shift: Shift) -> Text {
   size = (shift.abs() + 500) / 1000
   sign = if size == 0 { "" } else if shift < 0 { "-" } else { "+" }
   "{sign}{tenths(size)}"
-}
-
-pub table footing_style(footing: Footing) -> Style {
-  :no_interviews or :thin => caution
-  :too_few                => muted
-  :enough                 => Style {}
 }
