@@ -72,13 +72,27 @@ fn add_up(count: Size, term: fn(Size) -> F64) -> F64 {
 // Each interview's three factors.
 type Factors = List<[F64; 3]>
 
+// An axis is the position of a variable: 0 for village, 1 for age and 2 for sex.
+const all_axes: [Size; 3] = [0, 1, 2]
+
+// An interview's weight if only the adjustments on these axes were applied.
+fn weight_with(factors: [F64; 3], applied: [Size]) -> F64 {
+  var weight = 1.0
+  for axis in applied { weight *= factors[axis] }
+  weight
+}
+
+fn raked_weight(factors: [F64; 3]) -> F64 { weight_with(factors, all_axes) }
+
+fn raked_weights(factors: Factors) -> List<F64> { factors.map(three => raked_weight(three)) }
+
 // The share of the weight over the share of the people, for each group or else the pool that it's
 // in. It's none if that has no interviews.
-fn model_ratios(people: [Person], design: Design, factors: Factors, axis: Size) -> List<F64?> {
+fn model_ratios(people: [Person], design: Design, weights: [F64], axis: Size) -> List<F64?> {
   var sums = [0.0; 3], reached = [0; 3]
   for at, one in people {
     if one.groups[axis] is some(group) {
-      sums[group] += product(factors[at], 7)
+      sums[group] += weights[at]
       reached[group] = design.totals[axis][group]
     }
   }
@@ -95,10 +109,10 @@ fn model_ratios(people: [Person], design: Design, factors: Factors, axis: Size) 
 }
 
 // How far the group that's furthest from its share is from it.
-fn furthest_off(people: [Person], design: Design, factors: Factors) -> F64 {
+fn furthest_off(people: [Person], design: Design, weights: [F64]) -> F64 {
   var furthest = 0.0
   for axis in 0..3 {
-    for ratio in model_ratios(people, design, factors, axis) {
+    for ratio in model_ratios(people, design, weights, axis) {
       if ratio is some(known) { furthest = max(furthest, (known - 1.0).abs()) }
     }
   }
@@ -116,12 +130,12 @@ fn model_raking(people: [Person], design: Design, rounds_taken: Size) -> (Factor
   var factors = people.map(_ => [1.0, 1.0, 1.0])
   for round in 0..1000 {
     leeway = if round == rounds_taken { 1.0 + tie } else { 1.0 - tie }
-    has_settled = furthest_off(people, design, factors) <= 1e-6 * leeway
+    has_settled = furthest_off(people, design, raked_weights(factors)) <= 1e-6 * leeway
     has_run_off = factors.any(three => three.any(one => max(one, 1.0 / one) * leeway > 1e12))
     if has_settled or has_run_off { return (factors, round) }
 
     for axis in 0..3 {
-      ratios = model_ratios(people, design, factors, axis)
+      ratios = model_ratios(people, design, raked_weights(factors), axis)
       for at, one in people {
         if one.groups[axis] is some(group) and ratios[group] is some(ratio) {
           factors[at][axis] /= ratio
@@ -156,16 +170,6 @@ fn is_capped_count(count: Size, weights: [F64], cap: Tenths?) -> Bool {
   limit = F64(tenths) * weights.sum() / F64(10 * weights.size)
   gaps = weights.map(weight => 1.0 - weight / limit)
   gaps.count(gap => gap <= 1e-9 - 1e-14) <= count <= gaps.count(gap => gap <= 1e-9 + 1e-14)
-}
-
-// Multiplies the factors whose bits are set in `applied`.
-fn product(factors: [F64; 3], applied: Int) -> F64 {
-  var weight = 1.0
-  for axis in 0..3 {
-    if ((applied >> axis) & 1) == 1 { weight *= factors[axis] }
-  }
-
-  weight
 }
 
 test "every subgroup agrees with the model when the totals can usually be met" (
@@ -267,13 +271,13 @@ fn check_survey(people: [Person], design: Design) {
   survey = survey_of(totals_file(design), interviews_file(people), cap)
   (factors, rounds) = model_raking(people, design, survey.raking.rounds)
   expect survey.raking.rounds == rounds
-  check_miss(survey.raking.unsettled, people, design, factors)
+  raked = raked_weights(factors)
+  check_miss(survey.raking.unsettled, people, design, raked)
 
-  weights = model_capping(factors.map(three => product(three, 7)), design.cap)
+  weights = model_capping(raked, design.cap)
   expect is_capped_count(survey.capped_count(), weights, design.cap)
-  as_factors = weights.map(weight => [weight, 1.0, 1.0])
-  check_miss(survey.skewed_group, people, Design { ..design, pools: no_pools }, as_factors)
-  check_coverage(survey, people, design, as_factors)
+  check_miss(survey.skewed_group, people, Design { ..design, pools: no_pools }, weights)
+  check_coverage(survey, people, design, weights)
   members = List.filled_by(people.size, at => Member {
     person: people[at],
     factors: factors[at],
@@ -284,14 +288,14 @@ fn check_survey(people: [Person], design: Design) {
 }
 
 // There's a report just when some pool or group is off, and it names the one that's furthest off.
-fn check_miss(report: Miss?, people: [Person], design: Design, factors: Factors) {
-  furthest = furthest_off(people, design, factors)
+fn check_miss(report: Miss?, people: [Person], design: Design, weights: [F64]) {
+  furthest = furthest_off(people, design, weights)
   miss = report else {
     expect furthest <= 1e-6 * (1.0 + tie)
     return
   }
 
-  ratio = model_ratios(people, design, factors, Int(miss.variable))[miss.group]
+  ratio = model_ratios(people, design, weights, Int(miss.variable))[miss.group]
     else panic("the warning names a group with no interviews")
   expect furthest > 1e-6 * (1.0 - tie)
 
@@ -302,7 +306,7 @@ fn check_miss(report: Miss?, people: [Person], design: Design, factors: Factors)
 
 // The survey speaks for the fewest people that any variable reached, and its weights add up to
 // them.
-fn check_coverage(survey: Survey, people: [Person], design: Design, factors: Factors) {
+fn check_coverage(survey: Survey, people: [Person], design: Design, weights: [F64]) {
   reached = [0, 1, 2].map(axis => [0, 1, 2].sum(group => {
     if people.any(one => one.groups[axis] == group) { design.totals[axis][group] } else { 0 }
   }))
@@ -335,8 +339,8 @@ fn check_coverage(survey: Survey, people: [Person], design: Design, factors: Fac
     expect row.condition == Condition { variable: Variable.all[axis], group }
     expect row.interviews == people.count(one => one.groups[axis] == group)
     share = add_up(people.size, i => {
-      if people[i].groups[axis] == group { product(factors[i], 7) } else { 0.0 }
-    }) / add_up(people.size, i => product(factors[i], 7))
+      if people[i].groups[axis] == group { weights[i] } else { 0.0 }
+    }) / add_up(people.size, i => weights[i])
 
     expect (row.weighted - share * F64(covered)).abs() <= 0.01
   }
@@ -346,7 +350,7 @@ fn check_coverage(survey: Survey, people: [Person], design: Design, factors: Fac
 fn check_within(survey: Survey, subgroup: Subgroup, members: [Member], first_axis: Size) {
   check_subgroup(Weighting.final(survey), subgroup, members, has_cap: survey.capping is not none)
   if survey.capping is not none {
-    uncapped = members.map(one => Member { ..one, weight: product(one.factors, 7) })
+    uncapped = members.map(one => Member { ..one, weight: raked_weight(one.factors) })
     check_subgroup(Weighting.without_cap(survey), subgroup, uncapped, has_cap: false)
   }
 
@@ -375,13 +379,7 @@ fn check_subgroup(weighting: Weighting, subgroup: Subgroup, members: [Member], h
     return
   }
 
-  shares = List.filled_by(8, applied => {
-    add_up(answered.size, i => {
-      if answered[i].person.said is :yes { product(answered[i].factors, applied) } else { 0.0 }
-    }) / add_up(answered.size, i => product(answered[i].factors, applied))
-  })
-
-  expect is_rounded(shown.raw, 1000.0 * shares[0])
+  expect is_rounded(shown.raw, 1000.0 * share_of_yes(answered, []))
 
   weights = answered.filter(one => one.person.said is :yes).map(one => one.weight)
   sum = add_up(answered.size, i => answered[i].weight)
@@ -395,14 +393,10 @@ fn check_subgroup(weighting: Weighting, subgroup: Subgroup, members: [Member], h
     expect is_rounded(share, 1000.0 * sum / add_up(members.size, i => members[i].weight))
   }
 
-  // The textbook formula for a Shapley value among three.
   movement = finding.movement(yes, 1)
   points = movement.points else panic("the group has percentages")
   for axis, variable in Variable.all {
-    (me, a, b) = (1 << axis, 1 << ((axis + 1) % 3), 1 << ((axis + 2) % 3))
-    shift = (shares[me] - shares[0] + shares[7] - shares[a + b]) / 3.0
-      + (shares[me + a] - shares[a] + shares[me + b] - shares[b]) / 6.0
-    expect is_rounded(points.raking.of(variable), 1e6 * shift)
+    expect is_rounded(points.raking.of(variable), 1e6 * model_shift(answered, axis))
 
     // An adjustment that's the same for everyone moves nothing, and isn't named.
     if answered.all(one => one.factors[axis] == answered[0].factors[axis]) {
@@ -412,16 +406,35 @@ fn check_subgroup(weighting: Weighting, subgroup: Subgroup, members: [Member], h
 
   expect (points.cap is not none) == has_cap
   if points.cap is some(shift) {
-    expect is_rounded(shift, 1e6 * (weights.sum() / sum - shares[7]))
+    expect is_rounded(shift, 1e6 * (weights.sum() / sum - share_of_yes(answered, all_axes)))
 
     // The cap moves nothing in a group where it holds nobody.
-    scales = answered.map(one => one.weight / product(one.factors, 7))
+    scales = answered.map(one => one.weight / raked_weight(one.factors))
     if scales.all(scale => (scale / scales[0] - 1.0).abs() <= tie) {
       expect shift == 0 and movement.most is not :cap
     }
   }
 
   expect is_handful(finding.handful(yes), weights.sorted_by(weight => -weight))
+}
+
+// The share of the weight that said yes, if only the adjustments on these axes were applied.
+fn share_of_yes(answered: [Member], applied: [Size]) -> F64 {
+  add_up(answered.size, i => {
+    if answered[i].person.said is :yes { weight_with(answered[i].factors, applied) } else { 0.0 }
+  }) / add_up(answered.size, i => weight_with(answered[i].factors, applied))
+}
+
+// The textbook formula for a Shapley value among three.
+fn model_shift(answered: [Member], axis: Size) -> F64 {
+  (a, b) = ((axis + 1) % 3, (axis + 2) % 3)
+  (change_after(answered, [], axis) + change_after(answered, [a, b], axis)) / 3.0
+    + (change_after(answered, [a], axis) + change_after(answered, [b], axis)) / 6.0
+}
+
+// What one adjustment does to the share that said yes, once the `earlier` ones are applied.
+fn change_after(answered: [Member], earlier: [Size], axis: Size) -> F64 {
+  share_of_yes(answered, earlier + [axis]) - share_of_yes(answered, earlier)
 }
 
 fn is_rounded(shown: Int, exact: F64) -> Bool { (F64(shown) - exact).abs() <= 0.501 }
