@@ -17,14 +17,18 @@ const bar_width = 12
 // The rest of a long list of answers scrolls.
 const max_answer_rows = 5
 
-const columns = [
-  ui.TableColumn { title: "  Answer" },
-  ui.TableColumn { title: "Count", width: :fit, align: :right },
-  ui.TableColumn { title: "Raw", width: :fixed(8), align: :right },
-  ui.TableColumn { title: "", width: :fixed(bar_width) },
-  ui.TableColumn { title: "Weighted", width: :fixed(8), align: :right },
-  ui.TableColumn { title: "", width: :fixed(bar_width) },
-]
+table Column   | title: Str | width: ui.Length = :fit | align: ui.Align = :right {
+  answer       | "  Answer" | :fill                   | :left
+  count        | "Count"
+  raw          | "Raw"      | :fixed(8)
+  raw_bar      | ""         | :fixed(bar_width)       | :left
+  weighted     | "Weighted" | :fixed(8)
+  weighted_bar | ""         | :fixed(bar_width)       | :left
+}
+
+const headings = Column.all.map(column => {
+  ui.TableColumn { title: column.title, width: column.width, align: column.align }
+})
 
 pub fn show(question: Question, finding: Finding, kind: Kind, width: Size, edit app: App) {
   counts = finding.counts
@@ -86,30 +90,28 @@ fn answer_table(question: Question, finding: Finding, edit app: App) {
   height: ui.Length = :fixed(1 + min(question.answers.size, max_answer_rows))
   app.answer = ui.table_list(
     "answers",
-    columns,
+    headings,
     question.answers.size,
     app.answer,
     takes_focus: false,
     height: height,
-    cell: (answer, column) => {
-      text = match column {
-        0 => "{if answer == app.answer { "›" } else { " " }} {question.answers[answer]}"
-        1 => finding.count(answer).with_commas()
-        else => share_cell(finding, answer, app.minimum, column)
-      }
-
-      ui.label(text, align: columns[column].align)
+    cell: (answer, position) => {
+      column = Column.all[position]
+      ui.label(cell(question, finding, app, answer, column), align: column.align)
     },
   )
 }
 
-fn share_cell(finding: Finding, answer: Size, minimum: Minimum, column: Size) -> Text {
-  shown = finding.percentages(answer, minimum) else return if column is 2 | 4 { "–" } else { "" }
+fn cell(question: Question, finding: Finding, app: App, answer: Size, column: Column) -> Text {
   match column {
-    2 => percent(shown.raw)
-    3 => bar(shown.raw)
-    4 => percent(shown.weighted)
-    else => bar(shown.weighted)
+    :answer => "{if answer == app.answer { "›" } else { " " }} {question.answers[answer]}"
+    :count => finding.count(answer).with_commas()
+    :raw => finding.percentages(answer, app.minimum).map(both => percent(both.raw)) else "–"
+    :raw_bar => finding.percentages(answer, app.minimum).map(both => bar(both.raw)) else ""
+    :weighted =>
+      finding.percentages(answer, app.minimum).map(both => percent(both.weighted)) else "–"
+    :weighted_bar =>
+      finding.percentages(answer, app.minimum).map(both => bar(both.weighted)) else ""
   }
 }
 

@@ -12,6 +12,25 @@ import ./weighting { Weighting }
 
 type Row { name: Text, kind: Kind, finding: Finding }
 
+// The first column's title is that of the variable whose groups are listed.
+table Column | title: Str      | width: ui.Length = :fit | align: ui.Align = :right {
+  group      | ""              | :fill                   | :left
+  answered   | "Answered"
+  refused    | "Refused"
+  worth      | "Worth"
+  raw        | "Raw"           | :fixed(6)
+  weighted   | "Weighted"
+  verdict    | "Moved most by" | :fixed(17)              | :left
+}
+
+fn headings(breakdown: Variable) -> List<ui.TableColumn> {
+  Column.all.map(column => ui.TableColumn {
+    title: if column is :group { breakdown.title } else { column.title },
+    width: column.width,
+    align: column.align,
+  })
+}
+
 pub fn show(survey: Survey, edit app: App) {
   question = survey.questions[app.question]
   group_count = survey.population.groups.of(app.breakdown).size
@@ -27,16 +46,9 @@ pub fn show(survey: Survey, edit app: App) {
     "{answer} by {app.breakdown.name}{scope(survey, app.subgroup.without(app.breakdown))}",
     style: strong,
   )
-  columns = [
-    ui.TableColumn { title: app.breakdown.title },
-    ui.TableColumn { title: "Answered", width: :fit, align: :right },
-    ui.TableColumn { title: "Refused", width: :fit, align: :right },
-    ui.TableColumn { title: "Worth", width: :fit, align: :right },
-    ui.TableColumn { title: "Raw", width: :fixed(6), align: :right },
-    ui.TableColumn { title: "Weighted", width: :fit, align: :right },
-    ui.TableColumn { title: "Moved most by", width: :fixed(17) },
-  ]
-  app.row = ui.table_list("breakdown", columns, rows.size, app.row, (at, column) => {
+  columns = headings(app.breakdown)
+  app.row = ui.table_list("breakdown", columns, rows.size, app.row, (at, position) => {
+    column = Column.all[position]
     row = rows[at]
     footing = row.finding.counts.footing(app.minimum)
     style = if footing is :no_interviews and row.kind is not :population_group {
@@ -45,7 +57,7 @@ pub fn show(survey: Survey, edit app: App) {
       footing_style(footing)
     }
 
-    ui.label(cell(row, app.answer, app.minimum, column), style: style, align: columns[column].align)
+    ui.label(cell(row, app.answer, app.minimum, column), style: style, align: column.align)
   })
 
   if ui.is_pressed(:enter) { app.narrow(survey, parts[app.row].condition) }
@@ -58,16 +70,17 @@ fn scope(survey: Survey, subgroup: Subgroup) -> Text {
   if subgroup.conditions.is_empty() { "" } else { ", within {subgroup_name(survey, subgroup)}" }
 }
 
-fn cell(row: Row, answer: Size, minimum: Minimum, column: Size) -> Text {
+fn cell(row: Row, answer: Size, minimum: Minimum, column: Column) -> Text {
   counts = row.finding.counts
   match column {
-    0 => row.name
-    1 => counts.answered.with_commas()
-    2 => counts.refused.with_commas()
-    3 => tenths(counts.worth)
-    4 => row.finding.percentages(answer, minimum).map(shown => percent(shown.raw)) else "–"
-    5 => row.finding.percentages(answer, minimum).map(shown => percent(shown.weighted)) else "–"
-    else => verdict(row, answer, minimum)
+    :group => row.name
+    :answered => counts.answered.with_commas()
+    :refused => counts.refused.with_commas()
+    :worth => tenths(counts.worth)
+    :raw => row.finding.percentages(answer, minimum).map(shown => percent(shown.raw)) else "–"
+    :weighted =>
+      row.finding.percentages(answer, minimum).map(shown => percent(shown.weighted)) else "–"
+    :verdict => verdict(row, answer, minimum)
   }
 }
 

@@ -6,25 +6,30 @@ import ./phrases { tenths }
 import ./styles { footing_style, muted }
 import ./survey { Survey }
 
-const columns = [
-  ui.TableColumn { title: "Question" },
-  ui.TableColumn { title: "Answered", width: :fit, align: :right },
-  ui.TableColumn { title: "Refused", width: :fit, align: :right },
-  ui.TableColumn { title: "Worth", width: :fit, align: :right },
-  ui.TableColumn { title: "", width: :fixed(7) },
-]
+table Column | title: Str | width: ui.Length = :fit | align: ui.Align = :right {
+  question   | "Question" | :fill                   | :left
+  answered   | "Answered"
+  refused    | "Refused"
+  worth      | "Worth"
+  verdict    | ""         | :fixed(7)               | :left
+}
+
+const headings = Column.all.map(column => {
+  ui.TableColumn { title: column.title, width: column.width, align: column.align }
+})
 
 pub fn show(survey: Survey, edit app: App) {
   app.question = ui.table_list(
     "questions",
-    columns,
+    headings,
     survey.questions.size,
     app.question,
-    (at, column) => {
+    (at, position) => {
+      column = Column.all[position]
       counts = app.overview.questions[at]
       footing = counts.footing(app.minimum)
       text = cell(survey.questions[at].title, counts, footing, column)
-      ui.label(text, style: footing_style(footing), align: columns[column].align)
+      ui.label(text, style: footing_style(footing), align: column.align)
     },
   )
 
@@ -36,13 +41,13 @@ pub fn show(survey: Survey, edit app: App) {
   if ui.is_pressed(:enter) { app.open_question() }
 }
 
-fn cell(title: Str, counts: Counts, footing: Footing, column: Size) -> Text {
+fn cell(title: Str, counts: Counts, footing: Footing, column: Column) -> Text {
   match column {
-    0 => title
-    1 => counts.answered.with_commas()
-    2 => counts.refused.with_commas()
-    3 => tenths(counts.worth)
-    else => match footing {
+    :question => title
+    :answered => counts.answered.with_commas()
+    :refused => counts.refused.with_commas()
+    :worth => tenths(counts.worth)
+    :verdict => match footing {
       :no_interviews | :too_few => "too few"
       :thin => "thin"
       :enough => ""
