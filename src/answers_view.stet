@@ -17,6 +17,10 @@ const bar_width = 12
 // The rest of a long list of answers scrolls.
 const max_answer_rows = 5
 
+// The rest of the line about three adjustments takes at most 61 columns, so with a name that's cut
+// to this it fits in 80. Where a cap's points make it longer, the row cuts the name further.
+const max_answer_width = 18
+
 table Column   | title: Str | width: ui.Length = :fit | align: ui.Align = :right {
   answer       | "  Answer" | :fill                   | :left
   count        | "Count"
@@ -123,7 +127,11 @@ fn bar(share: Int) -> Text {
 
 fn movement_row(answer: Str, movement: Movement) {
   mover = movement.most?.title else "No adjustment"
-  named_row.show("{mover} moved “", unicode.truncate(answer, 18), "”{how_far(movement)}")
+  named_row.show(
+    "{mover} moved “",
+    unicode.truncate(answer, max_answer_width),
+    "”{how_far(movement)}",
+  )
 }
 
 fn how_far(movement: Movement) -> Text {

@@ -62,8 +62,14 @@ pub fn show(survey: Survey, edit app: App) {
 
   if ui.is_pressed(:enter) { app.narrow(survey, parts[app.row].condition) }
   for variable in Variable.all {
-    if ui.is_pressed(:char(Char(variable.name[0]))) { app.break_down_by(survey, variable) }
+    if ui.is_pressed(:char(key_for(variable))) { app.break_down_by(survey, variable) }
   }
+}
+
+table key_for(variable: Variable) -> Char {
+  :village => 'v'
+  :age     => 'a'
+  :sex     => 's'
 }
 
 fn scope(survey: Survey, subgroup: Subgroup) -> Text {
