@@ -17,9 +17,12 @@ pub fn show(survey: Survey, edit app: App) {
     ui.label("Minimum: {app.minimum.with_commas()}")
   })
 
-  remedies = remedies_used(survey, app.overview)
-  warnings(survey, may_wrap: remedies.is_empty())
-  if not remedies.is_empty() { cost_of(remedies, survey) }
+  // With a remedy, a full screen may have no row to spare for a warning that wraps. Pools and a cap
+  // share one row here, and a cap takes another in an open question.
+  has_remedies = app.overview.pools > 0 or survey.capping is not none
+  unrepresented_row(survey)
+  unsettled_warning(survey, may_wrap: not has_remedies)
+  if has_remedies { remedies_row(survey, app.overview) }
   ui.separator()
   if app.is_showing_weights {
     weights_view.show(survey, edit app)
@@ -59,52 +62,13 @@ fn reach(survey: Survey) -> Text {
   "{interview_count(survey.profiles.size)} for {part}{people(survey.population.total)}"
 }
 
-// The remedies take two rows of their own, so with them a full screen has none to spare.
-fn warnings(survey: Survey, may_wrap: Bool) {
-  if Variable.all.any(variable => not survey.unrepresented.of(variable).is_empty()) {
-    ui.with_size(height: :fixed(1), children: (columns, _) => {
-      named = unrepresented_by_name(survey)
-      line = if tui.display_width(named) <= columns { named } else { unrepresented_counts(survey) }
-      ui.label(line, style: caution)
-    })
-  }
-
-  if survey.raking.unsettled is some(miss) {
-    group = survey.population.groups.of(miss.variable)[miss.group]
-    before = "Weights didn't settle: {miss.variable.name} "
-    name = if group.pool is some(pool) { "pool {pool.name}" } else { group.name }
-    after = " has {miss.ratio.to_fixed(6).without_trailing_zeros()} times its share"
-    if may_wrap {
-      ui.text("{before}{name}{after}", style: alarm)
-    } else {
-      named_row.show(before, name, after, alarm)
-    }
-  }
-}
-
-// This is empty with no pool and no cap.
-fn remedies_used(survey: Survey, overview: Overview) -> Text {
-  var used = List<Text>()
-  if overview.pools > 0 { used.push(counted(overview.pools, "pool", "pools")) }
-  if survey.capping is some(capping) {
-    used.push("{overview.capped.with_commas()} capped at {capping.cap}")
-  }
-
-  used.join(", ")
-}
-
-fn cost_of(remedies: Str, survey: Survey) {
-  miss = survey.skewed_group else {
-    ui.label(remedies)
-    return
-  }
-
-  named_row.show(
-    "{remedies}: {miss.variable.name} ",
-    group_name(survey, miss.variable, miss.group),
-    " has {miss.ratio.to_fixed(2)} times its share",
-    caution,
-  )
+fn unrepresented_row(survey: Survey) {
+  if Variable.all.all(variable => survey.unrepresented.of(variable).is_empty()) { return }
+  ui.with_size(height: :fixed(1), children: (columns, _) => {
+    named = unrepresented_by_name(survey)
+    line = if tui.display_width(named) <= columns { named } else { unrepresented_counts(survey) }
+    ui.label(line, style: caution)
+  })
 }
 
 fn unrepresented_by_name(survey: Survey) -> Text {
@@ -122,4 +86,39 @@ fn unrepresented_counts(survey: Survey) -> Text {
     .filter(variable => not survey.unrepresented.of(variable).is_empty())
     .map(variable => group_count(variable, survey.unrepresented.of(variable).size))
   "Unrepresented: {counts.join(", ")} (w lists them)"
+}
+
+fn unsettled_warning(survey: Survey, may_wrap: Bool) {
+  miss = survey.raking.unsettled else return
+  group = survey.population.groups.of(miss.variable)[miss.group]
+  before = "Weights didn't settle: {miss.variable.name} "
+  name = if group.pool is some(pool) { "pool {pool.name}" } else { group.name }
+  after = " has {miss.ratio.to_fixed(6).without_trailing_zeros()} times its share"
+  if may_wrap {
+    ui.text("{before}{name}{after}", style: alarm)
+  } else {
+    named_row.show(before, name, after, alarm)
+  }
+}
+
+// Counts the pools and the capped interviews, and names the group that they leave furthest off.
+fn remedies_row(survey: Survey, overview: Overview) {
+  var used = List<Text>()
+  if overview.pools > 0 { used.push(counted(overview.pools, "pool", "pools")) }
+  if survey.capping is some(capping) {
+    used.push("{overview.capped.with_commas()} capped at {capping.cap}")
+  }
+
+  remedies = used.join(", ")
+  miss = survey.skewed_group else {
+    ui.label(remedies)
+    return
+  }
+
+  named_row.show(
+    "{remedies}: {miss.variable.name} ",
+    group_name(survey, miss.variable, miss.group),
+    " has {miss.ratio.to_fixed(2)} times its share",
+    caution,
+  )
 }
