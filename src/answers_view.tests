@@ -20,7 +20,7 @@ test "an open question shows raw and weighted results, and what they rest on" {
   ]
 }
 
-test "the sample survey has the view that's in README.md" {
+test "the sample's longest trip to a health post rests on three interviews" {
   survey = sample()
   expect screen_after(survey, "{down}{enter}{left}", minimum: 20)[3..13] == [
     "How long to the nearest health post?",
